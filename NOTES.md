@@ -1,0 +1,27 @@
+# Notes
+
+## Open questions about the spec
+- **What happens to accepted words when the sound changes are edited?** They might leave no order at all. We keep each answer, oldest first, as long as some order still fits, and *set aside* the rest. The author is warned before she saves. An answer that was set aside comes back if a later edit makes it fit.
+- **Which word "best divides" the orders?** We take the one that leaves the fewest orders if she picks its commonest form. A tie goes to the word with more forms, and then to the one that was added first.
+- **Is a suggested word asked about at once?** No. It's her language, so it waits until the author adds it.
+- **May she accept a word that all the orders agree on?** Yes, from that word's own page, so that she's warned if an edit would alter it. The app never asks about such a word.
+
+## Rules that always hold
+1. Every remaining order reproduces every accepted word exactly, and no order that does so is dropped.
+2. At least one order always remains.
+3. A word is asked about only if the remaining orders disagree on it.
+4. Only the author can choose a form, declare a word irregular, or change anything else in her language.
+5. A choice from a screen that shows outdated sound changes is refused, even if they have since been changed back.
+6. A language has at most five sound changes.
+7. Nobody sees a language but its author and its collaborators.
+8. Nobody is made a collaborator by someone else, and nobody suggests a word in another's name.
+
+| Who | May see | May do |
+|-|-|-|
+| A visitor | The sign-in page | Create an account |
+| Anyone signed in | A language's name and author, if they have its invitation link | Start a language or a copy of the sample, and join by a link |
+| A collaborator | All of that language but its invitation link | Suggest words, withdraw their own suggestions, and leave |
+| The author | All of her language | Edit it, answer, add or decline suggestions, invite and remove collaborators, and delete it |
+| Staff and admins | Accounts, and no more of any language than others do | Invite and disable accounts. Admins give roles |
+
+## Other rules
