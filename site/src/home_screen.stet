@@ -1,0 +1,50 @@
+// The languages that someone writes or helps with.
+import icons { Icon }
+import widgets/dialog
+import ../../src/languages { Summary }
+import ./layout { Field, Shell }
+
+view HomeScreen() at "/" in Shell {
+  live summaries = await Server.languages.list()
+  var is_starting = false
+
+  <main class="flow">
+    <header>
+      <h1>"Your languages"</h1>
+      <button class="primary" on.click={@is_starting = true}>
+        <Icon name={icons.plus}/>
+        "New language"
+      </button>
+    </header>
+    <ul class="tiles">
+      for summary in @summaries { <LanguageCard summary={summary}/> }
+    </ul>
+  </main>
+  if @is_starting { <NewLanguageDialog on.close={@is_starting = false}/> }
+}
+
+view LanguageCard(summary: Summary) {
+  <li class="card stack language-card">
+    <h2>{summary.details.name}</h2>
+    <p class="muted">{summary.details.description}</p>
+  </li>
+}
+
+view NewLanguageDialog(on.close) {
+  <dialog.Dialog aria-label="Start a language" on.close={on.close()}>
+    <form
+      on.submit={
+        _ = await Server.languages.start(form)
+        await on.close()
+      }
+    >
+      <h2>"Start a language"</h2>
+      <Field label="Name" name="name" required autofocus autocomplete="off"/>
+      <Field label="Description (optional)" name="description" autocomplete="off"/>
+      <footer>
+        <button type="button" on.click={on.close()}>"Cancel"</button>
+        <button class="primary">"Start"</button>
+      </footer>
+    </form>
+  </dialog.Dialog>
+}

@@ -1,0 +1,28 @@
+import test_tabs { css, open_tab }
+import server/scenarios
+import ./account { join_by_form, joined }
+import ./main { play }
+
+with scenarios
+
+test "someone joins and starts a language, which nobody else sees" with test_tabs {
+  play(() => {
+    tab = open_tab("/")
+    join_by_form(tab, "ann")
+    tab.click("New language")
+    tab.type("Name", "Keshi")
+    tab.click("Start")
+    tab.visit("/")
+    expect tab.texts(css(".language-card h2")) == ["Keshi"]
+    expect joined("bo").send(Server.languages.list()).is_empty()
+  })
+}
+
+test "an author has at most 30 languages" {
+  play(() => {
+    ann = joined("ann")
+    starting = Server.languages.start(Details { name: "Keshi", description: "" })
+    for _ in 0..30 { _ = ann.send(starting) }
+    expect ann.send(starting) fails e and e.message.contains("You have 30 languages")
+  })
+}
