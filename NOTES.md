@@ -25,3 +25,5 @@
 | Staff and admins | Accounts, and no more of any language than others do | Invite and disable accounts. Admins give roles |
 
 ## Other rules
+- A word has up to 24 letters, apostrophes and hyphens. It's saved in small letters and without its asterisk, and accents count as the same however they were typed.
+- A change that would take a word past 60 sounds leaves that word alone.

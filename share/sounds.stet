@@ -1,0 +1,90 @@
+// Sound changes and classes of sounds, as their author writes them, and how a spelling is read as
+// sounds.
+import unicode
+
+pub const max_changes = 5
+pub const max_classes = 12
+
+// An old word. Capitals are kept for the names of classes, so a word has none.
+pub type Spelling = Text
+  where 1 <= it.char_count() <= 24 and is_spelled(it), "Use up to 24 letters, with no spaces."
+
+pub type ClassName = Text where it.size == 1 and it[0] is 'A'..='Z', "Use one capital, A to Z."
+
+pub type ClassMembers = Text
+  where it.char_count() <= 120
+      and not choices(it).is_empty()
+      and choices(it).all(sound => is_spelled(sound)),
+    "List sounds in small letters, with spaces between them, in up to 120 characters."
+
+pub data SoundClass { name: ClassName, members: ClassMembers }
+
+pub type ChangeName = Text
+  where not it.is_blank() and it.char_count() <= 24, "Enter a name of up to 24 characters."
+
+pub type Notation = Text where it.char_count() <= 40, "Keep this to 40 characters."
+
+// In the usual notation, this is `target → replacement / preceded_by _ followed_by`.
+pub data SoundChange {
+  name: ChangeName,
+  target: Notation,
+  replacement: Notation,
+  preceded_by: Notation = "",
+  followed_by: Notation = "",
+}
+
+pub type Sounds = List<Text>
+
+pub const usual_classes: List<SoundClass> = [
+  SoundClass { name: "V", members: "a e i o u" },
+  SoundClass { name: "C", members: "p t k b d g ch j f v th s z sh h m n l r w y" },
+]
+
+pub fn is_spelled(text: Str) -> Bool { text.chars.all(letter => is_letter(letter)) }
+
+pub fn is_letter(letter: Char) -> Bool {
+  letter is '\'' | '-'
+    or (unicode.is_letter(letter) and not unicode.is_upper(letter))
+    or unicode.mark_category(letter) is not none
+}
+
+// Text that looks the same has to match, however its accents and apostrophes were typed.
+pub fn normalized(typed: Str) -> Text { unicode.nfc(unicode.trim(typed).replace("’", "'")) }
+
+// Reads a word as someone typed it, which may be with capitals or a linguist's asterisk.
+pub fn read_spelling(typed: Str) -> Spelling? {
+  text = normalized(unicode.lower(typed))
+  Spelling.of(Text(text.strip_prefix("*") else text))
+}
+
+// The items of a list such as "p t k" or "p, t, k".
+pub fn choices(list: Str) -> List<Text> {
+  normalized(list).replace(",", " ").words().list().map(choice => Text(choice))
+}
+
+// The sounds that are written with several letters, such as "ch", with the longest first.
+pub fn digraphs(classes: [SoundClass]) -> List<Text> {
+  classes
+    .flat_map(class => choices(class.members))
+    .filter(sound => unicode.grapheme_count(sound) > 1)
+    .sorted_by(sound => -sound.size)
+}
+
+// Each letter is a sound, along with its accents, unless it begins one of the `digraphs`.
+pub fn split(spelling: Str, digraphs: [Text]) -> Sounds {
+  var sounds = Sounds(), rest: Str = spelling
+  while not rest.is_empty() {
+    digraph = digraphs.first_where(it => begins_with(rest, it))
+    size = digraph?.size else unicode.first_graphemes(rest, 1).size
+    sounds.push(Text(rest[..size]))
+    rest = rest[size..]
+  }
+
+  sounds
+}
+
+// An accent after "ts" makes its s another letter, so comparing the bytes isn't enough.
+fn begins_with(text: Str, digraph: Str) -> Bool {
+  text.starts_with(digraph)
+    and unicode.first_graphemes(text, unicode.grapheme_count(digraph)) == digraph
+}

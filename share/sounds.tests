@@ -1,0 +1,26 @@
+test "a word is read without its asterisk or its capitals" {
+  expect read_spelling(" *Kita ") == "kita"
+  expect read_spelling("ʔaŋʷe") == "ʔaŋʷe"
+  expect read_spelling(each("", "*", "two words", "k1ta", "ka#", "a/b", "..")) is none
+  expect read_spelling("a".repeat(24)) is not none and read_spelling("a".repeat(25)) is none
+}
+
+test "accents and apostrophes are the same however they're typed" {
+  expect read_spelling("ke\u{301}") == "k\u{e9}"
+  expect read_spelling("ka’a") == "ka'a"
+}
+
+test "several letters are one sound only if a class lists them" {
+  expect split("chasha", digraphs(usual_classes)) == ["ch", "a", "sh", "a"]
+  expect split("cha", []) == ["c", "h", "a"]
+  expect split("tshats", digraphs([SoundClass { name: "C", members: "ts, tsh" }]))
+    == ["tsh", "a", "ts"]
+}
+
+test "an accent stays with its letter" {
+  expect split("ɛ\u{303}ts\u{32a}", ["ts"]) == ["ɛ\u{303}", "t", "s\u{32a}"]
+}
+
+test "splitting loses nothing" (text: Text) {
+  expect split(text, digraphs(usual_classes)).join("") == text
+}
