@@ -1,0 +1,134 @@
+// The orders that sound changes could have happened in, and what each makes of a word.
+import ./rules { Rule }
+import ./sounds { SoundChange, SoundClass, max_changes, max_classes }
+
+pub type Changes = List<SoundChange>
+  where it.size <= max_changes, "A language has at most five sound changes."
+
+pub type Classes = List<SoundClass>
+  where it.size <= max_classes, "A language has at most 12 classes."
+
+// All that decides a word's descendant, apart from the order. The list's own order means nothing.
+pub data Phonology { classes: Classes, changes: Changes = [] }
+
+// Positions in a list of changes, with the earliest change first.
+pub type Order = List<Int>
+
+// An old word, and the modern form that its author has accepted.
+pub data Descent { word: Text, form: Text }
+
+// One modern form of a word, and the orders that give it.
+pub data Branch { key form: Text, orders: List<Order> }
+
+// A Phonology that's ready to be applied to many words.
+pub data Grammar { digraphs: List<Text>, rules: List<Rule> }
+
+pub fn Grammar.new(phonology: Phonology) -> Grammar {
+  Grammar {
+    digraphs: sounds.digraphs(phonology.classes),
+    rules: phonology.changes.map(change => Rule(change, phonology.classes)),
+  }
+}
+
+// Every order of this many changes, sorted as in a dictionary.
+pub fn all_orders(count: Int) -> List<Order> {
+  var orders: List<Order> = [[]]
+  for _ in 0..count {
+    var longer = List<Order>()
+    for order in orders {
+      for next in 0..count {
+        if not order.has(next) { longer.push(order + [next]) }
+      }
+    }
+
+    orders = longer
+  }
+
+  orders
+}
+
+pub fn Grammar.evolve(self, word: Str, order: [Int]) -> Text {
+  var form = sounds.split(word, @digraphs)
+  for position in order { @rules[position].apply(edit form) }
+  form.join("")
+}
+
+pub fn Grammar.fits(self, order: [Int], accepted: [Descent]) -> Bool {
+  accepted.all(descent => @evolve(descent.word, order) == descent.form)
+}
+
+pub fn Grammar.remaining(self, accepted: [Descent]) -> List<Order> {
+  // Every remaining order reproduces every accepted word exactly.
+  claim every order in result {
+    every descent in accepted { @evolve(descent.word, order) == descent.form }
+  }
+
+  // An order is only ruled out by a word that it gets wrong.
+  claim every order in all_orders(@rules.size) {
+    result.has(order) or any descent in accepted { @evolve(descent.word, order) != descent.form }
+  }
+
+  all_orders(@rules.size).filter(order => @fits(order, accepted))
+}
+
+// Groups the orders by the form that they give, with the commonest form first.
+pub fn Grammar.branches(self, word: Str, orders: [Order]) -> List<Branch> {
+  // No form is offered twice, and each comes from one of these orders.
+  claim every i, branch in result {
+    every j, other in result { i == j or branch.form != other.form }
+  }
+
+  claim every branch in result {
+    any order in orders { @evolve(word, order) == branch.form }
+  }
+
+  // No order's form is left out.
+  claim every order in orders {
+    any branch in result { @evolve(word, order) == branch.form }
+  }
+
+  var branches = List<Branch>()
+  for order in orders {
+    form = @evolve(word, order)
+    if branches.find_where(branch => branch.form == form) is some(at) {
+      branches[at].orders.push(order)
+    } else {
+      branches.push(Branch { form, orders: [order] })
+    }
+  }
+
+  branches.sorted_by(branch => -branch.orders.size)
+}
+
+// Whether the first change is earlier than the second in every one of these orders.
+pub fn always_before(orders: [Order], earlier: Int, later: Int) -> Bool {
+  earlier != later
+    and orders.all(order => order.first_where(it => it == earlier or it == later) == earlier)
+}
+
+// The pairs of changes whose order is known, leaving out those that follow from other pairs.
+pub fn known_steps(orders: [Order]) -> List<(Int, Int)> {
+  changes = (orders.first() else []).sorted()
+  var steps = List<(Int, Int)>()
+  for earlier in changes {
+    followers = changes.filter(it => always_before(orders, earlier, it))
+    for later in followers {
+      if not followers.any(it => always_before(orders, it, later)) { steps.push((earlier, later)) }
+    }
+  }
+
+  steps
+}
+
+// The pairs of changes that could still have come either way round.
+pub fn open_pairs(orders: [Order]) -> List<(Int, Int)> {
+  count = orders.first()?.size else 0
+  var pairs = List<(Int, Int)>()
+  for a in 0..count {
+    for b in a + 1..count {
+      if not always_before(orders, a, b) and not always_before(orders, b, a) { pairs.push((a, b)) }
+    }
+  }
+
+  pairs
+}
