@@ -1,0 +1,145 @@
+// Finding the mistakes in a sound change, and saying what it does.
+import ./rules { expand, is_nothing, members_of }
+import ./sounds { SoundChange, SoundClass, choices, is_letter }
+
+// `field` names the part of the SoundChange that's wrong.
+pub data Mistake { field: Text, message: Text }
+
+pub fn mistake_in(change: SoundChange, classes: [SoundClass]) -> Mistake? {
+  findings = [
+    ("target", swap_mistake(change.target, classes)),
+    ("replacement", swap_mistake(change.replacement, classes)),
+    ("preceded_by", context_mistake(change.preceded_by, classes, :left)),
+    ("followed_by", context_mistake(change.followed_by, classes, :right)),
+  ]
+
+  for (field, finding) in findings {
+    if finding is some(message) { return Mistake { field, message } }
+  }
+
+  pairing_mistake(change, classes)
+}
+
+type Side = left | right
+
+fn swap_mistake(list: Str, classes: [SoundClass]) -> Text? {
+  for choice in choices(list) {
+    if is_nothing(choice) { continue }
+    if choice.has('#') {
+      return "# is the edge of a word, so it goes in After or Before."
+    }
+
+    if symbol_mistake(choice, classes) is some(message) { return message }
+    if choice.size > 1 and not sounds.is_spelled(choice) {
+      return "Here a class has to stand alone, as in V. Put its neighbors in After or Before."
+    }
+  }
+
+  none
+}
+
+fn context_mistake(list: Str, classes: [SoundClass], side: Side) -> Text? {
+  for choice in choices(list) {
+    without_edge = if side is :left { choice.strip_prefix("#") } else { choice.strip_suffix("#") }
+    inside = without_edge else choice[..]
+    if inside.has('#') {
+      return "# is the edge of a word, so nothing can come beyond it."
+    }
+
+    if symbol_mistake(inside, classes) is some(message) { return message }
+  }
+
+  none
+}
+
+fn symbol_mistake(symbols: Str, classes: [SoundClass]) -> Text? {
+  for symbol in symbols.chars {
+    if symbol is 'A'..='Z' {
+      if members_of("{symbol}", classes) is none {
+        return "There's no class {symbol}. Capitals name classes, and sounds are small letters."
+      }
+    } else if not is_letter(symbol) {
+      return "“{symbol}” isn't a sound. Use small letters, and spaces between choices."
+    }
+  }
+
+  none
+}
+
+fn pairing_mistake(change: SoundChange, classes: [SoundClass]) -> Mistake? {
+  (targets, replacements) = (expand(change.target, classes), expand(change.replacement, classes))
+  is_anywhere = choices(change.preceded_by).is_empty() and choices(change.followed_by).is_empty()
+  if targets == replacements {
+    Mistake { field: "replacement", message: "That wouldn't change anything." }
+  } else if Set.of(targets).size < targets.size {
+    Mistake { field: "target", message: "A sound is listed twice." }
+  } else if targets.any(it => it.is_empty()) and (is_anywhere or targets.size > 1) {
+    Mistake {
+      field: "target",
+      message: "To insert a sound, leave this blank, and say where in After or Before.",
+    }
+  } else if replacements.size != 1 and replacements.size != targets.size {
+    Mistake {
+      field: "replacement",
+      message: "That's {replacements.size} results for {targets.size.with_noun("sound", "sounds")}. Give one for each, or one for all.",
+    }
+  } else {
+    none
+  }
+}
+
+// Such as "k → ch / _i".
+pub fn formula(change: SoundChange) -> Text {
+  swap = "{swap_symbols(change.target)} → {swap_symbols(change.replacement)}"
+  context = "{context_symbols(change.preceded_by)}_{context_symbols(change.followed_by)}"
+  if context == "_" { swap } else { "{swap} / {context}" }
+}
+
+fn swap_symbols(list: Str) -> Text {
+  if lists_nothing(list) { return "∅" }
+  choices(list).map(choice => if is_nothing(choice) { Text("∅") } else { choice }).join(" ")
+}
+
+fn context_symbols(list: Str) -> Text {
+  items = choices(list)
+  if items.size > 1 { "\{{items.join(",")}}" } else { items.join("") }
+}
+
+// Such as "k becomes ch before i".
+pub fn in_words(change: SoundChange) -> Text {
+  targets = choices(change.target)
+  results = choices(change.replacement).map(it => if is_nothing(it) { Text("nothing") } else { it })
+  (subject, is_one) = (listed(targets, "and"), targets.size == 1)
+  event = if lists_nothing(change.target) {
+    "{listed(results, "and")} is inserted"
+  } else if lists_nothing(change.replacement) {
+    "{subject} {if is_one { "is" } else { "are" }} lost"
+  } else {
+    "{subject} {if is_one { "becomes" } else { "become" }} {listed(results, "and")}"
+  }
+
+  "{event} {place_in_words(choices(change.preceded_by), choices(change.followed_by))}"
+}
+
+fn place_in_words(left: [Text], right: [Text]) -> Text {
+  (after, before) = (listed(left, "or"), listed(right, "or"))
+  match (after[..], before[..]) {
+    ("", "") => "everywhere"
+    ("#", "") => "at the start of a word"
+    ("", "#") => "at the end of a word"
+    ("#", "#") => "when it's the whole word"
+    ("#", _) => "at the start of a word, before {before}"
+    (_, "#") => "at the end of a word, after {after}"
+    ("", _) => "before {before}"
+    (_, "") => "after {after}"
+    else => "after {after} and before {before}"
+  }
+}
+
+fn lists_nothing(list: Str) -> Bool { choices(list).all(choice => is_nothing(choice)) }
+
+// Such as "p, t and k".
+pub fn listed(items: [Text], conjunction: Str) -> Text {
+  last = items.last() else return ""
+  if items.size == 1 { last } else { "{items[..items.size - 1].join(", ")} {conjunction} {last}" }
+}

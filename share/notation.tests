@@ -1,0 +1,44 @@
+import ./rules { written }
+import ./sounds { usual_classes }
+
+test "a change is shown as a formula and in words" {
+  (typed, symbols, words) = each(
+    ("k > ch / _ i", "k → ch / _i", "k becomes ch before i"),
+    ("k > ch / _ i, e", `k → ch / _{i,e}`, "k becomes ch before i or e"),
+    (
+      "p,t,k > b d g / V _ V",
+      "p t k → b d g / V_V",
+      "p, t and k become b, d and g after V and before V",
+    ),
+    ("V > / C _ #", "V → ∅ / C_#", "V is lost at the end of a word, after C"),
+    ("0 > e / # _ sC", "∅ → e / #_sC", "e is inserted at the start of a word, before sC"),
+    ("s h > h 0", "s h → h ∅", "s and h become h and nothing everywhere"),
+    ("t > d / n _", "t → d / n_", "t becomes d after n"),
+  )
+
+  expect mistake_in(written(typed), usual_classes) is none
+  expect formula(written(typed)) == symbols and in_words(written(typed)) == words
+}
+
+test "a mistake is explained at the field that has it" {
+  (typed, field, explanation) = each(
+    (">", "replacement", "wouldn't change anything"),
+    ("k > k / _ i", "replacement", "wouldn't change anything"),
+    ("K > g", "target", "no class K"),
+    ("k > g / F _", "preceded_by", "no class F"),
+    ("k > g / _ [ie]", "followed_by", "“[” isn't a sound"),
+    ("k > g / _ #a", "followed_by", "nothing can come beyond it"),
+    ("k > g / a# _", "preceded_by", "nothing can come beyond it"),
+    ("k# > g", "target", "goes in After or Before"),
+    ("Vn > a", "target", "has to stand alone"),
+    ("a V > e", "target", "listed twice"),
+    ("p t k > b d", "replacement", "2 results for 3 sounds"),
+    ("a > V", "replacement", "5 results for 1 sound"),
+    ("> e", "target", "To insert a sound"),
+    ("a 0 > e / # _", "target", "To insert a sound"),
+  )
+
+  expect mistake_in(written(typed), usual_classes) is some(mistake)
+    and mistake.field == field
+    and mistake.message.contains(explanation)
+}
