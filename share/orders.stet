@@ -1,6 +1,7 @@
 // The orders that sound changes could have happened in, and what each makes of a word.
 import ./rules { Rule }
 import ./sounds { SoundChange, SoundClass, max_changes, max_classes }
+import ./verdicts { Answer }
 
 pub type Changes = List<SoundChange>
   where it.size <= max_changes, "A language has at most five sound changes."
@@ -13,9 +14,6 @@ pub data Phonology { classes: Classes, changes: Changes = [] }
 
 // Positions in a list of changes, with the earliest change first.
 pub type Order = List<Int>
-
-// An old word, and the modern form that its author has accepted.
-pub data Descent { word: Text, form: Text }
 
 // One modern form of a word, and the orders that give it.
 pub data Branch { key form: Text, orders: List<Order> }
@@ -53,22 +51,27 @@ pub fn Grammar.evolve(self, word: Str, order: [Int]) -> Text {
   form.join("")
 }
 
-pub fn Grammar.fits(self, order: [Int], accepted: [Descent]) -> Bool {
-  accepted.all(descent => @evolve(descent.word, order) == descent.form)
+// Whether this order gives the form that the author has accepted, if she has accepted one.
+pub fn Grammar.fits(self, order: [Int], answer: Answer) -> Bool {
+  if answer.verdict is :accepted(form) { @evolve(answer.word, order) == form } else { true }
 }
 
-pub fn Grammar.remaining(self, accepted: [Descent]) -> List<Order> {
+pub fn Grammar.remaining(self, answers: [Answer]) -> List<Order> {
   // Every remaining order reproduces every accepted word exactly.
   claim every order in result {
-    every descent in accepted { @evolve(descent.word, order) == descent.form }
+    every answer in answers {
+      if answer.verdict is :accepted(form) { @evolve(answer.word, order) == form }
+    }
   }
 
-  // An order is only ruled out by a word that it gets wrong.
+  // An order is only ruled out by an accepted word that it gets wrong.
   claim every order in all_orders(@rules.size) {
-    result.has(order) or any descent in accepted { @evolve(descent.word, order) != descent.form }
+    result.has(order) or any answer in answers {
+      answer.verdict is :accepted(form) and @evolve(answer.word, order) != form
+    }
   }
 
-  all_orders(@rules.size).filter(order => @fits(order, accepted))
+  all_orders(@rules.size).filter(order => answers.all(it => @fits(order, it)))
 }
 
 // Groups the orders by the form that they give, with the commonest form first.

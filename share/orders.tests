@@ -8,6 +8,8 @@ pub fn phonology_of(notations: [Str]) -> Phonology {
   Phonology { classes: usual_classes, changes: notations.map(it => written(it)) }
 }
 
+fn accepted(word: Str, form: Str) -> Answer { Answer { word, verdict: :accepted(form) } }
+
 test "each order of up to five changes is listed exactly once" {
   (count, factorial) = each((0, 1), (1, 1), (2, 2), (3, 6), (4, 24), (5, 120))
   orders = all_orders(count)
@@ -31,11 +33,11 @@ test "orders are grouped by their form, with the commonest first" {
 
 test "the orders that remain are those that give every accepted word" {
   grammar = Grammar(phonology_of(three_changes))
-  (ken, maki) = (Descent { word: "ken", form: "chin" }, Descent { word: "maki", form: "mak" })
+  (ken, maki) = (accepted("ken", "chin"), accepted("maki", "mak"))
   expect grammar.remaining([]).size == 6
   expect grammar.remaining([ken]) == [[1, 0, 2], [1, 2, 0], [2, 1, 0]]
   expect grammar.remaining([ken, maki]) == [[1, 2, 0], [2, 1, 0]]
-  expect grammar.remaining([Descent { word: "ken", form: "chen" }]).is_empty()
+  expect grammar.remaining([accepted("ken", "chen")]).is_empty()
 }
 
 test "a step that follows from two others isn't listed" {

@@ -1,0 +1,130 @@
+// One language's sound changes, words and answers, and each way that its author can change them.
+import calls
+import ../share/orders { Grammar, Order, Phonology }
+import ../share/sounds { Spelling, usual_classes }
+import ../share/verdicts { Answer, Verdict, reconsidered }
+
+pub const max_words = 200
+
+pub type Meaning = Text where it.char_count() <= 60, "Keep the meaning to 60 characters."
+
+// `suggested_by` is a collaborator's id.
+pub data Word { spelling: Spelling, meaning: Meaning = "", suggested_by: Text? = none }
+
+// The remaining orders aren't saved but worked out from this, so they can't fall behind.
+pub data Workshop {
+  phonology: Phonology = Phonology { classes: usual_classes },
+  revision: Int = 0,  // This counts the edits of `phonology`.
+  words: List<Word> = [],
+  answers: List<Answer> = [],  // oldest first, with at most one for each word
+}
+
+pub fn Workshop.grammar(self) -> Grammar { Grammar(@phonology) }
+
+pub fn Workshop.remaining(self) -> List<Order> {
+  claim every order in result {
+    every answer in @answers {
+      if answer.verdict is :accepted(form) { @grammar().evolve(answer.word, order) == form }
+    }
+  }
+
+  @grammar().remaining(@answers)
+}
+
+pub fn Workshop.has_word(self, spelling: Str) -> Bool { @words.any(it => it.spelling == spelling) }
+
+pub fn Workshop.verdict_on(self, word: Str) -> Verdict? {
+  @answers.first_where(it => it.word == word)?.verdict
+}
+
+pub fn Workshop.is_decided(self, word: Str) -> Bool {
+  @answers.any(it => it.word == word and it.verdict is not :set_aside(_))
+}
+
+pub fn Workshop.add_word(edit self, word: Word) {
+  if @has_word(word.spelling) {
+    fail calls.invalid("*{word.spelling} is already one of the words.")
+  }
+
+  if @words.size >= max_words {
+    fail calls.invalid("A language holds up to {max_words} words.")
+  }
+
+  @words.push(word)
+}
+
+pub fn Workshop.remove_word(edit self, word: Str) {
+  @words.retain(it => it.spelling != word)
+  @take_back(word)
+}
+
+pub fn Workshop.set_phonology(edit self, phonology: Phonology) {
+  claim @phonology == phonology
+  claim if phonology != old @phonology { @revision > old @revision }
+
+  if phonology == @phonology { return }
+  @phonology = phonology
+  @revision += 1
+  @answers = reconsidered(@answers, @grammar())
+}
+
+// `seen_revision` is that of the sound changes on the author's screen.
+pub fn Workshop.choose(edit self, seen_revision: Int, word: Str, form: Str) {
+  claim succeeds
+    == (seen_revision == old @revision
+      and old @has_word(word)
+      and not old @is_decided(word)
+      and any order in old @remaining() { (old @grammar()).evolve(word, order) == form })
+  claim if fails { identical(self, old self) }
+
+  // Her choice holds, and it never leaves her without an order.
+  claim if succeeds {
+    every order in @remaining() { @grammar().evolve(word, order) == form }
+  }
+
+  claim if @remaining() returns left { fails or not left.is_empty() }
+
+  @check_open(seen_revision, word)
+  grammar = @grammar()
+  survivor = @remaining().first_where(order => grammar.evolve(word, order) == form)
+    else fail calls.invalid(
+      "No order that's left gives that form of *{word}. Another answer may have just ruled it out."
+    )
+
+  @record(Answer { word, verdict: :accepted(form) })
+  prove if @remaining() returns left { left.has(survivor) }
+}
+
+pub fn Workshop.declare_irregular(edit self, seen_revision: Int, word: Str, form: Text?) {
+  claim succeeds
+    == (seen_revision == old @revision and old @has_word(word) and not old @is_decided(word))
+  claim if fails { identical(self, old self) }
+
+  // An irregular word rules out no order.
+  claim if (old self).remaining() returns earlier {
+    if @remaining() returns left {
+      every order in earlier { left.has(order) }
+    }
+  }
+
+  @check_open(seen_revision, word)
+  @record(Answer { word, verdict: :irregular(form) })
+}
+
+// This replaces an earlier answer for the word that was set aside.
+fn Workshop.record(edit self, answer: Answer) {
+  @take_back(answer.word)
+  @answers.push(answer)
+}
+
+pub fn Workshop.take_back(edit self, word: Str) { @answers.retain(it => it.word != word) }
+
+pub const outdated_screen = "The sound changes have been edited since this screen showed them. Look at the forms again before you choose."
+
+fn Workshop.check_open(self, seen_revision: Int, word: Str) {
+  if seen_revision != @revision { fail calls.invalid(outdated_screen) }
+  if not @has_word(word) { fail calls.invalid("That word has been removed.") }
+  if @is_decided(word) {
+    fail calls.invalid("You've already answered for *{word}. Take that back first.")
+  }
+}
