@@ -2,7 +2,7 @@ import ../share/orders { all_orders, phonology_of, three_changes }
 
 const spellings: List<Spelling> = ["ken", "maki", "keki", "take", "mun"]
 
-fn workshop_of(notations: [Str]) -> Workshop {
+pub fn workshop_of(notations: [Str]) -> Workshop {
   Workshop { phonology: phonology_of(notations), words: spellings.map(it => Word { spelling: it }) }
 }
 
