@@ -12,9 +12,7 @@ pub type Spelling = Text
 pub type ClassName = Text where it.size == 1 and it[0] is 'A'..='Z', "Use one capital, A to Z."
 
 pub type ClassMembers = Text
-  where it.char_count() <= 120
-      and not choices(it).is_empty()
-      and choices(it).all(sound => is_spelled(sound)),
+  where it.char_count() <= 120 and is_list_of_sounds(it),
     "List sounds in small letters, with spaces between them, in up to 120 characters."
 
 pub data SoundClass { name: ClassName, members: ClassMembers }
@@ -41,6 +39,11 @@ pub const usual_classes: List<SoundClass> = [
 ]
 
 pub fn is_spelled(text: Str) -> Bool { text.chars.all(letter => is_letter(letter)) }
+
+fn is_list_of_sounds(text: Str) -> Bool {
+  text.chars.any(it => is_letter(it))
+    and text.chars.all(it => is_letter(it) or it is ' ' | ',' | '’')
+}
 
 pub fn is_letter(letter: Char) -> Bool {
   letter is '\'' | '-'

@@ -4,7 +4,7 @@ import ./orders { Grammar }
 pub type Verdict =
   | accepted(Text)
   | irregular(Text?)  // She may give a form of her own, which says nothing about the order.
-  | set_aside(Text)  // She accepted this form, but the sound changes have been edited since.
+  | set_aside(Text)   // She accepted this form, but the sound changes have been edited since.
 
 pub data Answer { key word: Text, verdict: Verdict }
 

@@ -3,22 +3,45 @@ import calls
 import server/backend { Tx, User }
 import server/private_rows { Private }
 import ./access
+import ./account
 import ./state { Description, Language, LanguageName, State }
 
 const max_languages = 30
 
 pub data Details { name: LanguageName, description: Description }
-pub data Summary { key id: Text, details: Details }
+
+pub data Summary {
+  key id: Text,
+  details: Details,
+  author: Text,
+  is_author: Bool,
+  change_count: Int,
+  word_count: Int,
+  order_count: Int,
+}
 
 fn details_of(language: Language) -> Details {
   Details { name: language.name, description: language.description }
 }
 
-export query list(user: User, db: State) -> List<Summary> {
-  access.language_ids(db, user).map(id => {
-    Summary { id, details: details_of(access.language(db, user, id)) }
-  })
+fn summarize(db: State, user: User, id: Str) -> Summary {
+  language = access.language(db, user, id)
+  Summary {
+    id,
+    details: details_of(language),
+    author: account.name_of(db, db.author_of(id) else ""),
+    is_author: access.is_author(db, user, id),
+    change_count: language.workshop.phonology.changes.size,
+    word_count: language.workshop.words.size,
+    order_count: language.workshop.remaining().size,
+  }
 }
+
+export query list(user: User, db: State) -> List<Summary> {
+  access.language_ids(db, user).map(id => summarize(db, user, id))
+}
+
+export query summary(user: User, db: State, id: Text) -> Summary { summarize(db, user, id) }
 
 export mutation start(user: User, edit db: State, edit tx: Tx, details: Details) -> Text {
   if db.languages.count_by(it => it.author, user.id) >= max_languages {

@@ -5,6 +5,7 @@ import server/private_rows { Private }
 import server/saved_state
 import server/store
 import ./roles { Role }
+import ./workshop { Workshop }
 
 // A form shows the message that follows each `where`.
 pub type UserName = Text
@@ -15,7 +16,7 @@ pub type LanguageName = Text
 
 pub type Description = Text where it.char_count() <= 300, "Keep the description to 300 characters."
 
-pub data Language { name: LanguageName, description: Description }
+pub data Language { name: LanguageName, description: Description, workshop: Workshop = Workshop {} }
 
 pub data LanguageIndexes { author: store.Index<Text> }
 
@@ -33,6 +34,8 @@ pub type State {
 }
 
 pub State is store.Tables
+
+pub fn State.author_of(self, language_id: Str) -> Text? { @languages.get(language_id)?.owner }
 
 pub const database = saved_state.Database<State>.new()
 
@@ -68,5 +71,28 @@ pub State is saved_state.Stored {
       and languages.all_new_values(before.languages, row => row.owner, id => id == tx.user_id)
     kept_only_author = tx.keeps_rule("only its author can change a language", only_author)
     proved require kept_only_author
+
+    // An outdated screen is known by its revision, so every edit has to raise that.
+    is_revised = languages.all_changes(before.languages, (_, old_row, new_row) => {
+      (some(was), some(now)) = (old_row, new_row) else return true
+      reader = private_rows.read_as(was.owner)
+      earlier = was.read(reader) else return false
+      later = now.read(reader) else return false
+      later.workshop.revision > earlier.workshop.revision
+        or (later.workshop.revision == earlier.workshop.revision
+          and later.workshop.phonology == earlier.workshop.phonology)
+    })
+
+    tx.guard_rule("an edit of the sound changes gets a new revision", is_revised)
+  }
+
+  fn invariants(before: State, after: State, edit checks: saved_state.Checks) {
+    has_order = after.languages.all_changes(before.languages, (_, _, row) => {
+      stored = row else return true
+      language = stored.read(private_rows.read_as(stored.owner)) else return false
+      not language.workshop.remaining().is_empty()
+    })
+
+    checks.guard_rule("some order gives every accepted word", has_order)
   }
 }

@@ -1,5 +1,6 @@
 // These tests break each rule in `State.rules` on purpose. The mutations never do, so nothing else
 // would notice if a rule were weakened or removed.
+import ../share/verdicts { Answer }
 
 // Returns whether the rules let `user_id` make this edit, starting from a State in which Ann has
 // one language.
@@ -26,6 +27,23 @@ test "only its author can change a language" {
 
   edited = language_by(each("ann", "bo"), "Renamed")
   expect not is_allowed("bo", current => current.languages.put("1", edited))
+}
+
+test "an edit of the sound changes gets a new revision" {
+  var workshop = Workshop {}
+  workshop.phonology.classes = []
+  expect not may_save(workshop) and may_save(Workshop { ..workshop, revision: 1 })
+  expect not may_save(Workshop { revision: -1 })
+}
+
+test "some order gives every accepted word" {
+  expect may_save(Workshop { answers: [Answer { word: "ken", verdict: :accepted("ken") }] })
+  expect not may_save(Workshop { answers: [Answer { word: "ken", verdict: :accepted("chin") }] })
+}
+
+fn may_save(workshop: Workshop) -> Bool {
+  language = Private("ann", Language { name: "Keshi", description: "", workshop })
+  is_allowed("ann", current => current.languages.put("1", language))
 }
 
 fn language_by(author: Str, name: LanguageName = "Keshi") -> Private<Language> {
