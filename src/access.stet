@@ -4,6 +4,7 @@ import calls
 import server/backend { User }
 import server/private_rows { Private }
 import ./state { Language, State }
+import ./workshop { Workshop }
 
 const no_such_language = "That language has been deleted, or isn't shared with you."
 
@@ -22,25 +23,21 @@ pub fn language(db: State, user: User, id: Str) -> Language {
   stored.read(private_rows.read_as(user.id)) else fail calls.not_found(no_such_language)
 }
 
-// Every change to a language goes through here.
-pub fn edit_language(
-  edit db: State,
-  user: User,
-  id: Str,
-  change: fn(edit Language) fails calls.CallError,
-) {
-  claim if succeeds { (old db).languages.row(id)?.owner == user.id }
-
-  var edited = own_language(db, user, id)
-  change(edit edited)
-  db.languages.put(id, Private(user.id, edited))
-}
-
 pub fn own_language(db: State, user: User, id: Str) -> Language {
+  claim succeeds == (db.languages.row(id)?.owner == user.id)
+
   found = language(db, user, id)
   if not is_author(db, user, id) {
     fail calls.forbidden("Only the author of {found.name} can do that.")
   }
 
   found
+}
+
+// Makes a change to a language's workshop, if the user is its author.
+pub fn edit_workshop<T>(edit db: State, user: User, id: Str, change: fn(edit Workshop) -> T fails calls.CallError) -> T {
+  var edited = own_language(db, user, id)
+  outcome = change(edit edited.workshop)
+  db.languages.put(id, Private(user.id, edited))
+  outcome
 }

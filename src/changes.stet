@@ -1,0 +1,89 @@
+// Editing a language's sound changes and its classes of sounds.
+import calls { Edit, Seen }
+import unicode
+import server/backend { User }
+import ../share/notation { mistake_in }
+import ../share/orders { Changes, Classes, Phonology }
+import ../share/sounds { SoundChange }
+import ./access
+import ./state { State }
+import ./workshop { Workshop }
+
+export mutation add(user: User, edit db: State, id: Text, change: SoundChange) {
+  access.edit_workshop(edit db, user, id, workshop => {
+    check_change(change, workshop.phonology, replacing: none)
+    set_changes(edit workshop, workshop.phonology.changes + [change])
+  })
+}
+
+// `name` is the one that the change has now, which the edit may replace.
+export mutation update(
+  user: User,
+  edit db: State,
+  id: Text,
+  name: Text,
+  edited: Edit<SoundChange>,
+) -> SoundChange {
+  access.edit_workshop(edit db, user, id, workshop => {
+    var changes: List<SoundChange> = workshop.phonology.changes
+    at = position_of(name, changes)
+    change = edited.over(changes[at])
+    check_change(change, workshop.phonology, replacing: name)
+    changes[at] = change
+    set_changes(edit workshop, changes)
+    change
+  })
+}
+
+export mutation remove(user: User, edit db: State, id: Text, seen: Seen<SoundChange>) {
+  access.edit_workshop(edit db, user, id, workshop => {
+    var changes: List<SoundChange> = workshop.phonology.changes
+    seen.check_unchanged(changes.remove(position_of(seen.value.name, changes)))
+    set_changes(edit workshop, changes)
+  })
+}
+
+export mutation set_classes(
+  user: User,
+  edit db: State,
+  id: Text,
+  edited: Edit<Classes>,
+) -> Classes {
+  access.edit_workshop(edit db, user, id, workshop => {
+    classes = edited.over(workshop.phonology.classes)
+    if Set.of(classes.map(it => it.name)).size < classes.size {
+      fail calls.invalid("Two classes have the same letter.")
+    }
+
+    for change in workshop.phonology.changes {
+      if mistake_in(change, classes) is some(mistake) {
+        fail calls.invalid("That would break “{change.name}”. {mistake.message}")
+      }
+    }
+
+    workshop.set_phonology(Phonology { ..workshop.phonology, classes })
+    classes
+  })
+}
+
+fn position_of(name: Str, changes: [SoundChange]) -> Int {
+  changes.find_where(it => it.name == name)
+    else fail calls.invalid("That sound change has been renamed or removed.")
+}
+
+fn check_change(change: SoundChange, phonology: Phonology, replacing: Text? = none) {
+  if mistake_in(change, phonology.classes) is some(mistake) {
+    fail calls.invalid(mistake.message, field: mistake.field)
+  }
+
+  others = phonology.changes.filter(it => replacing != it.name)
+  if others.any(it => unicode.name_key(it.name) == unicode.name_key(change.name)) {
+    fail calls.invalid("Another sound change has that name.", field: "name")
+  }
+}
+
+fn set_changes(edit workshop: Workshop, take wanted: List<SoundChange>) {
+  changes = Changes.of(wanted)
+    else fail calls.invalid("A language has at most five sound changes. Remove one first.")
+  workshop.set_phonology(Phonology { ..workshop.phonology, changes })
+}

@@ -1,0 +1,72 @@
+import tasks
+import server/scenarios { TestClient }
+import ../share/orders { three_changes }
+import ../share/rules { written }
+import ../share/sounds { SoundClass, usual_classes }
+import ./account { joined }
+import ./languages { started_by }
+import ./main { play }
+import ./progress
+
+with scenarios
+
+// Starts a language that has `three_changes`, and returns its id.
+pub fn with_changes(author: TestClient) -> Text {
+  id = started_by(author)
+  for i, name in ["Softening", "Raising", "Apocope"] {
+    author.send(Server.changes.add(id, SoundChange { ..written(three_changes[i]), name }))
+  }
+
+  id
+}
+
+test "of four changes that race for the last two places, two are saved" {
+  play(() => {
+    simulate(only: [], () => {
+      ann = joined("ann")
+      id = with_changes(ann)
+      changes = ["p > f", "t > s", "a > o", "u > o"].map(it => written(it))
+      replies = tasks.map_index(4, i => ann.post_call(Server.changes.add(id, changes[i])))
+      expect replies.count(it => it.contains("at most five sound changes")) == 2
+      expect ann.send(Server.progress.of(id)).orders.size == 120
+    })
+  })
+}
+
+test "the server refuses a change that makes no sense, or whose name is taken" {
+  play(() => {
+    ann = joined("ann")
+    id = with_changes(ann)
+    expect ann.send(Server.changes.add(id, written("F > i"))) fails e and e.field == "target"
+    twin = SoundChange { ..written("p > f"), name: "RAISING" }
+    expect ann.send(Server.changes.add(id, twin)) fails e and e.field == "name"
+  })
+}
+
+test "a change isn't edited or removed from a screen that's behind" {
+  play(() => {
+    ann = joined("ann")
+    id = with_changes(ann)
+    seen = ann.send(Server.progress.of(id)).phonology.changes[1]
+    editing =
+      Server.changes.update(id, "Raising", Edit.of(seen, SoundChange { ..seen, target: "a" }))
+    _ = ann.send(editing)
+    late = Edit.of(seen, SoundChange { ..seen, target: "o" })
+    expect ann.send(Server.changes.update(id, "Raising", late)) fails e
+      and e.code == "changed_elsewhere"
+    expect ann.send(Server.changes.remove(id, Seen.of(seen))) fails e
+      and e.code == "changed_elsewhere"
+  })
+}
+
+test "a class can't be listed twice, or removed while a change uses it" {
+  play(() => {
+    ann = joined("ann")
+    id = with_changes(ann)
+    expect ann.send(Server.changes.set_classes(id, Edit.of(usual_classes, []))) fails e
+      and e.message.starts_with("That would break “Apocope”. There's no class V.")
+    doubled = usual_classes + [SoundClass { name: "V", members: "y" }]
+    expect ann.send(Server.changes.set_classes(id, Edit.of(usual_classes, doubled))) fails e
+      and e.message == "Two classes have the same letter."
+  })
+}
