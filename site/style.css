@@ -20,6 +20,42 @@
   list-style: none;
 }
 
+.with-aside { display: grid; grid-template-columns: minmax(0, 1fr); gap: 1.5rem; align-items: start }
+
+@media (min-width: 60rem) {
+  .with-aside { grid-template-columns: minmax(0, 1fr) 24rem }
+}
+
+dialog.roomy { width: 38rem; max-width: calc(100vw - 2rem) }
+h2 small { font: 400 0.9rem var(--font-sans) }
+
+/* Words and formulas */
+.word, .formula { font-family: var(--font-heading); overflow-wrap: anywhere }
+.word { font-size: 1.15em }
+.formula { font-size: 1.45rem }
+.examples { display: flex; flex-wrap: wrap; gap: 0 1.25rem; align-items: baseline }
+.preview { display: grid; gap: 0.35rem; padding: 1rem; border-radius: var(--radius); background: var(--muted) }
+
+/* Each of the five sound changes has a color. */
+.change-0 { --change: light-dark(#1d5fa8, #86b9f5) }
+.change-1 { --change: light-dark(#8f5400, #efb45c) }
+.change-2 { --change: light-dark(#1b6e4b, #6fd0a2) }
+.change-3 { --change: light-dark(#7a3fa8, #cba2f0) }
+.change-4 { --change: light-dark(#ad2c63, #f598bf) }
+
+.change-chip {
+  display: inline-block;
+  padding: 0.1rem 0.6rem;
+  border-radius: 1rem;
+  background: color-mix(in srgb, var(--change) 13%, var(--card));
+  color: var(--change);
+  font-size: 0.87rem;
+  font-weight: 600;
+  white-space: nowrap;
+}
+
+.order-chips { display: inline-flex; flex-wrap: wrap; gap: 0.3rem; align-items: center }
+
 /* Signing in */
 .sign-in { width: 100%; max-width: 24rem; margin-inline: auto }
 .signed-out { visibility: hidden }

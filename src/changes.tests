@@ -1,4 +1,5 @@
 import tasks
+import test_tabs { css }
 import server/scenarios { TestClient }
 import ../share/orders { three_changes }
 import ../share/rules { written }
@@ -68,5 +69,41 @@ test "a class can't be listed twice, or removed while a change uses it" {
     doubled = usual_classes + [SoundClass { name: "V", members: "y" }]
     expect ann.send(Server.changes.set_classes(id, Edit.of(usual_classes, doubled))) fails e
       and e.message == "Two classes have the same letter."
+  })
+}
+
+// ## Through the page
+
+test "the author writes a change, and sees what it means before saving" with test_tabs {
+  play(() => {
+    ann = joined("ann")
+    tab = ann.open_tab("/languages/{started_by(ann)}/changes")
+    tab.click("Add a sound change")
+    tab.type("Name", "Softening")
+    tab.type("Sound", "k")
+    tab.type("Becomes", "ch")
+    tab.type("Before", "F")
+    tab.click("Save")
+    expect tab.screen().contains("There's no class F.") and tab.value("Becomes") == "ch"
+    tab.type("Before", "i")
+    expect tab.texts(css(".preview p")) == ["k → ch / _i", "k becomes ch before i"]
+    tab.click("Save")
+
+    tab.click("Edit the classes")
+    tab.click("Add a class")
+    tab.type("Letter of class 3", "F")
+    tab.type("Sounds in class 3", "e i")
+    tab.click("Save")
+    expect tab.texts(css(".classes dt")) == ["V", "C", "F"]
+
+    tab.click("Edit Softening")
+    tab.type("Name", "Fronting")
+    tab.type("Before", "F")
+    tab.click("Save")
+    expect tab.texts(css(".formula")) == ["k → ch / _F"]
+
+    tab.click("Remove Fronting")
+    tab.click("Remove")
+    expect tab.is_visible("0 of 5")
   })
 }

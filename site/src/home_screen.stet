@@ -2,7 +2,7 @@
 import icons { Icon }
 import widgets/dialog
 import ../../src/languages { Summary }
-import ./layout { Field, Shell }
+import ./layout { DialogButtons, Field, Shell }
 
 view HomeScreen() at "/" in Shell {
   live summaries = await Server.languages.list()
@@ -41,10 +41,7 @@ view NewLanguageDialog(on.close) {
       <h2>"Start a language"</h2>
       <Field label="Name" name="name" required autofocus autocomplete="off"/>
       <Field label="Description (optional)" name="description" autocomplete="off"/>
-      <footer>
-        <button type="button" on.click={on.close()}>"Cancel"</button>
-        <button class="primary">"Start"</button>
-      </footer>
+      <DialogButtons label="Start" on.cancel={on.close()}/>
     </form>
   </dialog.Dialog>
 }

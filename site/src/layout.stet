@@ -56,3 +56,10 @@ pub view FormShell(children: view()) in Shell { <main class="flow narrow">childr
 // An input and its label. If what's typed is refused, Stet puts the reason after the label, inside
 // the div.
 pub view Field(label: Str, ...input) {<div><label>{label} <input .../></label></div>}
+
+pub view DialogButtons(label: Str, on.cancel) {
+  <footer>
+    <button type="button" on.click={on.cancel()}>"Cancel"</button>
+    <button class="primary">{label}</button>
+  </footer>
+}

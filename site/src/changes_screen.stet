@@ -1,0 +1,89 @@
+// A language's sound changes and its classes of sounds.
+import calls
+import icons { Icon }
+import widgets/dialog
+import ../../share/notation { formula, in_words }
+import ../../share/orders { Phonology }
+import ../../share/sounds { SoundChange, max_changes }
+import ../../src/changes
+import ../../src/progress { Progress }
+import ./change_forms { ChangeEditor, ClassesEditor, NewChangeForm }
+import ./change_preview { Examples, set_aside_warning }
+import ./language_layout { LanguageLayout }
+import ./parts { ChangeChip }
+
+view ChangesScreen(id: Text) at "/languages/{id}/changes" in LanguageLayout {
+  live language = await Server.progress.of(id)
+  live count = @language.phonology.changes.size
+  var is_adding = false
+
+  <title>"Sound changes"</title>
+  <div class="with-aside">
+    <div class="stack">
+      <div class="row">
+        <h2>"Sound changes " <small class="muted">"{@count} of {max_changes}"</small></h2>
+        if @language.is_author and @count < max_changes {
+          <button class="primary end" on.click={@is_adding = true}>
+            <Icon name={icons.plus}/>
+            "Add a sound change"
+          </button>
+        }
+      </div>
+      if @count == 0 {
+        <p class="empty">"There are none yet. They can be entered in any order, since finding the order is the workshop's job."</p>
+      }
+      for position, change in @language.phonology.changes key change.name {
+        <ChangeCard language={@language} change={change} position={position}/>
+      }
+    </div>
+    <ClassesCard language={@language}/>
+  </div>
+  if @is_adding { <NewChangeForm language={@language} on.close={@is_adding = false}/> }
+}
+
+view ChangeCard(language: Progress, change: SoundChange, position: Int) {
+  live decision = calls.deciding_on(change)
+  live others = language.phonology.changes.filter(it => it.name != change.name)
+  var is_editing = false
+
+  fn remove() {
+    warning = set_aside_warning(language, Phonology { ..language.phonology, changes: @others })
+    if await dialog.confirm("Remove {change.name}?", detail: warning else "", accept: "Remove", is_destructive: true) {
+      await Server.changes.remove(language.id, @decision.seen)
+    }
+  }
+
+  <article class="card change-card change-{position}">
+    <div class="row">
+      <ChangeChip changes={language.phonology.changes} position={position}/>
+      if language.is_author {
+        <button class="ghost small end" aria-label="Edit {change.name}" on.click={@is_editing = true}>"Edit"</button>
+        <button class="ghost small" aria-label="Remove {change.name}" on.click={await remove()}>"Remove"</button>
+      }
+    </div>
+    <p><span class="formula">{formula(change)}</span> <span class="muted reading">{in_words(change)}</span></p>
+    <Examples language={language} change={change}/>
+  </article>
+  if @is_editing { <ChangeEditor language={language} change={change} on.close={@is_editing = false}/> }
+}
+
+view ClassesCard(language: Progress) {
+  var is_editing = false
+
+  <aside class="card stack">
+    <div class="row">
+      <h2>"Classes of sounds"</h2>
+      if language.is_author {
+        <button class="ghost small end" aria-label="Edit the classes" on.click={@is_editing = true}>"Edit"</button>
+      }
+    </div>
+    <dl class="classes">
+      for class in language.phonology.classes key class.name {
+        <dt>{class.name}</dt>
+        <dd class="word">{class.members}</dd>
+      }
+    </dl>
+    <p class="muted">"In a sound change, a capital stands for any sound in its class. Several letters, such as ch, count as one sound if a class lists them."</p>
+  </aside>
+  if @is_editing { <ClassesEditor language={language} on.close={@is_editing = false}/> }
+}

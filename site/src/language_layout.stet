@@ -1,0 +1,25 @@
+// The heading and the links that go around each of a language's screens.
+import router
+import ../../src/languages
+import ./layout { Shell }
+
+pub view LanguageLayout(id: Text, children: view()) at "/languages/{id}" in Shell {
+  live summary = await Server.languages.summary(id)
+
+  <main class="flow language">
+    <div class="language-heading">
+      <hgroup>
+        <h1>{@summary.details.name} <small>" by {@summary.author}"</small></h1>
+        if not @summary.details.description.is_blank() { <p>{@summary.details.description}</p> }
+      </hgroup>
+      <nav aria-label="This language">
+        <a href="/languages/{id}/changes" aria-current={current("changes")}>"Sound changes"</a>
+      </nav>
+    </div>
+    children()
+  </main>
+}
+
+fn current(section: Str) -> Literal? {
+  if (router.segments().get(2) else "") == section { "page" } else { none }
+}

@@ -1,0 +1,23 @@
+// Small pieces that many screens draw.
+import ../../share/orders { Order }
+import ../../share/sounds { SoundChange }
+
+// A change has the same color wherever it's shown.
+pub view ChangeChip(changes: [SoundChange], position: Int) {
+  change = changes.get(position) else return
+  <span class="change-chip change-{position}">{change.name}</span>
+}
+
+pub view OrderChips(changes: [SoundChange], order: Order) {
+  <span class="order-chips">
+    for i, position in order key position {
+      if i > 0 { <span class="muted">" › "</span> }
+      <ChangeChip changes={changes} position={position}/>
+    }
+  </span>
+}
+
+// Sound changes can wear a word away altogether.
+pub fn shown_form(form: Str) -> Text { if form.is_empty() { "∅" } else { form } }
+
+pub fn count_orders(count: Int) -> Text { count.with_noun("order", "orders") }
