@@ -35,7 +35,12 @@ pub fn own_language(db: State, user: User, id: Str) -> Language {
 }
 
 // Makes a change to a language's workshop, if the user is its author.
-pub fn edit_workshop<T>(edit db: State, user: User, id: Str, change: fn(edit Workshop) -> T fails calls.CallError) -> T {
+pub fn edit_workshop<T>(
+  edit db: State,
+  user: User,
+  id: Str,
+  change: fn(edit Workshop) -> T fails calls.CallError,
+) -> T {
   var edited = own_language(db, user, id)
   outcome = change(edit edited.workshop)
   db.languages.put(id, Private(user.id, edited))

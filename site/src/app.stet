@@ -9,6 +9,7 @@ import ./layout { Layout }
 import ./people_screen
 import ./reset_screens
 import ./sign_in { SignInForm }
+import ./words_screen
 
 // The page's settings, which an ordinary app leaves as they are.
 const config = site.Config {}

@@ -13,10 +13,14 @@ pub view NewChangeForm(language: Progress, on.close) {
   var draft = Draft<SoundChange>.blank()
 
   <dialog.Dialog class="roomy" aria-label="New sound change" on.close={on.close()}>
-    <form edits={edit @draft} key={language.id} on.submit={
-      await Server.changes.add(language.id, form)
-      await on.close()
-    }>
+    <form
+      edits={edit @draft}
+      key={language.id}
+      on.submit={
+        await Server.changes.add(language.id, form)
+        await on.close()
+      }
+    >
       <h2>"New sound change"</h2>
       <ChangeFields language={language} draft={edit @draft} replacing={none}/>
       <DialogButtons label="Save" on.cancel={on.close()}/>
@@ -28,10 +32,14 @@ pub view ChangeEditor(language: Progress, change: SoundChange, on.close) {
   var draft = Draft.of(change)
 
   <dialog.Dialog class="roomy" aria-label="Edit a sound change" on.close={on.close()}>
-    <form edits={edit @draft} key={change.name} on.submit={
-      await Server.changes.update(language.id, change.name, form)
-      await on.close()
-    }>
+    <form
+      edits={edit @draft}
+      key={change.name}
+      on.submit={
+        await Server.changes.update(language.id, change.name, form)
+        await on.close()
+      }
+    >
       <h2>"Edit a sound change"</h2>
       <ChangeFields language={language} draft={edit @draft} replacing={change.name}/>
       <DialogButtons label="Save" on.cancel={on.close()}/>
@@ -49,15 +57,35 @@ view ChangeFields(language: Progress, edit draft: Draft<SoundChange>, replacing:
     followed_by: @draft.followed_by.value() else "",
   }
 
-  <Field label="Name" value={edit @draft.name} placeholder="Palatalization" required autofocus autocomplete="off"/>
+  <Field
+    label="Name"
+    value={edit @draft.name}
+    placeholder="Palatalization"
+    required
+    autofocus
+    autocomplete="off"
+  />
   <div class="sound-fields" autocapitalize="off" spellcheck="false">
     <Field label="Sound" value={edit @draft.target} autocomplete="off"/>
-    <Field label="Becomes" value={edit @draft.replacement} placeholder="nothing" autocomplete="off"/>
+    <Field
+      label="Becomes"
+      value={edit @draft.replacement}
+      placeholder="nothing"
+      autocomplete="off"
+    />
     <Field label="After" value={edit @draft.preceded_by} placeholder="anything" autocomplete="off"/>
-    <Field label="Before" value={edit @draft.followed_by} placeholder="anything" autocomplete="off"/>
+    <Field
+      label="Before"
+      value={edit @draft.followed_by}
+      placeholder="anything"
+      autocomplete="off"
+    />
   </div>
   <small class="muted">
-    "Put spaces between several sounds, as in " <code>"p t k"</code> " becoming " <code>"b d g"</code>
+    "Put spaces between several sounds, as in "
+    <code>"p t k"</code>
+    " becoming "
+    <code>"b d g"</code>
     ". A capital such as " <code>"V"</code> " is a class, and " <code>"#"</code>
     " is the edge of the word. Leave Becomes blank to lose a sound, or Sound blank to insert one."
   </small>
@@ -68,16 +96,29 @@ pub view ClassesEditor(language: Progress, on.close) {
   var draft = Draft.of(language.phonology.classes)
 
   <dialog.Dialog class="roomy" aria-label="Classes of sounds" on.close={on.close()}>
-    <form edits={edit @draft} key={language.id} on.submit={
-      await Server.changes.set_classes(language.id, form)
-      await on.close()
-    }>
+    <form
+      edits={edit @draft}
+      key={language.id}
+      on.submit={
+        await Server.changes.set_classes(language.id, form)
+        await on.close()
+      }
+    >
       <h2>"Classes of sounds"</h2>
       for i, _ in @draft key i {
         <div class="class-row" autocapitalize="off" spellcheck="false">
-          <div><input aria-label="Letter of class {i + 1}" value={edit @draft[i].name} required/></div>
-          <div><input aria-label="Sounds in class {i + 1}" value={edit @draft[i].members} required/></div>
-          <button type="button" class="ghost icon" aria-label="Remove class {i + 1}" on.click={_ = @draft.remove(i)}>
+          <div>
+            <input aria-label="Letter of class {i + 1}" value={edit @draft[i].name} required/>
+          </div>
+          <div>
+            <input aria-label="Sounds in class {i + 1}" value={edit @draft[i].members} required/>
+          </div>
+          <button
+            type="button"
+            class="ghost icon"
+            aria-label="Remove class {i + 1}"
+            on.click={_ = @draft.remove(i)}
+          >
             <Icon name={icons.x}/>
           </button>
         </div>
@@ -86,7 +127,10 @@ pub view ClassesEditor(language: Progress, on.close) {
         <div><button type="button" on.click={_ = @draft.add()}>"Add a class"</button></div>
       }
       if @draft.value() is some(classes) {
-        <SetAsideWarning language={language} phonology={Phonology { ..language.phonology, classes }}/>
+        <SetAsideWarning
+          language={language}
+          phonology={Phonology { ..language.phonology, classes }}
+        />
       }
       <DialogButtons label="Save" on.cancel={on.close()}/>
     </form>

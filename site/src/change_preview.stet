@@ -20,7 +20,10 @@ pub view ChangePreview(language: Progress, change: SoundChange, replacing: Text?
       <p>{in_words(change)}</p>
       <Examples language={language} change={change}/>
       if Changes.of(@others + [change]) is some(changes) {
-        <SetAsideWarning language={language} phonology={Phonology { ..language.phonology, changes }}/>
+        <SetAsideWarning
+          language={language}
+          phonology={Phonology { ..language.phonology, changes }}
+        />
       }
     }
   </div>
@@ -37,12 +40,16 @@ pub view Examples(language: Progress, change: SoundChange) {
       <span class="word">"*{entry.word} → {shown_form(@grammar.evolve(entry.word, [0]))}"</span>
     }
     if @altered.size > 3 { <span class="muted">"and {@altered.size - 3} more"</span> }
-    if @altered.is_empty() { <span class="muted">"By itself, it alters none of the words."</span> }
+    if @altered.is_empty() {
+      <span class="muted">"By itself, it alters none of the words."</span>
+    }
   </p>
 }
 
 pub view SetAsideWarning(language: Progress, phonology: Phonology) {
-  if set_aside_warning(language, phonology) is some(warning) { <p class="alert warning">{warning}</p> }
+  if set_aside_warning(language, phonology) is some(warning) {
+    <p class="alert warning">{warning}</p>
+  }
 }
 
 pub fn set_aside_warning(language: Progress, phonology: Phonology) -> Text? {

@@ -30,41 +30,65 @@ view ChangesScreen(id: Text) at "/languages/{id}/changes" in LanguageLayout {
         }
       </div>
       if @count == 0 {
-        <p class="empty">"There are none yet. They can be entered in any order, since finding the order is the workshop's job."</p>
+        <p class="empty">
+          "There are none yet. They can be entered in any order, since finding the order is the workshop's job."
+        </p>
       }
-      for position, change in @language.phonology.changes key change.name {
-        <ChangeCard language={@language} change={change} position={position}/>
+      for change in @language.phonology.changes key change.name {
+        <ChangeCard language={@language} change={change}/>
       }
     </div>
     <ClassesCard language={@language}/>
   </div>
-  if @is_adding { <NewChangeForm language={@language} on.close={@is_adding = false}/> }
+  if @is_adding {
+    <NewChangeForm language={@language} on.close={@is_adding = false}/>
+  }
 }
 
-view ChangeCard(language: Progress, change: SoundChange, position: Int) {
+view ChangeCard(language: Progress, change: SoundChange) {
+  live position = language.phonology.changes.find(change) else 0
   live decision = calls.deciding_on(change)
   live others = language.phonology.changes.filter(it => it.name != change.name)
   var is_editing = false
 
   fn remove() {
     warning = set_aside_warning(language, Phonology { ..language.phonology, changes: @others })
-    if await dialog.confirm("Remove {change.name}?", detail: warning else "", accept: "Remove", is_destructive: true) {
+    if await dialog.confirm(
+      "Remove {change.name}?",
+      detail: warning else "",
+      accept: "Remove",
+      is_destructive: true,
+    ) {
       await Server.changes.remove(language.id, @decision.seen)
     }
   }
 
-  <article class="card change-card change-{position}">
+  <article class="card change-card change-{@position}">
     <div class="row">
-      <ChangeChip changes={language.phonology.changes} position={position}/>
+      <ChangeChip changes={language.phonology.changes} position={@position}/>
       if language.is_author {
-        <button class="ghost small end" aria-label="Edit {change.name}" on.click={@is_editing = true}>"Edit"</button>
-        <button class="ghost small" aria-label="Remove {change.name}" on.click={await remove()}>"Remove"</button>
+        <button
+          class="ghost small end"
+          aria-label="Edit {change.name}"
+          on.click={@is_editing = true}
+        >
+          "Edit"
+        </button>
+        <button class="ghost small" aria-label="Remove {change.name}" on.click={await remove()}>
+          "Remove"
+        </button>
       }
     </div>
-    <p><span class="formula">{formula(change)}</span> <span class="muted reading">{in_words(change)}</span></p>
+    <p>
+      <span class="formula">{formula(change)}</span> <span class="muted reading">
+        {in_words(change)}
+      </span>
+    </p>
     <Examples language={language} change={change}/>
   </article>
-  if @is_editing { <ChangeEditor language={language} change={change} on.close={@is_editing = false}/> }
+  if @is_editing {
+    <ChangeEditor language={language} change={change} on.close={@is_editing = false}/>
+  }
 }
 
 view ClassesCard(language: Progress) {
@@ -74,7 +98,9 @@ view ClassesCard(language: Progress) {
     <div class="row">
       <h2>"Classes of sounds"</h2>
       if language.is_author {
-        <button class="ghost small end" aria-label="Edit the classes" on.click={@is_editing = true}>"Edit"</button>
+        <button class="ghost small end" aria-label="Edit the classes" on.click={@is_editing = true}>
+          "Edit"
+        </button>
       }
     </div>
     <dl class="classes">
@@ -83,7 +109,11 @@ view ClassesCard(language: Progress) {
         <dd class="word">{class.members}</dd>
       }
     </dl>
-    <p class="muted">"In a sound change, a capital stands for any sound in its class. Several letters, such as ch, count as one sound if a class lists them."</p>
+    <p class="muted">
+      "In a sound change, a capital stands for any sound in its class. Several letters, such as ch, count as one sound if a class lists them."
+    </p>
   </aside>
-  if @is_editing { <ClassesEditor language={language} on.close={@is_editing = false}/> }
+  if @is_editing {
+    <ClassesEditor language={language} on.close={@is_editing = false}/>
+  }
 }

@@ -14,6 +14,7 @@ pub view LanguageLayout(id: Text, children: view()) at "/languages/{id}" in Shel
       </hgroup>
       <nav aria-label="This language">
         <a href="/languages/{id}/changes" aria-current={current("changes")}>"Sound changes"</a>
+        <a href="/languages/{id}/words" aria-current={current("words")}>"Words"</a>
       </nav>
     </div>
     children()

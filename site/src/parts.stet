@@ -5,6 +5,7 @@ import ../../share/sounds { SoundChange }
 // A change has the same color wherever it's shown.
 pub view ChangeChip(changes: [SoundChange], position: Int) {
   change = changes.get(position) else return
+
   <span class="change-chip change-{position}">{change.name}</span>
 }
 
@@ -18,6 +19,8 @@ pub view OrderChips(changes: [SoundChange], order: Order) {
 }
 
 // Sound changes can wear a word away altogether.
-pub fn shown_form(form: Str) -> Text { if form.is_empty() { "∅" } else { form } }
+pub fn shown_form(form: Str) -> Text {
+  if form.is_empty() { "∅" } else { form }
+}
 
 pub fn count_orders(count: Int) -> Text { count.with_noun("order", "orders") }

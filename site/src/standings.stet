@@ -1,0 +1,32 @@
+// Where each word stands.
+import ../../src/progress { Entry }
+import ./parts { shown_form }
+
+pub table Standing | label: Str  | tone: Literal {
+  open             | "Open"      | "primary"
+  predicted        | "Predicted" | ""
+  accepted         | "Accepted"  | "success"
+  irregular        | "Irregular" | "hue-4"
+  set_aside        | "Set aside" | "warning"
+}
+
+pub fn standing_of(entry: Entry) -> Standing {
+  match entry.verdict {
+    some(:accepted(_)) => :accepted
+    some(:irregular(_)) => :irregular
+    some(:set_aside(_)) => :set_aside
+    none => if entry.forms.size > 1 { :open } else { :predicted }
+  }
+}
+
+// The form that the author gave, or else those that the remaining orders give.
+pub fn modern_forms(entry: Entry) -> List<Text> {
+  match entry.verdict {
+    some(:accepted(form)) | some(:irregular(some(form))) => [shown_form(form)]
+    else => entry.forms.map(form => shown_form(form))
+  }
+}
+
+pub view StandingBadge(standing: Standing) {
+  <span class="badge {standing.tone}">{standing.label}</span>
+}

@@ -1,0 +1,94 @@
+// Every old word, and what has become of it.
+import fields
+import icons { Icon }
+import extra/data_table { DataTable }
+import widgets/dialog
+import ../../src/progress { Entry }
+import ../../src/words
+import ./language_layout { LanguageLayout }
+import ./layout { DialogButtons }
+import ./standings { Standing, StandingBadge, modern_forms, standing_of }
+
+pub data WordRow { word: Text, meaning: Text, modern: Text, standing: Standing }
+
+pub WordRow is fields.Fields
+
+fn WordRow.new(entry: Entry) -> WordRow {
+  WordRow {
+    word: entry.word,
+    meaning: entry.meaning,
+    modern: modern_forms(entry).join(", "),
+    standing: standing_of(entry),
+  }
+}
+
+view WordsScreen(id: Text) at "/languages/{id}/words" in LanguageLayout {
+  live language = await Server.progress.of(id)
+  live rows = @language.entries.map(entry => WordRow(entry))
+  live columns = [
+    data_table.column("word", "Old word"),
+    data_table.column("meaning", "Meaning", cell_class: "wrap"),
+    data_table.column("modern", "Modern form", cell_class: "wrap"),
+    data_table.column(
+      "standing",
+      "Standing",
+      options: Standing.all.map(it => data_table.FilterOption { value: it.name, label: it.label }),
+    ),
+  ]
+  live table = data_table.table(@rows, row => row.word, @columns)
+  var is_adding = false
+
+  <title>"Words"</title>
+  <DataTable table={@table} label="Words" empty="There are no old words yet.">
+    view cell(row, field) {
+      match field {
+        "word" => <span class="word">"*{row.word}"</span>
+        "modern" => <span class="word" class.muted={row.standing is :open | :set_aside}>
+          {row.modern}
+        </span>
+        "standing" => <StandingBadge standing={row.standing}/>
+        else => "{row.meaning}"
+      }
+    }
+    view buttons() {
+      if @language.is_author {
+        <button class="primary" on.click={@is_adding = true}>
+          <Icon name={icons.plus}/>"Add words"
+        </button>
+      }
+    }
+  </DataTable>
+  if @is_adding { <NewWordsForm id={id} on.close={@is_adding = false}/> }
+}
+
+view NewWordsForm(id: Text, on.close) {
+  <dialog.Dialog aria-label="Add old words" on.close={on.close()}>
+    <form
+      on.submit={
+        await Server.words.add(id, form)
+        await on.close()
+      }
+    >
+      <h2>"Add old words"</h2>
+      <p class="muted">
+        "Put each on its own line, followed by its meaning if you like. You can paste two columns from a spreadsheet."
+      </p>
+      <div>
+        <label>
+          "Old words"
+          <textarea
+            name="lines"
+            class="word"
+            style.min-height="10rem"
+            placeholder="kita stone\nmeru to wander"
+            required
+            autofocus
+            autocapitalize="off"
+            spellcheck="false"
+          ></textarea>
+        </label>
+      </div>
+      <DialogButtons label="Add" on.cancel={on.close()}/>
+    </form>
+  </dialog.Dialog>
+}

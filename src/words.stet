@@ -1,0 +1,38 @@
+// Adding old words to a language, and removing them.
+import calls
+import unicode
+import server/backend { User }
+import ../share/sounds { read_spelling }
+import ./access
+import ./state { State }
+import ./workshop { Meaning, Word }
+
+pub type WordList = Text
+  where not it.is_blank() and it.char_count() <= 20_000, "Enter up to 200 words, one on each line."
+
+// If any line is refused, none is saved, so the author can mend it and send them all again.
+export mutation add(user: User, edit db: State, id: Text, lines: WordList) {
+  access.edit_workshop(edit db, user, id, workshop => {
+    for index, line in lines.lines() {
+      if line.is_blank() { continue }
+      workshop.add_word(read_line(line)) catch refusal {
+        fail calls.invalid("Line {index + 1}: {refusal.message}", field: "lines")
+      }
+    }
+  })
+}
+
+// Reads "kita stone" or "kita = stone", or two cells that were pasted from a spreadsheet.
+fn read_line(line: Str) -> Word {
+  (spelling, rest) =
+    unicode.split_prefix_where(unicode.trim(line), it => it is not ' ' | '\t' | '=')
+  read_word(spelling, rest.trim().strip_prefix("=") else rest)
+}
+
+pub fn read_word(typed: Str, typed_meaning: Str) -> Word {
+  spelling = read_spelling(typed)
+    else fail calls.invalid("A word is up to 24 letters, with no spaces, digits or commas.")
+  meaning = Meaning.of(Text(unicode.trim(typed_meaning)))
+    else fail calls.invalid("Keep the meaning to 60 characters.")
+  Word { spelling, meaning }
+}
