@@ -30,3 +30,5 @@
 - An author has up to 30 languages, each with up to 200 words and 12 classes. No two of a language's words share a spelling, and no two of its sound changes share a name.
 - If one line of a list of new words is refused, none of them is added.
 - A class can't be removed or resized if that would break a sound change.
+- Editing a class or renaming a change outdates a screen too. Adding a word doesn't.
+- A word has one answer, which has to be taken back before it gets another. An irregular word rules out no order.
