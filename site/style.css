@@ -32,6 +32,8 @@ h2 small { font: 400 0.9rem var(--font-sans) }
 /* Words and formulas */
 .word, .formula { font-family: var(--font-heading); overflow-wrap: anywhere }
 .word { font-size: 1.15em }
+.headword { font-size: clamp(2.2rem, 7vw, 3.4rem); font-weight: 500; line-height: 1.1; overflow-wrap: anywhere }
+.eyebrow { color: var(--primary-text); font-size: 0.8rem; font-weight: 600; letter-spacing: 0.08em; text-transform: uppercase }
 .formula { font-size: 1.45rem }
 .examples { display: flex; flex-wrap: wrap; gap: 0 1.25rem; align-items: baseline }
 .preview { display: grid; gap: 0.35rem; padding: 1rem; border-radius: var(--radius); background: var(--muted) }
@@ -54,6 +56,7 @@ h2 small { font: 400 0.9rem var(--font-sans) }
   white-space: nowrap;
 }
 
+.pairs { display: grid; gap: 0.35rem; align-content: start; padding: 0; list-style: none }
 .order-chips { display: inline-flex; flex-wrap: wrap; gap: 0.3rem; align-items: center }
 
 /* Signing in */

@@ -1,12 +1,13 @@
 import calls { Edit, ExportCall }
 import tasks
-import server/scenarios { TestClient, kill, start }
+import test_tabs { css }
+import server/scenarios { TestClient, becomes_true, kill, start, wait }
 import ../share/sounds { SoundChange, SoundClass, usual_classes }
 import ./account { joined }
 import ./changes
 import ./main { play }
 import ./progress
-import ./words { with_words }
+import ./words { table_rows, with_words }
 
 with scenarios
 
@@ -102,5 +103,99 @@ test "a choice is saved once, through crashes, failed disks and a restart" {
     start([])
     expect ann.send(Server.progress.of(id)).answers
       == [Answer { word: "ken", verdict: :accepted("chin") }]
+  })
+}
+
+// ## Through the page
+
+test "two answers take six orders down to one" with test_tabs {
+  play(() => {
+    ann = joined("ann")
+    tab = ann.open_tab("/languages/{with_words(ann)}")
+    expect tab.texts(css(".headword")) == ["*ken"]
+    expect tab.texts(css(".lineage")) == ["*ken › kin", "*ken › kin › chin"]
+    expect tab.texts(css(".choice .pairs li"))
+      == ["Softening before Raising", "Raising before Softening"]
+
+    tab.click("Choose chin")
+    expect tab.is_visible("It divides the 3 orders best: any form leaves at most 2 orders.")
+    expect tab.texts(css(".choice h3")) == ["mak", "mach"]
+    expect tab.texts(css(".keeps")) == ["Keeps 2 of 3 orders", "Keeps 1 of 3 orders"]
+    expect tab.texts(css(".choice .pairs li"))
+      == ["Apocope before Softening", "Softening before Apocope"]
+
+    tab.click("Choose mach")
+    expect tab.is_visible("Raising came first")
+    expect tab.texts(css(".stage .change-chip")) == ["Raising", "Softening", "Apocope"]
+  })
+}
+
+test "an irregular word is passed over, and the questions can end with orders to spare"
+    with test_tabs {
+  play(() => {
+    ann = joined("ann")
+    tab = ann.open_tab("/languages/{with_words(ann)}")
+    tab.click("Declare it irregular")
+    tab.type("Its modern form (optional)", "kenna")
+    tab.click("Declare")
+    expect tab.texts(css(".keeps")) == ["Keeps 3 of 6 orders", "Keeps 3 of 6 orders"]
+    tab.click("Choose mak")
+    expect tab.is_visible("The 3 orders agree on every regular word")
+    expect tab.texts(css(".open-pairs li")) == ["Softening and Raising", "Raising and Apocope"]
+    tab.click("Words")
+    expect table_rows(tab)[..3] == [
+      "*ken | dog | kenna | Irregular",
+      "*maki | fish | mak | Accepted",
+      "*take | reed | tak | Predicted",
+    ]
+  })
+}
+
+test "a click that an edit overtakes is refused, and the screen says why" with test_tabs {
+  play(() => {
+    ann = joined("ann")
+    id = with_words(ann)
+    tab = ann.open_tab("/languages/{id}")
+    tab.set_network(:late_request(2s))
+    tab.click("Choose kin")
+    soften_to(ann, id, "s")
+    expect becomes_true(10s, () => tab.is_visible(outdated_screen) and tab.is_visible("Choose sin"))
+    expect ann.send(Server.progress.of(id)).answers.is_empty()
+  })
+}
+
+test "a choice counts once, whatever the network does" with test_tabs {
+  play(() => {
+    ann = joined("ann")
+    tab = ann.open_tab("/languages/{with_words(ann)}")
+    tab.set_network(each(:lost_request(1), :lost_reply(1), :repeat(5s)))
+    tab.click("Choose chin")
+    wait(45s)
+    expect tab.texts(css(".headword")) == ["*maki"]
+      and not tab.screen().contains("already answered")
+  })
+}
+
+test "the author is warned before an edit sets an answer aside, and is then asked again"
+    with test_tabs {
+  play(() => {
+    ann = joined("ann")
+    tab = ann.open_tab("/languages/{with_words(ann)}")
+    tab.click("Choose chin")
+    tab.click("Choose mak")
+    tab.click("Sound changes")
+    warning = "This would set aside *ken → chin, which no remaining order would give."
+    tab.click("Remove Raising")
+    expect tab.is_visible(warning)
+    tab.click("Cancel")
+    tab.click("Edit Softening")
+    expect not tab.is_visible(warning)
+    tab.type("Becomes", "s")
+    expect tab.is_visible(warning)
+    tab.click("Save")
+    tab.click("Workshop")
+    expect tab.is_visible("It was chin before the sound changes were edited.")
+    tab.click("Choose sin")
+    expect tab.is_visible("The 2 orders agree on every regular word")
   })
 }

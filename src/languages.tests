@@ -12,6 +12,7 @@ test "someone joins and starts a language, which nobody else sees" with test_tab
     tab.click("New language")
     tab.type("Name", "Keshi")
     tab.click("Start")
+    expect tab.is_visible("So far it has 0 sound changes and 0 words.")
     tab.visit("/")
     expect tab.texts(css(".language-card h2")) == ["Keshi"]
     expect joined("bo").send(Server.languages.list()).is_empty()

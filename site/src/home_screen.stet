@@ -1,5 +1,6 @@
 // The languages that someone writes or helps with.
 import icons { Icon }
+import router
 import widgets/dialog
 import ../../src/languages { Summary }
 import ./layout { DialogButtons, Field, Shell }
@@ -25,7 +26,7 @@ view HomeScreen() at "/" in Shell {
 
 view LanguageCard(summary: Summary) {
   <li class="card stack language-card">
-    <h2>{summary.details.name}</h2>
+    <h2><a href="/languages/{summary.id}">{summary.details.name}</a></h2>
     <p class="muted">{summary.details.description}</p>
   </li>
 }
@@ -34,8 +35,8 @@ view NewLanguageDialog(on.close) {
   <dialog.Dialog aria-label="Start a language" on.close={on.close()}>
     <form
       on.submit={
-        _ = await Server.languages.start(form)
-        await on.close()
+        id = await Server.languages.start(form)
+        router.push("/languages/{id}")
       }
     >
       <h2>"Start a language"</h2>

@@ -13,6 +13,7 @@ pub view LanguageLayout(id: Text, children: view()) at "/languages/{id}" in Shel
         if not @summary.details.description.is_blank() { <p>{@summary.details.description}</p> }
       </hgroup>
       <nav aria-label="This language">
+        <a href="/languages/{id}" aria-current={current("")}>"Workshop"</a>
         <a href="/languages/{id}/changes" aria-current={current("changes")}>"Sound changes"</a>
         <a href="/languages/{id}/words" aria-current={current("words")}>"Words"</a>
       </nav>

@@ -24,3 +24,12 @@ pub fn shown_form(form: Str) -> Text {
 }
 
 pub fn count_orders(count: Int) -> Text { count.with_noun("order", "orders") }
+
+// An item for a list of class "pairs", such as "Raising before Apocope".
+pub view ChangePair(changes: [SoundChange], pair: (Int, Int), relation: Str) {
+  <li>
+    <ChangeChip changes={changes} position={pair.0}/>
+    <small class="muted">" {relation} "</small>
+    <ChangeChip changes={changes} position={pair.1}/>
+  </li>
+}
