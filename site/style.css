@@ -53,7 +53,7 @@ h2 small { font: 400 0.9rem var(--font-sans) }
   color: var(--change);
   font-size: 0.87rem;
   font-weight: 600;
-  white-space: nowrap;
+  overflow-wrap: anywhere;
 }
 
 .pairs { display: grid; gap: 0.35rem; align-content: start; padding: 0; list-style: none }

@@ -199,3 +199,25 @@ test "the author is warned before an edit sets an answer aside, and is then aske
     expect tab.is_visible("The 2 orders agree on every regular word")
   })
 }
+
+test "the chart shows where the remaining orders put each change, and follows an undo"
+    with test_tabs {
+  play(() => {
+    ann = joined("ann")
+    tab = ann.open_tab("/languages/{with_words(ann)}")
+    tab.click("Choose chin")
+    tab.click("Choose mak")
+    expect tab.is_visible("2 of 6 orders left")
+    expect tab.texts(css(".answers .word")) == ["*maki → mak", "*ken → chin"]
+    expect tab.texts(css(".timeline .change-chip")) == ["Raising", "Apocope", "Softening"]
+    expect tab.texts(css(".known li")) == ["Raising before Softening", "Apocope before Softening"]
+    expect tab.count(css(".timeline circle")) == 5
+    expect tab.name_of(css(".certain")) == "Softening is 3rd in 2 orders"
+    expect tab.attribute(css(".certain circle"), "r") == "12"
+    half = tab.attribute(css(`[aria-label="Apocope is 1st in 1 order"] circle`), "r")
+    expect half is some(radius) and radius.starts_with("8.48")
+
+    tab.click("Take back *ken")
+    expect tab.is_visible("3 of 6 orders left") and tab.texts(css(".headword")) == ["*ken"]
+  })
+}

@@ -1,4 +1,5 @@
 // Where each word stands.
+import ../../share/verdicts { Verdict }
 import ../../src/progress { Entry }
 import ./parts { shown_form }
 
@@ -10,13 +11,15 @@ pub table Standing | label: Str  | tone: Literal {
   set_aside        | "Set aside" | "warning"
 }
 
+pub table standing_after(verdict: Verdict) -> Standing {
+  :accepted(_)  => :accepted
+  :irregular(_) => :irregular
+  :set_aside(_) => :set_aside
+}
+
 pub fn standing_of(entry: Entry) -> Standing {
-  match entry.verdict {
-    some(:accepted(_)) => :accepted
-    some(:irregular(_)) => :irregular
-    some(:set_aside(_)) => :set_aside
-    none => if entry.forms.size > 1 { :open } else { :predicted }
-  }
+  if entry.verdict is some(verdict) { return standing_after(verdict) }
+  if entry.forms.size > 1 { :open } else { :predicted }
 }
 
 // The form that the author gave, or else those that the remaining orders give.

@@ -1,7 +1,9 @@
 // A language's first screen, with the next question and what the answers have shown so far.
 import ../../share/orders { open_pairs }
 import ../../src/progress { Progress, Question }
+import ./answer_list { LatestAnswers }
 import ./choices { Choices }
+import ./chronology { Chronology }
 import ./language_layout { LanguageLayout }
 import ./parts { ChangePair, OrderChips, count_orders, shown_form }
 
@@ -14,15 +16,24 @@ view WorkshopScreen(id: Text) at "/languages/{id}" in LanguageLayout {
     return
   }
   <div class="with-aside">
-    <div class="card stack stage" tabindex="-1">
-      if @language.question is some(question) {
-        <QuestionView key={question.entry.word} language={@language} question={question}/>
-      } else if @language.orders.size == 1 {
-        <OrderFound language={@language}/>
-      } else {
-        <NothingToAsk language={@language}/>
-      }
+    <div class="stack">
+      <Stage language={@language}/>
+      <LatestAnswers language={@language}/>
     </div>
+    <Chronology changes={@language.phonology.changes} orders={@language.orders}/>
+  </div>
+}
+
+// This keeps the keyboard's focus when an answer replaces the buttons.
+view Stage(language: Progress) {
+  <div class="card stack stage" tabindex="-1">
+    if language.question is some(question) {
+      <QuestionView key={question.entry.word} language={language} question={question}/>
+    } else if language.orders.size == 1 {
+      <OrderFound language={language}/>
+    } else {
+      <NothingToAsk language={language}/>
+    }
   </div>
 }
 

@@ -1,0 +1,47 @@
+// The author's latest answers, each of which she can take back.
+import calls
+import ../../share/verdicts { Answer }
+import ../../src/answers
+import ../../src/progress { Progress }
+import ./parts { shown_form }
+import ./standings { StandingBadge, standing_after }
+
+const answers_shown = 6
+
+pub view LatestAnswers(language: Progress) {
+  live latest = language.answers[max(0, language.answers.size - answers_shown)..].reversed()
+
+  if @latest.is_empty() { return }
+  <div class="card stack">
+    <h2>"Latest answers"</h2>
+    <ul class="list answers">
+      for answer in @latest {
+        <li>
+          <div><span class="word">{summary(answer)}</span></div>
+          <StandingBadge standing={standing_after(answer.verdict)}/>
+          if language.is_author { <TakeBackButton id={language.id} answer={answer}/> }
+        </li>
+      }
+    </ul>
+  </div>
+}
+
+fn summary(answer: Answer) -> Text {
+  match answer.verdict {
+    :accepted(form) | :set_aside(form) | :irregular(some(form)) =>
+      "*{answer.word} → {shown_form(form)}"
+    :irregular(none) => "*{answer.word}"
+  }
+}
+
+pub view TakeBackButton(id: Text, answer: Answer) {
+  live decision = calls.deciding_on(answer)
+
+  <button
+    class="small"
+    aria-label="Take back *{answer.word}"
+    on.click={await Server.answers.take_back(id, @decision.seen)}
+  >
+    "Take back"
+  </button>
+}

@@ -1,0 +1,63 @@
+// What the remaining orders say about when each change happened.
+import ../../share/orders { Order, all_orders, known_steps }
+import ../../share/sounds { SoundChange }
+import ./parts { ChangeChip, ChangePair, count_orders }
+
+const ordinals: [Str] = ["1st", "2nd", "3rd", "4th", "5th"]
+
+pub view Chronology(changes: List<SoundChange>, orders: List<Order>) {
+  live positions = List.filled_by(changes.size, i => Int(i))
+  live earliest_first = @positions.sorted_by(it => orders.sum(order => order.find(it) else 0))
+  live steps = known_steps(orders).sorted_by(step => @earliest_first.find(step.0) else 0)
+
+  <div class="card stack">
+    <h2 class="orders-left">
+      "{orders.size} of {count_orders(all_orders(changes.size).size)} left"
+    </h2>
+    <div class="timeline">
+      <div class="track" aria-hidden="true">
+        <span></span>
+        for place in @positions { <small class="muted">{ordinals[place]}</small> }
+      </div>
+      for position in @earliest_first {
+        <div class="track">
+          <span><ChangeChip changes={changes} position={position}/></span>
+          for place in @positions {
+            count = orders.count(order => order.get(place) == position)
+            <Dot
+              count={count}
+              total={orders.size}
+              label="{changes.get(position)?.name else ""} is {ordinals[place]} in {count_orders(count)}"
+            />
+          }
+        </div>
+      }
+    </div>
+    <small class="muted">"The larger the dot, the more orders put that change there."</small>
+    if not @steps.is_empty() {
+      <h3>"Known so far"</h3>
+      <ul class="pairs known">
+        for step in @steps key step {
+          <ChangePair changes={changes} pair={step} relation="before"/>
+        }
+      </ul>
+    }
+  </div>
+}
+
+// Its area is its share of the orders.
+view Dot(count: Int, total: Int, label: Text) {
+  if count == 0 {
+    <span></span>
+  } else {
+    <svg
+      viewBox="0 0 30 30"
+      role="img"
+      aria-label={label}
+      data-tip={label}
+      class.certain={count == total}
+    >
+      <circle cx="15" cy="15" r={12.0 * (F64(count) / F64(total)).sqrt()}/>
+    </svg>
+  }
+}
