@@ -4,6 +4,7 @@ import server/backend { Tx, User }
 import server/private_rows { Private }
 import ./access
 import ./account
+import ./sample
 import ./state { Description, Language, LanguageName, State }
 
 const max_languages = 30
@@ -44,12 +45,19 @@ export query list(user: User, db: State) -> List<Summary> {
 export query summary(user: User, db: State, id: Text) -> Summary { summarize(db, user, id) }
 
 export mutation start(user: User, edit db: State, edit tx: Tx, details: Details) -> Text {
+  add(user, edit db, edit tx, Language { name: details.name, description: details.description })
+}
+
+export mutation copy_sample(user: User, edit db: State, edit tx: Tx) -> Text {
+  add(user, edit db, edit tx, sample.language())
+}
+
+fn add(user: User, edit db: State, edit tx: Tx, take language: Language) -> Text {
   if db.languages.count_by(it => it.author, user.id) >= max_languages {
     fail calls.invalid("You have {max_languages} languages. Delete one to make room for another.")
   }
 
   id = tx.new_id()
-  language = Language { name: details.name, description: details.description }
   db.languages.insert(id, Private(user.id, language))
   id
 }

@@ -19,6 +19,20 @@ test "someone joins and starts a language, which nobody else sees" with test_tab
   })
 }
 
+test "the sample starts with 120 orders, and its card follows the answers" with test_tabs {
+  play(() => {
+    tab = joined("ann").open_tab("/")
+    tab.click("Try the sample")
+    expect tab.is_visible("120 of 120 orders left") and tab.is_visible("*maki")
+
+    // Three changes compete for this k or its i, and each is the first of them in a third of the
+    // orders.
+    tab.click("Choose mach")
+    tab.visit("/")
+    expect tab.is_visible("Yours · 5 changes · 12 words") and tab.is_visible("40 orders left")
+  })
+}
+
 test "an author has at most 30 languages" {
   play(() => {
     ann = joined("ann")
