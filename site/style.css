@@ -24,9 +24,14 @@
 
 @media (min-width: 60rem) {
   .with-aside { grid-template-columns: minmax(0, 1fr) 24rem }
+  .with-aside.aside-first { grid-template-columns: 24rem minmax(0, 1fr) }
 }
 
 dialog.roomy { width: 38rem; max-width: calc(100vw - 2rem) }
+h2 { font-family: var(--font-heading); font-size: 1.3rem }
+
+/* These space their contents by a gap. */
+.card :is(p, h2, h3, ul, ol), .preview p { margin-block: 0 }
 h2 small { font: 400 0.9rem var(--font-sans) }
 
 /* Words and formulas */

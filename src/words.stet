@@ -1,8 +1,9 @@
 // Adding old words to a language, and removing them.
-import calls
+import calls { Edit, Seen }
 import unicode
 import server/backend { User }
 import ../share/sounds { read_spelling }
+import ../share/verdicts { Verdict }
 import ./access
 import ./state { State }
 import ./workshop { Meaning, Word }
@@ -35,4 +36,29 @@ pub fn read_word(typed: Str, typed_meaning: Str) -> Word {
   meaning = Meaning.of(Text(unicode.trim(typed_meaning)))
     else fail calls.invalid("Keep the meaning to 60 characters.")
   Word { spelling, meaning }
+}
+
+export mutation set_meaning(
+  user: User,
+  edit db: State,
+  id: Text,
+  word: Text,
+  edited: Edit<Meaning>,
+) -> Meaning {
+  access.edit_workshop(edit db, user, id, workshop => {
+    at = workshop.words.find_where(it => it.spelling == word)
+      else fail calls.invalid("That word has been removed.")
+    meaning = edited.over(workshop.words[at].meaning)
+    workshop.words[at].meaning = meaning
+    meaning
+  })
+}
+
+// The word's answer goes with it, so the author has to have seen that.
+export mutation remove(user: User, edit db: State, id: Text, word: Text, seen: Seen<Verdict?>) {
+  access.edit_workshop(edit db, user, id, workshop => {
+    if not workshop.has_word(word) { return }
+    seen.check_unchanged(workshop.verdict_on(word))
+    workshop.remove_word(word)
+  })
 }

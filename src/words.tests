@@ -1,6 +1,7 @@
-import test_tabs { BrowserTab, css }
-import server/scenarios { TestClient }
+import test_tabs { BrowserTab, css, role }
+import server/scenarios { TestClient, becomes_true }
 import ./account { joined }
+import ./answers { choosing }
 import ./changes { with_changes }
 import ./main { play }
 
@@ -59,5 +60,62 @@ test "a language holds 200 words and no more" {
     )
     ann.send(Server.words.add(id, lines.join("\n")))
     expect ann.send(Server.words.add(id, "mun")) fails e and e.message.contains("up to 200 words")
+  })
+}
+
+test "a history is shown under an order that still fits" with test_tabs {
+  play(() => {
+    ann = joined("ann")
+    id = with_words(ann)
+    tab = ann.open_tab("/languages/{id}/words")
+    tab.click("*take")
+    expect tab.is_visible("The remaining orders give it 2 different forms.")
+    expect tab.texts(css(".history .form"))
+      == ["*take", "no change", "take › taki", "taki › tak", "tak"]
+    tab.type(css("select"), "201")
+    expect tab.texts(css(".history .form"))
+      == ["*take", "take › tak", "no change", "no change", "tak"]
+
+    tab.click(role(:tab, "tach"))
+    expect tab.texts(css(".history .change-chip")) == ["Raising", "Softening", "Apocope"]
+    expect tab.texts(css(".history mark")) == ["e", "i", "k", "ch", "i"]
+
+    // This rules out the order that the tab is showing.
+    ann.send(choosing(id, "ken", "kin"))
+    expect becomes_true(5s, () => tab.is_visible("Every remaining order gives tak."))
+    expect tab.texts(css(".history .change-chip")) == ["Softening", "Raising", "Apocope"]
+  })
+}
+
+test "from a word's own page, the author answers, edits its meaning and removes it" with test_tabs {
+  play(() => {
+    ann = joined("ann")
+    id = with_words(ann)
+    ann.send(Server.words.add(id, "ʔáke'ŋ"))
+    tab = ann.open_tab("/languages/{id}/words")
+    tab.click("*ʔáke'ŋ")
+    tab.reload()
+    tab.click("Choose ʔáchi'ŋ")
+    expect tab.is_visible("The author chose ʔáchi'ŋ, and every remaining order gives it.")
+    tab.click("Edit meaning")
+    tab.type("Meaning", "bell")
+    tab.click("Save")
+    expect tab.is_visible("‘bell’")
+
+    tab.click("Remove word")
+    tab.click("Remove")
+    expect tab.address() == "/languages/{id}/words"
+    expect table_rows(tab).size == 4 and table_rows(tab)[0] == "*ken | dog | kin, chin | Open"
+  })
+}
+
+test "a word isn't removed from a screen that hasn't shown its answer" {
+  play(() => {
+    ann = joined("ann")
+    id = with_words(ann)
+    ann.send(choosing(id, "ken", "kin"))
+    unanswered: Verdict? = none
+    expect ann.send(Server.words.remove(id, "ken", Seen.of(unanswered))) fails e
+      and e.code == "changed_elsewhere"
   })
 }

@@ -9,6 +9,7 @@ import ./layout { Layout }
 import ./people_screen
 import ./reset_screens
 import ./welcome { Welcome }
+import ./word_screen
 import ./words_screen
 import ./workshop_screen
 

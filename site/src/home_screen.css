@@ -3,4 +3,4 @@
 .language-card h2 { font-size: 1.5rem }
 .language-card a { color: inherit; text-decoration: none }
 .language-card a::after { content: ""; position: absolute; inset: 0 }
-.language-card .row { margin-top: auto; padding-top: 0.5rem }
+.language-card p.row { margin-top: auto; padding-top: 0.5rem }

@@ -33,3 +33,6 @@ pub view ChangePair(changes: [SoundChange], pair: (Int, Int), relation: Str) {
     <ChangeChip changes={changes} position={pair.1}/>
   </li>
 }
+
+// Such as "20143", for an address or a key.
+pub fn order_code(order: [Int]) -> Text { order.map(position => "{position}").join("") }

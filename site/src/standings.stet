@@ -30,6 +30,19 @@ pub fn modern_forms(entry: Entry) -> List<Text> {
   }
 }
 
+pub fn explanation(entry: Entry) -> Text {
+  match entry.verdict {
+    some(:accepted(form)) =>
+      "The author chose {shown_form(form)}, and every remaining order gives it."
+    some(:irregular(some(form))) => "It became {form}, whatever the sound changes would make of it."
+    some(:irregular(none)) => "It doesn't follow the sound changes, so it rules out no order."
+    some(:set_aside(form)) => "It was {shown_form(form)} before the sound changes were edited."
+    none if entry.forms.size > 1 =>
+      "The remaining orders give it {entry.forms.size} different forms."
+    none => "Every remaining order gives {modern_forms(entry).join("")}."
+  }
+}
+
 pub view StandingBadge(standing: Standing) {
   <span class="badge {standing.tone}">{standing.label}</span>
 }

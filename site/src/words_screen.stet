@@ -39,10 +39,13 @@ view WordsScreen(id: Text) at "/languages/{id}/words" in LanguageLayout {
   var is_adding = false
 
   <title>"Words"</title>
+  <p class="muted">
+    "Click a word to read its history. A word is open if the remaining orders disagree on it, and predicted if they agree."
+  </p>
   <DataTable table={@table} label="Words" empty="There are no old words yet.">
     view cell(row, field) {
       match field {
-        "word" => <span class="word">"*{row.word}"</span>
+        "word" => <a class="row-link word" href="/languages/{id}/words/{row.word}">"*{row.word}"</a>
         "modern" => <span class="word" class.muted={row.standing is :open | :set_aside}>
           {row.modern}
         </span>
