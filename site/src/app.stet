@@ -6,6 +6,7 @@ import ./account_screen
 import ./changes_screen
 import ./home_screen
 import ./layout { Layout }
+import ./orders_screen
 import ./people_screen
 import ./reset_screens
 import ./welcome { Welcome }
