@@ -32,3 +32,4 @@
 - A class can't be removed or resized if that would break a sound change.
 - Editing a class or renaming a change outdates a screen too. Adding a word doesn't.
 - A word has one answer, which has to be taken back before it gets another. An irregular word rules out no order.
+- A language has one invitation link, which works for up to 20 collaborators until the author turns it off. Removing a collaborator turns it off too.

@@ -2,8 +2,10 @@ import server/access_test { Customer }
 import server/scenarios { anonymous }
 import server/two_worlds
 import ./account { joined, signed_in }
+import ./collaborators { collaborator }
 import ./main { play }
 import ./people { invited }
+import ./words { with_words }
 
 // This fails if a user can see or change what's another's, or use what's only for staff. It finds
 // each export by itself. What the app is meant to share is listed here.
@@ -12,6 +14,8 @@ test "each route keeps users apart" with scenarios {
   access_test.run(play, set_up_users, [
     :shared("/_calls/account/join"),
     :shared("/_calls/reset/*"),
+    // An invitation link works for whoever has it. collaborators.tests tries wrong and old codes.
+    :shared("/_calls/collaborators/invitation /_calls/collaborators/accept"),
   ])
 }
 
@@ -37,6 +41,8 @@ const only_for_admins = """
   /_calls/people/set_disabled
   """
 
+const only_for_authors = "/_calls/answers/* /_calls/changes/* /_calls/words/*"
+
 // This is called for each of two users, on one server. If the test can't make an export work, it
 // prints a line to add here, and a release waits for that.
 fn set_up_users(name: Str) -> Customer {
@@ -44,11 +50,24 @@ fn set_up_users(name: Str) -> Customer {
   expect signed_out.post("/_calls/sign_out", "").status() == 204
   ((clerk, _), (leaver, leaver_id)) =
     (invited("clerk-{name}", :staff), invited("left-{name}", :staff))
+  id = with_words(user)
+  user.send(Server.words.add(id, "sol {name}"))
+  dropped = collaborator("dropped-{name}", user, id)
+  dropped_id = user.send(Server.collaborators.team(id)).collaborators[0].id
+  dropping = user.new_call(Server.collaborators.remove(id, dropped_id))
+  helper = collaborator("helper-{name}", user, id)
   Customer {
-    people: [user],
-    staff: [copy admin, copy clerk],  // They may see every user's data.
+    people: [user, copy helper],
+    staff: [copy admin, copy clerk],  // They may see every user's account.
     staff_only: ["/_calls/people/*"],
-    refused: [(signed_out, "/_calls/account/my_name"), (clerk, only_for_admins)],
-    leavers: [(leaver, admin.new_call(Server.people.set_disabled(leaver_id, true)))],
+    refused: [
+      (signed_out, "/_calls/account/my_name"),
+      (clerk, only_for_admins),
+      (helper, only_for_authors),
+    ],
+    leavers: [
+      (leaver, admin.new_call(Server.people.set_disabled(leaver_id, true))),
+      (dropped, dropping),
+    ],
   }
 }

@@ -5,6 +5,7 @@ import ./account
 import ./account_mail
 import ./answers
 import ./changes
+import ./collaborators
 import ./languages
 import ./people
 import ./progress
@@ -24,6 +25,7 @@ pub fn add(edit router: backend.Router) {
   account.add_routes(edit router)
   answers.add_routes(edit router)
   changes.add_routes(edit router)
+  collaborators.add_routes(edit router)
   languages.add_routes(edit router)
   people.add_routes(edit router)
   progress.add_routes(edit router)

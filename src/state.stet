@@ -16,12 +16,23 @@ pub type LanguageName = Text
 
 pub type Description = Text where it.char_count() <= 300, "Keep the description to 300 characters."
 
-pub data Language { name: LanguageName, description: Description, workshop: Workshop = Workshop {} }
+pub data Language {
+  name: LanguageName,
+  description: Description,
+  workshop: Workshop = Workshop {},
+  invitation_code: Text? = none,  // Anyone who has this may join.
+}
 
 pub data LanguageIndexes { author: store.Index<Text> }
 
 pub LanguageIndexes is store.Indexes<Text, Private<Language>> {
   fn add_keys(edit self, _id: Text, language: Private<Language>) { @author.add(language.owner) }
+}
+
+pub data CollaboratorIndexes { person: store.Index<Text> }
+
+pub CollaboratorIndexes is store.Indexes<(Text, Text), Moment> {
+  fn add_keys(edit self, key: (Text, Text), _joined: Moment) { @person.add(key.1) }
 }
 
 pub type State {
@@ -30,6 +41,10 @@ pub type State {
 
   // By id. A row's owner is the language's author.
   pub languages: store.Table<Text, Private<Language>, store.InMemory, LanguageIndexes> =
+    store.Table(),
+
+  // When each joined, by the language's id and then theirs.
+  pub collaborators: store.Table<(Text, Text), Moment, store.InMemory, CollaboratorIndexes> =
     store.Table(),
 }
 
@@ -59,7 +74,7 @@ pub State is saved_state.Stored {
   // nothing is saved. state.tests breaks each of them on purpose.
   fn rules(before: State, after: State, edit tx: saved_state.Tx) {
     // A new table won't compile until it's listed here. Give it a rule, or write `name: _`.
-    State { names, languages } = after
+    State { names, languages, collaborators } = after
 
     only_own_name = names.all_changes(before.names, (member_id, _, _) => member_id == tx.user_id)
     tx.guard_rule(
@@ -84,6 +99,17 @@ pub State is saved_state.Stored {
     })
 
     tx.guard_rule("an edit of the sound changes gets a new revision", is_revised)
+
+    by_consent = collaborators.all_changes(before.collaborators, (key, _, joined) => {
+      (language_id, person_id) = key
+      person_id == tx.user_id or (joined is none and before.author_of(language_id) == tx.user_id)
+    })
+
+    kept_consent = tx.keeps_rule(
+      "collaborators join by themselves, and only the author removes another",
+      by_consent,
+    )
+    proved require kept_consent
   }
 
   fn invariants(before: State, after: State, edit checks: saved_state.Checks) {

@@ -3,10 +3,11 @@
 import ../share/verdicts { Answer }
 
 // Returns whether the rules let `user_id` make this edit, starting from a State in which Ann has
-// one language.
+// one language, with Bo as a collaborator.
 fn is_allowed(user_id: Str, role: Int = 0, make_edit: fn(edit State)) -> Bool {
   var before = State {}
   before.languages.insert("1", language_by("ann"))
+  before.collaborators.insert(("1", "bo"), Moment.epoch())
   var after = copy before, tx = saved_state.fake_tx(user_id, Moment.epoch(), role)
   make_edit(edit after)
   saved_state.run_rules(before, after, edit tx)
@@ -39,6 +40,14 @@ test "an edit of the sound changes gets a new revision" {
 test "some order gives every accepted word" {
   expect may_save(Workshop { answers: [Answer { word: "ken", verdict: :accepted("ken") }] })
   expect not may_save(Workshop { answers: [Answer { word: "ken", verdict: :accepted("chin") }] })
+}
+
+test "collaborators join by themselves, and only the author removes another" {
+  caller = each("ann", "bo", "cy")
+  expect is_allowed(caller, current => current.collaborators.put(("1", "cy"), Moment.epoch()))
+    == (caller == "cy")
+  expect is_allowed(caller, current => current.collaborators.remove(("1", "bo")))
+    == (caller != "cy")
 }
 
 fn may_save(workshop: Workshop) -> Bool {

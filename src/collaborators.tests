@@ -1,0 +1,94 @@
+import calls { Edit, Seen }
+import server/scenarios { Reply, TestClient, anonymous }
+import ../share/rules { written }
+import ../share/sounds { usual_classes }
+import ./account { joined, signed_in }
+import ./answers { choosing }
+import ./changes
+import ./languages
+import ./main { play }
+import ./progress { Progress }
+import ./words { with_words }
+
+with scenarios
+
+pub fn link_code(author: TestClient, id: Str) -> Text {
+  author.send(Server.collaborators.open_link(id))
+  author.send(Server.collaborators.team(id)).code else panic("the link was just opened")
+}
+
+pub fn collaborator(name: Str, author: TestClient, id: Str) -> TestClient {
+  person = joined(name)
+  person.send(Server.collaborators.accept(id, link_code(author, id)))
+  person
+}
+
+// Makes each call that's only for the author, in a way that would work for her.
+fn try_authors_calls(caller: TestClient, seen: Progress, person_id: Str) -> List<Reply> {
+  (id, changes) = (seen.id, seen.phonology.changes)
+  [
+    caller.post_call(choosing(id, "maki", "mak")),
+    caller.post_call(Server.answers.declare_irregular(id, Seen.of(seen.revision), "take", none)),
+    caller.post_call(Server.answers.take_back(id, Seen.of(seen.answers[0]))),
+    caller.post_call(Server.words.add(id, "sol")),
+    caller.post_call(Server.words.set_meaning(id, "ken", Edit.of("dog", "cat"))),
+    caller.post_call(Server.words.remove(id, "mun", Seen.of(seen.entries[3].verdict))),
+    caller.post_call(Server.changes.add(id, written("p > f"))),
+    caller.post_call(Server.changes.update(id, "Softening", Edit.of(changes[0], written("k > s")))),
+    caller.post_call(Server.changes.remove(id, Seen.of(changes[1]))),
+    caller.post_call(Server.changes.set_classes(id, Edit.of(usual_classes, [usual_classes[0]]))),
+    caller.post_call(Server.collaborators.open_link(id)),
+    caller.post_call(Server.collaborators.close_link(id)),
+    caller.post_call(Server.collaborators.remove(id, person_id)),
+  ]
+}
+
+test "only the author can choose a form, or change anything else" {
+  play(() => {
+    ann = joined("ann")
+    id = with_words(ann)
+    ann.send(choosing(id, "ken", "chin"))
+    bo = collaborator("bo", ann, id)
+    (seen, team) = (bo.send(Server.progress.of(id)), bo.send(Server.collaborators.team(id)))
+    bo_id = team.collaborators[0].id
+    expect not seen.is_author and team.code is none
+    expect try_authors_calls(bo, seen, bo_id)
+      .all(it => it.contains("Only the author of Keshi can do that."))
+    for outsider in [joined("mal"), signed_in("admin")] {
+      expect try_authors_calls(outsider, seen, bo_id).all(it => it.status() == 404)
+    }
+
+    expect try_authors_calls(anonymous(), seen, bo_id).all(it => it.status() == 401)
+    expect bo.send(Server.progress.of(id)) == seen
+    expect try_authors_calls(ann, seen, bo_id).all(it => it.status() == 200)
+  })
+}
+
+test "someone who is removed sees nothing more, and their old link never works again" {
+  play(() => {
+    (ann, bo) = (joined("ann"), joined("bo"))
+    id = with_words(ann)
+    expect bo.send(Server.collaborators.accept(id, "")) fails e and e.kind is :not_found
+    accepting = Server.collaborators.accept(id, link_code(ann, id))
+    for person in [copy ann, copy bo, copy bo] { person.send(accepting) }
+    expect ann.send(Server.languages.list()).size == 1
+      and bo.send(Server.languages.list()).size == 1
+
+    ann.send(
+      Server.collaborators.remove(id, ann.send(Server.collaborators.team(id)).collaborators[0].id)
+    )
+    _ = link_code(ann, id)
+    expect bo.send(accepting) fails e and e.message.contains("Ask the author for a new one")
+    expect bo.send(Server.progress.of(id)) fails e and e.kind is :not_found
+    expect bo.send(Server.languages.list()).is_empty()
+  })
+}
+
+test "a language takes 20 collaborators and no more" {
+  play(() => {
+    ann = joined("ann")
+    id = with_words(ann)
+    for number in 0..20 { _ = collaborator("helper{number}", ann, id) }
+    expect collaborator("late", ann, id) fails e and e.message.contains("already has 20")
+  })
+}
