@@ -1,8 +1,9 @@
 import calls { Edit, Seen }
-import server/scenarios { Reply, TestClient, anonymous }
+import test_tabs { css, open_tab }
+import server/scenarios { Reply, TestClient, anonymous, becomes_true, wait }
 import ../share/rules { written }
 import ../share/sounds { usual_classes }
-import ./account { joined, signed_in }
+import ./account { join_by_form, joined, signed_in }
 import ./answers { choosing }
 import ./changes
 import ./languages
@@ -90,5 +91,55 @@ test "a language takes 20 collaborators and no more" {
     id = with_words(ann)
     for number in 0..20 { _ = collaborator("helper{number}", ann, id) }
     expect collaborator("late", ann, id) fails e and e.message.contains("already has 20")
+  })
+}
+
+// ## Through the page
+
+test "a newcomer joins by the link, watches the author choose, and is removed" with test_tabs {
+  play(() => {
+    ann = joined("ann")
+    id = with_words(ann)
+    anns = ann.open_tab("/languages/{id}/collaborators")
+    anns.click("Make an invitation link")
+    anns.click("Copy link")
+    path: Text = "/join/{id}/{link_code(ann, id)}"
+    expect anns.copied() is some(link) and link.starts_with("http") and link.ends_with(path)
+
+    bos = open_tab(path, browser: "bo")
+    join_by_form(bos, "bo")
+    bos.click("Join as a collaborator")
+    ann.send(choosing(id, "ken", "chin"))
+    expect becomes_true(5s, () => bos.is_visible("3 of 6 orders left"))
+
+    wait(2s)
+    expect anns.texts(css(".team strong")) == ["ann", "bo"]
+    anns.click("Remove bo")
+    anns.click("Remove")
+    expect becomes_true(5s, () => bos.screen().contains("isn't shared with you"))
+    expect not bos.screen().contains("maki")
+  })
+}
+
+test "a collaborator is offered none of the author's buttons, and can leave" with test_tabs {
+  play(() => {
+    ann = joined("ann")
+    id = with_words(ann)
+    ann.send(choosing(id, "ken", "chin"))
+    tab = collaborator("bo", ann, id).open_tab("/")
+    expect tab.is_visible("By ann · 3 changes · 4 words")
+    screens: [Str] = ["", "/changes", "/words", "/words/ken", "/words/maki", "/collaborators"]
+    for screen in screens {
+      tab.visit("/languages/{id}{screen}")
+      expect tab.is_visible("Workshop")
+      for label in tab.texts(css("button")) {
+        expect label.cut(' ').0 is not "Choose" | "Declare" | "Take" | "Add" | "Edit" | "Remove"
+          | "Copy" | "Make"
+      }
+    }
+
+    tab.click("Leave this language")
+    tab.click("Leave")
+    expect tab.address() == "/" and tab.count(css(".language-card")) == 0
   })
 }

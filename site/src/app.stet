@@ -5,10 +5,12 @@ import site
 import ./account_screen
 import ./changes_screen
 import ./home_screen
+import ./join_screen
 import ./layout { Layout }
 import ./orders_screen
 import ./people_screen
 import ./reset_screens
+import ./team_screen
 import ./welcome { Welcome }
 import ./word_screen
 import ./words_screen
