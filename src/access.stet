@@ -3,7 +3,7 @@
 import calls
 import server/backend { User }
 import server/private_rows { Private }
-import ./state { Language, State }
+import ./state { Language, State, Suggestion }
 import ./workshop { Workshop }
 
 const no_such_language = "That language has been deleted, or isn't shared with you."
@@ -21,12 +21,16 @@ pub fn language_ids(db: State, user: User) -> List<Text> {
 }
 
 // A stranger gets the same answer as for a language that doesn't exist.
+pub fn check_member(db: State, user: User, id: Str) {
+  if not is_member(db, user, id) { fail calls.not_found(no_such_language) }
+}
+
 pub fn language(db: State, user: User, id: Str) -> Language {
   claim succeeds
     == (db.languages.row(id) is some(row)
       and (row.owner == user.id or db.collaborators.row((id, user.id)) is not none))
 
-  if not is_member(db, user, id) { fail calls.not_found(no_such_language) }
+  check_member(db, user, id)
   stored = db.languages.get(id) else fail calls.not_found(no_such_language)
   stored.read(private_rows.read_as(stored.owner)) else never
 }
@@ -70,4 +74,40 @@ pub fn invited_to(db: State, id: Str, code: Str) -> Text {
   }
 
   fail calls.not_found("That invitation link doesn't work any more. Ask the author for a new one.")
+}
+
+pub data FoundSuggestion { id: Text, suggester: Text, is_mine: Bool, suggestion: Suggestion }
+
+pub type SuggestionAction = read | decide | withdraw
+
+// Returns the suggestion, if the user may do this to it.
+pub fn suggestion(
+  db: State,
+  user: User,
+  id: Str,
+  suggestion_id: Str,
+  action: SuggestionAction,
+) -> FoundSuggestion {
+  claim if succeeds {
+    db.languages.row(id)?.owner == user.id
+      or (action is not :decide and db.collaborators.row((id, user.id)) is not none)
+  }
+
+  check_member(db, user, id)
+  if action is :decide and not is_author(db, user, id) {
+    fail calls.forbidden("Only the author can add or decline a suggestion.")
+  }
+
+  stored = db.suggestions.get((id, suggestion_id))
+    else fail calls.not_found("That suggestion has already been added or withdrawn.")
+  is_mine = stored.owner == user.id
+  if action is :withdraw and not is_mine { fail calls.forbidden("That isn't your suggestion.") }
+  found = stored.read(private_rows.read_as(stored.owner)) else never
+  FoundSuggestion { id: suggestion_id, suggester: stored.owner, is_mine, suggestion: found }
+}
+
+// All of a language's suggestions, oldest first.
+pub fn suggestions(db: State, user: User, id: Str) -> List<FoundSuggestion> {
+  check_member(db, user, id)
+  db.suggestions.all().under(id).keys().map(key => suggestion(db, user, id, key.1, :read))
 }

@@ -71,8 +71,13 @@ export mutation remove(user: User, edit db: State, id: Text, person_id: Text) {
 }
 
 export mutation leave(user: User, edit db: State, id: Text) {
-  _ = access.language(db, user, id)
+  access.check_member(db, user, id)
   drop(edit db, id, user.id)
 }
 
-fn drop(edit db: State, id: Str, person_id: Str) { db.collaborators.remove((id, person_id)) }
+fn drop(edit db: State, id: Str, person_id: Str) {
+  db.collaborators.remove((id, person_id))
+  for key in db.suggestions.all().under(id).keys() {
+    if db.suggestions.get(key)?.owner == person_id { db.suggestions.remove(key) }
+  }
+}

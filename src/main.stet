@@ -20,6 +20,7 @@ import ./state { database }
 // Only these can look inside a private row. This doesn't cover a copy that they have handed out.
 claim never uses private_rows.read_as except [
   access.language,
+  access.suggestion,
   access.invited_to,
   state.State.rules,
   state.State.invariants,

@@ -11,6 +11,7 @@ import ./people
 import ./progress
 import ./reset
 import ./state { database }
+import ./suggestions
 import ./words
 
 // To keep one user from filling the server, add `calls_per_tenant` (`stet doc OVERLOAD`).
@@ -30,6 +31,7 @@ pub fn add(edit router: backend.Router) {
   people.add_routes(edit router)
   progress.add_routes(edit router)
   reset.add_routes(edit router)
+  suggestions.add_routes(edit router)
   words.add_routes(edit router)
   backend.add_sign_out(edit router, database)
   router.background(() => account_mail.send_codes(database))

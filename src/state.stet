@@ -4,8 +4,9 @@ import server/members
 import server/private_rows { Private }
 import server/saved_state
 import server/store
+import ../share/sounds { Spelling }
 import ./roles { Role }
-import ./workshop { Workshop }
+import ./workshop { Meaning, Workshop }
 
 // A form shows the message that follows each `where`.
 pub type UserName = Text
@@ -22,6 +23,10 @@ pub data Language {
   workshop: Workshop = Workshop {},
   invitation_code: Text? = none,  // Anyone who has this may join.
 }
+
+pub type Note = Text where it.char_count() <= 200, "Keep the note to 200 characters."
+
+pub data Suggestion { spelling: Spelling, meaning: Meaning, note: Note, is_declined: Bool = false }
 
 pub data LanguageIndexes { author: store.Index<Text> }
 
@@ -46,6 +51,9 @@ pub type State {
   // When each joined, by the language's id and then theirs.
   pub collaborators: store.Table<(Text, Text), Moment, store.InMemory, CollaboratorIndexes> =
     store.Table(),
+
+  // By the language's id and then their own. A row's owner is whoever suggested it.
+  pub suggestions: store.Table<(Text, Text), Private<Suggestion>> = store.Table(),
 }
 
 pub State is store.Tables
@@ -74,7 +82,7 @@ pub State is saved_state.Stored {
   // nothing is saved. state.tests breaks each of them on purpose.
   fn rules(before: State, after: State, edit tx: saved_state.Tx) {
     // A new table won't compile until it's listed here. Give it a rule, or write `name: _`.
-    State { names, languages, collaborators } = after
+    State { names, languages, collaborators, suggestions } = after
 
     only_own_name = names.all_changes(before.names, (member_id, _, _) => member_id == tx.user_id)
     tx.guard_rule(
@@ -110,6 +118,22 @@ pub State is saved_state.Stored {
       by_consent,
     )
     proved require kept_consent
+
+    in_own_name =
+      suggestions.all_new_values(before.suggestions, row => row.owner, id => id == tx.user_id)
+    kept_own_name = tx.keeps_rule("nobody suggests a word in another's name", in_own_name)
+    proved require kept_own_name
+
+    by_maker_or_author = suggestions.all_changes(before.suggestions, (key, old_row, _) => {
+      before.author_of(key.0) == tx.user_id
+        or (before.collaborators.has((key.0, tx.user_id))
+          and (old_row is none or old_row?.owner == tx.user_id))
+    })
+
+    tx.guard_rule(
+      "a suggestion is changed only by the author, or the collaborator who made it",
+      by_maker_or_author,
+    )
   }
 
   fn invariants(before: State, after: State, edit checks: saved_state.Checks) {

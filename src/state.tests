@@ -3,11 +3,13 @@
 import ../share/verdicts { Answer }
 
 // Returns whether the rules let `user_id` make this edit, starting from a State in which Ann has
-// one language, with Bo as a collaborator.
+// one language, with Bo and Di as collaborators, and a suggestion from Bo.
 fn is_allowed(user_id: Str, role: Int = 0, make_edit: fn(edit State)) -> Bool {
   var before = State {}
   before.languages.insert("1", language_by("ann"))
   before.collaborators.insert(("1", "bo"), Moment.epoch())
+  before.collaborators.insert(("1", "di"), Moment.epoch())
+  before.suggestions.insert(("1", "a"), suggestion_by("bo"))
   var after = copy before, tx = saved_state.fake_tx(user_id, Moment.epoch(), role)
   make_edit(edit after)
   saved_state.run_rules(before, after, edit tx)
@@ -48,6 +50,22 @@ test "collaborators join by themselves, and only the author removes another" {
     == (caller == "cy")
   expect is_allowed(caller, current => current.collaborators.remove(("1", "bo")))
     == (caller != "cy")
+}
+
+test "nobody suggests a word in another's name, or to a language that they haven't joined" {
+  (caller, named) = (each("ann", "bo", "cy"), each("bo", "cy"))
+  expect is_allowed(caller, current => current.suggestions.put(("1", "b"), suggestion_by(named)))
+    == (caller == "bo" and named == "bo")
+}
+
+test "a suggestion is changed only by the author, or the collaborator who made it" {
+  caller = each("ann", "bo", "cy", "di")
+  expect is_allowed(caller, current => current.suggestions.remove(("1", "a")))
+    == (caller is "ann" | "bo")
+}
+
+fn suggestion_by(person: Str) -> Private<Suggestion> {
+  Private(person, Suggestion { spelling: "keki", meaning: "", note: "" })
 }
 
 fn may_save(workshop: Workshop) -> Bool {
