@@ -6,8 +6,9 @@ pub const max_changes = 5
 pub const max_classes = 12
 
 // An old word. Capitals are kept for the names of classes, so a word has none.
-pub type Spelling = Text
-  where 1 <= it.char_count() <= 24 and is_spelled(it), "Use up to 24 letters, with no spaces."
+pub type Spelling = Text where 1 <= it.char_count() <= 24 and is_spelled(it)
+
+pub const spelling_advice = "A word is up to 24 letters, with no spaces, digits or commas."
 
 pub type ClassName = Text where it.size == 1 and it[0] is 'A'..='Z', "Use one capital, A to Z."
 

@@ -19,6 +19,7 @@ pub data Summary {
   change_count: Int,
   word_count: Int,
   order_count: Int,
+  waiting_suggestions: Int,
 }
 
 fn details_of(language: Language) -> Details {
@@ -35,6 +36,8 @@ fn summarize(db: State, user: User, id: Str) -> Summary {
     change_count: language.workshop.phonology.changes.size,
     word_count: language.workshop.words.size,
     order_count: language.workshop.remaining().size,
+    waiting_suggestions: access.suggestions(db, user, id)
+      .count(it => not it.suggestion.is_declined),
   }
 }
 

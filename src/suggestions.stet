@@ -4,11 +4,14 @@ import server/backend { Tx, User }
 import server/private_rows { Private }
 import ./access
 import ./account
-import ./state { Note, State, Suggestion }
+import ./state { State, Suggestion }
 import ./words { read_word }
-import ./workshop { Meaning, Word }
+import ./workshop { Word }
 
 const max_for_each_person = 10
+
+pub type Meaning = workshop.Meaning
+pub type Note = state.Note
 
 pub data Listed {
   key id: Text,
@@ -41,10 +44,10 @@ export mutation suggest(
   meaning: Meaning,
   note: Note,
 ) {
-  workshop = access.language(db, user, id).workshop
+  language = access.language(db, user, id)
   earlier = access.suggestions(db, user, id)
   typed = read_word(word, meaning)
-  if workshop.has_word(typed.spelling) {
+  if language.workshop.has_word(typed.spelling) {
     fail calls.invalid("*{typed.spelling} is already one of the words.", field: "word")
   }
 
@@ -66,9 +69,9 @@ export mutation suggest(
 export mutation adopt(user: User, edit db: State, id: Text, suggestion_id: Text) {
   found = access.suggestion(db, user, id, suggestion_id, :decide)
   Suggestion { spelling, meaning, .. } = found.suggestion
-  access.edit_workshop(edit db, user, id, workshop => {
-    if workshop.has_word(spelling) { return }
-    workshop.add_word(Word { spelling, meaning, suggested_by: found.suggester })
+  access.edit_workshop(edit db, user, id, edited => {
+    if edited.has_word(spelling) { return }
+    edited.add_word(Word { spelling, meaning, suggested_by: found.suggester })
   })
 
   db.suggestions.remove((id, suggestion_id))

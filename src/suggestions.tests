@@ -1,5 +1,6 @@
 import tasks
-import server/scenarios { TestClient }
+import test_tabs { css }
+import server/scenarios { TestClient, becomes_true, wait }
 import ./account { joined }
 import ./collaborators { collaborator }
 import ./main { play }
@@ -69,5 +70,61 @@ test "when people act on one word at once, just one of them succeeds" {
       expect ann.send(Server.progress.of(id)).entries.any(it => it.word == "keki")
         == (statuses[0] == 200)
     })
+  })
+}
+
+// ## Through the page
+
+test "a suggested word is asked about once the author adds it" with test_tabs {
+  play(() => {
+    ann = joined("ann")
+    id = with_words(ann)
+    bos = collaborator("bo", ann, id).open_tab("/languages/{id}/suggestions")
+    bos.type("Old word", "*Keki")
+    expect bos.texts(css(".examples > span"))
+      == ["kich in 2 orders", "chik in 2 orders", "chich in 1 order", "kik in 1 order"]
+    bos.type("Meaning (optional)", "gull")
+    bos.type("Note for the author (optional)", "It has two k's.")
+    bos.click("Suggest it")
+    expect bos.value("Old word") == "" and not bos.is_visible("Add *keki")
+
+    anns = ann.open_tab("/languages/{id}")
+    expect anns.texts(css(".headword")) == ["*ken"] and anns.texts(css("nav .badge")) == ["1"]
+    anns.visit("/languages/{id}/suggestions")
+    expect anns.is_visible("“It has two k's.”") and anns.is_visible("It tells the orders apart")
+    anns.click("Add *keki")
+    expect anns.count(css(".suggestion")) == 0
+    anns.click("Workshop")
+    expect anns.texts(css(".headword")) == ["*keki"] and anns.is_visible("‘gull’")
+    anns.visit("/languages/{id}/words/keki")
+    expect anns.is_visible("Suggested by bo")
+  })
+}
+
+test "a collaborator sees that a word was declined, and withdraws it" with test_tabs {
+  play(() => {
+    ann = joined("ann")
+    id = with_words(ann)
+    bo = collaborator("bo", ann, id)
+    _ = suggested(bo, id, "sol")
+    address: Text = "/languages/{id}/suggestions"
+    (anns, bos) = (ann.open_tab(address), bo.open_tab(address))
+    expect anns.is_visible("Every remaining order agrees")
+    anns.click("Decline *sol")
+    expect becomes_true(5s, () => bos.is_visible("Declined")) and bos.count(css("nav .badge")) == 0
+    wait(1s)
+    bos.click("Withdraw *sol")
+    expect ann.send(Server.suggestions.list(id)).is_empty()
+  })
+}
+
+test "the author's own test word goes straight into the words" with test_tabs {
+  play(() => {
+    ann = joined("ann")
+    id = with_words(ann)
+    tab = ann.open_tab("/languages/{id}/suggestions")
+    tab.type("Old word", "keki")
+    tab.click("Add to the words")
+    expect ann.send(Server.progress.of(id)).question?.entry.word == "keki"
   })
 }

@@ -2,7 +2,7 @@
 import calls { Edit, Seen }
 import unicode
 import server/backend { User }
-import ../share/sounds { read_spelling }
+import ../share/sounds { read_spelling, spelling_advice }
 import ../share/verdicts { Verdict }
 import ./access
 import ./state { State }
@@ -23,6 +23,10 @@ export mutation add(user: User, edit db: State, id: Text, lines: WordList) {
   })
 }
 
+export mutation add_one(user: User, edit db: State, id: Text, word: Text, meaning: Meaning) {
+  access.edit_workshop(edit db, user, id, workshop => workshop.add_word(read_word(word, meaning)))
+}
+
 // Reads "kita stone" or "kita = stone", or two cells that were pasted from a spreadsheet.
 fn read_line(line: Str) -> Word {
   (spelling, rest) =
@@ -31,8 +35,7 @@ fn read_line(line: Str) -> Word {
 }
 
 pub fn read_word(typed: Str, typed_meaning: Str) -> Word {
-  spelling = read_spelling(typed)
-    else fail calls.invalid("A word is up to 24 letters, with no spaces, digits or commas.")
+  spelling = read_spelling(typed) else fail calls.invalid(spelling_advice)
   meaning = Meaning.of(Text(unicode.trim(typed_meaning)))
     else fail calls.invalid("Keep the meaning to 60 characters.")
   Word { spelling, meaning }

@@ -10,6 +10,7 @@ import ./layout { Layout }
 import ./orders_screen
 import ./people_screen
 import ./reset_screens
+import ./suggestions_screen
 import ./team_screen
 import ./welcome { Welcome }
 import ./word_screen

@@ -17,6 +17,12 @@ pub view LanguageLayout(id: Text, children: view()) at "/languages/{id}" in Shel
         <a href="/languages/{id}/changes" aria-current={current("changes")}>"Sound changes"</a>
         <a href="/languages/{id}/words" aria-current={current("words")}>"Words"</a>
         <a href="/languages/{id}/orders" aria-current={current("orders")}>"Orders"</a>
+        <a href="/languages/{id}/suggestions" aria-current={current("suggestions")}>
+          "Test words"
+          if @summary.waiting_suggestions > 0 {
+            <span class="badge primary">"{@summary.waiting_suggestions}"</span>
+          }
+        </a>
         <a href="/languages/{id}/collaborators" aria-current={current("collaborators")}>
           "Collaborators"
         </a>

@@ -82,7 +82,9 @@ view CollaboratorRow(id: Text, person: Collaborator, may_remove: Bool) {
 }
 
 view InvitationLink(id: Text, code: Text?) {
-  var origin: Text = window.origin
+  var origin = ""
+
+  task find_origin { @origin = window.origin }
 
   if code is some(secret) {
     link: Text = "{@origin}/join/{id}/{secret}"

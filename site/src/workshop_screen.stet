@@ -78,6 +78,7 @@ view NothingToAsk(language: Progress) {
         <ChangePair changes={language.phonology.changes} pair={pair} relation="and"/>
       }
     </ul>
+    <a class="button primary" href="/languages/{language.id}/suggestions">"Look for a test word"</a>
   </div>
 }
 

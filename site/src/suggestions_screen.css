@@ -1,0 +1,1 @@
+.suggestion { display: grid; gap: 0.5rem; overflow-wrap: anywhere }

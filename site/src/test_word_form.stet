@@ -1,0 +1,81 @@
+// A form that shows how a word would divide the orders, before it's suggested or added.
+import calls
+import widgets/toasts
+import ../../share/orders { Grammar }
+import ../../share/sounds { read_spelling, spelling_advice }
+import ../../src/progress { Progress }
+import ../../src/suggestions { Meaning, Note }
+import ../../src/words
+import ./layout { Field }
+import ./parts { count_orders, shown_form }
+
+pub view TestWordForm(language: Progress) {
+  var typed = ""
+  live spelling = read_spelling(@typed)
+
+  fn send(meaning: Meaning, note: Note = "") {
+    word = @spelling else fail calls.invalid(spelling_advice)
+    if language.is_author {
+      await Server.words.add_one(language.id, word, meaning)
+      toasts.show("*{word} has been added to the words.", kind: :success)
+    } else {
+      await Server.suggestions.suggest(language.id, word, meaning, note)
+    }
+  }
+
+  <form
+    class="card"
+    on.submit={
+      await send(form)
+      @typed = ""
+      form.reset()
+    }
+  >
+    <h2>"Try a word"</h2>
+    <Field
+      label="Old word"
+      value={edit @typed}
+      required
+      autocomplete="off"
+      autocapitalize="off"
+      spellcheck="false"
+    />
+    <div class="preview" role="status">
+      if @spelling is some(word) {
+        <WordForms language={language} word={word}/>
+      } else if @typed.is_blank() {
+        <p class="muted">"Type a word to see what the remaining orders make of it."</p>
+      } else {
+        <p class="muted">{spelling_advice}</p>
+      }
+    </div>
+    <Field label="Meaning (optional)" name="meaning" autocomplete="off"/>
+    if language.is_author {
+      <input type="hidden" name="note" value=""/>
+      <button class="primary">"Add to the words"</button>
+    } else {
+      <Field label="Note for the author (optional)" name="note" autocomplete="off"/>
+      <button class="primary">"Suggest it"</button>
+    }
+  </form>
+}
+
+pub view WordForms(language: Progress, word: Text) {
+  live branches = Grammar(language.phonology).branches(word, language.orders)
+
+  <div class="word-forms">
+    if @branches.size > 1 {
+      <p class="status success">"It tells the orders apart"</p>
+    } else {
+      <p class="status">"Every remaining order agrees"</p>
+    }
+    <p class="examples">
+      for branch in @branches {
+        <span>
+          <strong class="word">{shown_form(branch.form)}</strong>
+          <small class="muted">" in {count_orders(branch.orders.size)}"</small>
+        </span>
+      }
+    </p>
+  </div>
+}
