@@ -128,3 +128,13 @@ test "the author's own test word goes straight into the words" with test_tabs {
     expect ann.send(Server.progress.of(id)).question?.entry.word == "keki"
   })
 }
+
+test "the page finds a telling word, and fills it in" with test_tabs {
+  play(() => {
+    ann = joined("ann")
+    tab = ann.open_tab("/languages/{with_words(ann)}/suggestions")
+    tab.click("Find words that would tell the orders apart")
+    tab.click("*meki")
+    expect tab.value("Old word") == "meki" and tab.is_visible("It tells the orders apart")
+  })
+}

@@ -1,6 +1,7 @@
 // A form that shows how a word would divide the orders, before it's suggested or added.
 import calls
 import widgets/toasts
+import ../../share/ideas
 import ../../share/orders { Grammar }
 import ../../share/sounds { read_spelling, spelling_advice }
 import ../../src/progress { Progress }
@@ -40,6 +41,13 @@ pub view TestWordForm(language: Progress) {
       autocapitalize="off"
       spellcheck="false"
     />
+    if language.orders.size > 1 {
+      <Ideas
+        key={"{language.revision} {language.orders.size}"}
+        language={language}
+        on.pick={@typed = value}
+      />
+    }
     <div class="preview" role="status">
       if @spelling is some(word) {
         <WordForms language={language} word={word}/>
@@ -58,6 +66,34 @@ pub view TestWordForm(language: Progress) {
       <button class="primary">"Suggest it"</button>
     }
   </form>
+}
+
+view Ideas(language: Progress, on.pick: Text) {
+  var found: List<Text>? = none
+
+  <div class="row ideas">
+    if @found is some(found) {
+      for idea in found {
+        <button type="button" class="small" on.click={on.pick(idea)}>"*{idea}"</button>
+      }
+      if found.is_empty() {
+        <small class="muted">
+          "The search found nothing close to the existing words. The changes that are left may never affect each other."
+        </small>
+      }
+    } else {
+      <button
+        type="button"
+        class="link"
+        on.click={
+          @found =
+            ideas.find(language.phonology, language.orders, language.entries.map(it => it.word))
+        }
+      >
+        "Find words that would tell the orders apart"
+      </button>
+    }
+  </div>
 }
 
 pub view WordForms(language: Progress, word: Text) {
