@@ -27,6 +27,7 @@ pub fn collaborator(name: Str, author: TestClient, id: Str) -> TestClient {
 // Makes each call that's only for the author, in a way that would work for her.
 fn try_authors_calls(caller: TestClient, seen: Progress, person_id: Str) -> List<Reply> {
   (id, changes) = (seen.id, seen.phonology.changes)
+  details = languages.Details { name: "Keshi", description: "" }
   [
     caller.post_call(choosing(id, "maki", "mak")),
     caller.post_call(Server.answers.declare_irregular(id, Seen.of(seen.revision), "take", none)),
@@ -42,6 +43,8 @@ fn try_authors_calls(caller: TestClient, seen: Progress, person_id: Str) -> List
     caller.post_call(Server.collaborators.open_link(id)),
     caller.post_call(Server.collaborators.close_link(id)),
     caller.post_call(Server.collaborators.remove(id, person_id)),
+    caller.post_call(Server.languages.describe(id, Edit.of(details, details))),
+    caller.post_call(Server.languages.delete(id, Seen.of(details))),
   ]
 }
 
@@ -132,7 +135,7 @@ test "a collaborator is offered none of the author's buttons, and can leave" wit
     screens: [Str] = ["", "/changes", "/words", "/words/ken", "/words/maki", "/collaborators"]
     for screen in screens {
       tab.visit("/languages/{id}{screen}")
-      expect tab.is_visible("Workshop")
+      expect tab.is_visible("Workshop") and not tab.is_visible("Language options")
       for label in tab.texts(css("button")) {
         expect label.cut(' ').0 is not "Choose" | "Declare" | "Take" | "Add" | "Edit" | "Remove"
           | "Copy" | "Make"

@@ -1,5 +1,5 @@
-// Starting a language, and listing those that someone works on.
-import calls
+// Starting, describing and deleting a language, and listing those that someone works on.
+import calls { Edit, Seen }
 import server/backend { Tx, User }
 import server/private_rows { Private }
 import ./access
@@ -63,4 +63,23 @@ fn add(user: User, edit db: State, edit tx: Tx, take language: Language) -> Text
   id = tx.new_id()
   db.languages.insert(id, Private(user.id, language))
   id
+}
+
+export mutation describe(user: User, edit db: State, id: Text, edited: Edit<Details>) -> Details {
+  language = access.own_language(db, user, id)
+  details = edited.over(details_of(language))
+  db.languages.put(id, Private(user.id, Language {
+    ..language,
+    name: details.name,
+    description: details.description,
+  }))
+
+  details
+}
+
+export mutation delete(user: User, edit db: State, id: Text, seen: Seen<Details>) {
+  seen.check_unchanged(details_of(access.own_language(db, user, id)))
+  for key in db.suggestions.all().under(id).keys() { db.suggestions.remove(key) }
+  for key in db.collaborators.all().under(id).keys() { db.collaborators.remove(key) }
+  db.languages.remove(id)
 }

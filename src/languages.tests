@@ -1,7 +1,9 @@
 import test_tabs { css, open_tab }
 import server/scenarios { TestClient }
 import ./account { join_by_form, joined }
+import ./collaborators { collaborator }
 import ./main { play }
+import ./suggestions { suggested }
 
 with scenarios
 
@@ -30,6 +32,26 @@ test "the sample starts with 120 orders, and its card follows the answers" with 
     tab.click("Choose mach")
     tab.visit("/")
     expect tab.is_visible("Yours · 5 changes · 12 words") and tab.is_visible("40 orders left")
+  })
+}
+
+test "the author renames a language, and then deletes it for everyone" with test_tabs {
+  play(() => {
+    ann = joined("ann")
+    id = started_by(ann)
+    bo = collaborator("bo", ann, id)
+    _ = suggested(bo, id, "keki")
+    tab = ann.open_tab("/languages/{id}")
+    tab.click("Language options")
+    tab.click("Edit name and description")
+    tab.type("Name", "Hill Keshi")
+    tab.click("Save")
+    expect bo.send(Server.languages.list())[0].details.name == "Hill Keshi"
+
+    tab.click("Language options")
+    tab.click("Delete language")
+    tab.click("Delete")
+    expect tab.address() == "/" and bo.send(Server.languages.list()).is_empty()
   })
 }
 

@@ -1,8 +1,8 @@
-.language-heading { display: grid; gap: 0.75rem; min-width: 0 }
-h1 { font-size: 2rem; overflow-wrap: anywhere }
+.language-heading { display: grid; grid-template-columns: minmax(0, 1fr) auto; gap: 0.75rem; overflow-wrap: anywhere }
+h1 { font-size: 2rem }
 h1 small { font: 400 1rem var(--font-sans); color: var(--muted-foreground); letter-spacing: 0; margin-inline-start: 0.4rem }
 
-nav { display: flex; flex-wrap: wrap; gap: 0 1.5rem; border-bottom: 1px solid var(--border) }
+nav { grid-column: 1 / -1; display: flex; flex-wrap: wrap; gap: 0 1.5rem; border-bottom: 1px solid var(--border) }
 
 nav a {
   display: flex;

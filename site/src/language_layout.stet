@@ -1,6 +1,7 @@
 // The heading and the links that go around each of a language's screens.
 import router
 import ../../src/languages
+import ./language_menu { LanguageMenu }
 import ./layout { Shell }
 
 pub view LanguageLayout(id: Text, children: view()) at "/languages/{id}" in Shell {
@@ -12,6 +13,9 @@ pub view LanguageLayout(id: Text, children: view()) at "/languages/{id}" in Shel
         <h1>{@summary.details.name} <small>" by {@summary.author}"</small></h1>
         if not @summary.details.description.is_blank() { <p>{@summary.details.description}</p> }
       </hgroup>
+      <div>
+        if @summary.is_author { <LanguageMenu summary={@summary}/> }
+      </div>
       <nav aria-label="This language">
         <a href="/languages/{id}" aria-current={current("")}>"Workshop"</a>
         <a href="/languages/{id}/changes" aria-current={current("changes")}>"Sound changes"</a>
