@@ -118,6 +118,7 @@ test "two answers take six orders down to one" with test_tabs {
       == ["Softening before Raising", "Raising before Softening"]
 
     tab.click("Choose chin")
+    expect tab.is_focused(css("#prompt"))
     expect tab.is_visible("It divides the 3 orders best: any form leaves at most 2 orders.")
     expect tab.texts(css(".choice h3")) == ["mak", "mach"]
     expect tab.texts(css(".keeps")) == ["Keeps 2 of 3 orders", "Keeps 1 of 3 orders"]
@@ -195,7 +196,9 @@ test "the author is warned before an edit sets an answer aside, and is then aske
     tab.click("Save")
     tab.click("Workshop")
     expect tab.is_visible("It was chin before the sound changes were edited.")
+    expect tab.texts(css(".set-aside a")) == ["*ken"]
     tab.click("Choose sin")
+    expect tab.count(css(".set-aside")) == 0
     expect tab.is_visible("The 2 orders agree on every regular word")
   })
 }

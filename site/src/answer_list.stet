@@ -26,6 +26,18 @@ pub view LatestAnswers(language: Progress) {
   </div>
 }
 
+pub view SetAsideNotice(language: Progress) {
+  live set_aside = language.answers.filter(it => it.verdict is :set_aside(_))
+
+  if @set_aside.is_empty() { return }
+  <p class="alert warning examples set-aside">
+    "An edit of the sound changes has set aside the chosen form of:"
+    for answer in @set_aside {
+      <a class="word" href="/languages/{language.id}/words/{answer.word}">"*{answer.word}"</a>
+    }
+  </p>
+}
+
 fn summary(answer: Answer) -> Text {
   match answer.verdict {
     :accepted(form) | :set_aside(form) | :irregular(some(form)) =>

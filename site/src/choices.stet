@@ -6,9 +6,9 @@ import ../../share/orders { Branch, Grammar, always_before, known_steps }
 import ../../src/answers
 import ../../src/progress { Progress }
 import ./layout { DialogButtons, Field }
-import ./parts { ChangePair, count_orders, shown_form }
+import ./parts { ChangePair, count_orders, order_code, shown_form }
 
-pub view Choices(language: Progress, word: Text, branches: List<Branch>) {
+pub view Choices(language: Progress, word: Text, branches: List<Branch>, on.answered) {
   live decision = calls.deciding_on(language.revision)
   var is_declaring = false
 
@@ -18,7 +18,10 @@ pub view Choices(language: Progress, word: Text, branches: List<Branch>) {
         language={language}
         word={word}
         branch={branch}
-        on.choose={await Server.answers.choose(language.id, @decision.seen, word, branch.form)}
+        on.choose={
+          await Server.answers.choose(language.id, @decision.seen, word, branch.form)
+          await on.answered()
+        }
       />
     }
   </ul>
@@ -33,7 +36,10 @@ pub view Choices(language: Progress, word: Text, branches: List<Branch>) {
   if @is_declaring {
     <dialog.Dialog aria-label="An irregular word" on.close={@is_declaring = false}>
       <form
-        on.submit={await Server.answers.declare_irregular(language.id, @decision.seen, word, form)}
+        on.submit={
+          await Server.answers.declare_irregular(language.id, @decision.seen, word, form)
+          await on.answered()
+        }
       >
         <h2>"Declare *{word} irregular"</h2>
         <p class="muted">"It won't be asked about again, and it rules out no order."</p>
@@ -51,25 +57,32 @@ view ChoiceCard(language: Progress, word: Text, branch: Branch, on.choose) {
   live label = shown_form(branch.form)
 
   <li class="choice">
-    <h3 class="word">{@label}</h3>
-    <p class="word muted lineage">
-      "*{word}"
-      for i, stage in @stages key i { " › {shown_form(stage)}" }
-      if @stages.is_empty() { ", unchanged" }
-    </p>
-    <div class="share" aria-hidden="true">
-      <div style.width="{(100 * branch.orders.size).ceil_div(language.orders.size)}%"></div>
+    <div>
+      <h3 class="word">{@label}</h3>
+      <a
+        class="word lineage"
+        href="/languages/{language.id}/words/{word}?order={order_code(branch.orders[0])}"
+      >
+        "*{word}"
+        for i, stage in @stages key i { " › {shown_form(stage)}" }
+        if @stages.is_empty() { ", unchanged" }
+      </a>
     </div>
-    <small class="muted keeps">
-      "Keeps {branch.orders.size} of {count_orders(language.orders.size)}"
-    </small>
     <ul class="pairs" aria-label="What {@label} would settle">
       for step in @news key step {
         <ChangePair changes={language.phonology.changes} pair={step} relation="before"/>
       }
     </ul>
-    if language.is_author {
-      <button on.click={await on.choose()}>"Choose {@label}"</button>
-    }
+    <div class="outcome">
+      if language.is_author {
+        <button aria-label="Choose {@label}" on.click={await on.choose()}>"Choose"</button>
+      }
+      <div class="share" aria-hidden="true">
+        <div style.width="{(100 * branch.orders.size).ceil_div(language.orders.size)}%"></div>
+      </div>
+      <small class="muted keeps">
+        "Keeps {branch.orders.size} of {count_orders(language.orders.size)}"
+      </small>
+    </div>
   </li>
 }

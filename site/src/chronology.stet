@@ -1,4 +1,5 @@
 // What the remaining orders say about when each change happened.
+import ../../share/notation { formula, in_words }
 import ../../share/orders { Order, all_orders, known_steps }
 import ../../share/sounds { SoundChange }
 import ./parts { ChangeChip, ChangePair, count_orders }
@@ -20,20 +21,24 @@ pub view Chronology(changes: List<SoundChange>, orders: List<Order>) {
         for place in @positions { <small class="muted">{ordinals[place]}</small> }
       </div>
       for position in @earliest_first {
+        change = changes.get(position) else continue
         <div class="track">
-          <span><ChangeChip changes={changes} position={position}/></span>
+          <span>
+            <ChangeChip changes={changes} position={position}/>
+            <span class="word muted" data-tip={in_words(change)}>{formula(change)}</span>
+          </span>
           for place in @positions {
             count = orders.count(order => order.get(place) == position)
             <Dot
               count={count}
               total={orders.size}
-              label="{changes.get(position)?.name else ""} is {ordinals[place]} in {count_orders(count)}"
+              label="{change.name} is {ordinals[place]} in {count_orders(count)}"
             />
           }
         </div>
       }
     </div>
-    <small class="muted">"The larger the dot, the more orders put that change there."</small>
+    <small class="muted">"A larger dot means that more orders put it there."</small>
     if not @steps.is_empty() {
       <h3>"Known so far"</h3>
       <ul class="pairs known">

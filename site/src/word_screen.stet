@@ -40,7 +40,12 @@ view WordScreen(
             <h2>
               if @branches.size > 1 { "Pick its form" } else { "Fix its form, if you like" }
             </h2>
-            <Choices language={@language} word={word} branches={@branches}/>
+            <Choices
+              language={@language}
+              word={word}
+              branches={@branches}
+              on.answered={Window.focus("standing")}
+            />
           </div>
         }
       </div>
@@ -73,7 +78,7 @@ view WordCard(language: Progress, entry: Entry) {
       if not entry.meaning.is_blank() { <p class="word">"‘{entry.meaning}’"</p> }
     </div>
     <p><StandingBadge standing={standing_of(entry)}/></p>
-    <p class="explanation">{explanation(entry)}</p>
+    <p id="standing" tabindex="-1">{explanation(entry)}</p>
     if entry.suggested_by is some(name) { <p class="muted">"Suggested by {name}"</p> }
     if language.is_author {
       <div class="row">

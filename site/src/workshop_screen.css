@@ -1,4 +1,4 @@
-.stage { outline: none }
+#prompt { outline: none; scroll-margin-top: 6rem }
 .prompt { display: grid; gap: 0.3rem; justify-items: center; padding-block: 0.5rem; text-align: center }
 .ending { gap: 1rem; padding-block: 3rem }
 .ending h2 { font-size: 1.8rem }

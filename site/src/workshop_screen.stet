@@ -1,7 +1,7 @@
 // A language's first screen, with the next question and what the answers have shown so far.
 import ../../share/orders { open_pairs }
 import ../../src/progress { Progress, Question }
-import ./answer_list { LatestAnswers }
+import ./answer_list { LatestAnswers, SetAsideNotice }
 import ./choices { Choices }
 import ./chronology { Chronology }
 import ./language_layout { LanguageLayout }
@@ -15,6 +15,7 @@ view WorkshopScreen(id: Text) at "/languages/{id}" in LanguageLayout {
     <GettingStarted language={@language}/>
     return
   }
+  <SetAsideNotice language={@language}/>
   <div class="with-aside">
     <div class="stack">
       <Stage language={@language}/>
@@ -24,9 +25,9 @@ view WorkshopScreen(id: Text) at "/languages/{id}" in LanguageLayout {
   </div>
 }
 
-// This keeps the keyboard's focus when an answer replaces the buttons.
+// After an answer the focus goes to the next "prompt", which also scrolls that into view.
 view Stage(language: Progress) {
-  <div class="card stack stage" tabindex="-1">
+  <div class="card stack stage">
     if language.question is some(question) {
       <QuestionView key={question.entry.word} language={language} question={question}/>
     } else if language.orders.size == 1 {
@@ -40,7 +41,7 @@ view Stage(language: Progress) {
 view QuestionView(language: Progress, question: Question) {
   live entry = question.entry
 
-  <div class="prompt">
+  <div id="prompt" tabindex="-1" class="prompt">
     <p class="eyebrow">"What did this word become?"</p>
     <h2 class="headword">"*{@entry.word}"</h2>
     if not @entry.meaning.is_blank() { <p class="word">"‘{@entry.meaning}’"</p> }
@@ -51,11 +52,16 @@ view QuestionView(language: Progress, question: Question) {
       <p class="warning">"It was {shown_form(form)} before the sound changes were edited."</p>
     }
   </div>
-  <Choices language={language} word={@entry.word} branches={question.branches}/>
+  <Choices
+    language={language}
+    word={@entry.word}
+    branches={question.branches}
+    on.answered={Window.focus("prompt")}
+  />
 }
 
 view OrderFound(language: Progress) {
-  <div class="prompt ending">
+  <div id="prompt" tabindex="-1" class="prompt ending">
     <p class="eyebrow">"One order is left"</p>
     <h2>"{language.phonology.changes[language.orders[0][0]].name} came first"</h2>
     <OrderChips changes={language.phonology.changes} order={language.orders[0]}/>
@@ -67,7 +73,7 @@ view OrderFound(language: Progress) {
 }
 
 view NothingToAsk(language: Progress) {
-  <div class="prompt ending">
+  <div id="prompt" tabindex="-1" class="prompt ending">
     <p class="eyebrow">"Nothing left to ask"</p>
     <h2>"The {language.orders.size} orders agree on every regular word"</h2>
     <p class="muted">

@@ -1,0 +1,1 @@
+li { gap: 0.75rem }
