@@ -44,6 +44,10 @@ test "words are added together, and listed with what the orders make of them" wi
       "*a | of | ∅ | Predicted",
     ]
 
+    tab.click("Download")
+    expect tab.downloads()[0].text().replace(`"`, "").lines()[1..]
+      == ["take,reed,tak, tach,Open", "muna,moon,mun,Predicted", "a,of,∅,Predicted"]
+
     tab.click("Sound changes")
     expect tab.texts(css(".examples .word"))
       == ["*take → taki", "*take → tak", "*muna → mun", "*a → ∅"]

@@ -1,4 +1,6 @@
 // Every old word, and what has become of it.
+import browser
+import csv
 import fields
 import icons { Icon }
 import extra/data_table { DataTable }
@@ -54,6 +56,10 @@ view WordsScreen(id: Text) at "/languages/{id}/words" in LanguageLayout {
       }
     }
     view buttons() {
+      <button on.click={Files.download(File([spreadsheet(@rows)], "words.csv"))}>
+        <Icon name={icons.download}/>
+        "Download"
+      </button>
       if @language.is_author {
         <button class="primary" on.click={@is_adding = true}>
           <Icon name={icons.plus}/>"Add words"
@@ -62,6 +68,17 @@ view WordsScreen(id: Text) at "/languages/{id}/words" in LanguageLayout {
     }
   </DataTable>
   if @is_adding { <NewWordsForm id={id} on.close={@is_adding = false}/> }
+}
+
+fn spreadsheet(rows: [WordRow]) -> Text {
+  var sheet = csv.Writer.for_people(',')
+  sheet.write_row(["Old word", "Meaning", "Modern form", "Standing"])
+  for row in rows {
+    sheet.write_row([row.word, row.meaning, row.modern, row.standing.label])
+  }
+
+  // Without this mark, Excel garbles the accents.
+  "\u{feff}{sheet.take_text()}"
 }
 
 view NewWordsForm(id: Text, on.close) {
