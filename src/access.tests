@@ -1,11 +1,16 @@
+import calls { Edit, Seen }
 import server/access_test { Customer }
-import server/scenarios { anonymous }
+import server/scenarios { TestClient, anonymous }
 import server/two_worlds
 import ./account { joined, signed_in }
+import ./answers { choosing, soften_to }
 import ./collaborators { collaborator }
 import ./main { play }
 import ./people { invited }
 import ./words { with_words }
+import ./suggestions
+import ./changes
+import ./progress
 
 // This fails if a user can see or change what's another's, or use what's only for staff. It finds
 // each export by itself. What the app is meant to share is listed here.
@@ -20,8 +25,7 @@ test "each route keeps users apart" with scenarios {
 }
 
 // The test above lets a `:shared` route send anything. This one plays a scene twice, changing only
-// a secret, and fails if any route then sends an outsider something different. Copy it for each
-// thing that your app hides, such as a private title or a bid.
+// a secret, and fails if any route then sends an outsider something different.
 test "only staff can tell what a member's email address is" with scenarios {
   set_time_limit(5m)
   two_worlds.run(play, worlds => {
@@ -35,13 +39,30 @@ test "only staff can tell what a member's email address is" with scenarios {
   })
 }
 
+test "strangers and admins can't tell which form an author chose" with scenarios {
+  set_time_limit(5m)
+  two_worlds.run(play, worlds => {
+    ann = joined("ann")
+    id = with_words(ann)
+    _ = worlds.secretly_either(
+      owner: ann,
+      outsiders: [joined("mal"), signed_in("admin"), anonymous()],
+      () => ann.post_call(choosing(id, "ken", "kin")),
+      () => ann.post_call(choosing(id, "ken", "chin")),
+    )
+  })
+}
+
 // List what a lower role may use after `except`, so that a route that's added later is refused too.
 const only_for_admins = """
   /_calls/people/* except /_calls/people/list /_calls/people/invite /_calls/people/withdraw
   /_calls/people/set_disabled
   """
 
-const only_for_authors = "/_calls/answers/* /_calls/changes/* /_calls/words/*"
+const only_for_authors = """
+  /_calls/answers/* /_calls/changes/* /_calls/words/* /_calls/languages/describe
+  /_calls/languages/delete /_calls/suggestions/adopt /_calls/suggestions/decline
+  """
 
 // This is called for each of two users, on one server. If the test can't make an export work, it
 // prints a line to add here, and a release waits for that.
@@ -51,11 +72,12 @@ fn set_up_users(name: Str) -> Customer {
   ((clerk, _), (leaver, leaver_id)) =
     (invited("clerk-{name}", :staff), invited("left-{name}", :staff))
   id = with_words(user)
-  user.send(Server.words.add(id, "sol {name}"))
   dropped = collaborator("dropped-{name}", user, id)
   dropped_id = user.send(Server.collaborators.team(id)).collaborators[0].id
   dropping = user.new_call(Server.collaborators.remove(id, dropped_id))
   helper = collaborator("helper-{name}", user, id)
+  helper.send(Server.suggestions.suggest(id, "keki", name, name))
+  work_on(user, id, name)
   Customer {
     people: [user, copy helper],
     staff: [copy admin, copy clerk],  // They may see every user's account.
@@ -70,4 +92,15 @@ fn set_up_users(name: Str) -> Customer {
       (dropped, dropping),
     ],
   }
+}
+
+// This makes the calls whose arguments have to agree, which the test can't make up by itself.
+fn work_on(author: TestClient, id: Str, name: Str) {
+  author.send(choosing(id, "ken", "kin"))
+  author.send(Server.answers.declare_irregular(id, Seen.of(3), "maki", none))
+  _ = author.send(Server.words.set_meaning(id, "mun", Edit.of("moon", name)))
+  soften_to(author, id, "s")
+  author.send(
+    Server.changes.remove(id, Seen.of(author.send(Server.progress.of(id)).phonology.changes[2]))
+  )
 }
