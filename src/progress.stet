@@ -1,7 +1,7 @@
 // How far a language has got. It's one query, so that a screen's forms, orders and revision always
 // belong to the sound changes that it shows.
 import server/backend { User }
-import ../share/orders { Branch, Order, Phonology }
+import ../share/orders { Branch, Grammar, Order, Phonology }
 import ../share/verdicts { Answer, Verdict }
 import ./access
 import ./account
@@ -33,6 +33,22 @@ pub data Progress {
 }
 
 export query of(user: User, db: State, id: Text) -> Progress {
+  // Every order that's sent reproduces every accepted word exactly.
+  claim if succeeds {
+    every order in result.orders {
+      every answer in result.answers {
+        if answer.verdict is :accepted(form) {
+          Grammar(result.phonology).evolve(answer.word, order) == form
+        }
+      }
+    }
+  }
+
+  // A word is asked about only if those orders disagree on it.
+  claim if succeeds and result.question is some(asked) {
+    questions.disagree(Grammar(result.phonology), result.orders, asked.entry.word)
+  }
+
   workshop = access.language(db, user, id).workshop
   survey = questions.survey(workshop)
   entries = workshop.words.map(word => {

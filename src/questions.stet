@@ -27,7 +27,7 @@ pub fn survey(workshop: Workshop) -> Survey {
   Survey { orders, divisions, question }
 }
 
-spec fn disagree(grammar: Grammar, orders: [Order], word: Str) -> Bool {
+pub spec fn disagree(grammar: Grammar, orders: [Order], word: Str) -> Bool {
   any one in orders {
     any other in orders { grammar.evolve(word, one) != grammar.evolve(word, other) }
   }
