@@ -14,10 +14,10 @@ import ./state { database }
 import ./suggestions
 import ./words
 
-// To keep one user from filling the server, add `calls_per_tenant` (`stet doc OVERLOAD`).
 pub fn config() -> http.Config {
   http.Config {
     logged_params: ["id"],  // The log shows each mutation's id, so it mustn't be a secret.
+    calls_per_tenant: 8,  // A large language takes a while, so one user can't have many calls open.
   }
 }
 

@@ -1,0 +1,109 @@
+#!/usr/bin/env python3
+"""Takes the built server through the largest language, with five changes and 200 words.
+
+Every order, form and question is compared with a model that's written with regular expressions.
+"""
+import collections
+import http.cookiejar
+import itertools
+import json
+import os
+import random
+import re
+import subprocess
+import tempfile
+import time
+import urllib.error
+import urllib.request
+
+URL = os.environ["URL"]
+FIELDS = ("name", "target", "replacement", "preceded_by", "followed_by")
+
+# Each change as the author writes it, and then as a pattern and what its matches become.
+CHANGES = [
+    (("Softening", "k", "ch", "", "i"), r"k(?=i)", {"k": "ch"}),
+    (("Raising", "e o", "i u", "", ""), r"[eo]", {"e": "i", "o": "u"}),
+    (("Voicing", "t k", "d g", "V", "V"), r"(?<=[aeiou])[tk](?=[aeiou])", {"t": "d", "k": "g"}),
+    (("Loss", "i u", "", "C", "#"), r"(?<=[^aeiou])[iu]$", {"i": "", "u": ""}),
+    (("Smoothing", "ai au", "e o", "", ""), r"a[iu]", {"ai": "e", "au": "o"}),
+]
+
+cookies = urllib.request.HTTPCookieProcessor(http.cookiejar.CookieJar(
+    http.cookiejar.DefaultCookiePolicy(secure_protocols=("http",))))
+browser = urllib.request.build_opener(urllib.request.ProxyHandler({}), cookies)
+
+
+def call(path, **arguments):
+    headers = {"Content-Type": "application/json", "Origin": URL}
+    request = urllib.request.Request(f"{URL}/_calls/{path}", json.dumps(arguments).encode(), headers)
+    try:
+        return json.loads(browser.open(request, timeout=30).read() or "null")
+    except urllib.error.HTTPError as refusal:
+        raise SystemExit(f"{path} was refused: {refusal.read()}")
+
+
+def wait_for_server():
+    for _ in range(300):
+        try:
+            return browser.open(f"{URL}/healthz", timeout=5)
+        except OSError:
+            time.sleep(0.1)
+    raise SystemExit("the server didn't start")
+
+
+def evolve(word, order):
+    for position in order:
+        _, pattern, results = CHANGES[position]
+        word = re.sub(pattern, lambda found: results[found[0]], word)
+    return word
+
+
+def make_words(chance):
+    syllables = [c + v for c in "tkmns" for v in ("a", "e", "i", "o", "u", "ai", "au")]
+    return ["".join(chance.choices(syllables, k=12))[-24:] for _ in range(200)]
+
+
+def answer_every_question(language, words, secret):
+    orders, open_words = list(itertools.permutations(range(5))), list(words)
+    while True:
+        began = time.monotonic()
+        progress = call("progress/of", id=language)
+        print(f"{len(orders)} orders, read in {time.monotonic() - began:.2f} s")
+        assert [tuple(order) for order in progress["orders"]] == orders
+
+        forms = {word: collections.Counter(evolve(word, order) for order in orders) for word in open_words}
+        for entry in progress["entries"]:
+            assert set(entry["forms"]) == set(forms.get(entry["word"], [])), entry
+
+        best = min(open_words, key=lambda word: (max(forms[word].values()), -len(forms[word])))
+        if len(forms[best]) == 1:
+            assert progress.get("question") is None
+            return
+
+        assert progress["question"]["entry"]["word"] == best
+        form = evolve(best, secret)
+        call("answers/choose", id=language, revision=progress["revision"], word=best, form=form)
+        orders = [order for order in orders if evolve(best, order) == form]
+        open_words.remove(best)
+
+
+def play():
+    call("account/sign_in", email="admin@example.com", password="a-long-password")
+    language = call("languages/start", details={"name": "Largest", "description": ""})
+    for fields, _, _ in CHANGES:
+        call("changes/add", id=language, change=dict(zip(FIELDS, fields)))
+    words = make_words(random.Random(1))
+    call("words/add", id=language, lines="\n".join(f"{word} {'m' * 60}" for word in words))
+    answer_every_question(language, words, secret=(4, 2, 1, 3, 0))
+
+
+if __name__ == "__main__":
+    with tempfile.TemporaryDirectory() as data:
+        settings = {"DATA": data, "ADMIN_EMAIL": "admin@example.com", "ADMIN_PASSWORD": "a-long-password"}
+        server = subprocess.Popen([os.environ["PROGRAM"]], env=os.environ | settings)
+        try:
+            wait_for_server()
+            play()
+        finally:
+            server.terminate()
+            server.wait()
