@@ -111,6 +111,7 @@ test "a newcomer joins by the link, watches the author choose, and is removed" w
     expect anns.copied() is some(link) and link.starts_with("http") and link.ends_with(path)
 
     bos = open_tab(path, browser: "bo")
+    expect bos.screen().contains("You've been invited")
     join_by_form(bos, "bo")
     bos.click("Join as a collaborator")
     ann.send(choosing(id, "ken", "chin"))

@@ -1,4 +1,5 @@
 // What a visitor sees: the idea in one example, beside the form to sign in.
+import router
 import ./layout { app_name }
 import ./sign_in { SignInForm }
 
@@ -21,6 +22,13 @@ pub view Welcome() {
         </div>
       </div>
     </div>
-    <SignInForm/>
+    <div class="stack">
+      if router.segments().first() == "join" {
+        <p class="alert">
+          "You've been invited to help with a language. Sign in or create an account to see it."
+        </p>
+      }
+      <SignInForm/>
+    </div>
   </main>
 }
