@@ -122,6 +122,8 @@ test "two answers take six orders down to one" with test_tabs {
     expect tab.is_visible("It divides the 3 orders best: any form leaves at most 2 orders.")
     expect tab.texts(css(".choice h3")) == ["mak", "mach"]
     expect tab.texts(css(".keeps")) == ["Keeps 2 of 3 orders", "Keeps 1 of 3 orders"]
+    expect tab.attribute(css(".choice:first-child .share div"), "style") is some(bar)
+      and bar.contains("67%")
     expect tab.texts(css(".choice .pairs li"))
       == ["Apocope before Softening", "Softening before Apocope"]
 
@@ -162,6 +164,21 @@ test "a click that an edit overtakes is refused, and the screen says why" with t
     soften_to(ann, id, "s")
     expect becomes_true(10s, () => tab.is_visible(outdated_screen) and tab.is_visible("Choose sin"))
     expect ann.send(Server.progress.of(id)).answers.is_empty()
+  })
+}
+
+test "if an edit arrives just before she clicks, that click is stopped once" with test_tabs {
+  play(() => {
+    ann = joined("ann")
+    id = with_words(ann)
+    tab = ann.open_tab("/languages/{id}")
+    soften_to(ann, id, "s")
+    wait(2s)
+    expect tab.is_visible("k → s / _i")
+    tab.click("Choose kin")
+    expect tab.screen().contains("has changed since") and tab.is_visible("6 of 6 orders left")
+    tab.click("Choose kin")
+    expect tab.is_visible("3 of 6 orders left")
   })
 }
 

@@ -1,9 +1,10 @@
 import test_tabs { BrowserTab, css, role }
-import server/scenarios { TestClient, becomes_true }
+import server/scenarios { TestClient, becomes_true, wait }
 import ./account { joined }
 import ./answers { choosing }
 import ./changes { with_changes }
 import ./main { play }
+import ./progress
 
 with scenarios
 
@@ -121,5 +122,23 @@ test "a word isn't removed from a screen that hasn't shown its answer" {
     unanswered: Verdict? = none
     expect ann.send(Server.words.remove(id, "ken", Seen.of(unanswered))) fails e
       and e.code == "changed_elsewhere"
+  })
+}
+
+test "open screens follow as the sound changes are removed one by one" with test_tabs {
+  play(() => {
+    ann = joined("ann")
+    id = with_words(ann)
+    ann.send(choosing(id, "ken", "chin"))
+    screens: [Str] = ["/words/take?order=102", "", "/changes", "/words", "/suggestions"]
+    tabs = screens.map(screen => ann.open_tab("/languages/{id}{screen}"))
+    for change in ann.send(Server.progress.of(id)).phonology.changes {
+      ann.send(Server.changes.remove(id, Seen.of(change)))
+      wait(3s)
+    }
+
+    expect tabs[0].texts(css(".history .form")) == ["*take", "take"]
+    expect tabs[1].is_visible("So far it has 0 sound changes and 4 words.")
+    expect table_rows(tabs[3])[0] == "*ken | dog | ken | Set aside"
   })
 }
