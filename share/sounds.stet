@@ -92,3 +92,14 @@ fn begins_with(text: Str, digraph: Str) -> Bool {
   text.starts_with(digraph)
     and unicode.first_graphemes(text, unicode.grapheme_count(digraph)) == digraph
 }
+
+// The sounds in these words that no class lists, which is often an oversight.
+pub fn unclassed(words: [Text], classes: [SoundClass]) -> Sounds {
+  (listed, long_sounds) = (classes.flat_map(class => choices(class.members)), digraphs(classes))
+  var missing = Sounds()
+  for sound in words.flat_map(word => split(word, long_sounds)) {
+    if not listed.has(sound) and not missing.has(sound) { missing.push(sound) }
+  }
+
+  missing
+}

@@ -97,7 +97,9 @@ test "from a word's own page, the author answers, edits its meaning and removes 
     ann = joined("ann")
     id = with_words(ann)
     ann.send(Server.words.add(id, "ʔáke'ŋ"))
-    tab = ann.open_tab("/languages/{id}/words")
+    tab = ann.open_tab("/languages/{id}/changes")
+    expect tab.is_visible("In the words, but in no class: ʔ á ' ŋ")
+    tab.click("Words")
     tab.click("*ʔáke'ŋ")
     tab.reload()
     tab.click("Choose ʔáchi'ŋ")

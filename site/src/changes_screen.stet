@@ -4,7 +4,7 @@ import icons { Icon }
 import widgets/dialog
 import ../../share/notation { formula, in_words }
 import ../../share/orders { Phonology }
-import ../../share/sounds { SoundChange, max_changes }
+import ../../share/sounds { SoundChange, max_changes, unclassed }
 import ../../src/changes
 import ../../src/progress { Progress }
 import ./change_forms { ChangeEditor, ClassesEditor, NewChangeForm }
@@ -92,6 +92,7 @@ view ChangeCard(language: Progress, change: SoundChange) {
 }
 
 view ClassesCard(language: Progress) {
+  live strays = unclassed(language.entries.map(it => it.word), language.phonology.classes)
   var is_editing = false
 
   <aside class="card stack">
@@ -109,6 +110,9 @@ view ClassesCard(language: Progress) {
         <dd class="word">{class.members}</dd>
       }
     </dl>
+    if not @strays.is_empty() {
+      <p class="alert warning">"In the words, but in no class: {@strays.join(" ")}"</p>
+    }
     <p class="muted">
       "In a sound change, a capital stands for any sound in its class. Several letters, such as ch, count as one sound if a class lists them."
     </p>
