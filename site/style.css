@@ -20,7 +20,12 @@
   list-style: none;
 }
 
-.with-aside { display: grid; grid-template-columns: minmax(0, 1fr); gap: 1.5rem; align-items: start }
+.with-aside {
+  display: grid;
+  grid-template-columns: minmax(0, 1fr);
+  gap: 1.5rem;
+  align-items: start;
+}
 
 @media (min-width: 60rem) {
   .with-aside { grid-template-columns: minmax(0, 1fr) 24rem }
@@ -37,11 +42,32 @@ h2 small { font: 400 0.9rem var(--font-sans) }
 /* Words and formulas */
 .word, .formula { font-family: var(--font-heading); overflow-wrap: anywhere }
 .word { font-size: 1.15em }
-.headword { font-size: clamp(2.2rem, 7vw, 3.4rem); font-weight: 500; line-height: 1.1; overflow-wrap: anywhere }
-.eyebrow { color: var(--primary-text); font-size: 0.8rem; font-weight: 600; letter-spacing: 0.08em; text-transform: uppercase }
+
+.headword {
+  font-size: clamp(2.2rem, 7vw, 3.4rem);
+  font-weight: 500;
+  line-height: 1.1;
+  overflow-wrap: anywhere;
+}
+
+.eyebrow {
+  color: var(--primary-text);
+  font-size: 0.8rem;
+  font-weight: 600;
+  letter-spacing: 0.08em;
+  text-transform: uppercase;
+}
+
 .formula { font-size: 1.45rem }
-.examples { display: flex; flex-wrap: wrap; gap: 0 1.25rem; align-items: baseline }
-.preview { display: grid; gap: 0.35rem; padding: 1rem; border-radius: var(--radius); background: var(--muted) }
+.examples { max-width: none; display: flex; flex-wrap: wrap; gap: 0 1.25rem; align-items: baseline }
+
+.preview {
+  display: grid;
+  gap: 0.35rem;
+  padding: 1rem;
+  border-radius: var(--radius);
+  background: var(--muted);
+}
 
 /* Each of the five sound changes has a color. */
 .change-0 { --change: light-dark(#1d5fa8, #86b9f5) }

@@ -23,6 +23,14 @@
 .lineage { color: var(--muted-foreground); font-size: 1rem; text-decoration-color: var(--border) }
 .outcome { grid-area: keeps; display: grid; gap: 0.25rem; text-align: center }
 .outcome small { font-size: 0.8rem }
-.share { height: 4px; margin-top: 0.2rem; border-radius: 2px; background: var(--border); overflow: hidden }
+
+.share {
+  height: 4px;
+  margin-top: 0.2rem;
+  border-radius: 2px;
+  background: var(--border);
+  overflow: hidden;
+}
+
 .share div { height: 100%; background: var(--primary) }
 .otherwise { justify-content: center }

@@ -1,8 +1,26 @@
-.language-heading { display: grid; grid-template-columns: minmax(0, 1fr) auto; gap: 0.75rem; overflow-wrap: anywhere }
-h1 { font-size: 2rem }
-h1 small { font: 400 1rem var(--font-sans); color: var(--muted-foreground); letter-spacing: 0; margin-inline-start: 0.4rem }
+.language-heading {
+  display: grid;
+  grid-template-columns: minmax(0, 1fr) auto;
+  gap: 0.75rem;
+  overflow-wrap: anywhere;
+}
 
-nav { grid-column: 1 / -1; display: flex; flex-wrap: wrap; gap: 0 1.5rem; border-bottom: 1px solid var(--border) }
+h1 { font-size: 2rem }
+
+h1 small {
+  font: 400 1rem var(--font-sans);
+  color: var(--muted-foreground);
+  letter-spacing: 0;
+  margin-inline-start: 0.4rem;
+}
+
+nav {
+  grid-column: 1 / -1;
+  display: flex;
+  flex-wrap: wrap;
+  gap: 0 1.5rem;
+  border-bottom: 1px solid var(--border);
+}
 
 nav a {
   display: flex;

@@ -29,5 +29,14 @@
 .form { font: 1.5rem var(--font-heading); overflow-wrap: anywhere }
 .form small { font: 0.9rem var(--font-sans) }
 .modern .form { font-weight: 700 }
-mark { padding: 0; background: none; color: var(--change); font-weight: 700; text-decoration: underline 2px; text-underline-offset: 0.2em }
+
+mark {
+  padding: 0;
+  background: none;
+  color: var(--change);
+  font-weight: 700;
+  text-decoration: underline 2px;
+  text-underline-offset: 0.2em;
+}
+
 select { min-width: 0; width: 100% }
