@@ -30,6 +30,11 @@ test "the sample starts with 120 orders, and its card follows the answers" with 
     // Three changes compete for this k or its i, and each is the first of them in a third of the
     // orders.
     tab.click("Choose mach")
+
+    // Raising alters four of the words by itself, and voicing six.
+    tab.click("Sound changes")
+    expect tab.texts(css(".examples .muted")) == ["and 1 more", "and 3 more"]
+    expect not tab.is_visible("Add a sound change")
     tab.visit("/")
     expect tab.is_visible("Yours · 5 changes · 12 words") and tab.is_visible("40 orders left")
   })

@@ -2,6 +2,7 @@ import tasks
 import test_tabs { css }
 import server/scenarios { TestClient, becomes_true, wait }
 import ./account { joined }
+import ./answers { choosing }
 import ./collaborators { collaborator }
 import ./main { play }
 import ./progress
@@ -122,10 +123,12 @@ test "the author's own test word goes straight into the words" with test_tabs {
   play(() => {
     ann = joined("ann")
     id = with_words(ann)
+    ann.send(choosing(id, "ken", "chin"))
     tab = ann.open_tab("/languages/{id}/suggestions")
     tab.type("Old word", "keki")
+    expect tab.texts(css(".examples > span")) == ["chik in 2 orders", "chich in 1 order"]
     tab.click("Add to the words")
-    expect ann.send(Server.progress.of(id)).question?.entry.word == "keki"
+    expect ann.send(Server.progress.of(id)).entries.last()?.word == "keki"
   })
 }
 

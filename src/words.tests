@@ -77,6 +77,7 @@ test "a history is shown under an order that still fits" with test_tabs {
     expect tab.is_visible("The remaining orders give it 2 different forms.")
     expect tab.texts(css(".history .form"))
       == ["*take", "no change", "take › taki", "taki › tak", "tak"]
+    expect tab.screen().contains("This is one of 5 orders that still fit and give tak")
     tab.type(css("select"), "201")
     expect tab.texts(css(".history .form"))
       == ["*take", "take › tak", "no change", "no change", "tak"]
