@@ -4,13 +4,13 @@ import server/scenarios { TestClient, anonymous }
 import server/two_worlds
 import ./account { joined, signed_in }
 import ./answers { choosing, soften_to }
+import ./changes
 import ./collaborators { collaborator }
 import ./main { play }
 import ./people { invited }
-import ./words { with_words }
-import ./suggestions
-import ./changes
 import ./progress
+import ./suggestions
+import ./words { with_words }
 
 // This fails if a user can see or change what's another's, or use what's only for staff. It finds
 // each export by itself. What the app is meant to share is listed here.
