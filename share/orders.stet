@@ -71,7 +71,10 @@ pub fn Grammar.remaining(self, answers: [Answer]) -> List<Order> {
     }
   }
 
-  all_orders(@rules.size).filter(order => answers.all(it => @fits(order, it)))
+  orders = all_orders(@rules.size)
+  fitting = orders.filter(order => answers.all(it => @fits(order, it)))
+  prove every order in orders { fitting.has(order) or not answers.all(it => @fits(order, it)) }
+  fitting
 }
 
 // Groups the orders by the form that they give, with the commonest form first.
