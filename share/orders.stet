@@ -73,7 +73,10 @@ pub fn Grammar.remaining(self, answers: [Answer]) -> List<Order> {
 
   orders = all_orders(@rules.size)
   fitting = orders.filter(order => answers.all(it => @fits(order, it)))
-  prove every order in orders { fitting.has(order) or not answers.all(it => @fits(order, it)) }
+  prove every order in orders {
+    fitting.has(order) or not answers.all(it => @fits(order, it))
+  }
+
   fitting
 }
 
