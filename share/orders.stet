@@ -96,6 +96,16 @@ pub fn Grammar.branches(self, word: Str, orders: [Order]) -> List<Branch> {
     any branch in result { @evolve(word, order) == branch.form }
   }
 
+  // A branch has just the orders that give its form, so those are what choosing it would keep.
+  claim every branch in result {
+    branch.orders == orders.filter(order => @evolve(word, order) == branch.form)
+  }
+
+  // The page shows each branch's first order, and its share of them all.
+  claim every branch in result { not branch.orders.is_empty() }
+  claim result.sum(branch => branch.orders.size) == orders.size
+  claim every i in 1..result.size { result[i - 1].orders.size >= result[i].orders.size }
+
   var branches = List<Branch>()
   for order in orders {
     form = @evolve(word, order)
