@@ -28,21 +28,91 @@ pub fn Grammar.new(phonology: Phonology) -> Grammar {
   }
 }
 
+// Whether this lists each of `count` changes exactly once.
+pub spec fn is_order(order: [Int], count: Int) -> Bool {
+  order.size == count and begins_order(order, count)
+}
+
+spec fn begins_order(start: [Int], count: Int) -> Bool {
+  every i, change in start {
+    0 <= change < count and every j in 0..i { start[j] != change }
+  }
+}
+
+pub spec fn are_distinct(orders: [Order]) -> Bool {
+  every i, order in orders {
+    every j in 0..i { orders[j] != order }
+  }
+}
+
 // Every order of this many changes, sorted as in a dictionary.
-pub fn all_orders(count: Int) -> List<Order> {
+pub fn all_orders(count: Size) -> List<Order> {
+  claim every order in result { is_order(order, count) }
+  claim are_distinct(result)
+  claim every order: Order {
+    if is_order(order, count) { result.has(order) }
+  }
+
   var orders: List<Order> = [[]]
-  for _ in 0..count {
-    var longer = List<Order>()
-    for order in orders {
-      for next in 0..count {
-        if not order.has(next) { longer.push(order + [next]) }
+  for placed in 0..count {
+    invariant are_distinct(orders)
+    invariant every start in orders { start.size == placed and begins_order(start, count) }
+    invariant every order: Order {
+      if is_order(order, count) {
+        any start in orders { start == order[..placed] }
       }
     }
 
-    orders = longer
+    orders = lengthened(orders, count)
+    prove every order: Order {
+      if is_order(order, count) {
+        any start in orders { start == order[..placed + 1] }
+      }
+    } by {
+      prove not order[..placed].has(order[placed]) and 0 <= order[placed] < count
+      prove order[..placed + 1] == order[..placed] + [order[placed]]
+    }
   }
 
   orders
+}
+
+// Each way to put one more change after one of these.
+fn lengthened(starts: [Order], count: Int) -> List<Order> {
+  claim every longer in result {
+    any start in starts {
+      any next in 0..count { not start.has(next) and longer == start + [next] }
+    }
+  }
+
+  claim every start in starts {
+    every next in 0..count {
+      start.has(next) or any longer in result { longer == start + [next] }
+    }
+  }
+
+  claim if are_distinct(starts) { are_distinct(result) }
+
+  var longer = List<Order>()
+  for at, start in starts {
+    invariant if are_distinct(starts) { are_distinct(longer) }
+    invariant every made in longer {
+      made.size > 0 and any i in 0..at { made[..made.size - 1] == starts[i] }
+    }
+
+    for next in 0..count {
+      invariant if are_distinct(starts) { are_distinct(longer) }
+      invariant every made in longer {
+        made.size > 0 and any i in 0..=at {
+          made[..made.size - 1] == starts[i] and (i < at or made[made.size - 1] < next)
+        }
+      }
+
+      if not start.has(next) { longer.push(start + [next]) }
+    }
+  }
+
+  longer
 }
 
 pub fn Grammar.evolve(self, word: Str, order: [Int]) -> Text {
@@ -56,28 +126,23 @@ pub fn Grammar.fits(self, order: [Int], answer: Answer) -> Bool {
   if answer.verdict is :accepted(form) { @evolve(answer.word, order) == form } else { true }
 }
 
+// Whether this is an order of all the changes that reproduces every accepted word exactly.
+pub spec fn Grammar.explains(self, order: Order, answers: [Answer]) -> Bool {
+  is_order(order, @rules.size) and every answer in answers {
+    if answer.verdict is :accepted(form) { @evolve(answer.word, order) == form }
+  }
+}
+
 pub fn Grammar.remaining(self, answers: [Answer]) -> List<Order> {
-  // Every remaining order reproduces every accepted word exactly.
-  claim every order in result {
-    every answer in answers {
-      if answer.verdict is :accepted(form) { @evolve(answer.word, order) == form }
-    }
+  // Every remaining order reproduces every accepted word, and no order that does so is dropped.
+  claim every order in result { @explains(order, answers) }
+  claim every order: Order {
+    if @explains(order, answers) { result.has(order) }
   }
 
-  // An order is only ruled out by an accepted word that it gets wrong.
-  claim every order in all_orders(@rules.size) {
-    result.has(order) or any answer in answers {
-      answer.verdict is :accepted(form) and @evolve(answer.word, order) != form
-    }
-  }
+  claim are_distinct(result)
 
-  orders = all_orders(@rules.size)
-  fitting = orders.filter(order => answers.all(it => @fits(order, it)))
-  prove every order in orders {
-    fitting.has(order) or not answers.all(it => @fits(order, it))
-  }
-
-  fitting
+  all_orders(@rules.size).filter(order => answers.all(it => @fits(order, it)))
 }
 
 // Groups the orders by the form that they give, with the commonest form first.

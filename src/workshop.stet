@@ -21,11 +21,13 @@ pub data Workshop {
 
 pub fn Workshop.grammar(self) -> Grammar { Grammar(@phonology) }
 
+// Whether this is an order of the sound changes that reproduces every accepted word exactly.
+pub spec fn Workshop.allows(self, order: Order) -> Bool { @grammar().explains(order, @answers) }
+
 pub fn Workshop.remaining(self) -> List<Order> {
-  claim every order in result {
-    every answer in @answers {
-      if answer.verdict is :accepted(form) { @grammar().evolve(answer.word, order) == form }
-    }
+  claim every order in result { @allows(order) }
+  claim every order: Order {
+    if @allows(order) { result.has(order) }
   }
 
   @grammar().remaining(@answers)
@@ -92,7 +94,11 @@ pub fn Workshop.choose(edit self, seen_revision: Int, word: Str, form: Str) {
     )
 
   @record(Answer { word, verdict: :accepted(form) })
-  prove if @remaining() returns left { left.has(survivor) }
+  prove every answer in @answers {
+    (old @answers).has(answer) or answer == Answer { word, verdict: :accepted(form) }
+  }
+
+  prove @allows(survivor)
 }
 
 pub fn Workshop.declare_irregular(edit self, seen_revision: Int, word: Str, form: Text?) {
