@@ -48,7 +48,7 @@ pub spec fn are_distinct(orders: [Order]) -> Bool {
 // Every order of this many changes, sorted as in a dictionary.
 pub fn all_orders(count: Size) -> List<Order> {
   claim every order in result { is_order(order, count) }
-  claim are_distinct(result)
+  claim are_distinct(result) and not result.is_empty()
   claim every order: Order {
     if is_order(order, count) { result.has(order) }
   }
@@ -56,6 +56,7 @@ pub fn all_orders(count: Size) -> List<Order> {
   var orders: List<Order> = [[]]
   for placed in 0..count {
     invariant are_distinct(orders)
+    invariant any start in orders { every change in start { change < placed } }
     invariant every start in orders { start.size == placed and begins_order(start, count) }
     invariant every order: Order {
       if is_order(order, count) {

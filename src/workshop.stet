@@ -2,7 +2,7 @@
 import calls
 import ../share/orders { Grammar, Order, Phonology }
 import ../share/sounds { Spelling, usual_classes }
-import ../share/verdicts { Answer, Verdict, reconsidered }
+import ../share/verdicts { Answer, Verdict, reconsidered, say_the_same, sets_aside_only_misfits }
 
 pub const max_words = 200
 
@@ -23,6 +23,10 @@ pub fn Workshop.grammar(self) -> Grammar { Grammar(@phonology) }
 
 // Whether this is an order of the sound changes that reproduces every accepted word exactly.
 pub spec fn Workshop.allows(self, order: Order) -> Bool { @grammar().explains(order, @answers) }
+
+pub spec fn Workshop.has_order(self) -> Bool {
+  any order: Order { @allows(order) }
+}
 
 pub fn Workshop.remaining(self) -> List<Order> {
   claim every order in result { @allows(order) }
@@ -62,7 +66,14 @@ pub fn Workshop.remove_word(edit self, word: Str) {
 
 pub fn Workshop.set_phonology(edit self, phonology: Phonology) {
   claim @phonology == phonology
-  claim if phonology != old @phonology { @revision > old @revision }
+  claim @words == old @words and say_the_same(old @answers, @answers)
+  claim if phonology == old @phonology {
+    identical(self, old self)
+  } else {
+    @revision > old @revision
+      and @has_order()
+      and sets_aside_only_misfits(old @answers, @answers, @grammar())
+  }
 
   if phonology == @phonology { return }
   @phonology = phonology

@@ -1,4 +1,6 @@
 import ../share/orders { all_orders, phonology_of, three_changes }
+import ../share/rules { written }
+import ../share/sounds { SoundChange }
 
 const spellings: List<Spelling> = ["ken", "maki", "keki", "take", "mun"]
 
@@ -57,38 +59,112 @@ test "saving the same sound changes doesn't outdate a screen" {
   workshop.choose(0, "ken", "chin")
 }
 
+// ## Against a plain model
+
 type Pick = Int where 0 <= it < 5
-type Step = choose(Pick, u8) | irregular(Pick) | take_back(Pick) | rewrite(Pick, Pick, Pick)
+type Picks = List<Pick> where it.size <= 4
+
+// A choice is of the form that some order gives, whether or not that order remains.
+type Step =
+  | choose(word: Pick, order: u8)
+  | irregular(Pick)
+  | take_back(Pick)
+  | rewrite(Picks)
+  | replace_change(position: u8, by: Pick)
+  | restore_changes
 
 const pool: [Str] = ["k > ch / _ i", "e > i", "V > / _ #", "k > g / V _ V", "a > e / _ Ci"]
 
-test "whatever the author does, just the orders that give her words remain, and some do" (
+test "whatever the author does, her answers and the remaining orders are the model's" (
+  secret: u8,
   steps: List<Step>,
 ) {
-  var workshop = workshop_of(three_changes)
-  for step in steps {
-    take_step(edit workshop, step) catch e { expect e.kind is :invalid }
-    var expected = all_orders(3)
-    grammar = workshop.grammar()
-    for word in spellings {
-      expect workshop.answers.count(it => it.word == word) <= 1
-      if workshop.verdict_on(word) is some(:accepted(form)) {
-        expected.retain(order => grammar.evolve(word, order) == form)
-      }
-    }
+  var workshop = workshop_of(three_changes), model = List<Answer>()
 
+  // With several answers to begin with, an edit often has to choose between them.
+  opening = List.filled_by(each(0, 4), at => Step.choose(Pick(at), secret))
+  for step in opening + steps {
+    model = answers_after(step, model, workshop.phonology)
+    take_step(edit workshop, step) catch e { expect e.kind is :invalid }
+    expected = orders_giving(model, workshop.phonology)
+    expect workshop.answers == model
     expect workshop.remaining() == expected and not expected.is_empty()
+    expect spellings.all(word => workshop.answers.count(it => it.word == word) <= 1)
   }
 }
 
 fn take_step(edit workshop: Workshop, step: Step) {
   match step {
     :choose(at, order) => {
-      form = workshop.grammar().evolve(spellings[at], all_orders(3)[order % 6])
+      form = form_under(order, spellings[at], workshop.phonology)
       workshop.choose(workshop.revision, spellings[at], form)
     }
     :irregular(at) => workshop.declare_irregular(workshop.revision, spellings[at], none)
     :take_back(at) => workshop.take_back(spellings[at])
-    :rewrite(a, b, c) => workshop.set_phonology(phonology_of([pool[a], pool[b], pool[c]]))
+    else => workshop.set_phonology(phonology_after(step, workshop.phonology))
   }
+}
+
+fn form_under(order: u8, word: Str, phonology: Phonology) -> Text {
+  possible = all_orders(phonology.changes.size)
+  Grammar(phonology).evolve(word, possible[order % possible.size])
+}
+
+fn phonology_after(step: Step, phonology: Phonology) -> Phonology {
+  match step {
+    :rewrite(picks) => phonology_of(picks.map(it => pool[it]))
+    :restore_changes => phonology_of(three_changes)
+    :replace_change(position, pick) if not phonology.changes.is_empty() => {
+      var changes: List<SoundChange> = phonology.changes
+      changes[position % changes.size] = written(pool[pick])
+      Phonology { ..phonology, changes }
+    }
+    else => phonology
+  }
+}
+
+fn answers_after(step: Step, answers: [Answer], phonology: Phonology) -> List<Answer> {
+  new = match step {
+    :choose(at, order) => Answer {
+      word: spellings[at],
+      verdict: :accepted(form_under(order, spellings[at], phonology)),
+    }
+    :irregular(at) => Answer { word: spellings[at], verdict: :irregular(none) }
+    :take_back(at) => return answers.filter(it => it.word != spellings[at])
+    else => {
+      edited = phonology_after(step, phonology)
+      return if edited == phonology { answers } else { answers_after_edit(answers, edited) }
+    }
+  }
+
+  wanted = answers.filter(it => it.word != new.word) + [new]
+  is_open = answers.all(it => it.word != new.word or it.verdict is :set_aside(_))
+  if is_open and not orders_giving(wanted, phonology).is_empty() { wanted } else { answers }
+}
+
+// As NOTES.md has it: the accepted answers from the oldest on, and then those that were set aside.
+fn answers_after_edit(answers: [Answer], phonology: Phonology) -> List<Answer> {
+  var kept = List<Answer>(), verdicts = Map<Text, Verdict>()
+  for answer in answers.sorted_by(it => it.verdict is :set_aside(_)) {
+    if answer.verdict is :accepted(form) | :set_aside(form) {
+      wanted = kept + [Answer { word: answer.word, verdict: :accepted(form) }]
+      is_kept = not orders_giving(wanted, phonology).is_empty()
+      if is_kept { kept = wanted }
+      verdicts[answer.word] = if is_kept { :accepted(form) } else { :set_aside(form) }
+    }
+  }
+
+  answers.map(it => Answer { word: it.word, verdict: verdicts.get(it.word) else it.verdict })
+}
+
+fn orders_giving(answers: [Answer], phonology: Phonology) -> List<Order> {
+  grammar = Grammar(phonology)
+  var left = all_orders(phonology.changes.size)
+  for answer in answers {
+    if answer.verdict is :accepted(form) {
+      left.retain(order => grammar.evolve(answer.word, order) == form)
+    }
+  }
+
+  left
 }
