@@ -6,6 +6,7 @@ import ./access
 import ./account
 import ./sample
 import ./state { Description, Language, LanguageName, State }
+import ./workshop
 
 const max_languages = 30
 
@@ -56,6 +57,9 @@ export mutation copy_sample(user: User, edit db: State, edit tx: Tx) -> Text {
 }
 
 fn add(user: User, edit db: State, edit tx: Tx, take language: Language) -> Text {
+  proved require language.workshop.answers.is_empty()
+
+  proof workshop.starts_with_an_order(language.workshop)
   if db.languages.count_by(it => it.author, user.id) >= max_languages {
     fail calls.invalid("You have {max_languages} languages. Delete one to make room for another.")
   }

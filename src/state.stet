@@ -60,6 +60,19 @@ pub State is store.Tables
 
 pub fn State.author_of(self, language_id: Str) -> Text? { @languages.get(language_id)?.owner }
 
+// A language as it's saved, for claims to compare a call's reply or its effect with.
+pub spec fn State.saved_language(self, id: Text) -> Language? {
+  stored = try @languages.row(id)
+  stored.read(private_rows.read_as(stored.owner))
+}
+
+pub spec fn State.saved_workshop(self, id: Text) -> Workshop? { @saved_language(id)?.workshop }
+
+// Whether some order gives all of this language's accepted words, if there's such a language.
+spec fn State.has_order(self, id: Text) -> Bool {
+  if @saved_workshop(id) is some(workshop) { workshop.has_order() } else { true }
+}
+
 pub const database = saved_state.Database<State>.new()
 
 // Users sign in with an email address that they've shown is theirs. Their session is in a cookie.
@@ -106,7 +119,15 @@ pub State is saved_state.Stored {
           and later.workshop.phonology == earlier.workshop.phonology)
     })
 
-    tx.guard_rule("an edit of the sound changes gets a new revision", is_revised)
+    kept_revised = tx.keeps_rule("an edit of the sound changes gets a new revision", is_revised)
+    proved require kept_revised
+
+    // No call leaves a language without an order, so `invariants` never has to refuse one for that.
+    if not tx.skips_proof {
+      proved require every id: Text {
+        if before.has_order(id) { after.has_order(id) }
+      }
+    }
 
     by_consent = collaborators.all_changes(before.collaborators, (key, _, joined) => {
       (language_id, person_id) = key

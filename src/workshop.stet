@@ -1,6 +1,6 @@
 // One language's sound changes, words and answers, and each way that its author can change them.
 import calls
-import ../share/orders { Grammar, Order, Phonology }
+import ../share/orders { Grammar, Order, Phonology, is_order }
 import ../share/sounds { Spelling, usual_classes }
 import ../share/verdicts { Answer, Verdict, reconsidered, say_the_same, sets_aside_only_misfits }
 
@@ -24,8 +24,30 @@ pub fn Workshop.grammar(self) -> Grammar { Grammar(@phonology) }
 // Whether this is an order of the sound changes that reproduces every accepted word exactly.
 pub spec fn Workshop.allows(self, order: Order) -> Bool { @grammar().explains(order, @answers) }
 
-pub spec fn Workshop.has_order(self) -> Bool {
-  any order: Order { @allows(order) }
+pub spec fn Workshop.has_order(self) -> Bool { some_order_explains(@phonology, @answers) }
+
+// This says what `Grammar.explains` does. A rule of the store can't suppose that a call returns, so
+// here that's spelled out.
+spec fn some_order_explains(phonology: Phonology, answers: [Answer]) -> Bool {
+  opaque
+
+  if Grammar(phonology) returns grammar {
+    any order: Order {
+      is_order(order, grammar.rules.size) and every answer in answers {
+        if answer.verdict is :accepted(form) {
+          if grammar.evolve(answer.word, order) returns evolved { evolved == form }
+        }
+      }
+    }
+  }
+}
+
+// Until there's an answer any order will do, such as the one that the changes are listed in.
+pub proof fn starts_with_an_order(workshop: Workshop) {
+  require workshop.answers.is_empty()
+  claim workshop.has_order()
+
+  prove workshop.allows(range_list(0, workshop.grammar().rules.size))
 }
 
 pub fn Workshop.remaining(self) -> List<Order> {
@@ -48,6 +70,10 @@ pub fn Workshop.is_decided(self, word: Str) -> Bool {
 }
 
 pub fn Workshop.add_word(edit self, word: Word) {
+  claim succeeds == (not old @has_word(word.spelling) and old @words.size < max_words)
+  claim @words == if succeeds { old @words + [word] } else { old @words }
+  claim identical(self, Workshop { ..old self, words: @words })
+
   if @has_word(word.spelling) {
     fail calls.invalid("*{word.spelling} is already one of the words.")
   }
@@ -92,7 +118,7 @@ pub fn Workshop.choose(edit self, seen_revision: Int, word: Str, form: Str) {
 
   // Her choice holds, and it never leaves her without an order.
   claim if succeeds {
-    every order in @remaining() { @grammar().evolve(word, order) == form }
+    @has_order() and every order in @remaining() { @grammar().evolve(word, order) == form }
   }
 
   claim if @remaining() returns left { fails or not left.is_empty() }
@@ -118,6 +144,7 @@ pub fn Workshop.declare_irregular(edit self, seen_revision: Int, word: Str, form
   claim if fails { identical(self, old self) }
 
   // An irregular word rules out no order.
+  claim if (old self).has_order() { @has_order() }
   claim if (old self).remaining() returns earlier {
     if @remaining() returns left {
       every order in earlier { left.has(order) }
@@ -134,7 +161,11 @@ fn Workshop.record(edit self, answer: Answer) {
   @answers.push(answer)
 }
 
-pub fn Workshop.take_back(edit self, word: Str) { @answers.retain(it => it.word != word) }
+pub fn Workshop.take_back(edit self, word: Str) {
+  claim if (old self).has_order() { @has_order() }
+
+  @answers.retain(it => it.word != word)
+}
 
 pub const outdated_screen = "The sound changes have been edited since this screen showed them. Look at the forms again before you choose."
 
