@@ -56,7 +56,10 @@ pub fn all_orders(count: Size) -> List<Order> {
   var orders: List<Order> = [[]]
   for placed in 0..count {
     invariant are_distinct(orders)
-    invariant any start in orders { every change in start { change < placed } }
+    invariant any start in orders {
+      every change in start { change < placed }
+    }
+
     invariant every start in orders { start.size == placed and begins_order(start, count) }
     invariant every order: Order {
       if is_order(order, count) {

@@ -29,6 +29,9 @@ pub fn language(db: State, user: User, id: Str) -> Language {
   claim succeeds
     == (db.languages.row(id) is some(row)
       and (row.owner == user.id or db.collaborators.row((id, user.id)) is not none))
+  claim if succeeds {
+    db.saved_language(id) is some(saved) and identical(result, saved)
+  }
 
   check_member(db, user, id)
   stored = db.languages.get(id) else fail calls.not_found(no_such_language)

@@ -17,6 +17,18 @@ export mutation choose(
   word: Text,
   form: Text,
 ) {
+  // A choice is taken just when the author makes it, from a current screen, and some order gives
+  // it.
+  claim succeeds
+    == (may_answer(old db, user, id, revision, word)
+      and (old db).saved_workshop(id) is some(saved)
+      and any order in saved.remaining() { saved.grammar().evolve(word, order) == form })
+  claim if fails {
+    identical(db, old db)
+  } else {
+    saves_only(Answer { word, verdict: :accepted(form) }, old db, db, id)
+  }
+
   access.edit_workshop(edit db, user, id, workshop => {
     revision.check_unchanged(workshop.revision, message: outdated_screen)
     workshop.choose(revision.value, word, form)
@@ -31,6 +43,15 @@ export mutation declare_irregular(
   word: Text,
   own_form: OwnForm?,
 ) {
+  claim succeeds == may_answer(old db, user, id, revision, word)
+  claim if fails {
+    identical(db, old db)
+  } else {
+    any form: Text? {
+      saves_only(Answer { word, verdict: :irregular(form) }, old db, db, id)
+    }
+  }
+
   access.edit_workshop(edit db, user, id, workshop => {
     revision.check_unchanged(workshop.revision, message: outdated_screen)
     workshop.declare_irregular(revision.value, word, own_form.map(it => Text(it.trim())))
@@ -44,4 +65,21 @@ export mutation take_back(user: User, edit db: State, id: Text, seen: Seen<Answe
     seen.check_unchanged(Answer { word, verdict })
     workshop.take_back(word)
   })
+}
+
+// Whether this is the author, her screen shows the sound changes that are saved, and the word is
+// waiting for an answer.
+spec fn may_answer(db: State, user: User, id: Text, revision: Seen<Int>, word: Text) -> Bool {
+  db.languages.row(id)?.owner == user.id
+    and db.saved_workshop(id) is some(saved)
+    and revision.value == saved.revision
+    and saved.is_open(word)
+}
+
+// Whether this is now the word's answer, and nothing else in any workshop has changed.
+spec fn saves_only(answer: Answer, before: State, after: State, id: Text) -> Bool {
+  after.languages.differs_only_at(before.languages, id)
+    and before.saved_workshop(id) is some(was)
+    and after.saved_workshop(id) is some(now)
+    and now.adds_only(answer, was)
 }

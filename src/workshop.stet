@@ -69,6 +69,18 @@ pub fn Workshop.is_decided(self, word: Str) -> Bool {
   @answers.any(it => it.word == word and it.verdict is not :set_aside(_))
 }
 
+// Whether this is one of the words, and has no answer that stands.
+pub spec fn Workshop.is_open(self, spelling: Str) -> Bool {
+  (any word in @words { word.spelling == spelling })
+    and every answer in @answers { answer.word != spelling or answer.verdict is :set_aside(_) }
+}
+
+// Whether this differs from `was` only in having this answer as its word's.
+pub spec fn Workshop.adds_only(self, answer: Answer, was: Workshop) -> Bool {
+  @answers == was.answers.filter(it => it.word != answer.word) + [answer]
+    and identical(self, Workshop { ..was, answers: @answers })
+}
+
 pub fn Workshop.add_word(edit self, word: Word) {
   claim succeeds == (not old @has_word(word.spelling) and old @words.size < max_words)
   claim @words == if succeeds { old @words + [word] } else { old @words }
@@ -111,10 +123,12 @@ pub fn Workshop.set_phonology(edit self, phonology: Phonology) {
 pub fn Workshop.choose(edit self, seen_revision: Int, word: Str, form: Str) {
   claim succeeds
     == (seen_revision == old @revision
-      and old @has_word(word)
-      and not old @is_decided(word)
+      and (old self).is_open(word)
       and any order in old @remaining() { (old @grammar()).evolve(word, order) == form })
   claim if fails { identical(self, old self) }
+  claim if succeeds {
+    @adds_only(Answer { word, verdict: :accepted(form) }, old self)
+  }
 
   // Her choice holds, and it never leaves her without an order.
   claim if succeeds {
@@ -139,9 +153,11 @@ pub fn Workshop.choose(edit self, seen_revision: Int, word: Str, form: Str) {
 }
 
 pub fn Workshop.declare_irregular(edit self, seen_revision: Int, word: Str, form: Text?) {
-  claim succeeds
-    == (seen_revision == old @revision and old @has_word(word) and not old @is_decided(word))
+  claim succeeds == (seen_revision == old @revision and (old self).is_open(word))
   claim if fails { identical(self, old self) }
+  claim if succeeds {
+    @adds_only(Answer { word, verdict: :irregular(form) }, old self)
+  }
 
   // An irregular word rules out no order.
   claim if (old self).has_order() { @has_order() }
