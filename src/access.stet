@@ -25,10 +25,14 @@ pub fn check_member(db: State, user: User, id: Str) {
   if not is_member(db, user, id) { fail calls.not_found(no_such_language) }
 }
 
+// For claims. This doesn't call `is_member`, so that a slip there can't change the rule too.
+pub spec fn may_read(db: State, user: User, id: Text) -> Bool {
+  db.languages.row(id) is some(row)
+    and (row.owner == user.id or db.collaborators.row((id, user.id)) is not none)
+}
+
 pub fn language(db: State, user: User, id: Str) -> Language {
-  claim succeeds
-    == (db.languages.row(id) is some(row)
-      and (row.owner == user.id or db.collaborators.row((id, user.id)) is not none))
+  claim succeeds == may_read(db, user, id)
   claim if succeeds {
     db.saved_language(id) is some(saved) and identical(result, saved)
   }

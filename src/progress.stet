@@ -1,7 +1,7 @@
 // How far a language has got. It's one query, so that a screen's forms, orders and revision always
 // belong to the sound changes that it shows.
 import server/backend { User }
-import ../share/orders { Branch, Grammar, Order, Phonology }
+import ../share/orders { Branch, Grammar, Order, Phonology, are_distinct }
 import ../share/verdicts { Answer, Verdict }
 import ./access
 import ./account
@@ -33,6 +33,24 @@ pub data Progress {
 }
 
 export query of(user: User, db: State, id: Text) -> Progress {
+  // Each member gets a reply, and it's about the language as it's saved.
+  claim succeeds == access.may_read(db, user, id)
+  claim if succeeds {
+    result.id == id and result.is_author == (db.languages.row(id)?.owner == user.id)
+  }
+
+  claim if succeeds {
+    db.saved_workshop(id) is some(saved)
+      and result.phonology == saved.phonology
+      and result.revision == saved.revision
+      and result.answers == saved.answers
+      and result.has_words_of(saved)
+  }
+
+  // No order that fits is dropped, and the best word is asked about if any divides them.
+  claim if succeeds and db.saved_workshop(id) is some(saved) { result.has_orders_of(saved) }
+  claim if succeeds and db.saved_workshop(id) is some(saved) { result.has_question_of(saved) }
+
   // Every order that's sent reproduces every accepted word exactly.
   claim if succeeds {
     every order in result.orders {
@@ -68,6 +86,25 @@ export query of(user: User, db: State, id: Text) -> Progress {
     entries,
     answers: workshop.answers,
     question,
+  }
+}
+
+spec fn Progress.has_orders_of(self, saved: Workshop) -> Bool {
+  (every order in @orders { saved.allows(order) })
+    and (every order: Order { not saved.allows(order) or @orders.has(order) })
+    and are_distinct(@orders)
+}
+
+spec fn Progress.has_question_of(self, saved: Workshop) -> Bool {
+  questions.is_right_question(@question?.entry.word, saved, @orders)
+    and if @question is some(asked) {
+      asked.branches == saved.grammar().branches(asked.entry.word, @orders)
+    }
+}
+
+spec fn Progress.has_words_of(self, saved: Workshop) -> Bool {
+  @entries.size == saved.words.size and every at, word in saved.words {
+    @entries[at].word == word.spelling and @entries[at].verdict == saved.verdict_on(word.spelling)
   }
 }
 
