@@ -1,6 +1,6 @@
 import calls { Edit, ExportCall }
 import tasks
-import test_tabs { css }
+import test_tabs { BrowserTab, css }
 import server/scenarios { TestClient, becomes_true, kill, start, wait }
 import ../share/sounds { SoundChange, SoundClass, usual_classes }
 import ./account { joined }
@@ -179,6 +179,94 @@ test "if an edit arrives just before she clicks, that click is stopped once" wit
     expect tab.screen().contains("has changed since") and tab.is_visible("6 of 6 orders left")
     tab.click("Choose kin")
     expect tab.is_visible("3 of 6 orders left")
+  })
+}
+
+type Intent = choose | declare
+
+// Goes up to the last click of an answer for *ken. Returns that button, and what it should save.
+fn about_to(intent: Intent, tab: BrowserTab) -> (Text, Answer) {
+  if intent is :choose {
+    return ("Choose kin", Answer { word: "ken", verdict: :accepted("kin") })
+  }
+
+  tab.click("Declare it irregular")
+  tab.type("Its modern form (optional)", "kenna")
+  ("Declare", Answer { word: "ken", verdict: :irregular("kenna") })
+}
+
+// Some order gives kin before and after each of these edits, so only the revision can refuse it.
+test "no answer is taken from a screen that hasn't heard of an edit" with test_tabs {
+  (screen, intent, is_undone) =
+    (each("", "/words/ken"), each(Intent.choose, :declare), each(false, true))
+  play(() => {
+    ann = joined("ann")
+    id = with_words(ann)
+    tab = ann.open_tab("/languages/{id}{screen}")
+    (button, answer) = about_to(intent, tab)
+    tab.set_network(:lost_request(1000), only: "/_calls/")
+    soften_to(ann, id, "s")
+    if is_undone { soften_to(ann, id, "ch") }
+    wait(2s)
+    tab.set_network(:ok)
+    expect tab.texts(css(".choice h3")) == ["kin", "chin"]
+    tab.click(button)
+    expect tab.is_visible(outdated_screen) and ann.send(Server.progress.of(id)).answers.is_empty()
+
+    // The refusal has brought the screen up to date.
+    tab.click(button)
+    expect ann.send(Server.progress.of(id)).answers == [answer]
+  })
+}
+
+test "an edit that arrives on a word's page, or behind the dialog, stops the next click"
+    with test_tabs {
+  (screen, intent) = each(("/words/ken", Intent.choose), ("/words/ken", :declare), ("", :declare))
+  play(() => {
+    ann = joined("ann")
+    id = with_words(ann)
+    tab = ann.open_tab("/languages/{id}{screen}")
+    (button, answer) = about_to(intent, tab)
+    soften_to(ann, id, "s")
+    wait(2s)
+    tab.click(button)
+    expect tab.screen().contains("has changed since")
+    expect ann.send(Server.progress.of(id)).answers.is_empty()
+    tab.click(button)
+    expect ann.send(Server.progress.of(id)).answers == [answer]
+  })
+}
+
+test "an answer that an edit overtakes is refused, from a word's page or the dialog"
+    with test_tabs {
+  (screen, intent) = each(("/words/ken", Intent.choose), ("/words/ken", :declare), ("", :declare))
+  play(() => {
+    ann = joined("ann")
+    id = with_words(ann)
+    tab = ann.open_tab("/languages/{id}{screen}")
+    (button, _) = about_to(intent, tab)
+    tab.set_network(:late_request(2s))
+    tab.click(button)
+    soften_to(ann, id, "s")
+    expect becomes_true(10s, () => tab.is_visible(outdated_screen))
+    wait(5s)
+    expect ann.send(Server.progress.of(id)).answers.is_empty()
+  })
+}
+
+test "if an edit changes the question, the open dialog isn't passed on to the new word"
+    with test_tabs {
+  play(() => {
+    ann = joined("ann")
+    id = with_words(ann)
+    tab = ann.open_tab("/languages/{id}")
+    _ = about_to(:declare, tab)
+    raising = ann.send(Server.progress.of(id)).phonology.changes[1]
+    ann.send(Server.changes.remove(id, Seen.of(raising)))
+    wait(2s)
+    expect tab.texts(css(".headword")) == ["*maki"] and tab.count(css("dialog")) == 0
+    tab.click("Declare it irregular")
+    expect tab.value("Its modern form (optional)") == ""
   })
 }
 
