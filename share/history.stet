@@ -8,7 +8,7 @@ pub data Piece { sound: Text, is_marked: Bool = false }
 // `change` is a position in the list of changes.
 pub data Step { key change: Int, before: List<Piece>, after: List<Piece> }
 
-pub fn spelled(pieces: [Piece]) -> Text { pieces.map(piece => piece.sound).join("") }
+pub fn spelled(pieces: [Piece]) -> Text { sounds.spell(pieces.map(piece => piece.sound)) }
 
 pub fn Step.has_effect(self) -> Bool { spelled(@before) != spelled(@after) }
 

@@ -20,3 +20,8 @@ test "a history ends in the form that its order gives" (letters: List<Letter>) {
     expect (stages(grammar, word, order).last() else word) == grammar.evolve(word, order)
   }
 }
+
+test "a history spells a loose accent as the modern form does" {
+  grammar = Grammar(phonology_of(["n > \u{303} / a _"]))
+  expect stages(grammar, "tan", [0]) == ["t\u{e3}"] and grammar.evolve("tan", [0]) == "t\u{e3}"
+}

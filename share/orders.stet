@@ -122,7 +122,7 @@ fn lengthened(starts: [Order], count: Int) -> List<Order> {
 pub fn Grammar.evolve(self, word: Str, order: [Int]) -> Text {
   var form = sounds.split(word, @digraphs)
   for position in order { @rules[position].apply(edit form) }
-  form.join("")
+  sounds.spell(form)
 }
 
 // Whether this order gives the form that the author has accepted, if she has accepted one.

@@ -87,6 +87,10 @@ pub fn split(spelling: Str, digraphs: [Text]) -> Sounds {
   sounds
 }
 
+// A change can put a loose accent after a letter. That has to spell the same form as the accented
+// letter does, or the author would be asked to choose between two that look alike.
+pub fn spell(word: [Text]) -> Text { unicode.nfc(word.join("")) }
+
 // An accent after "ts" makes its s another letter, so comparing the bytes isn't enough.
 fn begins_with(text: Str, digraph: Str) -> Bool {
   text.starts_with(digraph)

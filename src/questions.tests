@@ -22,6 +22,15 @@ test "a word that only ruled-out orders disagree on isn't asked about" {
   expect asked(workshop) is none and workshop.remaining().size == 2
 }
 
+// One order gives an a and then a tilde, and the other gives ã as a single character.
+test "orders that only encode an accent differently don't disagree" {
+  var workshop = workshop_of(["n > \u{303} / a _", "an > \u{e3}"])
+  workshop.add_word(Word { spelling: "tan" })
+  expect asked(workshop) is none
+  workshop.choose(0, "tan", "t\u{e3}")
+  expect workshop.remaining().size == 2
+}
+
 test "with the same worst case, the word with more forms wins" {
   expect best_of([division("a", [3, 3]), division("b", [3, 2, 1])])?.word.spelling == "b"
   expect best_of([division("a", [4, 1, 1]), division("b", [3, 3])])?.word.spelling == "b"

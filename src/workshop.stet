@@ -1,5 +1,7 @@
 // One language's sound changes, words and answers, and each way that its author can change them.
 import calls
+import unicode
+import server/store
 import ../share/orders { Grammar, Order, Phonology, is_order }
 import ../share/sounds { Spelling, usual_classes }
 import ../share/verdicts { Answer, Verdict, reconsidered, say_the_same, sets_aside_only_misfits }
@@ -190,5 +192,34 @@ fn Workshop.check_open(self, seen_revision: Int, word: Str) {
   if not @has_word(word) { fail calls.invalid("That word has been removed.") }
   if @is_decided(word) {
     fail calls.invalid("You've already answered for *{word}. Take that back first.")
+  }
+}
+
+// ## Workshops that an earlier release saved
+
+pub Workshop is store.Row {
+  version = 2
+
+  fn upgrade(take old: WorkshopV1) -> Workshop {
+    WorkshopV1 { phonology, revision, words, answers } = take old
+    Workshop { phonology, revision, words, answers: answers.map(respelled) }
+  }
+}
+
+// Its forms kept a loose accent apart from its letter, which `sounds.spell` no longer does.
+data WorkshopV1 {
+  phonology: Phonology = Phonology { classes: usual_classes },
+  revision: Int = 0,
+  words: List<Word> = [],
+  answers: List<Answer> = [],
+}
+
+pub WorkshopV1 is store.Row
+
+fn respelled(answer: Answer) -> Answer {
+  match answer.verdict {
+    :accepted(form) => Answer { ..answer, verdict: :accepted(unicode.nfc(form)) }
+    :set_aside(form) => Answer { ..answer, verdict: :set_aside(unicode.nfc(form)) }
+    :irregular(_) => answer
   }
 }

@@ -59,6 +59,20 @@ test "saving the same sound changes doesn't outdate a screen" {
   workshop.choose(0, "ken", "chin")
 }
 
+test "a form that was saved with a loose accent still fits after the upgrade" {
+  Workshop { phonology, words, .. } = workshop_of(["n > \u{303} / V _", "e > i"])
+  answers: List<Answer> = [
+    Answer { word: "ken", verdict: :accepted("ki\u{303}") },
+    Answer { word: "mun", verdict: :set_aside("mo\u{303}") },
+    Answer { word: "take", verdict: :irregular("taka") },
+  ]
+
+  upgraded = Workshop.upgrade(WorkshopV1 { phonology, revision: 7, words, answers })
+  expect upgraded.answers.map(it => it.verdict)
+    == [:accepted("k\u{129}"), :set_aside("m\u{f5}"), :irregular("taka")]
+  expect upgraded.remaining().size == 2 and upgraded.revision == 7 and upgraded.words == words
+}
+
 // ## Against a plain model
 
 type Pick = Int where 0 <= it < 5
