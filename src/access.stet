@@ -11,7 +11,7 @@ const no_such_language = "That language has been deleted, or isn't shared with y
 pub fn is_author(db: State, user: User, id: Str) -> Bool { db.author_of(id) == user.id }
 
 pub fn is_member(db: State, user: User, id: Str) -> Bool {
-  is_author(db, user, id) or db.collaborators.has((id, user.id))
+  is_author(db, user, id) or (db.collaborators.has((id, user.id)) and db.languages.has(id))
 }
 
 // The ids of the languages that this user may read, with their own first.
@@ -44,6 +44,9 @@ pub fn language(db: State, user: User, id: Str) -> Language {
 
 pub fn own_language(db: State, user: User, id: Str) -> Language {
   claim succeeds == (db.languages.row(id)?.owner == user.id)
+  claim if succeeds {
+    db.saved_language(id) is some(saved) and identical(result, saved)
+  }
 
   found = language(db, user, id)
   if not is_author(db, user, id) {
@@ -74,6 +77,8 @@ pub fn invitation_code(db: State, user: User, id: Str) -> Text? {
 
 // Returns the language's name, which is all that its link shows of it.
 pub fn invited_to(db: State, id: Str, code: Str) -> Text {
+  claim succeeds == (db.saved_language(id)?.invitation_code == code)
+
   if db.languages.get(id) is some(stored)
       and stored.read(private_rows.read_as(stored.owner)) is some(found)
       and found.invitation_code == code {

@@ -6,7 +6,7 @@ import ../share/notation { mistake_in }
 import ../share/orders { Changes, Classes, Phonology }
 import ../share/sounds { SoundChange }
 import ./access
-import ./state { State }
+import ./state { State, is_revision_right }
 import ./workshop { Workshop }
 
 export mutation add(user: User, edit db: State, id: Text, change: SoundChange) {
@@ -83,6 +83,10 @@ fn check_change(change: SoundChange, phonology: Phonology, replacing: Text? = no
 }
 
 fn set_changes(edit workshop: Workshop, take wanted: List<SoundChange>) {
+  claim succeeds == (wanted.size <= 5)
+  claim is_revision_right(old workshop, workshop)
+  claim if (old workshop).has_order() { workshop.has_order() }
+
   changes = Changes.of(wanted)
     else fail calls.invalid("A language has at most five sound changes. Remove one first.")
   workshop.set_phonology(Phonology { ..workshop.phonology, changes })

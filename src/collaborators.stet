@@ -16,6 +16,8 @@ pub data Team { is_author: Bool, collaborators: List<Collaborator>, code: Text? 
 pub data InvitedTo { language: Text, author: Text, has_joined: Bool }
 
 export query team(user: User, db: State, id: Text) -> Team {
+  claim if succeeds and result.code is not none { db.languages.row(id)?.owner == user.id }
+
   code = access.invitation_code(db, user, id)
   collaborators = db.collaborators.all().under(id).map(row => {
     (_, person_id) = row.key()
@@ -55,6 +57,9 @@ export query invitation(user: User, db: State, id: Text, code: Text) -> InvitedT
 }
 
 export mutation accept(user: User, edit db: State, edit tx: Tx, id: Text, code: Text) {
+  // Nobody gets in without the link that the author has open now.
+  claim if (old db).saved_language(id)?.invitation_code != code { fails and identical(db, old db) }
+
   name = access.invited_to(db, id, code)
   if access.is_member(db, user, id) { return }
   if db.collaborators.count_under(id) >= max_collaborators {

@@ -73,6 +73,12 @@ spec fn State.has_order(self, id: Text) -> Bool {
   if @saved_workshop(id) is some(workshop) { workshop.has_order() } else { true }
 }
 
+// An outdated screen is known by its revision, so every edit has to raise that.
+pub fn is_revision_right(earlier: Workshop, later: Workshop) -> Bool {
+  later.revision > earlier.revision
+    or (later.revision == earlier.revision and later.phonology == earlier.phonology)
+}
+
 pub const database = saved_state.Database<State>.new()
 
 // Users sign in with an email address that they've shown is theirs. Their session is in a cookie.
@@ -108,22 +114,24 @@ pub State is saved_state.Stored {
     kept_only_author = tx.keeps_rule("only its author can change a language", only_author)
     proved require kept_only_author
 
-    // An outdated screen is known by its revision, so every edit has to raise that.
     is_revised = languages.all_changes(before.languages, (_, old_row, new_row) => {
       (some(was), some(now)) = (old_row, new_row) else return true
       reader = private_rows.read_as(was.owner)
       earlier = was.read(reader) else return false
       later = now.read(reader) else return false
-      later.workshop.revision > earlier.workshop.revision
-        or (later.workshop.revision == earlier.workshop.revision
-          and later.workshop.phonology == earlier.workshop.phonology)
+      is_revision_right(earlier.workshop, later.workshop)
     })
 
-    kept_revised = tx.keeps_rule("an edit of the sound changes gets a new revision", is_revised)
-    proved require kept_revised
+    tx.guard_rule("an edit of the sound changes gets a new revision", is_revised)
 
-    // No call leaves a language without an order, so `invariants` never has to refuse one for that.
+    // No call needs that guard, or the one in `invariants` that some order remains.
     if not tx.skips_proof {
+      proved require every id: Text {
+        if before.saved_workshop(id) is some(earlier) and after.saved_workshop(id) is some(later) {
+          is_revision_right(earlier, later)
+        }
+      }
+
       proved require every id: Text {
         if before.has_order(id) { after.has_order(id) }
       }
