@@ -173,5 +173,32 @@ pub State is saved_state.Stored {
     })
 
     checks.guard_rule("some order gives every accepted word", has_order)
+
+    // An answer without a word of its own would rule out orders where nobody could see it.
+    is_consistent = after.languages.all_changes(before.languages, (_, _, row) => {
+      stored = row else return true
+      language = stored.read(private_rows.read_as(stored.owner)) else return false
+      Workshop { words, answers, .. } = language.workshop
+      spellings = Set.of(words.map(it => Text(it.spelling)))
+      spellings.size == words.size
+        and answers.all(it => spellings.has(it.word))
+        and Set.of(answers.map(it => it.word)).size == answers.size
+    })
+
+    checks.guard_rule("words differ, and each answer is the only one for a word", is_consistent)
+
+    State { languages, collaborators, suggestions, .. } = after
+    no_strays = languages.all_changes(before.languages, (id, _, row) => {
+      row is not none or collaborators.count_under(id) + suggestions.count_under(id) == 0
+    })
+      and collaborators.all_changes(
+        before.collaborators,
+        (key, _, row) => row is none or languages.has(key.0),
+      )
+      and suggestions.all_changes(
+        before.suggestions,
+        (key, _, row) => row is none or languages.has(key.0),
+      )
+    checks.guard_rule("each collaborator and suggestion belongs to a language", no_strays)
   }
 }

@@ -1,10 +1,15 @@
 // These tests break each rule in `State.rules` on purpose. The mutations never do, so nothing else
 // would notice if a rule were weakened or removed.
 import ../share/verdicts { Answer }
+import ./workshop { Word }
 
-// Returns whether the rules let `user_id` make this edit, starting from a State in which Ann has
-// one language, with Bo and Di as collaborators, and a suggestion from Bo.
 fn is_allowed(user_id: Str, role: Int = 0, make_edit: fn(edit State)) -> Bool {
+  broken_rule(user_id, role, make_edit) is none
+}
+
+// Returns the first rule that stops `user_id` from making this edit, in a State in which Ann has
+// one language, with Bo and Di as collaborators, and a suggestion from Bo.
+fn broken_rule(user_id: Str, role: Int = 0, make_edit: fn(edit State)) -> Text? {
   var before = State {}
   before.languages.insert("1", language_by("ann"))
   before.collaborators.insert(("1", "bo"), Moment.epoch())
@@ -13,7 +18,7 @@ fn is_allowed(user_id: Str, role: Int = 0, make_edit: fn(edit State)) -> Bool {
   var after = copy before, tx = saved_state.fake_tx(user_id, Moment.epoch(), role)
   make_edit(edit after)
   saved_state.run_rules(before, after, edit tx)
-  tx.broken_rule is none  // It's an Error, whose text() is the rule's message, or else its name.
+  tx.broken_rule.map(it => Text(it.text()))
 }
 
 test "only staff can set someone else's name" {
@@ -24,8 +29,9 @@ test "only staff can set someone else's name" {
 
 test "only its author can change a language" {
   expect is_allowed("ann", current => current.languages.put("1", language_by("ann", "Renamed")))
-  expect is_allowed("ann", current => current.languages.remove("1"))
-  expect not is_allowed("bo", current => current.languages.remove("1"))
+  expect is_allowed("ann", current => delete_language(edit current))
+  expect broken_rule("bo", current => delete_language(edit current))
+    == "only its author can change a language"
   expect not is_allowed("bo", current => current.languages.put("2", language_by("ann")))
 
   edited = language_by(each("ann", "bo"), "Renamed")
@@ -40,8 +46,28 @@ test "an edit of the sound changes gets a new revision" {
 }
 
 test "some order gives every accepted word" {
-  expect may_save(Workshop { answers: [Answer { word: "ken", verdict: :accepted("ken") }] })
-  expect not may_save(Workshop { answers: [Answer { word: "ken", verdict: :accepted("chin") }] })
+  expect may_save(answered(["ken"], [("ken", "ken")]))
+  expect not may_save(answered(["ken"], [("ken", "chin")]))
+}
+
+test "words differ, and each answer is the only one for a word" {
+  expect may_save(answered(["ken", "mun"], [("mun", "mun"), ("ken", "ken")]))
+  expect not may_save(answered(["ken", "ken"], []))
+  expect not may_save(answered(["ken"], [("mun", "mun")]))
+  expect not may_save(answered(["ken", "mun"], [("ken", "ken"), ("ken", "ken")]))
+}
+
+test "each collaborator and suggestion belongs to a language" {
+  expect not is_allowed("cy", current => current.collaborators.put(("2", "cy"), Moment.epoch()))
+  expect not is_allowed("ann", current => {
+    delete_language(edit current)
+    current.collaborators.put(("1", "bo"), Moment.epoch())
+  })
+
+  expect not is_allowed("ann", current => {
+    delete_language(edit current)
+    current.suggestions.put(("1", "a"), suggestion_by("bo"))
+  })
 }
 
 test "collaborators join by themselves, and only the author removes another" {
@@ -66,6 +92,19 @@ test "a suggestion is changed only by the author, or the collaborator who made i
 
 fn suggestion_by(person: Str) -> Private<Suggestion> {
   Private(person, Suggestion { spelling: "keki", meaning: "", note: "" })
+}
+
+fn delete_language(edit current: State) {
+  current.languages.remove("1")
+  for key in current.collaborators.all().keys() { current.collaborators.remove(key) }
+  current.suggestions.remove(("1", "a"))
+}
+
+fn answered(spellings: [Str], forms: [(Str, Str)]) -> Workshop {
+  Workshop {
+    words: spellings.map(it => Word { spelling: it }),
+    answers: forms.map(((word, form)) => Answer { word, verdict: :accepted(form) }),
+  }
 }
 
 fn may_save(workshop: Workshop) -> Bool {
