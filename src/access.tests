@@ -1,14 +1,15 @@
 import calls { Edit, Seen }
 import server/access_test { Customer }
-import server/scenarios { TestClient, anonymous }
+import server/scenarios { TestClient, anonymous, checkpoint }
 import server/two_worlds
-import ./account { joined, signed_in }
+import ./account { joined, mailed_code, signed_in }
 import ./answers { choosing, soften_to }
 import ./changes
 import ./collaborators { collaborator }
 import ./main { play }
 import ./people { invited }
 import ./progress
+import ./reset
 import ./suggestions
 import ./words { with_words }
 
@@ -36,6 +37,9 @@ test "only staff can tell what a member's email address is" with scenarios {
       () => admin.post_call(Server.people.invite("Ann", "ann@example.com", :member)),
       () => admin.post_call(Server.people.invite("Ann", "amy@example.com", :member)),
     )
+
+    // The address is in Bo's calls, in case one of them compares what he sends with it.
+    work_on(bo, with_words(bo), "ann@example.com")
   })
 }
 
@@ -44,13 +48,26 @@ test "strangers and admins can't tell which form an author chose" with scenarios
   two_worlds.run(play, worlds => {
     ann = joined("ann")
     id = with_words(ann)
+    outsiders = [joined("mal"), signed_in("admin"), anonymous()]
     _ = worlds.secretly_either(
       owner: ann,
-      outsiders: [joined("mal"), signed_in("admin"), anonymous()],
+      outsiders: outsiders,
       () => ann.post_call(choosing(id, "ken", "kin")),
       () => ann.post_call(choosing(id, "ken", "chin")),
     )
+
+    for number, outsider in outsiders {
+      outsider.send(Server.reset.set_password(reset_code("spare{number}"), "another-password"))
+    }
   })
+}
+
+// A reset signs its account out, so this makes a new account for it.
+fn reset_code(name: Str) -> Text {
+  _ = joined(name)
+  since = checkpoint()
+  anonymous().send(Server.reset.send_link("{name}@example.com"))
+  mailed_code(name, since)
 }
 
 // List what a lower role may use after `except`, so that a route that's added later is refused too.
