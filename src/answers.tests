@@ -1,5 +1,4 @@
 import calls { Edit, ExportCall }
-import tasks
 import test_tabs { BrowserTab, css }
 import server/scenarios { TestClient, becomes_true, kill, start, wait }
 import ../share/sounds { SoundChange, SoundClass, usual_classes }
@@ -7,6 +6,7 @@ import ./account { joined }
 import ./changes
 import ./main { play }
 import ./progress
+import ./races { each_lead, race }
 import ./words { table_rows, with_words }
 
 with scenarios
@@ -81,14 +81,30 @@ test "a late request doesn't take back a newer answer" {
 
 test "of two choices at once that no order shares, just one is taken" {
   play(() => {
-    simulate(only: [], () => {
-      ann = joined("ann")
-      id = with_words(ann)
-      rivals = [choosing(id, "ken", "kin"), choosing(id, "take", "tach")]
-      replies = tasks.map_index(2, i => ann.post_call(rivals[i]))
-      expect replies.count(it => it.contains("No order that's left")) == 1
-      expect ann.send(Server.progress.of(id)).answers.size == 1
-    })
+    ann = joined("ann")
+    id = with_words(ann)
+    rivals = [choosing(id, "ken", "kin"), choosing(id, "take", "tach")]
+    replies = race(2, each_lead(), i => ann.post_call(rivals[i]))
+    expect replies.count(it => it.contains("No order that's left")) == 1
+    expect ann.send(Server.progress.of(id)).answers.map(it => it.word)
+      == [if replies[0].status() == 200 { "ken" } else { "take" }]
+  })
+}
+
+test "a choice that races an edit is either taken before it, or refused as outdated" {
+  play(() => {
+    ann = joined("ann")
+    id = with_words(ann)
+    raising = ann.send(Server.progress.of(id)).phonology.changes[1]
+    rivals = [choosing(id, "ken", "chin"), Server.changes.remove(id, Seen.of(raising))]
+    replies = race(2, each_lead(), i => ann.post_call(rivals[i]))
+    left = ann.send(Server.progress.of(id))
+    expect replies[1].status() == 200 and left.orders.size == 2
+    if replies[0].status() == 200 {
+      expect left.answers == [Answer { word: "ken", verdict: :set_aside("chin") }]
+    } else {
+      expect replies[0].contains(outdated_screen) and left.answers.is_empty()
+    }
   })
 }
 

@@ -1,4 +1,3 @@
-import tasks
 import test_tabs { css }
 import server/scenarios { TestClient }
 import ../share/orders { three_changes }
@@ -8,6 +7,7 @@ import ./account { joined }
 import ./languages { started_by }
 import ./main { play }
 import ./progress
+import ./races { each_lead, race }
 
 with scenarios
 
@@ -23,14 +23,13 @@ pub fn with_changes(author: TestClient) -> Text {
 
 test "of four changes that race for the last two places, two are saved" {
   play(() => {
-    simulate(only: [], () => {
-      ann = joined("ann")
-      id = with_changes(ann)
-      changes = ["p > f", "t > s", "a > o", "u > o"].map(it => written(it))
-      replies = tasks.map_index(4, i => ann.post_call(Server.changes.add(id, changes[i])))
-      expect replies.count(it => it.contains("at most five sound changes")) == 2
-      expect ann.send(Server.progress.of(id)).orders.size == 120
-    })
+    ann = joined("ann")
+    id = with_changes(ann)
+    changes = ["p > f", "t > s", "a > o", "u > o"].map(it => written(it))
+    replies = race(4, each_lead(), i => ann.post_call(Server.changes.add(id, changes[i])))
+    expect replies.count(it => it.contains("at most five sound changes")) == 2
+    saved = ann.send(Server.progress.of(id))
+    expect saved.orders.size == 120 and saved.revision == 5
   })
 }
 

@@ -1,4 +1,3 @@
-import tasks
 import test_tabs { css }
 import server/scenarios { TestClient, becomes_true, wait }
 import ./account { joined }
@@ -6,6 +5,7 @@ import ./answers { choosing }
 import ./collaborators { collaborator }
 import ./main { play }
 import ./progress
+import ./races { each_lead, race }
 import ./words { with_words }
 
 with scenarios
@@ -52,25 +52,22 @@ test "a word that's there already is refused, as is an eleventh suggestion" {
 }
 
 test "when people act on one word at once, just one of them succeeds" {
+  lead = each_lead()
   play(() => {
-    simulate(only: [], () => {
-      ann = joined("ann")
-      id = with_words(ann)
-      helpers = [collaborator("bo", ann, id), collaborator("cy", ann, id)]
-      replies = tasks.map_index(
-        2,
-        i => helpers[i].post_call(Server.suggestions.suggest(id, "keki", "", "")),
-      )
-      expect replies.count(it => it.contains("has already been suggested")) == 1
+    ann = joined("ann")
+    id = with_words(ann)
+    helpers = [collaborator("bo", ann, id), collaborator("cy", ann, id)]
+    suggesting = Server.suggestions.suggest(id, "keki", "", "")
+    replies = race(2, lead, i => helpers[i].post_call(suggesting))
+    expect replies.count(it => it.contains("has already been suggested")) == 1
 
-      keki = ann.send(Server.suggestions.list(id))[0].id
-      people = [copy ann, helpers[if replies[0].status() == 200 { 0 } else { 1 }]]
-      rivals = [Server.suggestions.adopt(id, keki), Server.suggestions.withdraw(id, keki)]
-      statuses = tasks.map_index(2, i => people[i].post_call(rivals[i]).status())
-      expect statuses.sorted() == [200, 404]
-      expect ann.send(Server.progress.of(id)).entries.any(it => it.word == "keki")
-        == (statuses[0] == 200)
-    })
+    keki = ann.send(Server.suggestions.list(id))[0].id
+    people = [copy ann, helpers[if replies[0].status() == 200 { 0 } else { 1 }]]
+    rivals = [Server.suggestions.adopt(id, keki), Server.suggestions.withdraw(id, keki)]
+    statuses = race(2, lead, i => people[i].post_call(rivals[i]).status())
+    expect statuses.sorted() == [200, 404]
+    expect ann.send(Server.progress.of(id)).entries.any(it => it.word == "keki")
+      == (statuses[0] == 200)
   })
 }
 
