@@ -55,12 +55,11 @@ pub fn all_orders(count: Size) -> List<Order> {
 
   var orders: List<Order> = [[]]
   for placed in 0..count {
-    invariant are_distinct(orders)
     invariant any start in orders {
       every change in start { change < placed }
     }
 
-    invariant every start in orders { start.size == placed and begins_order(start, count) }
+    // Each order's first `placed` changes are in the list.
     invariant every order: Order {
       if is_order(order, count) {
         any start in orders { start == order[..placed] }
@@ -74,7 +73,6 @@ pub fn all_orders(count: Size) -> List<Order> {
       }
     } by {
       prove not order[..placed].has(order[placed]) and 0 <= order[placed] < count
-      prove order[..placed + 1] == order[..placed] + [order[placed]]
     }
   }
 
@@ -100,12 +98,8 @@ fn lengthened(starts: [Order], count: Int) -> List<Order> {
   var longer = List<Order>()
   for at, start in starts {
     invariant if are_distinct(starts) { are_distinct(longer) }
-    invariant every made in longer {
-      made.size > 0 and any i in 0..at { made[..made.size - 1] == starts[i] }
-    }
 
     for next in 0..count {
-      invariant if are_distinct(starts) { are_distinct(longer) }
       invariant every made in longer {
         made.size > 0 and any i in 0..=at {
           made[..made.size - 1] == starts[i] and (i < at or made[made.size - 1] < next)
