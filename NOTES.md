@@ -1,7 +1,7 @@
 # Notes
 
 ## Open questions about the spec
-- **What happens to accepted words when the sound changes are edited?** They might leave no order at all. We keep each answer, oldest first, as long as some order still fits, and *set aside* the rest. The author is warned before she saves. An answer that was set aside comes back if a later edit makes it fit.
+- **What happens to accepted words when the sound changes are edited?** They might leave no order at all. We keep each answer, oldest first, as long as some order still fits, and *set aside* the rest. Accepted answers go before any that were already set aside. The author is warned before she saves. An answer that was set aside comes back if a later edit makes it fit.
 - **Which word "best divides" the orders?** We take the one that leaves the fewest orders if she picks its commonest form. A tie goes to the word with more forms, and then to the one that was added first.
 - **Is a suggested word asked about at once?** No. It's her language, so it waits until the author adds it.
 - **May she accept a word that all the orders agree on?** Yes, from that word's own page, so that she's warned if an edit would alter it. The app never asks about such a word.
