@@ -140,7 +140,19 @@ pub fn Grammar.remaining(self, answers: [Answer]) -> List<Order> {
 
   claim are_distinct(result)
 
-  all_orders(@rules.size).filter(order => answers.all(it => @fits(order, it)))
+  orders = all_orders(@rules.size)
+  fitting = orders.filter(order => answers.all(it => @fits(order, it)))
+
+  // An order is only ruled out by an accepted word that it gets wrong.
+  prove every order in orders {
+    fitting.has(order) or any answer in answers {
+      answer.verdict is :accepted(form) and @evolve(answer.word, order) != form
+    }
+  } by {
+    prove fitting.has(order) or not answers.all(it => @fits(order, it))
+  }
+
+  fitting
 }
 
 // Groups the orders by the form that they give, with the commonest form first.
