@@ -88,7 +88,6 @@ def answer_every_question(language, words, secret):
 
 
 def play():
-    call("account/sign_in", email="admin@example.com", password="a-long-password")
     language = call("languages/start", details={"name": "Largest", "description": ""})
     for fields, _, _ in CHANGES:
         call("changes/add", id=language, change=dict(zip(FIELDS, fields)))
@@ -97,13 +96,18 @@ def play():
     answer_every_question(language, words, secret=(4, 2, 1, 3, 0))
 
 
-if __name__ == "__main__":
+def with_server(scene):
     with tempfile.TemporaryDirectory() as data:
         settings = {"DATA": data, "ADMIN_EMAIL": "admin@example.com", "ADMIN_PASSWORD": "a-long-password"}
         server = subprocess.Popen([os.environ["PROGRAM"]], env=os.environ | settings)
         try:
             wait_for_server()
-            play()
+            call("account/sign_in", email="admin@example.com", password="a-long-password")
+            scene()
         finally:
             server.terminate()
             server.wait()
+
+
+if __name__ == "__main__":
+    with_server(play)
