@@ -1,9 +1,16 @@
 #!/usr/bin/env python3
-"""Checks that a language with large classes and long surroundings can still be read."""
+"""Checks that no way of writing a language makes it cost much more than an ordinary one.
+
+Each part of a sound change is stretched to its limit in a few ways, and every mix of those is timed
+against ordinary changes with as many words, so that the machine's speed doesn't matter.
+"""
 import itertools
+import random
+import time
 
-from largest import FIELDS, call, with_server
+from largest import CHANGES, FIELDS, call, make_words, with_server
 
+MOST_TIMES_SLOWER = 20
 NAMES = "ABCDEFGHIJK"
 
 
@@ -12,6 +19,19 @@ def letters(number, count):
     return [chr(0x20000 + 60 * number + at) for at in range(count)]
 
 
+MEMBERS = {
+    "many letters": lambda number: " ".join(letters(number, 60)),
+    "many digraphs": lambda number: " ".join("a" + letter for letter in letters(number, 40)),
+}
+SWAPS = {
+    "every class": lambda number: (" ".join(NAMES) + " a", "aaa"),
+    "near misses": lambda number: ("a ax aax aaax aaaax aaaaax aaaaaax", "a" * 40),
+    "insertions": lambda number: ("", "aa"),
+}
+SURROUNDINGS = {
+    "long patterns": "V" * 18 + "x " + "V" * 17 + "y a",
+    "many patterns": " ".join(NAMES) + " Vx Vy Vz xV yV V",
+}
 WORDS = ["a" * 18 + "".join(ending) for ending in itertools.product("bdfgklmnprstvwz", repeat=2)][:200]
 
 
@@ -25,12 +45,29 @@ def start(classes, changes, words):
     return language
 
 
-def play():
-    classes = [{"name": name, "members": " ".join(letters(number, 60))} for number, name in enumerate(NAMES)]
+def start_costly(members, swap, surroundings):
+    classes = [{"name": name, "members": MEMBERS[members](number)} for number, name in enumerate(NAMES)]
     classes.append({"name": "V", "members": " ".join(letters(len(NAMES), 59) + ["a"])})
-    around = "V" * 18 + "x " + "V" * 17 + "y a"
-    changes = [(f"Change {n}", " ".join(NAMES) + " a", "aaa", around, around) for n in range(5)]
-    call("progress/of", id=start(classes, changes, WORDS))
+    around = SURROUNDINGS[surroundings]
+    return start(classes, [(f"Change {n}", *SWAPS[swap](n), around, around) for n in range(5)], WORDS)
+
+
+def seconds_to_read(language):
+    began = time.monotonic()
+    call("progress/of", id=language)
+    return time.monotonic() - began
+
+
+def play():
+    ordinary = start(None, [fields for fields, _, _ in CHANGES], make_words(random.Random(1)))
+    for mix in itertools.product(MEMBERS, SWAPS, SURROUNDINGS):
+        costly = start_costly(*mix)
+        for _ in range(3):  # Other work on this machine can slow one read.
+            ratio = seconds_to_read(costly) / seconds_to_read(ordinary)
+            if ratio <= MOST_TIMES_SLOWER:
+                break
+        print(f"{', '.join(mix)}: {ratio:.1f} times as long")
+        assert ratio <= MOST_TIMES_SLOWER
 
 
 if __name__ == "__main__":
