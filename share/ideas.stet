@@ -1,6 +1,7 @@
 // Looking for new words that would tell the remaining orders apart. Each is one of the language's
 // own with a sound swapped for another of its class, so that it looks as if it belongs.
 import ./orders { Grammar, Order, Phonology }
+import ./rules
 import ./sounds { Sounds, Spelling, choices }
 
 const max_ideas = 6
@@ -50,9 +51,9 @@ fn variants(word: Sounds, class: [Text], mentioned: [Text]) -> List<Text> {
 
 // The sounds that a change alters, or names in its surroundings, are the likeliest to matter.
 fn mentioned_sounds(phonology: Phonology) -> Sounds {
-  grammar = Grammar(phonology)
-  grammar.rules.flat_map(rule => rule.swaps.flat_map(swap => swap.from))
-    + phonology.changes.flat_map(
-      it => sounds.split("{it.preceded_by} {it.followed_by}", grammar.digraphs)
-    )
+  digraphs = sounds.digraphs(phonology.classes)
+  phonology.changes.flat_map(change => {
+    rules.expand(change.target, phonology.classes).flat_map(run => copy run)
+      + sounds.split("{change.preceded_by} {change.followed_by}", digraphs)
+  })
 }

@@ -1,6 +1,7 @@
 // Finding the mistakes in a sound change, and saying what it does.
-import ./rules { expand, is_nothing, members_of }
-import ./sounds { SoundChange, SoundClass, choices, is_letter }
+import ./rules { expand, is_nothing }
+import ./sounds { SoundChange, SoundClass, choices, is_letter, members_of }
+import ./surroundings { Side }
 
 // `field` names the part of the SoundChange that's wrong.
 pub data Mistake { field: Text, message: Text }
@@ -19,8 +20,6 @@ pub fn mistake_in(change: SoundChange, classes: [SoundClass]) -> Mistake? {
 
   pairing_mistake(change, classes)
 }
-
-type Side = left | right
 
 fn swap_mistake(list: Str, classes: [SoundClass]) -> Text? {
   for choice in choices(list) {

@@ -1,6 +1,6 @@
 // The orders that sound changes could have happened in, and what each makes of a word.
 import ./rules { Rule }
-import ./sounds { SoundChange, SoundClass, max_changes, max_classes }
+import ./sounds { SoundChange, SoundClass, Sounds, max_changes, max_classes }
 import ./verdicts { Answer }
 
 pub type Changes = List<SoundChange>
@@ -114,9 +114,22 @@ fn lengthened(starts: [Order], count: Int) -> List<Order> {
 }
 
 pub fn Grammar.evolve(self, word: Str, order: [Int]) -> Text {
-  var form = sounds.split(word, @digraphs)
+  @descendant(sounds.split(word, @digraphs), order)
+}
+
+// Splitting a word can cost more than changing it, so a loop over orders splits it only once.
+fn Grammar.descendant(self, old_sounds: Sounds, order: [Int]) -> Text {
+  var form = copy old_sounds
   for position in order { @rules[position].apply(edit form) }
   sounds.spell(form)
+}
+
+// Those of these orders that turn the word into this form.
+pub fn Grammar.giving(self, word: Str, form: Str, orders: [Order]) -> List<Order> {
+  claim result == orders.filter(order => @evolve(word, order) == form)
+
+  old_sounds = sounds.split(word, @digraphs)
+  orders.filter(order => @descendant(old_sounds, order) == form)
 }
 
 // Whether this order gives the form that the author has accepted, if she has accepted one.
@@ -140,16 +153,9 @@ pub fn Grammar.remaining(self, answers: [Answer]) -> List<Order> {
 
   claim are_distinct(result)
 
-  orders = all_orders(@rules.size)
-  fitting = orders.filter(order => answers.all(it => @fits(order, it)))
-
-  // An order is only ruled out by an accepted word that it gets wrong.
-  prove every order in orders {
-    fitting.has(order) or any answer in answers {
-      answer.verdict is :accepted(form) and @evolve(answer.word, order) != form
-    }
-  } by {
-    prove fitting.has(order) or not answers.all(it => @fits(order, it))
+  var fitting = all_orders(@rules.size)
+  for answer in answers {
+    if answer.verdict is :accepted(form) { fitting = @giving(answer.word, form, fitting) }
   }
 
   fitting
@@ -181,9 +187,10 @@ pub fn Grammar.branches(self, word: Str, orders: [Order]) -> List<Branch> {
   claim result.sum(branch => branch.orders.size) == orders.size
   claim every i in 1..result.size { result[i - 1].orders.size >= result[i].orders.size }
 
+  old_sounds = sounds.split(word, @digraphs)
   var branches = List<Branch>()
   for order in orders {
-    form = @evolve(word, order)
+    form = @descendant(old_sounds, order)
     if branches.find_where(branch => branch.form == form) is some(at) {
       branches[at].orders.push(order)
     } else {

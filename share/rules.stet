@@ -1,47 +1,44 @@
 // What one sound change does to a word.
-import ./sounds { SoundChange, SoundClass, Sounds, choices }
+import ./sounds { SoundChange, SoundClass, Sounds, choices, members_of }
+import ./surroundings { Surroundings }
 
 // Five changes that each multiply a word's length could otherwise make it enormous.
 pub const max_sounds = 60
 
-// One place in a change's surroundings.
-type Slot = word_edge | one_of(Sounds)
-
-type Pattern = List<Slot>
-
 pub data Swap { from: Sounds, to: Sounds }
 
-// A sound change with its classes written out. No patterns on a side means that anything will do.
+// A sound change with its classes written out.
 pub type Rule {
-  pub readonly swaps: List<Swap>,
-  preceded_by: List<Pattern>,
-  followed_by: List<Pattern>,
+  swaps: Map<Text, List<Swap>>,  // by the first sound that they replace, with the longest first
+  insertion: Swap?,
+  preceded_by: Surroundings,
+  followed_by: Surroundings,
 }
 
 // A place in a word where a rule makes a swap.
-pub data Site { at: Int, swap: Swap }
+pub data Site { at: Int, swap: read Swap }
 
 // This gives a rule for any text. notation.stet says which changes make sense.
 pub fn Rule.new(change: SoundChange, classes: [SoundClass]) -> Rule {
   replacements = expand(change.replacement, classes)
-  var swaps = List<Swap>()
+  var swaps = Map<Text, List<Swap>>(), insertion: Swap? = none
   for i, target in expand(change.target, classes) {
     // A single replacement serves every target.
-    swaps.push(Swap { from: target, to: replacements.get(i) else replacements.first() else [] })
+    swap = Swap { from: target, to: replacements.get(i) else replacements.first() else [] }
+    if target.is_empty() { insertion = swap } else { swaps.get_or_insert(target[0], []).push(swap) }
   }
 
+  for _, edit rivals in swaps { rivals.sort_by(swap => -swap.from.size) }
+
   Rule {
-    swaps: swaps.sorted_by(swap => -swap.from.size),
-    preceded_by: patterns(change.preceded_by, classes),
-    followed_by: patterns(change.followed_by, classes),
+    swaps,
+    insertion,
+    preceded_by: Surroundings(change.preceded_by, classes, :left),
+    followed_by: Surroundings(change.followed_by, classes, :right),
   }
 }
 
 pub fn is_nothing(choice: Str) -> Bool { choice is "∅" | "0" }
-
-pub fn members_of(name: Str, classes: [SoundClass]) -> Sounds? {
-  classes.first_where(class => class.name == name).map(class => choices(class.members))
-}
 
 // The runs of sounds that a target or a replacement lists. A blank is one run with nothing in it.
 pub fn expand(list: Str, classes: [SoundClass]) -> List<Sounds> {
@@ -58,21 +55,15 @@ pub fn expand(list: Str, classes: [SoundClass]) -> List<Sounds> {
   if runs.is_empty() { [[]] } else { runs }
 }
 
-fn patterns(list: Str, classes: [SoundClass]) -> List<Pattern> {
-  digraphs = sounds.digraphs(classes)
-  choices(list).map(choice => sounds.split(choice, digraphs).map(symbol => slot(symbol, classes)))
-}
-
-fn slot(symbol: Str, classes: [SoundClass]) -> Slot {
-  if symbol == "#" { :word_edge } else { :one_of(members_of(symbol, classes) else [symbol]) }
-}
-
 // Finds where the rule applies, from left to right. It looks only at the word as it was, so a
 // change never feeds or blocks itself.
 pub fn Rule.sites(self, word: [Text]) -> List<Site> {
+  from self
+
+  (may_start, may_end) = (@preceded_by.fitting_gaps(word), @followed_by.fitting_gaps(word))
   var sites = List<Site>(), at = 0
   while at <= word.size {
-    if @swaps.first_where(it => @applies(it, word, at)) is some(swap) {
+    if may_start[at] and @longest_swap(word[at..], may_end[at..]) is some(swap) {
       sites.push(Site { at, swap })
       at += max(1, swap.from.size)
     } else {
@@ -93,24 +84,16 @@ pub fn Rule.apply(self, edit word: Sounds) {
   }
 }
 
-fn Rule.applies(self, swap: Swap, word: [Text], at: Int) -> Bool {
-  end = at + swap.from.size
-  end <= word.size
-    and word[at..end] == swap.from
-    and (@preceded_by.is_empty() or @preceded_by.any(it => matches(it, word, at - it.size)))
-    and (@followed_by.is_empty() or @followed_by.any(it => matches(it, word, end)))
-}
+// `may_end` says, for each number of sounds, whether a swap may replace that many of `rest`.
+fn Rule.longest_swap(self, rest: [Text], may_end: [Bool]) -> read Swap? {
+  from self
 
-fn matches(pattern: [Slot], word: [Text], start: Int) -> Bool {
-  for i, wanted in pattern {
-    at = start + i
-    is_there = match wanted {
-      :word_edge => at == -1 or at == word.size
-      :one_of(members) => 0 <= at < word.size and members.has(word[at])
+  if not rest.is_empty() and @swaps.get(rest[0]) is some(rivals) {
+    for swap in rivals {
+      size = swap.from.size
+      if size <= rest.size and may_end[size] and rest[..size] == swap.from { return swap }
     }
-
-    if not is_there { return false }
   }
 
-  true
+  if may_end[0] and @insertion is some(swap) { swap } else { none }
 }

@@ -66,6 +66,10 @@ pub fn choices(list: Str) -> List<Text> {
   normalized(list).replace(",", " ").words().list().map(choice => Text(choice))
 }
 
+pub fn members_of(name: Str, classes: [SoundClass]) -> Sounds? {
+  classes.first_where(class => class.name == name).map(class => choices(class.members))
+}
+
 // The sounds that are written with several letters, such as "ch", with the longest first.
 pub fn digraphs(classes: [SoundClass]) -> List<Text> {
   classes

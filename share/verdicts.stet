@@ -38,7 +38,7 @@ pub fn reconsidered(answers: [Answer], grammar: Grammar) -> List<Answer> {
         else => continue
       }
 
-      fitting = remaining.filter(order => grammar.evolve(answer.word, order) == form)
+      fitting = grammar.giving(answer.word, form, remaining)
       revised[at].verdict = if fitting.is_empty() { :set_aside(form) } else { :accepted(form) }
       if not fitting.is_empty() { remaining = fitting }
     }

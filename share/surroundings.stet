@@ -1,0 +1,60 @@
+// Finding the places in a word that have what a change needs on one side of them.
+//
+// One read of a language applies a change to a word up to 120,000 times, so the cost mustn't grow
+// with the patterns or their classes. Each slot of each pattern therefore gets a bit, and one pass
+// over the word matches them all at once. This is known as the shift-and search.
+import ./sounds { Notation, SoundClass, choices, members_of }
+
+pub type Side = left | right
+
+// A pattern's bits go from its farthest slot up to its nearest. A Notation has at most 40 slots.
+pub type Surroundings {
+  side: Side,
+  farthest_slots: u64 = 0,
+  nearest_slots: u64 = 0,
+  edge_slots: u64 = 0,
+  slots_by_sound: Map<Text, u64> = Map(),
+}
+
+pub fn Surroundings.new(list: Notation, classes: [SoundClass], side: Side) -> Surroundings {
+  digraphs = sounds.digraphs(classes)
+  var made = Surroundings { side }, slot: u64 = 1
+  for choice in choices(list) {
+    var pattern = sounds.split(choice, digraphs)
+    if side is :right { pattern.reverse() }
+    for at, symbol in pattern {
+      if at == 0 { made.farthest_slots |= slot }
+      if at == pattern.size - 1 { made.nearest_slots |= slot }
+      if symbol == "#" {
+        made.edge_slots |= slot
+      } else {
+        for sound in members_of(symbol, classes) else [symbol] {
+          made.slots_by_sound.get_or_insert(sound, 0) |= slot
+        }
+      }
+
+      slot *= 2
+    }
+  }
+
+  made
+}
+
+// Says for each gap, from before the first sound to after the last, whether a pattern is beside it.
+// With no patterns, anything will do.
+pub fn Surroundings.fitting_gaps(self, word: [Text]) -> List<Bool> {
+  var fits = List.filled(word.size + 1, true)
+  if @nearest_slots == 0 { return fits }
+
+  // The slots that match what was just passed, as all the farther ones of their pattern have.
+  var matched = @farthest_slots & @edge_slots
+  fits[0] = (matched & @nearest_slots) != 0
+  for passed in 0..word.size {
+    sound = word[if @side is :left { passed } else { word.size - 1 - passed }]
+    matched = ((matched << 1) | @farthest_slots) & (@slots_by_sound.get(sound) else 0)
+    fits[passed + 1] = (matched & @nearest_slots) != 0
+  }
+
+  if @side is :right { fits.reverse() }
+  fits
+}
