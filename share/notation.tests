@@ -42,3 +42,10 @@ test "a mistake is explained at the field that has it" {
     and mistake.field == field
     and mistake.message.contains(explanation)
 }
+
+test "a change can't write a sound of 120 letters, but can write a long real one" {
+  change = written("a > L")
+  expect mistake_in(change, [SoundClass { name: "L", members: "x".repeat(120) }])?.field
+    == "replacement"
+  expect mistake_in(change, [SoundClass { name: "L", members: each("tsch", "ⁿd̠͡ʒʷʱː") }]) is none
+}
