@@ -52,6 +52,23 @@ def start_costly(members, swap, surroundings):
     return start(classes, [(f"Change {n}", *SWAPS[swap](n), around, around) for n in range(5)], WORDS)
 
 
+def start_with_longest_forms():
+    """Each order gives its own form, full of the longest sounds that the server will take."""
+    for size in (120, 60, 30, *range(16, 0, -1)):
+        classes = [{"name": NAMES[n], "members": letters(n, 1)[0] * size} for n in range(5)]
+        changes = [(f"Change {n}", "", NAMES[n], "a", "") for n in range(5)]
+        try:
+            return start(classes, changes, [word[9:] for word in WORDS])
+        except SystemExit as refusal:
+            assert "changes/add was refused" in str(refusal) and "too long" in str(refusal), refusal
+
+
+def costly_languages():
+    yield "longest forms", start_with_longest_forms()
+    for mix in itertools.product(MEMBERS, SWAPS, SURROUNDINGS):
+        yield ", ".join(mix), start_costly(*mix)
+
+
 def seconds_to_read(language):
     began = time.monotonic()
     call("progress/of", id=language)
@@ -60,13 +77,12 @@ def seconds_to_read(language):
 
 def play():
     ordinary = start(None, [fields for fields, _, _ in CHANGES], make_words(random.Random(1)))
-    for mix in itertools.product(MEMBERS, SWAPS, SURROUNDINGS):
-        costly = start_costly(*mix)
+    for label, costly in costly_languages():
         for _ in range(3):  # Other work on this machine can slow one read.
             ratio = seconds_to_read(costly) / seconds_to_read(ordinary)
             if ratio <= MOST_TIMES_SLOWER:
                 break
-        print(f"{', '.join(mix)}: {ratio:.1f} times as long")
+        print(f"{label}: {ratio:.1f} times as long")
         assert ratio <= MOST_TIMES_SLOWER
 
 
