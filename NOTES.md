@@ -27,6 +27,7 @@
 ## Other rules
 - A word has up to 24 letters, apostrophes and hyphens. It's saved in small letters and without its asterisk, and accents count as the same however they were typed.
 - A change that would take a word past 60 sounds leaves that word alone.
+- A sound that a change writes has at most 8 letters and accents. A saved change that would now be refused goes on working until it's edited, and doesn't block an edit of the classes.
 - An author has up to 30 languages, each with up to 200 words and 12 classes. No two of a language's words share a spelling, and no two of its sound changes share a name.
 - If one line of a list of new words is refused, none of them is added.
 - A class can't be removed or resized if that would break a sound change.

@@ -3,6 +3,9 @@ import ./rules { expand, is_nothing }
 import ./sounds { SoundChange, SoundClass, choices, is_letter, members_of }
 import ./surroundings { Side }
 
+// A change can write a sound all over a word, so with `rules.max_sounds` this bounds a form's size.
+const max_sound_length = 8
+
 // `field` names the part of the SoundChange that's wrong.
 pub data Mistake { field: Text, message: Text }
 
@@ -18,7 +21,14 @@ pub fn mistake_in(change: SoundChange, classes: [SoundClass]) -> Mistake? {
     if finding is some(message) { return Mistake { field, message } }
   }
 
-  pairing_mistake(change, classes)
+  if pairing_mistake(change, classes) is some(mistake) { return mistake }
+  length_mistake(change, classes)
+}
+
+// A change that an earlier release took may already have a mistake, which isn't this edit's doing.
+pub fn mistake_caused(change: SoundChange, was: [SoundClass], now: [SoundClass]) -> Mistake? {
+  mistake = mistake_in(change, now)
+  if mistake == mistake_in(change, was) { none } else { mistake }
 }
 
 fn swap_mistake(list: Str, classes: [SoundClass]) -> Text? {
@@ -84,6 +94,16 @@ fn pairing_mistake(change: SoundChange, classes: [SoundClass]) -> Mistake? {
     }
   } else {
     none
+  }
+}
+
+fn length_mistake(change: SoundChange, classes: [SoundClass]) -> Mistake? {
+  new_sounds = expand(change.replacement, classes).flat_map(run => copy run)
+  longest = try new_sounds.max_by(it => it.char_count())
+  if longest.char_count() <= max_sound_length { return none }
+  Mistake {
+    field: "replacement",
+    message: "“{longest}” is too long for one sound. Keep it to {max_sound_length} letters and accents.",
   }
 }
 

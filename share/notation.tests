@@ -49,3 +49,10 @@ test "a change can't write a sound of 120 letters, but can write a long real one
     == "replacement"
   expect mistake_in(change, [SoundClass { name: "L", members: each("tsch", "ⁿd̠͡ʒʷʱː") }]) is none
 }
+
+test "an edit of the classes is only blamed for a mistake that it brings in" {
+  (change, long) = (written("a > L"), SoundClass { name: "L", members: "x".repeat(9) })
+  expect mistake_caused(change, [long], usual_classes + [long]) is none
+  expect mistake_caused(change, [long], []) is not none
+  expect mistake_caused(change, [SoundClass { name: "L", members: "x" }], [long]) is not none
+}

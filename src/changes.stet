@@ -2,7 +2,7 @@
 import calls { Edit, Seen }
 import unicode
 import server/backend { User }
-import ../share/notation { mistake_in }
+import ../share/notation { mistake_caused, mistake_in }
 import ../share/orders { Changes, Classes, Phonology }
 import ../share/sounds { SoundChange }
 import ./access
@@ -56,7 +56,7 @@ export mutation set_classes(
     }
 
     for change in workshop.phonology.changes {
-      if mistake_in(change, classes) is some(mistake) {
+      if mistake_caused(change, workshop.phonology.classes, classes) is some(mistake) {
         fail calls.invalid("That would break “{change.name}”. {mistake.message}")
       }
     }
