@@ -29,6 +29,7 @@ test "a mistake is explained at the field that has it" {
     ("k > g / _ [ie]", "followed_by", "“[” isn't a sound"),
     ("k > g / _ #a", "followed_by", "nothing can come beyond it"),
     ("k > g / a# _", "preceded_by", "nothing can come beyond it"),
+    ("t > d / V\u{301} _", "preceded_by", "can't take an accent"),
     ("k# > g", "target", "goes in After or Before"),
     ("Vn > a", "target", "has to stand alone"),
     ("a V > e", "target", "listed twice"),
