@@ -1,4 +1,4 @@
-import ./rules { written }
+import ./rules { Rule, written }
 import ./sounds { usual_classes }
 
 test "a change is shown as a formula and in words" {
@@ -56,4 +56,28 @@ test "an edit of the classes is only blamed for a mistake that it brings in" {
   expect mistake_caused(change, [long], usual_classes + [long]) is none
   expect mistake_caused(change, [long], []) is not none
   expect mistake_caused(change, [SoundClass { name: "L", members: "x" }], [long]) is not none
+}
+
+// The last of these is a letter that joins whatever comes after it, as an accent joins what's
+// before.
+table Key | text: Str {
+  a       | "a"
+  t       | "t"
+  long    | "ː"
+  vowel   | "V"
+  edge    | "#"
+  acute   | "\u{301}"
+  tie     | "\u{361}"
+  reph    | "\u{d4e}"
+}
+
+type Keys = List<Key> where it.size <= 4
+
+test "any surroundings that are accepted are found in some word" (keys: Keys, side: Side) {
+  typed = keys.map(it => Text(it.text)).join("")
+  change = written(if side is :left { "p > f / {typed} _" } else { "p > f / _ {typed}" })
+  if mistake_in(change, usual_classes) is not none { return }
+  neighbors = sounds.split(sounds.normalized(typed.replace("V", "a").replace("#", "")), [])
+  word = if side is :left { neighbors + ["p"] } else { ["p"] + neighbors }
+  expect Rule(change, usual_classes).sites(word).size == 1
 }
