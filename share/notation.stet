@@ -10,19 +10,30 @@ const max_sound_length = 8
 pub data Mistake { field: Text, message: Text }
 
 pub fn mistake_in(change: SoundChange, classes: [SoundClass]) -> Mistake? {
-  findings = [
+  misspelling = first_of([
     ("target", swap_mistake(change.target, classes)),
     ("replacement", swap_mistake(change.replacement, classes)),
     ("preceded_by", context_mistake(change.preceded_by, classes, :left)),
     ("followed_by", context_mistake(change.followed_by, classes, :right)),
-  ]
+  ])
 
+  if misspelling is some(mistake) { return mistake }
+  if pairing_mistake(change, classes) is some(mistake) { return mistake }
+
+  // Saved changes may have these, so they come last, where they can't hide another mistake.
+  first_of([
+    ("replacement", length_mistake(change.replacement, classes)),
+    ("preceded_by", accent_mistake(change.preceded_by)),
+    ("followed_by", accent_mistake(change.followed_by)),
+  ])
+}
+
+fn first_of(findings: [(Str, Text?)]) -> Mistake? {
   for (field, finding) in findings {
     if finding is some(message) { return Mistake { field, message } }
   }
 
-  if pairing_mistake(change, classes) is some(mistake) { return mistake }
-  length_mistake(change, classes)
+  none
 }
 
 // A change that an earlier release took may already have a mistake, which isn't this edit's doing.
@@ -97,14 +108,19 @@ fn pairing_mistake(change: SoundChange, classes: [SoundClass]) -> Mistake? {
   }
 }
 
-fn length_mistake(change: SoundChange, classes: [SoundClass]) -> Mistake? {
-  new_sounds = expand(change.replacement, classes).flat_map(run => copy run)
-  longest = try new_sounds.max_by(it => it.char_count())
-  if longest.char_count() <= max_sound_length { return none }
-  Mistake {
-    field: "replacement",
-    message: "“{longest}” is too long for one sound. Keep it to {max_sound_length} letters and accents.",
-  }
+fn length_mistake(replacement: Str, classes: [SoundClass]) -> Text? {
+  sound = try expand(replacement, classes)
+    .flat_map(run => copy run)
+    .first_where(it => it.char_count() > max_sound_length)
+  "“{sound}” is too long for one sound. Keep it to {max_sound_length} letters and accents."
+}
+
+// With an accent, a class or # would be read as a sound, which no word can have.
+fn accent_mistake(list: Str) -> Text? {
+  symbol = try choices(list)
+    .flat_map(choice => sounds.split(choice, []))
+    .first_where(it => it.size > 1 and not sounds.is_spelled(it))
+  "A class or # can't take an accent, as in “{symbol}”. Put the accented sounds in a class of their own."
 }
 
 // Such as "k → ch / _i".
