@@ -29,6 +29,10 @@ test "a line is a word and then its meaning" {
   expect read_line(each("kita, meru", "= stone", "kita {"a".repeat(61)}")) fails _
 }
 
+test "a pasted row isn't taken if its first cell is empty or has a space" {
+  expect read_line(each("\tstone", "ka ta\tstone", "ka ta\t")) fails _
+}
+
 test "words are added together, and listed with what the orders make of them" with test_tabs {
   play(() => {
     ann = joined("ann")
