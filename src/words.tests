@@ -33,6 +33,26 @@ test "a pasted row isn't taken if its first cell is empty or has a space" {
   expect read_line(each("\tstone", "ka ta\tstone", "ka ta\t")) fails _
 }
 
+table Key  | text: Str {
+  letter   | "a"
+  capital  | "K"
+  asterisk | "*"
+  space    | " "
+  equals   | "="
+}
+
+type Cell = List<Key> where it.size <= 5
+
+test "a pasted row is read as its two cells would be in the form for one word" (
+  first: Cell,
+  second: Cell,
+) {
+  (word, meaning) =
+    (first.map(it => Text(it.text)).join(""), second.map(it => Text(it.text)).join(""))
+  pasted = some(read_line("{word}\t{meaning}")) catch _ { none }
+  expect pasted == (some(read_word(word, meaning)) catch _ { none })
+}
+
 test "words are added together, and listed with what the orders make of them" with test_tabs {
   play(() => {
     ann = joined("ann")
