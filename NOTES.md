@@ -29,7 +29,7 @@
 - A change that would take a word past 60 sounds leaves that word alone.
 - A sound that a change writes has at most 8 letters and accents. A saved change that would now be refused goes on working until it's edited, and doesn't block an edit of the classes.
 - An author has up to 30 languages, each with up to 200 words and 12 classes. No two of a language's words share a spelling, and no two of its sound changes share a name.
-- If one line of a list of new words is refused, none of them is added.
+- If one line of a list of new words is refused, none of them is added. In a line with a tab, all that's before the first tab has to be the word.
 - A class can't be removed or resized if that would break a sound change.
 - Editing a class or renaming a change outdates a screen too. Adding a word doesn't.
 - A word has one answer, which has to be taken back before it gets another, unless it was set aside. An irregular word rules out no order.

@@ -29,8 +29,8 @@ export mutation add_one(user: User, edit db: State, id: Text, word: Text, meanin
 
 // Reads "kita stone" or "kita = stone", or two cells that were pasted from a spreadsheet.
 fn read_line(line: Str) -> Word {
-  (spelling, rest) =
-    unicode.split_prefix_where(unicode.trim(line), it => it is not ' ' | '\t' | '=')
+  if line.cut('\t') is (cell, some(meaning)) { return read_word(cell, meaning) }
+  (spelling, rest) = unicode.split_prefix_where(unicode.trim(line), it => it is not ' ' | '=')
   read_word(spelling, rest.trim().strip_prefix("=") else rest)
 }
 
