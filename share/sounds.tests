@@ -8,6 +8,7 @@ test "a word is read without its asterisk or its capitals" {
 test "accents and apostrophes are the same however they're typed" {
   expect read_spelling("ke\u{301}") == "k\u{e9}"
   expect read_spelling("ka’a") == "ka'a"
+  expect read_spelling("‘ana") == "'ana"
 }
 
 test "several letters are one sound only if a class lists them" {
