@@ -1,5 +1,5 @@
 import ./rules { Rule, written }
-import ./sounds { usual_classes }
+import ./sounds { ClassMembers, read_spelling, usual_classes }
 
 test "a change is shown as a formula and in words" {
   (typed, symbols, words) = each(
@@ -80,4 +80,12 @@ test "any surroundings that are accepted are found in some word" (keys: Keys, si
   neighbors = sounds.split(sounds.normalized(typed.replace("V", "a").replace("#", "")), [])
   word = if side is :left { neighbors + ["p"] } else { ["p"] + neighbors }
   expect Rule(change, usual_classes).sites(word).size == 1
+}
+
+test "each way of typing an apostrophe is the same sound, wherever sounds are typed" {
+  mark = each("'", "’", "‘")
+  expect read_spelling("{mark}a{mark}") == "'a'"
+  expect ClassMembers.of("h {mark}").map(it => choices(it)) == some(["h", "'"])
+  change = written("{mark} > {mark}{mark} / {mark} _ {mark}")
+  expect mistake_in(change, usual_classes) is none and formula(change) == "' → '' / '_'"
 }
