@@ -43,7 +43,7 @@ pub fn is_spelled(text: Str) -> Bool { text.chars.all(letter => is_letter(letter
 
 fn is_list_of_sounds(text: Str) -> Bool {
   text.chars.any(it => is_letter(it))
-    and text.chars.all(it => is_letter(it) or it is ' ' | ',' | '’')
+    and text.chars.all(it => is_letter(it) or it is ' ' | ',' | '’' | '‘')
 }
 
 pub fn is_letter(letter: Char) -> Bool {
@@ -53,7 +53,9 @@ pub fn is_letter(letter: Char) -> Bool {
 }
 
 // Text that looks the same has to match, however its accents and apostrophes were typed.
-pub fn normalized(typed: Str) -> Text { unicode.nfc(unicode.trim(typed).replace("’", "'")) }
+pub fn normalized(typed: Str) -> Text {
+  unicode.nfc(unicode.trim(typed).replace("’", "'").replace("‘", "'"))
+}
 
 // Reads a word as someone typed it, which may be with capitals or a linguist's asterisk.
 pub fn read_spelling(typed: Str) -> Spelling? {
