@@ -89,3 +89,13 @@ test "each way of typing an apostrophe is the same sound, wherever sounds are ty
   change = written("{mark} > {mark}{mark} / {mark} _ {mark}")
   expect mistake_in(change, usual_classes) is none and formula(change) == "' → '' / '_'"
 }
+
+test "a character that can't be seen gets into no word, and no change" {
+  hidden = each("\u{34f}", "\u{fe0f}", "\u{3164}")
+  expect read_spelling("ke{hidden}\u{301}n") == "kén" and read_spelling(hidden) is none
+  for typed in ["t_ > d", "t > t_", "t > d / a_ |", "t > d / | a_", "t > H"] {
+    change = written(typed.replace("_", hidden).replace("|", "_"))
+    expect mistake_in(change, [SoundClass { name: "H", members: "t{hidden}" }]) is some(mistake)
+      and mistake.message.contains("can't be seen")
+  }
+}
