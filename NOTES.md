@@ -26,6 +26,7 @@
 
 ## Other rules
 - A word has up to 24 letters, apostrophes and hyphens. It's saved in small letters and without its asterisk, and accents and apostrophes count as the same however they were typed. An accent counts toward the 24 if Unicode has no single character for it and its letter.
+- Characters that can't be seen are dropped from a new word, and refused in a change.
 - A change that would take a word past 60 sounds leaves that word alone.
 - A sound that a change writes has at most 8 letters and accents. A saved change that would now be refused goes on working until it's edited, and doesn't block an edit of the classes.
 - An author has up to 30 languages, each with up to 200 words and 12 classes. No two of a language's words share a spelling, and no two of its sound changes share a name.

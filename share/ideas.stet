@@ -53,7 +53,7 @@ fn variants(word: Sounds, class: [Text], mentioned: [Text]) -> List<Text> {
 fn mentioned_sounds(phonology: Phonology) -> Sounds {
   digraphs = sounds.digraphs(phonology.classes)
   phonology.changes.flat_map(change => {
-    rules.expand(change.target, phonology.classes).flat_map(run => copy run)
+    rules.sounds_in(change.target, phonology.classes)
       + sounds.split("{change.preceded_by} {change.followed_by}", digraphs)
   })
 }

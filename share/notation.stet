@@ -1,5 +1,5 @@
 // Finding the mistakes in a sound change, and saying what it does.
-import ./rules { expand, is_nothing }
+import ./rules { expand, is_nothing, sounds_in }
 import ./sounds { SoundChange, SoundClass, choices, is_letter, members_of }
 import ./surroundings { Side }
 
@@ -23,6 +23,10 @@ pub fn mistake_in(change: SoundChange, classes: [SoundClass]) -> Mistake? {
   // Saved changes may have these, so they come last, where they can't hide another mistake.
   first_of([
     ("replacement", length_mistake(change.replacement, classes)),
+    ("replacement", hidden_mistake(change.replacement, classes)),
+    ("target", hidden_mistake(change.target, classes)),
+    ("preceded_by", hidden_mistake(change.preceded_by, classes)),
+    ("followed_by", hidden_mistake(change.followed_by, classes)),
     ("preceded_by", accent_mistake(change.preceded_by)),
     ("followed_by", accent_mistake(change.followed_by)),
   ])
@@ -109,10 +113,13 @@ fn pairing_mistake(change: SoundChange, classes: [SoundClass]) -> Mistake? {
 }
 
 fn length_mistake(replacement: Str, classes: [SoundClass]) -> Text? {
-  sound = try expand(replacement, classes)
-    .flat_map(run => copy run)
-    .first_where(it => it.char_count() > max_sound_length)
+  sound = try sounds_in(replacement, classes).first_where(it => it.char_count() > max_sound_length)
   "“{sound}” is too long for one sound. Keep it to {max_sound_length} letters and accents."
+}
+
+fn hidden_mistake(list: Str, classes: [SoundClass]) -> Text? {
+  sound = try sounds_in(list, classes).first_where(it => sounds.visible(it) != it)
+  "“{sound}” has a character that can't be seen. Delete it and type it again."
 }
 
 // With an accent, a class or # would be read as a sound, which no word can have.

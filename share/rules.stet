@@ -55,6 +55,10 @@ pub fn expand(list: Str, classes: [SoundClass]) -> List<Sounds> {
   if runs.is_empty() { [[]] } else { runs }
 }
 
+pub fn sounds_in(list: Str, classes: [SoundClass]) -> Sounds {
+  expand(list, classes).flat_map(run => copy run)
+}
+
 // Finds where the rule applies, from left to right. It looks only at the word as it was, so a
 // change never feeds or blocks itself.
 pub fn Rule.sites(self, word: [Text]) -> List<Site> {

@@ -57,9 +57,20 @@ pub fn normalized(typed: Str) -> Text {
   unicode.nfc(unicode.trim(typed).replace("’", "'").replace("‘", "'"))
 }
 
+// Pasted text can have characters that don't show, and would make two things that look alike
+// differ.
+pub fn visible(typed: Str) -> Text {
+  var shown = ""
+  for letter in typed.chars {
+    if not unicode.is_default_ignorable(letter) { shown.push_char(letter) }
+  }
+
+  shown
+}
+
 // Reads a word as someone typed it, which may be with capitals or a linguist's asterisk.
 pub fn read_spelling(typed: Str) -> Spelling? {
-  text = normalized(unicode.lower(typed))
+  text = normalized(visible(unicode.lower(typed)))
   Spelling.of(Text(text.strip_prefix("*") else text))
 }
 
