@@ -79,6 +79,21 @@ test "words are added together, and listed with what the orders make of them" wi
   })
 }
 
+test "a stray click beside the dialog doesn't lose a list of words" with test_tabs {
+  play(() => {
+    ann = joined("ann")
+    tab = ann.open_tab("/languages/{with_changes(ann)}/words")
+    tab.click("Add words")
+    tab.type("Old words", "take reed\nmuna moon")
+    tab.point_at(css("dialog"), -20.0, 20.0)
+    tab.pointer_down()
+    tab.pointer_up()
+    tab.click("Keep editing")
+    tab.click("Add")
+    expect table_rows(tab).size == 2
+  })
+}
+
 test "a language holds 200 words and no more" {
   play(() => {
     ann = joined("ann")
