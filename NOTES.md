@@ -37,3 +37,4 @@
 - A language has one invitation link, which works for up to 20 collaborators until the author turns it off. Removing a collaborator turns it off too.
 - Each collaborator has up to 10 suggestions listed. A declined one stays until its maker withdraws it, and the author can still add it. Someone's suggestions go when they leave, but the words that were added stay.
 - Where two of a change's sounds could match at one place, the longer wins. Letters that only come together through a change, such as s and h, stay two sounds. So do a letter and an accent that a change puts after it, but the form that they spell is the same as with the accented letter.
+- Escape or a click outside a dialog asks before it discards typing. Cancel doesn't ask.

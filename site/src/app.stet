@@ -2,6 +2,7 @@
 // import that file here.
 import calls { CallError }
 import site
+import widgets/dialog
 import ./account_screen
 import ./changes_screen
 import ./home_screen
@@ -16,6 +17,9 @@ import ./welcome { Welcome }
 import ./word_screen
 import ./words_screen
 import ./workshop_screen
+
+// A bare dialog would drop what was typed in it at a stray click.
+claim never uses dialog.Dialog except [layout.FormDialog]
 
 // The page's settings, which an ordinary app leaves as they are.
 const config = site.Config {}

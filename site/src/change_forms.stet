@@ -1,18 +1,17 @@
 // The dialogs in which the author writes a sound change, or her classes of sounds.
 import editing { Draft }
 import icons { Icon }
-import widgets/dialog
 import ../../share/orders { Phonology }
 import ../../share/sounds { SoundChange, max_classes }
 import ../../src/changes
 import ../../src/progress { Progress }
 import ./change_preview { ChangePreview, SetAsideWarning }
-import ./layout { DialogButtons, Field }
+import ./layout { DialogButtons, Field, FormDialog }
 
 pub view NewChangeForm(language: Progress, on.close) {
   var draft = Draft<SoundChange>.blank()
 
-  <dialog.Dialog class="roomy" aria-label="New sound change" on.close={on.close()}>
+  <FormDialog class="roomy" aria-label="New sound change" on.close={on.close()}>
     <form
       edits={edit @draft}
       key={language.id}
@@ -25,13 +24,13 @@ pub view NewChangeForm(language: Progress, on.close) {
       <ChangeFields language={language} draft={edit @draft} replacing={none}/>
       <DialogButtons label="Save" on.cancel={on.close()}/>
     </form>
-  </dialog.Dialog>
+  </FormDialog>
 }
 
 pub view ChangeEditor(language: Progress, change: SoundChange, on.close) {
   var draft = Draft.of(change)
 
-  <dialog.Dialog class="roomy" aria-label="Edit a sound change" on.close={on.close()}>
+  <FormDialog class="roomy" aria-label="Edit a sound change" on.close={on.close()}>
     <form
       edits={edit @draft}
       key={change.name}
@@ -44,7 +43,7 @@ pub view ChangeEditor(language: Progress, change: SoundChange, on.close) {
       <ChangeFields language={language} draft={edit @draft} replacing={change.name}/>
       <DialogButtons label="Save" on.cancel={on.close()}/>
     </form>
-  </dialog.Dialog>
+  </FormDialog>
 }
 
 view ChangeFields(language: Progress, edit draft: Draft<SoundChange>, replacing: Text?) {
@@ -95,7 +94,7 @@ view ChangeFields(language: Progress, edit draft: Draft<SoundChange>, replacing:
 pub view ClassesEditor(language: Progress, on.close) {
   var draft = Draft.of(language.phonology.classes)
 
-  <dialog.Dialog class="roomy" aria-label="Classes of sounds" on.close={on.close()}>
+  <FormDialog class="roomy" aria-label="Classes of sounds" on.close={on.close()}>
     <form
       edits={edit @draft}
       key={language.id}
@@ -134,5 +133,5 @@ pub view ClassesEditor(language: Progress, on.close) {
       }
       <DialogButtons label="Save" on.cancel={on.close()}/>
     </form>
-  </dialog.Dialog>
+  </FormDialog>
 }

@@ -1,11 +1,10 @@
 // The forms that a word could have, from which its author picks one.
 import calls
-import widgets/dialog
 import ../../share/history
 import ../../share/orders { Branch, Grammar, always_before, known_steps }
 import ../../src/answers
 import ../../src/progress { Progress }
-import ./layout { DialogButtons, Field }
+import ./layout { DialogButtons, Field, FormDialog }
 import ./parts { ChangePair, count_orders, order_code, shown_form }
 
 pub view Choices(language: Progress, word: Text, branches: List<Branch>, on.answered) {
@@ -34,7 +33,7 @@ pub view Choices(language: Progress, word: Text, branches: List<Branch>, on.answ
     <p class="row otherwise muted">"Only the author can choose."</p>
   }
   if @is_declaring {
-    <dialog.Dialog aria-label="An irregular word" on.close={@is_declaring = false}>
+    <FormDialog aria-label="An irregular word" on.close={@is_declaring = false}>
       <form
         on.submit={
           await Server.answers.declare_irregular(language.id, @decision.seen, word, form)
@@ -46,7 +45,7 @@ pub view Choices(language: Progress, word: Text, branches: List<Branch>, on.answ
         <Field label="Its modern form (optional)" name="own_form" autofocus autocomplete="off"/>
         <DialogButtons label="Declare" on.cancel={@is_declaring = false}/>
       </form>
-    </dialog.Dialog>
+    </FormDialog>
   }
 }
 

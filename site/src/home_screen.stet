@@ -1,9 +1,8 @@
 // The languages that someone writes or helps with.
 import icons { Icon }
 import router
-import widgets/dialog
 import ../../src/languages { Summary }
-import ./layout { DialogButtons, Field, Shell }
+import ./layout { DialogButtons, Field, FormDialog, Shell }
 
 view HomeScreen() at "/" in Shell {
   live summaries = await Server.languages.list()
@@ -80,7 +79,7 @@ view HowItWorks() {
 }
 
 view NewLanguageDialog(on.close) {
-  <dialog.Dialog aria-label="Start a language" on.close={on.close()}>
+  <FormDialog aria-label="Start a language" on.close={on.close()}>
     <form
       on.submit={
         id = await Server.languages.start(form)
@@ -92,5 +91,5 @@ view NewLanguageDialog(on.close) {
       <Field label="Description (optional)" name="description" autocomplete="off"/>
       <DialogButtons label="Start" on.cancel={on.close()}/>
     </form>
-  </dialog.Dialog>
+  </FormDialog>
 }

@@ -6,7 +6,7 @@ import router
 import widgets/dialog
 import widgets/menus
 import ../../src/languages { Summary }
-import ./layout { DialogButtons, Field }
+import ./layout { DialogButtons, Field, FormDialog }
 
 pub view LanguageMenu(summary: Summary) {
   live decision = calls.deciding_on(summary.details)
@@ -37,7 +37,7 @@ pub view LanguageMenu(summary: Summary) {
 view DetailsEditor(summary: Summary, on.close) {
   var draft = Draft.of(summary.details)
 
-  <dialog.Dialog aria-label="About this language" on.close={on.close()}>
+  <FormDialog aria-label="About this language" on.close={on.close()}>
     <form
       edits={edit @draft}
       key={summary.id}
@@ -51,5 +51,5 @@ view DetailsEditor(summary: Summary, on.close) {
       <Field label="Description (optional)" value={edit @draft.description} autocomplete="off"/>
       <DialogButtons label="Save" on.cancel={on.close()}/>
     </form>
-  </dialog.Dialog>
+  </FormDialog>
 }

@@ -59,6 +59,19 @@ pub view FormShell(children: view()) in Shell { <main class="flow narrow">childr
 // the div.
 pub view Field(label: Str, ...input) {<div><label>{label} <input .../></label></div>}
 
+// Escape and a click outside are easy to do by mistake, so this asks before they lose any typing.
+pub view FormDialog(on.close, children: view(), ...dialog) {
+  var has_typed = false
+
+  fn dismiss() {
+    if not @has_typed or await dialog.confirm("Discard what you've typed?", accept: "Discard", decline: "Keep editing", is_destructive: true) {
+      await on.close()
+    }
+  }
+
+  <dialog.Dialog on.close={await dismiss()} on.input={@has_typed = true} ...>children()</dialog.Dialog>
+}
+
 pub view DialogButtons(label: Str, on.cancel) {
   <footer>
     <button type="button" on.click={on.cancel()}>"Cancel"</button>

@@ -10,7 +10,7 @@ import ../../src/words
 import ./answer_list { TakeBackButton }
 import ./choices { Choices }
 import ./language_layout { LanguageLayout }
-import ./layout { DialogButtons, Field }
+import ./layout { DialogButtons, Field, FormDialog }
 import ./standings { StandingBadge, explanation, standing_of }
 import ./word_history { WordHistory }
 
@@ -98,7 +98,7 @@ view WordCard(language: Progress, entry: Entry) {
 view MeaningEditor(id: Text, entry: Entry, on.close) {
   var draft = Draft.of(entry.meaning)
 
-  <dialog.Dialog aria-label="Edit a meaning" on.close={on.close()}>
+  <FormDialog aria-label="Edit a meaning" on.close={on.close()}>
     <form
       edits={edit @draft}
       key={entry.word}
@@ -111,5 +111,5 @@ view MeaningEditor(id: Text, entry: Entry, on.close) {
       <Field label="Meaning" value={edit @draft} autofocus autocomplete="off"/>
       <DialogButtons label="Save" on.cancel={on.close()}/>
     </form>
-  </dialog.Dialog>
+  </FormDialog>
 }

@@ -4,11 +4,10 @@ import csv
 import fields
 import icons { Icon }
 import extra/data_table { DataTable }
-import widgets/dialog
 import ../../src/progress { Entry }
 import ../../src/words
 import ./language_layout { LanguageLayout }
-import ./layout { DialogButtons }
+import ./layout { DialogButtons, FormDialog }
 import ./standings { Standing, StandingBadge, modern_forms, standing_of }
 
 pub data WordRow { word: Text, meaning: Text, modern: Text, standing: Standing }
@@ -82,7 +81,7 @@ fn spreadsheet(rows: [WordRow]) -> Text {
 }
 
 view NewWordsForm(id: Text, on.close) {
-  <dialog.Dialog aria-label="Add old words" on.close={on.close()}>
+  <FormDialog aria-label="Add old words" on.close={on.close()}>
     <form
       on.submit={
         await Server.words.add(id, form)
@@ -110,5 +109,5 @@ view NewWordsForm(id: Text, on.close) {
       </div>
       <DialogButtons label="Add" on.cancel={on.close()}/>
     </form>
-  </dialog.Dialog>
+  </FormDialog>
 }
