@@ -345,3 +345,17 @@ test "the chart shows where the remaining orders put each change, and follows an
     expect tab.is_visible("3 of 6 orders left") and tab.texts(css(".headword")) == ["*ken"]
   })
 }
+
+test "the keyboard reaches every tooltip of the chart" with test_tabs {
+  play(() => {
+    ann = joined("ann")
+    tab = ann.open_tab("/languages/{with_words(ann)}")
+    expect tab.count(css(`[data-tip]:not([tabindex="0"])`)) == 0
+    tab.focus("Declare it irregular")
+    for tip in ["k becomes ch before i", "Softening is 1st in 2 orders"] {
+      tab.press("tab")
+      wait(1s)
+      expect tab.is_visible(css(`[role="tooltip"]`, text: tip))
+    }
+  })
+}
