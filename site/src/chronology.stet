@@ -25,7 +25,7 @@ pub view Chronology(changes: List<SoundChange>, orders: List<Order>) {
         <div class="track">
           <span>
             <ChangeChip changes={changes} position={position}/>
-            <span class="word muted" data-tip={in_words(change)}>{formula(change)}</span>
+            <span class="word muted" tabindex="0" data-tip={in_words(change)}>{formula(change)}</span>
           </span>
           for place in @positions {
             count = orders.count(order => order.get(place) == position)
@@ -59,6 +59,7 @@ view Dot(count: Int, total: Int, label: Text) {
       viewBox="0 0 30 30"
       role="img"
       aria-label={label}
+      tabindex="0"
       data-tip={label}
       class.certain={count == total}
     >
