@@ -106,3 +106,14 @@ test "the author writes a change, and sees what it means before saving" with tes
     expect tab.is_visible("0 of 5")
   })
 }
+
+test "a double click removes one class, and not the next as well" with test_tabs {
+  play(() => {
+    ann = joined("ann")
+    tab = ann.open_tab("/languages/{started_by(ann)}/changes")
+    tab.click("Edit the classes")
+    tab.double_click("Remove class 1")
+    tab.click("Save")
+    expect tab.texts(css(".classes dt")) == ["C"]
+  })
+}
