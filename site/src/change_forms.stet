@@ -112,11 +112,12 @@ pub view ClassesEditor(language: Progress, on.close) {
           <div>
             <input aria-label="Sounds in class {i + 1}" value={edit @draft[i].members} required/>
           </div>
+          // The next class takes this row, and would get the rest of a double click.
           <button
             type="button"
             class="ghost icon"
             aria-label="Remove class {i + 1}"
-            on.click={_ = @draft.remove(i)}
+            on.click={if event.click_count <= 1 { _ = @draft.remove(i) }}
           >
             <Icon name={icons.x}/>
           </button>
