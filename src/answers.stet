@@ -47,9 +47,12 @@ export mutation declare_irregular(
   claim if fails {
     identical(db, old db)
   } else {
-    any form: Text? {
-      saves_only(Answer { word, verdict: :irregular(form) }, old db, db, id)
-    }
+    saves_only(
+      Answer { word, verdict: :irregular(own_form.map(it => Text(it.trim()))) },
+      old db,
+      db,
+      id,
+    )
   }
 
   access.edit_workshop(edit db, user, id, workshop => {

@@ -71,6 +71,13 @@ export mutation accept(user: User, edit db: State, edit tx: Tx, id: Text, code: 
 
 // This turns the link off too, or else they could come straight back by it.
 export mutation remove(user: User, edit db: State, id: Text, person_id: Text) {
+  claim succeeds == ((old db).languages.row(id)?.owner == user.id)
+  claim if succeeds {
+    db.collaborators.row((id, person_id)) is none
+      and db.saved_language(id) is some(saved)
+      and saved.invitation_code is none
+  }
+
   withdraw_link(user, edit db, id)
   drop(edit db, id, person_id)
 }

@@ -51,6 +51,9 @@ export query of(user: User, db: State, id: Text) -> Progress {
   claim if succeeds and db.saved_workshop(id) is some(saved) { result.has_orders_of(saved) }
   claim if succeeds and db.saved_workshop(id) is some(saved) { result.has_question_of(saved) }
 
+  // A word that's waiting for an answer is listed with just the forms that those orders give.
+  claim if succeeds and db.saved_workshop(id) is some(saved) { result.has_forms_of(saved) }
+
   // Every order that's sent reproduces every accepted word exactly.
   claim if succeeds {
     every order in result.orders {
@@ -99,7 +102,17 @@ spec fn Progress.has_question_of(self, saved: Workshop) -> Bool {
   questions.is_right_question(@question?.entry.word, saved, @orders)
     and if @question is some(asked) {
       asked.branches == saved.grammar().branches(asked.entry.word, @orders)
+        and (every branch in asked.branches { branch.orders.size <= asked.entry.worst_case })
+        and (any branch in asked.branches { branch.orders.size == asked.entry.worst_case })
     }
+}
+
+spec fn Progress.has_forms_of(self, saved: Workshop) -> Bool {
+  every listed in @entries {
+    if saved.is_open(listed.word) {
+      listed.forms == saved.grammar().branches(listed.word, @orders).map(branch => branch.form)
+    }
+  }
 }
 
 spec fn Progress.has_words_of(self, saved: Workshop) -> Bool {

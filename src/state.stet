@@ -5,6 +5,7 @@ import server/private_rows { Private }
 import server/saved_state
 import server/store
 import ../share/sounds { Spelling }
+import ../share/verdicts { say_the_same }
 import ./roles { Role }
 import ./workshop { Meaning, Workshop }
 
@@ -79,6 +80,13 @@ pub fn is_revision_right(earlier: Workshop, later: Workshop) -> Bool {
     or (later.revision == earlier.revision and later.phonology == earlier.phonology)
 }
 
+// If the sound changes or classes were edited, all the words, answers and chosen forms are still
+// there.
+pub spec fn edit_loses_nothing(earlier: Workshop, later: Workshop) -> Bool {
+  later.phonology == earlier.phonology
+    or (later.words == earlier.words and say_the_same(earlier.answers, later.answers))
+}
+
 pub const database = saved_state.Database<State>.new()
 
 // Users sign in with an email address that they've shown is theirs. Their session is in a cookie.
@@ -134,6 +142,12 @@ pub State is saved_state.Stored {
 
       proved require every id: Text {
         if before.has_order(id) { after.has_order(id) }
+      }
+
+      proved require every id: Text {
+        if before.saved_workshop(id) is some(earlier) and after.saved_workshop(id) is some(later) {
+          edit_loses_nothing(earlier, later)
+        }
       }
     }
 

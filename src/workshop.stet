@@ -100,6 +100,11 @@ pub fn Workshop.add_word(edit self, word: Word) {
 }
 
 pub fn Workshop.remove_word(edit self, word: Str) {
+  claim @words == (old @words).filter(it => it.spelling != word)
+  claim @answers == (old @answers).filter(it => it.word != word)
+  claim @phonology == old @phonology and @revision == old @revision
+  claim if (old self).has_order() { @has_order() }
+
   @words.retain(it => it.spelling != word)
   @take_back(word)
 }
@@ -180,6 +185,8 @@ fn Workshop.record(edit self, answer: Answer) {
 }
 
 pub fn Workshop.take_back(edit self, word: Str) {
+  claim @answers == (old @answers).filter(it => it.word != word)
+  claim identical(self, Workshop { ..old self, answers: @answers })
   claim if (old self).has_order() { @has_order() }
 
   @answers.retain(it => it.word != word)

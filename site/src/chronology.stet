@@ -25,7 +25,9 @@ pub view Chronology(changes: List<SoundChange>, orders: List<Order>) {
         <div class="track">
           <span>
             <ChangeChip changes={changes} position={position}/>
-            <span class="word muted" tabindex="0" data-tip={in_words(change)}>{formula(change)}</span>
+            <span class="word muted" tabindex="0" data-tip={in_words(change)}>
+              {formula(change)}
+            </span>
           </span>
           for place in @positions {
             count = orders.count(order => order.get(place) == position)

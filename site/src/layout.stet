@@ -64,12 +64,20 @@ pub view FormDialog(on.close, children: view(), ...dialog) {
   var has_typed = false
 
   fn dismiss() {
-    if not @has_typed or await dialog.confirm("Discard what you've typed?", accept: "Discard", decline: "Keep editing", is_destructive: true) {
+    if not @has_typed
+        or await dialog.confirm(
+          "Discard what you've typed?",
+          accept: "Discard",
+          decline: "Keep editing",
+          is_destructive: true,
+        ) {
       await on.close()
     }
   }
 
-  <dialog.Dialog on.close={await dismiss()} on.input={@has_typed = true} ...>children()</dialog.Dialog>
+  <dialog.Dialog on.close={await dismiss()} on.input={@has_typed = true} ...>
+    children()
+  </dialog.Dialog>
 }
 
 pub view DialogButtons(label: Str, on.cancel) {
