@@ -90,6 +90,19 @@ test "a suggestion is changed only by the author, or the collaborator who made i
     == (caller is "ann" | "bo")
 }
 
+test "the author can decline a suggestion, but not put other words in its maker's mouth" {
+  made = Suggestion { spelling: "keki", meaning: "", note: "" }
+  edited = each(
+    Suggestion { ..made, is_declined: true },
+    Suggestion { ..made, spelling: "sol" },
+    Suggestion { ..made, meaning: "gull" },
+    Suggestion { ..made, note: "Ann is right." },
+  )
+
+  expect is_allowed("ann", current => current.suggestions.put(("1", "a"), Private("bo", edited)))
+    == edited.is_declined
+}
+
 fn suggestion_by(person: Str) -> Private<Suggestion> {
   Private(person, Suggestion { spelling: "keki", meaning: "", note: "" })
 }
