@@ -167,6 +167,17 @@ pub State is saved_state.Stored {
     kept_own_name = tx.keeps_rule("nobody suggests a word in another's name", in_own_name)
     proved require kept_own_name
 
+    is_as_made = suggestions.all_changes(before.suggestions, (_, old_row, new_row) => {
+      (some(was), some(now)) = (old_row, new_row) else return true
+      reader = private_rows.read_as(was.owner)
+      earlier = was.read(reader) else return false
+      later = now.read(reader) else return false
+      later == Suggestion { ..earlier, is_declined: later.is_declined }
+    })
+
+    kept_as_made = tx.keeps_rule("a suggestion keeps its maker and what they wrote", is_as_made)
+    proved require kept_as_made
+
     by_maker_or_author = suggestions.all_changes(before.suggestions, (key, old_row, _) => {
       before.author_of(key.0) == tx.user_id
         or (before.collaborators.has((key.0, tx.user_id))
