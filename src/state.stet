@@ -162,6 +162,14 @@ pub State is saved_state.Stored {
     )
     proved require kept_consent
 
+    by_open_link = collaborators.all_changes(before.collaborators, (key, _, joined) => {
+      (some(_), some(stored)) = (joined, before.languages.get(key.0)) else return true
+      stored.read(private_rows.read_as(stored.owner))?.invitation_code is not none
+    })
+
+    kept_open_link = tx.keeps_rule("nobody joins a language whose link is off", by_open_link)
+    proved require kept_open_link
+
     in_own_name =
       suggestions.all_new_values(before.suggestions, row => row.owner, id => id == tx.user_id)
     kept_own_name = tx.keeps_rule("nobody suggests a word in another's name", in_own_name)

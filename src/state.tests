@@ -8,10 +8,17 @@ fn is_allowed(user_id: Str, role: Int = 0, make_edit: fn(edit State)) -> Bool {
 }
 
 // Returns the first rule that stops `user_id` from making this edit, in a State in which Ann has
-// one language, with Bo and Di as collaborators, and a suggestion from Bo.
+// a language with an open link, Bo and Di as collaborators, and a suggestion from Bo. She has
+// another whose link is off.
 fn broken_rule(user_id: Str, role: Int = 0, make_edit: fn(edit State)) -> Text? {
   var before = State {}
-  before.languages.insert("1", language_by("ann"))
+  before.languages.insert("1", Private("ann", Language {
+    name: "Keshi",
+    description: "",
+    invitation_code: "code",
+  }))
+
+  before.languages.insert("closed", language_by("ann"))
   before.collaborators.insert(("1", "bo"), Moment.epoch())
   before.collaborators.insert(("1", "di"), Moment.epoch())
   before.suggestions.insert(("1", "a"), suggestion_by("bo"))
@@ -76,6 +83,11 @@ test "collaborators join by themselves, and only the author removes another" {
     == (caller == "cy")
   expect is_allowed(caller, current => current.collaborators.remove(("1", "bo")))
     == (caller != "cy")
+}
+
+test "nobody joins a language whose link is off" {
+  expect broken_rule("cy", current => current.collaborators.put(("closed", "cy"), Moment.epoch()))
+    == "nobody joins a language whose link is off"
 }
 
 test "nobody suggests a word in another's name, or to a language that they haven't joined" {
