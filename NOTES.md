@@ -1,10 +1,13 @@
 # Notes
 
 ## Open questions about the spec
-- **What happens to accepted words when the sound changes are edited?** They might leave no order at all. We keep each answer, oldest first, as long as some order still fits, and *set aside* the rest. Accepted answers go before any that were already set aside. The author is warned before she saves. An answer that was set aside comes back if a later edit makes it fit.
+- **What happens to accepted words when the sound changes are edited?** They might leave no order at all. We keep each answer, oldest first, as long as some order still fits, and *set aside* the rest. Accepted answers go before any that were already set aside. The author is warned before she saves. An answer that was set aside comes back at the next edit after which it fits, even a rename, and she isn't told. Taking back the answer that it clashed with doesn't bring it back. It could instead wait until she chooses it again.
 - **Which word "best divides" the orders?** We take the one that leaves the fewest orders if she picks its commonest form. A tie goes to the word with more forms, and then to the one that was added first.
 - **Is a suggested word asked about at once?** No. It's her language, so it waits until the author adds it.
 - **May she accept a word that all the orders agree on?** Yes, from that word's own page, so that she's warned if an edit would alter it. The app never asks about such a word.
+- **Should an accent that a change adds join its letter?** It stays a sound of its own, so after *tan becomes tã by a loose tilde, "ã becomes o" doesn't apply and "a becomes e" gives tẽ. Likewise, "sh becomes x" misses an s and an h that have come together. Reading the word afresh after each change would match what she sees, but would set aside some saved answers. For now she can write "an becomes ã".
+- **How much of the server may one account use?** Anyone can join, and there's no quota on work. The costliest language that we could build takes half a second for each read or save, and other people's saves wait meanwhile. A home screen pays that for each such language on it. Joining by invitation only, or a quota, would limit that.
+- **Should two people be able to share a name?** They can, and an author sees no addresses. So someone who has her link can join as a second "Bo", and rule 8 only holds of accounts. She could instead approve each newcomer.
 
 ## Rules that always hold
 1. Every remaining order reproduces every accepted word exactly, and no order that does so is dropped.
@@ -36,5 +39,5 @@
 - A word has one answer, which has to be taken back before it gets another, unless it was set aside. An irregular word rules out no order.
 - A language has one invitation link, which works for up to 20 collaborators until the author turns it off. Removing a collaborator turns it off too.
 - Each collaborator has up to 10 suggestions listed. A declined one stays until its maker withdraws it, and the author can still add it. Someone's suggestions go when they leave, but the words that were added stay.
-- Where two of a change's sounds could match at one place, the longer wins. Letters that only come together through a change, such as s and h, stay two sounds. So do a letter and an accent that a change puts after it, but the form that they spell is the same as with the accented letter.
+- Where two of a change's sounds could match at one place, the longer wins.
 - Escape or a click outside a dialog asks before it discards typing. Cancel doesn't ask.
