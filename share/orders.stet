@@ -191,6 +191,7 @@ pub fn Grammar.branches(self, word: Str, orders: [Order]) -> List<Branch> {
   var branches = List<Branch>()
   for order in orders {
     form = @descendant(old_sounds, order)
+    prove form == @evolve(word, order)  // Without this step, the proof needs a long search.
     if branches.find_where(branch => branch.form == form) is some(at) {
       branches[at].orders.push(order)
     } else {
