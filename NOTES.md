@@ -1,13 +1,7 @@
 # Notes
 
 ## Open questions about the spec
-- **What happens to accepted words when the sound changes are edited?** They might leave no order at all. We keep each answer, oldest first, as long as some order still fits, and *set aside* the rest. Accepted answers go before any that were already set aside. The author is warned before she saves. An answer that was set aside comes back at the next edit after which it fits, even a rename, and she isn't told. Taking back the answer that it clashed with doesn't bring it back. It could instead wait until she chooses it again.
-- **Which word "best divides" the orders?** We take the one that leaves the fewest orders if she picks its commonest form. A tie goes to the word with more forms, and then to the one that was added first.
-- **Is a suggested word asked about at once?** No. It's her language, so it waits until the author adds it.
-- **May she accept a word that all the orders agree on?** Yes, from that word's own page, so that she's warned if an edit would alter it. The app never asks about such a word.
-- **Should an accent that a change adds join its letter?** It stays a sound of its own, so after *tan becomes tã by a loose tilde, "ã becomes o" doesn't apply and "a becomes e" gives tẽ. Likewise, "sh becomes x" misses an s and an h that have come together. Reading the word afresh after each change would match what she sees, but would set aside some saved answers. For now she can write "an becomes ã".
-- **How much of the server may one account use?** Anyone can join, and there's no quota on work. The costliest language that we could build takes half a second for each read or save, and other people's saves wait meanwhile. A home screen pays that for each such language on it. Joining by invitation only, or a quota, would limit that.
-- **Should two people be able to share a name?** They can, and an author sees no addresses. So someone who has her link can join as a second "Bo", and rule 8 only holds of accounts. She could instead approve each newcomer.
+There are none.
 
 ## Rules that always hold
 1. Every remaining order reproduces every accepted word exactly, and no order that does so is dropped.
@@ -17,7 +11,10 @@
 5. A choice from a screen that shows outdated sound changes is refused, even if they have since been changed back.
 6. A language has at most five sound changes.
 7. Nobody sees a language but its author and its collaborators.
-8. Nobody is made a collaborator by someone else, and nobody suggests a word in another's name.
+8. No account is made a collaborator by another, and none suggests a word as another. This is about accounts and not names, which two people may share.
+9. An edit made from an up-to-date screen sets aside and brings back exactly the answers that the author was told it would.
+10. Renaming a change alters no answer and no remaining order.
+11. Every language that's already saved opens with the same forms, answers and orders as before.
 
 | Who | May see | May do |
 |-|-|-|
@@ -28,6 +25,15 @@
 | Staff and admins | Accounts, and no more of any language than others do | Invite and disable accounts. Admins give roles |
 
 ## Other rules
+- The best word to ask about leaves the fewest orders if the author picks its commonest form. A tie goes to the word with more forms, and then to the one that was added first.
+- She may accept a word that all the orders agree on, from that word's own page.
+- A suggested word isn't asked about until she adds it.
+- After any edit of the sound changes or classes but a rename, each chosen form is kept as long as some order still fits, and the rest are *set aside*. Accepted answers go first, oldest first, and then those that were set aside, which come back if they fit. Taking back an answer brings no other back.
+- Before she adds, edits or removes a change, or edits the classes, she's told each word and form that would be set aside or come back.
+- Sounds that a change brings together stay two sounds. README.md says how a history shows that.
+- An accent with no letter before it is refused in a change, a class, and a new or suggested word.
+- If a change is renamed or removed while its editor is open, the editor keeps her typing, and Save is refused.
+- Anyone may join, and there's no quota on an account's work.
 - A word has up to 24 letters, apostrophes and hyphens. It's saved in small letters and without its asterisk, and accents and apostrophes count as the same however they were typed. An accent counts toward the 24 if Unicode has no single character for it and its letter.
 - Characters that can't be seen are dropped from a new word, and refused in a change.
 - A change that would take a word past 60 sounds leaves that word alone.
