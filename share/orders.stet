@@ -12,6 +12,11 @@ pub type Classes = List<SoundClass>
 // All that decides a word's descendant, apart from the order. The list's own order means nothing.
 pub data Phonology { classes: Classes, changes: Changes = [] }
 
+pub fn Phonology.is_same_but_for_names(self, other: Phonology) -> Bool {
+  @classes == other.classes
+    and @changes.map(it => it.wording()) == other.changes.map(it => it.wording())
+}
+
 // Positions in a list of changes, with the earliest change first.
 pub type Order = List<Int>
 

@@ -32,6 +32,23 @@ pub data SoundChange {
   followed_by: Notation = "",
 }
 
+// All of a change but its name.
+pub data Wording {
+  target: Notation,
+  replacement: Notation,
+  preceded_by: Notation,
+  followed_by: Notation,
+}
+
+pub fn SoundChange.wording(self) -> Wording {
+  Wording {
+    target: @target,
+    replacement: @replacement,
+    preceded_by: @preceded_by,
+    followed_by: @followed_by,
+  }
+}
+
 pub type Sounds = List<Text>
 
 pub const usual_classes: List<SoundClass> = [

@@ -6,7 +6,7 @@ import ../share/notation { mistake_caused, mistake_in }
 import ../share/orders { Changes, Classes, Phonology }
 import ../share/sounds { SoundChange }
 import ./access
-import ./state { State, edit_loses_nothing, is_revision_right }
+import ./state { State, edit_loses_nothing, is_revision_right, renaming_alters_nothing }
 import ./workshop { Workshop }
 
 export mutation add(user: User, edit db: State, id: Text, change: SoundChange) {
@@ -85,6 +85,7 @@ fn check_change(change: SoundChange, phonology: Phonology, replacing: Text? = no
 fn set_changes(edit workshop: Workshop, take wanted: List<SoundChange>) {
   claim succeeds == (wanted.size <= 5)
   claim is_revision_right(old workshop, workshop) and edit_loses_nothing(old workshop, workshop)
+  claim renaming_alters_nothing(old workshop, workshop)
   claim if (old workshop).has_order() { workshop.has_order() }
 
   changes = Changes.of(wanted)

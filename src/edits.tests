@@ -33,8 +33,8 @@ fn told(tab: BrowserTab) -> List<Text> { tab.texts(css("dialog .alert")) }
 const sets_chin_aside = "This would set aside *ken → chin, which no remaining order would give."
 const brings_chin_back = "This would bring back *ken → chin."
 
-// Leaves chin set aside though it would fit, with the tab on the sound changes.
-fn free_chin(author: TestClient, id: Str) -> BrowserTab {
+// Leaves chin set aside because it clashes with *kel → kil. Returns a tab on the sound changes.
+fn put_kil_ahead(author: TestClient, id: Str) -> BrowserTab {
   tab = author.open_tab("/languages/{id}/changes")
   tab.click("Edit Raising")
   tab.type("Before", "l")
@@ -46,6 +46,12 @@ fn free_chin(author: TestClient, id: Str) -> BrowserTab {
   tab.type("Before", "")
   expect told(tab).is_empty()
   tab.click("Save")
+  tab
+}
+
+// Leaves chin set aside though it would fit.
+fn free_chin(author: TestClient, id: Str) -> BrowserTab {
+  tab = put_kil_ahead(author, id)
   author.send(Server.answers.take_back(id, Seen.of(Answer {
     word: "kel",
     verdict: :accepted("kil"),
@@ -107,5 +113,65 @@ test "she's told what removing a change would bring back" with test_tabs {
     tab.click("Remove")
     tab.click("Workshop")
     expect ken_and_orders(ann, id).0 == :accepted("chin") and tab.is_visible("1 of 2 orders left")
+  })
+}
+
+// ## Each kind of edit, with each kind of answer
+
+type Situation = chin_accepted | chin_free | chin_misfit | chin_behind_kil
+
+fn arrange(situation: Situation, author: TestClient, id: Str) -> BrowserTab {
+  if situation is :chin_free { return free_chin(author, id) }
+  if situation is :chin_behind_kil { return put_kil_ahead(author, id) }
+  if situation is :chin_misfit { author.send(Server.changes.add(id, written("n > m"))) }
+  author.open_tab("/languages/{id}/changes")
+}
+
+test "an edit sets aside and brings back just the answers that she was told it would"
+    with test_tabs {
+  set_time_limit(5m)
+
+  // A button, and then what's typed. A space alters no form, but it isn't a rename.
+  doing = each(
+    "Edit Softening",
+    "Edit Softening|Name=Fronting",
+    "Edit Softening|Name=Fronting|Becomes=s",
+    "Edit Softening|Before=i ",
+    "Edit Raising|Name=Lifting",
+    "Edit Raising|After= ",
+    "Edit Raising|Before=n",
+    "Edit Raising|Before=n|Before=",
+    "Add a sound change|Name=New|Sound=p|Becomes=f",
+    "Add a sound change|Name=New|Sound=l|Becomes=r",
+    "Remove Softening",
+    "Remove Raising",
+    "Edit the classes",
+    "Edit the classes|Sounds in class 1=a e i o u ",
+    "Edit the classes|Sounds in class 2=ch ke",
+  )
+
+  situation = each(Situation.chin_accepted, :chin_free, :chin_misfit, :chin_behind_kil)
+  play(() => {
+    ann = joined("ann")
+    id = with_chin(ann)
+    tab = arrange(situation, ann, id)
+    before = ann.send(Server.progress.of(id)).answers
+    for action in doing.split('|') {
+      if action.cut('=') is (field, some(text)) { tab.type(field, text) } else { tab.click(action) }
+    }
+
+    notice = tab.texts(css("dialog")).join(" ")
+    tab.click(if doing.starts_with("Remove") { "Remove" } else { "Save" })
+    expect tab.count(css("dialog")) == 0
+    (first_part, of_coming_back) = notice.cut_text("would bring back")
+    of_setting_aside = first_part.cut_text("would set aside").1
+    for at, answer in ann.send(Server.progress.of(id)).answers {
+      :accepted(form) | :set_aside(form) = answer.verdict else continue
+      (named, has_moved) = ("*{answer.word} → {form}", answer != before[at])
+      expect (of_setting_aside else "").contains(named)
+        == (has_moved and answer.verdict is :set_aside(_))
+      expect (of_coming_back else "").contains(named)
+        == (has_moved and answer.verdict is :accepted(_))
+    }
   })
 }

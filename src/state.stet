@@ -87,6 +87,15 @@ pub spec fn edit_loses_nothing(earlier: Workshop, later: Workshop) -> Bool {
     or (later.words == earlier.words and say_the_same(earlier.answers, later.answers))
 }
 
+// If changes were renamed and no more, the answers are as they were, and so are the orders, which
+// are worked out from them and the grammar.
+pub spec fn renaming_alters_nothing(earlier: Workshop, later: Workshop) -> Bool {
+  if later.phonology != earlier.phonology
+      and later.phonology.is_same_but_for_names(earlier.phonology) {
+    later.answers == earlier.answers and identical(later.grammar(), earlier.grammar())
+  }
+}
+
 pub const database = saved_state.Database<State>.new()
 
 // Users sign in with an email address that they've shown is theirs. Their session is in a cookie.
@@ -147,6 +156,12 @@ pub State is saved_state.Stored {
       proved require every id: Text {
         if before.saved_workshop(id) is some(earlier) and after.saved_workshop(id) is some(later) {
           edit_loses_nothing(earlier, later)
+        }
+      }
+
+      proved require every id: Text {
+        if before.saved_workshop(id) is some(earlier) and after.saved_workshop(id) is some(later) {
+          renaming_alters_nothing(earlier, later)
         }
       }
     }

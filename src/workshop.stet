@@ -120,6 +120,11 @@ pub fn Workshop.set_phonology(edit self, phonology: Phonology) {
       and sets_aside_only_misfits(old @answers, @answers, @grammar())
   }
 
+  // A rename alters no answer, and no remaining order.
+  claim if phonology.is_same_but_for_names(old @phonology) {
+    @answers == old @answers and @remaining() == old @remaining()
+  }
+
   if phonology == @phonology { return }
   @phonology = phonology
   @revision += 1

@@ -89,6 +89,15 @@ type Step =
 
 const pool: [Str] = ["k > ch / _ i", "e > i", "V > / _ #", "k > g / V _ V", "a > e / _ Ci"]
 
+// This leaves *ken → chin set aside, though it would fit.
+const frees_an_answer: List<Step> = [
+  :choose(0, 2),
+  :rewrite([1]),
+  :choose(3, 0),
+  :rewrite([0, 1]),
+  :take_back(3),
+]
+
 test "whatever the author does, her answers and the remaining orders are the model's" (
   secret: u8,
   steps: List<Step>,
@@ -96,14 +105,19 @@ test "whatever the author does, her answers and the remaining orders are the mod
   var workshop = workshop_of(three_changes), model = List<Answer>()
 
   // With several answers to begin with, an edit often has to choose between them.
-  opening = List.filled_by(each(0, 4), at => Step.choose(Pick(at), secret))
-  for step in opening + steps {
+  several = List.filled_by(4, at => Step.choose(Pick(at), secret))
+  for step in each(List<Step>(), several, frees_an_answer) + steps {
     model = answers_after(step, model, workshop.phonology)
     take_step(edit workshop, step) catch e { expect e.kind is :invalid }
     expected = orders_giving(model, workshop.phonology)
     expect workshop.answers == model
     expect workshop.remaining() == expected and not expected.is_empty()
     expect spellings.all(word => workshop.answers.count(it => it.word == word) <= 1)
+
+    var renamed = copy workshop, phonology = copy workshop.phonology
+    for edit change in phonology.changes { change.name = "Renamed" }
+    renamed.set_phonology(phonology)
+    expect renamed.answers == model and renamed.remaining() == expected
   }
 }
 
