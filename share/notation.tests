@@ -79,7 +79,7 @@ test "any surroundings that are accepted are found in some word" (keys: Keys, si
   if mistake_in(change, usual_classes) is not none { return }
   neighbors = sounds.split(sounds.normalized(typed.replace("V", "a").replace("#", "")), [])
   word = if side is :left { neighbors + ["p"] } else { ["p"] + neighbors }
-  expect Rule(change, usual_classes).sites(word).size == 1
+  expect Rule(change.wording(), usual_classes).sites(word).size == 1
 }
 
 test "each way of typing an apostrophe is the same sound, wherever sounds are typed" {

@@ -1,6 +1,6 @@
 // The orders that sound changes could have happened in, and what each makes of a word.
 import ./rules { Rule }
-import ./sounds { SoundChange, SoundClass, Sounds, max_changes, max_classes }
+import ./sounds { SoundChange, SoundClass, Sounds, Wording, max_changes, max_classes }
 import ./verdicts { Answer }
 
 pub type Changes = List<SoundChange>
@@ -12,9 +12,10 @@ pub type Classes = List<SoundClass>
 // All that decides a word's descendant, apart from the order. The list's own order means nothing.
 pub data Phonology { classes: Classes, changes: Changes = [] }
 
+fn Phonology.wordings(self) -> List<Wording> { @changes.map(change => change.wording()) }
+
 pub fn Phonology.is_same_but_for_names(self, other: Phonology) -> Bool {
-  @classes == other.classes
-    and @changes.map(it => it.wording()) == other.changes.map(it => it.wording())
+  @classes == other.classes and @wordings() == other.wordings()
 }
 
 // Positions in a list of changes, with the earliest change first.
@@ -29,7 +30,7 @@ pub data Grammar { digraphs: List<Text>, rules: List<Rule> }
 pub fn Grammar.new(phonology: Phonology) -> Grammar {
   Grammar {
     digraphs: sounds.digraphs(phonology.classes),
-    rules: phonology.changes.map(change => Rule(change, phonology.classes)),
+    rules: phonology.wordings().map(wording => Rule(wording, phonology.classes)),
   }
 }
 

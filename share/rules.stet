@@ -1,5 +1,5 @@
 // What one sound change does to a word.
-import ./sounds { SoundChange, SoundClass, Sounds, choices, members_of }
+import ./sounds { SoundClass, Sounds, Wording, choices, members_of }
 import ./surroundings { Surroundings }
 
 // Five changes that each multiply a word's length could otherwise make it enormous.
@@ -19,7 +19,7 @@ pub type Rule {
 pub data Site { at: Int, swap: read Swap }
 
 // This gives a rule for any text. notation.stet says which changes make sense.
-pub fn Rule.new(change: SoundChange, classes: [SoundClass]) -> Rule {
+pub fn Rule.new(change: Wording, classes: [SoundClass]) -> Rule {
   replacements = expand(change.replacement, classes)
   var swaps = Map<Text, List<Swap>>(), insertion: Swap? = none
   for i, target in expand(change.target, classes) {

@@ -1,4 +1,4 @@
-import ./sounds { usual_classes }
+import ./sounds { SoundChange, usual_classes }
 
 // Reads a change such as "k > ch / _ i", and names it by what it swaps.
 pub fn written(notation: Str) -> SoundChange {
@@ -16,7 +16,7 @@ pub fn written(notation: Str) -> SoundChange {
 
 fn changed(spelling: Str, notation: Str, classes: [SoundClass] = usual_classes) -> Text {
   var word = sounds.split(spelling, sounds.digraphs(classes))
-  Rule(written(notation), classes).apply(edit word)
+  Rule(written(notation).wording(), classes).apply(edit word)
   word.join("")
 }
 

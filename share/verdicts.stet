@@ -1,5 +1,5 @@
 // What an author has said about her words.
-import ./orders { Grammar, Order, is_order }
+import ./orders { Grammar, Order, Phonology, is_order }
 
 pub type Verdict =
   | accepted(Text)
@@ -7,6 +7,11 @@ pub type Verdict =
   | set_aside(Text)   // She accepted this form, but the sound changes have been edited since.
 
 pub data Answer { key word: Text, verdict: Verdict }
+
+// What an edit makes of the answers. The server saves this, and the page foretells it.
+pub fn after_edit(answers: [Answer], was: Phonology, now: Phonology) -> List<Answer> {
+  if now.is_same_but_for_names(was) { answers } else { reconsidered(answers, Grammar(now)) }
+}
 
 // Goes through the answers again under new sound changes. A chosen form is kept if some order gives
 // it along with those kept before it, and is otherwise set aside. The accepted ones get the first

@@ -4,7 +4,7 @@ import unicode
 import server/store
 import ../share/orders { Grammar, Order, Phonology, is_order }
 import ../share/sounds { Spelling, usual_classes }
-import ../share/verdicts { Answer, Verdict, reconsidered, say_the_same, sets_aside_only_misfits }
+import ../share/verdicts { Answer, Verdict, after_edit, say_the_same, sets_aside_only_misfits }
 
 pub const max_words = 200
 
@@ -116,19 +116,21 @@ pub fn Workshop.set_phonology(edit self, phonology: Phonology) {
     identical(self, old self)
   } else {
     @revision > old @revision
-      and @has_order()
-      and sets_aside_only_misfits(old @answers, @answers, @grammar())
   }
 
   // A rename alters no answer, and no remaining order.
   claim if phonology.is_same_but_for_names(old @phonology) {
     @answers == old @answers and @remaining() == old @remaining()
+  } else {
+    @has_order() and sets_aside_only_misfits(old @answers, @answers, @grammar())
   }
 
+  claim if (old self).has_order() { @has_order() }
+
   if phonology == @phonology { return }
+  @answers = after_edit(@answers, @phonology, phonology)
   @phonology = phonology
   @revision += 1
-  @answers = reconsidered(@answers, @grammar())
 }
 
 // `seen_revision` is that of the sound changes on the author's screen.

@@ -5,7 +5,7 @@ import ../../share/orders { Phonology }
 import ../../share/sounds { SoundChange, max_classes }
 import ../../src/changes
 import ../../src/progress { Progress }
-import ./change_preview { ChangePreview, SetAsideWarning }
+import ./change_preview { ChangePreview, EditWarning }
 import ./layout { DialogButtons, Field, FormDialog }
 
 pub view NewChangeForm(language: Progress, on.close) {
@@ -127,7 +127,7 @@ pub view ClassesEditor(language: Progress, on.close) {
         <div><button type="button" on.click={_ = @draft.add()}>"Add a class"</button></div>
       }
       if @draft.value() is some(classes) {
-        <SetAsideWarning
+        <EditWarning
           language={language}
           phonology={Phonology { ..language.phonology, classes }}
         />

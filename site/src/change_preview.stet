@@ -2,13 +2,18 @@
 import ../../share/notation { formula, in_words, listed, mistake_in }
 import ../../share/orders { Changes, Grammar, Phonology }
 import ../../share/sounds { SoundChange }
-import ../../share/verdicts { reconsidered }
+import ../../share/verdicts { after_edit }
 import ../../src/progress { Progress }
 import ./parts { shown_form }
 
 // `replacing` is the name of the change that's being edited.
 pub view ChangePreview(language: Progress, change: SoundChange, replacing: Text?) {
-  live others = language.phonology.changes.filter(it => replacing != it.name)
+  // An edited change keeps its place, as it does when it's saved, or a rename would look like more.
+  live edited = if replacing is none {
+    language.phonology.changes + [change]
+  } else {
+    language.phonology.changes.map(it => if replacing == it.name { change } else { it })
+  }
 
   <div class="preview" role="status">
     if change.target.is_blank() and change.replacement.is_blank() {
@@ -19,8 +24,8 @@ pub view ChangePreview(language: Progress, change: SoundChange, replacing: Text?
       <p class="formula">{formula(change)}</p>
       <p>{in_words(change)}</p>
       <Examples language={language} change={change}/>
-      if Changes.of(@others + [change]) is some(changes) {
-        <SetAsideWarning
+      if Changes.of(@edited) is some(changes) {
+        <EditWarning
           language={language}
           phonology={Phonology { ..language.phonology, changes }}
         />
@@ -46,20 +51,29 @@ pub view Examples(language: Progress, change: SoundChange) {
   </p>
 }
 
-pub view SetAsideWarning(language: Progress, phonology: Phonology) {
-  if set_aside_warning(language, phonology) is some(warning) {
+pub view EditWarning(language: Progress, phonology: Phonology) {
+  if edit_warning(language, phonology) is some(warning) {
     <p class="alert warning">{warning}</p>
   }
 }
 
-pub fn set_aside_warning(language: Progress, phonology: Phonology) -> Text? {
-  var lost = List<Text>()
-  for at, answer in reconsidered(language.answers, Grammar(phonology)) {
-    if answer.verdict is :set_aside(form) and answer != language.answers[at] {
-      lost.push("*{answer.word} → {shown_form(form)}")
+// Says which answers would be set aside if this were saved, and which would come back.
+pub fn edit_warning(language: Progress, phonology: Phonology) -> Text? {
+  var lost = List<Text>(), regained = List<Text>()
+  for at, answer in after_edit(language.answers, language.phonology, phonology) {
+    if answer == language.answers[at] { continue }
+    match answer.verdict {
+      :set_aside(form) => lost.push("*{answer.word} → {shown_form(form)}")
+      :accepted(form) => regained.push("*{answer.word} → {shown_form(form)}")
+      :irregular(_) => {}
     }
   }
 
-  if lost.is_empty() { return none }
-  "This would set aside {listed(lost, "and")}, which no remaining order would give."
+  var sentences = List<Text>()
+  if not lost.is_empty() {
+    sentences.push("This would set aside {listed(lost, "and")}, which no remaining order would give.")
+  }
+
+  if not regained.is_empty() { sentences.push("This would bring back {listed(regained, "and")}.") }
+  if sentences.is_empty() { none } else { sentences.join(" ") }
 }

@@ -8,7 +8,7 @@ import ../../share/sounds { SoundChange, max_changes, unclassed }
 import ../../src/changes
 import ../../src/progress { Progress }
 import ./change_forms { ChangeEditor, ClassesEditor, NewChangeForm }
-import ./change_preview { Examples, set_aside_warning }
+import ./change_preview { Examples, edit_warning }
 import ./language_layout { LanguageLayout }
 import ./parts { ChangeChip }
 
@@ -52,7 +52,7 @@ view ChangeCard(language: Progress, change: SoundChange) {
   var is_editing = false
 
   fn remove() {
-    warning = set_aside_warning(language, Phonology { ..language.phonology, changes: @others })
+    warning = edit_warning(language, Phonology { ..language.phonology, changes: @others })
     if await dialog.confirm(
       "Remove {change.name}?",
       detail: warning else "",
