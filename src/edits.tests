@@ -1,7 +1,7 @@
 // What an edit of the sound changes does to the author's answers, and what she's told beforehand.
 import calls { Seen }
 import test_tabs { BrowserTab, css }
-import server/scenarios { TestClient }
+import server/scenarios { TestClient, wait }
 import ../share/rules { written }
 import ../share/sounds { SoundChange }
 import ../share/verdicts { Answer }
@@ -113,6 +113,48 @@ test "she's told what removing a change would bring back" with test_tabs {
     tab.click("Remove")
     tab.click("Workshop")
     expect ken_and_orders(ann, id).0 == :accepted("chin") and tab.is_visible("1 of 2 orders left")
+  })
+}
+
+test "if the answers change while she's asked about a removal, she's asked again" with test_tabs {
+  play(() => {
+    ann = joined("ann")
+    id = with_chin(ann)
+    tab = ann.open_tab("/languages/{id}/changes")
+    tab.click("Remove Raising")
+    expect tab.is_visible(sets_chin_aside)
+    ann.send(choosing(id, "kel", "chil", revision: 2))
+    wait(2s)
+    tab.click("Remove")
+    expect ken_and_orders(ann, id) == (:accepted("chin"), 1)
+    expect tab.screen().contains("This would set aside *ken → chin and *kel → chil,")
+    tab.click("Remove")
+    expect tab.is_visible("1 of 5")
+  })
+}
+
+test "an open editor's warning follows the answers" with test_tabs {
+  (button, field, text) = each(
+    ("Edit Softening", "Becomes", "s"),
+    ("Add a sound change", "Sound", "n"),
+    ("Edit the classes", "Sounds in class 2", "ch ke"),
+  )
+
+  play(() => {
+    ann = joined("ann")
+    id = with_chin(ann)
+    ann.send(Server.answers.take_back(id, Seen.of(Answer {
+      word: "ken",
+      verdict: :accepted("chin"),
+    })))
+
+    tab = ann.open_tab("/languages/{id}/changes")
+    tab.click(button)
+    tab.type(field, text)
+    expect told(tab).is_empty()
+    ann.send(choosing(id, "ken", "chin", revision: 2))
+    wait(2s)
+    expect told(tab) == [sets_chin_aside]
   })
 }
 
