@@ -6,7 +6,7 @@ import ../share/rules { written }
 import ../share/sounds { SoundChange }
 import ../share/verdicts { Answer }
 import ./account { joined }
-import ./answers { choosing }
+import ./answers { choosing, soften_to }
 import ./changes
 import ./languages { started_by }
 import ./main { play }
@@ -116,25 +116,9 @@ test "she's told what removing a change would bring back" with test_tabs {
   })
 }
 
-test "if the answers change while she's asked about a removal, she's asked again" with test_tabs {
-  play(() => {
-    ann = joined("ann")
-    id = with_chin(ann)
-    tab = ann.open_tab("/languages/{id}/changes")
-    tab.click("Remove Raising")
-    expect tab.is_visible(sets_chin_aside)
-    ann.send(choosing(id, "kel", "chil", revision: 2))
-    wait(2s)
-    tab.click("Remove")
-    expect ken_and_orders(ann, id) == (:accepted("chin"), 1)
-    expect tab.screen().contains("This would set aside *ken → chin and *kel → chil,")
-    tab.click("Remove")
-    expect tab.is_visible("1 of 5")
-  })
-}
-
-test "an open editor's warning follows the answers" with test_tabs {
+test "an open dialog's warning follows the answers" with test_tabs {
   (button, field, text) = each(
+    ("Remove Raising", "", ""),
     ("Edit Softening", "Becomes", "s"),
     ("Add a sound change", "Sound", "n"),
     ("Edit the classes", "Sounds in class 2", "ch ke"),
@@ -150,11 +134,34 @@ test "an open editor's warning follows the answers" with test_tabs {
 
     tab = ann.open_tab("/languages/{id}/changes")
     tab.click(button)
-    tab.type(field, text)
+    if not field.is_empty() { tab.type(field, text) }
     expect told(tab).is_empty()
     ann.send(choosing(id, "ken", "chin", revision: 2))
     wait(2s)
     expect told(tab) == [sets_chin_aside]
+  })
+}
+
+type Arrival = before_question | behind_question | after_click
+
+test "a change that's edited elsewhere isn't removed by the next click, and she's told why"
+    with test_tabs {
+  arrival = each(Arrival.before_question, :behind_question, :after_click)
+  play(() => {
+    ann = joined("ann")
+    id = with_chin(ann)
+    tab = ann.open_tab("/languages/{id}/changes")
+    if arrival is not :before_question { tab.click("Remove Softening") }
+    if arrival is :after_click {
+      tab.set_network(:late_request(1s))
+      tab.click("Remove")
+    }
+
+    soften_to(ann, id, "s")
+    wait(5s)
+    if arrival is :before_question { tab.click("Remove Softening") }
+    if arrival is not :after_click { tab.click("Remove") }
+    expect tab.screen().contains("changed") and tab.is_visible("2 of 5")
   })
 }
 

@@ -58,7 +58,7 @@ pub view EditWarning(language: Progress, phonology: Phonology) {
 }
 
 // Says which answers would be set aside if this were saved, and which would come back.
-pub fn edit_warning(language: Progress, phonology: Phonology) -> Text? {
+fn edit_warning(language: Progress, phonology: Phonology) -> Text? {
   var lost = List<Text>(), regained = List<Text>()
   for at, answer in after_edit(language.answers, language.phonology, phonology) {
     if answer == language.answers[at] { continue }

@@ -8,7 +8,7 @@ import ../../share/sounds { SoundChange, max_changes, unclassed }
 import ../../src/changes
 import ../../src/progress { Progress }
 import ./change_forms { ChangeEditor, ClassesEditor, NewChangeForm }
-import ./change_preview { Examples, edit_warning }
+import ./change_preview { EditWarning, Examples }
 import ./language_layout { LanguageLayout }
 import ./parts { ChangeChip }
 
@@ -50,18 +50,7 @@ view ChangeCard(language: Progress, change: SoundChange) {
   live decision = calls.deciding_on(change)
   live others = language.phonology.changes.filter(it => it.name != change.name)
   var is_editing = false
-
-  fn remove() {
-    warning = edit_warning(language, Phonology { ..language.phonology, changes: @others })
-    if await dialog.confirm(
-      "Remove {change.name}?",
-      detail: warning else "",
-      accept: "Remove",
-      is_destructive: true,
-    ) {
-      await Server.changes.remove(language.id, @decision.seen)
-    }
-  }
+  var is_removing = false
 
   <article class="card change-card change-{@position}">
     <div class="row">
@@ -74,7 +63,7 @@ view ChangeCard(language: Progress, change: SoundChange) {
         >
           "Edit"
         </button>
-        <button class="ghost small" aria-label="Remove {change.name}" on.click={await remove()}>
+        <button class="ghost small" aria-label="Remove {change.name}" on.click={@is_removing = true}>
           "Remove"
         </button>
       }
@@ -88,6 +77,31 @@ view ChangeCard(language: Progress, change: SoundChange) {
   </article>
   if @is_editing {
     <ChangeEditor language={language} change={change} on.close={@is_editing = false}/>
+  }
+  // `dialog.confirm` is worded once, and this warning has to follow the answers.
+  if @is_removing {
+    <dialog.AlertDialog
+      aria-label="Remove {change.name}?"
+      aria-describedby="removal-warning"
+      on.close={@is_removing = false}
+    >
+      <h2>"Remove {change.name}?"</h2>
+      <div id="removal-warning" role="status">
+        <EditWarning language={language} phonology={Phonology { ..language.phonology, changes: @others }}/>
+      </div>
+      <footer>
+        <button autofocus on.click={@is_removing = false}>"Cancel"</button>
+        <button
+          class="danger"
+          on.click={
+            @is_removing = false
+            await Server.changes.remove(language.id, @decision.seen)
+          }
+        >
+          "Remove"
+        </button>
+      </footer>
+    </dialog.AlertDialog>
   }
 }
 
