@@ -1,0 +1,112 @@
+// An accent needs a letter before it, but what an earlier release saved with one goes on working.
+import calls { Edit }
+import test_tabs { css }
+import server/backend { fake_user }
+import server/private_rows { Private }
+import server/scenarios
+import ../share/orders { phonology_of }
+import ../share/rules { written }
+import ../share/sounds { SoundChange, SoundClass, usual_classes }
+import ../share/verdicts { Answer }
+import ./account { joined }
+import ./changes
+import ./collaborators { collaborator }
+import ./languages { started_by }
+import ./main { play }
+import ./progress
+import ./state { Language, State }
+import ./suggestions
+import ./words
+import ./workshop { Word, Workshop }
+
+test "a lone tilde is refused wherever sounds are typed, and a tilde on a letter is taken"
+    with scenarios {
+  (typed, is_taken) = each(("\u{303}", false), ("a\u{303}", true))
+  play(() => {
+    ann = joined("ann")
+    id = started_by(ann)
+    bo = collaborator("bo", ann, id)
+    for (field, notation) in [
+      ("target", "~ > o"),
+      ("replacement", "n > ~"),
+      ("preceded_by", "p > f / ~ _"),
+      ("followed_by", "t > s / _ ~"),
+    ] {
+      adding = Server.changes.add(id, written(notation.replace("~", typed)))
+      if is_taken {
+        ann.send(adding)
+      } else {
+        expect ann.send(adding) fails e and e.field == field and e.message.contains("an becomes ã")
+      }
+    }
+
+    classes = usual_classes + [SoundClass { name: "N", members: "m {typed}" }]
+    for reply in [
+      ann.post_call(Server.changes.set_classes(id, Edit.of(usual_classes, classes))),
+      ann.post_call(Server.words.add(id, "{typed}ta")),
+      ann.post_call(Server.words.add_one(id, "*{typed}ka", "")),
+      bo.post_call(Server.suggestions.suggest(id, "{typed}pa", "", "")),
+    ] {
+      expect if is_taken { reply.status() == 200 } else { reply.contains("needs a letter") }
+    }
+  })
+}
+
+test "with the whole sound written, a later change finds it" with scenarios, test_tabs {
+  play(() => {
+    ann = joined("ann")
+    id = started_by(ann)
+    ann.send(Server.changes.add(id, written("a\u{303} > o")))
+    ann.send(Server.words.add(id, "tan"))
+    tab = ann.open_tab("/languages/{id}/changes")
+    tab.click("Add a sound change")
+    tab.type("Name", "Nasalizing")
+    tab.type("Sound", "n")
+    tab.type("Becomes", "\u{303}")
+    tab.type("Before", "#")
+    expect tab.texts(css(".preview p"))[0].contains("Write the whole sound, as in “an becomes ã”.")
+    tab.type("Sound", "an")
+    tab.type("Becomes", "a\u{303}")
+    tab.click("Save")
+    tab.click("Workshop")
+    expect tab.texts(css(".headword")) == ["*tan"] and tab.texts(css(".choice h3")) == ["tã", "to"]
+  })
+}
+
+// ## Saved by an earlier release
+
+// No call makes such a language now, so these tests put it in a State and call the exports.
+fn saved_earlier() -> State {
+  var db = State {}
+  db.languages.insert("1", Private("ann", Language {
+    name: "Keshi",
+    description: "",
+    workshop: Workshop {
+      phonology: phonology_of(["n > \u{303} / V _ #", "ã > o"]),
+      words: [Word { spelling: "tan" }],
+      answers: [Answer { word: "tan", verdict: :accepted("tã") }],
+    },
+  }))
+
+  db
+}
+
+fn opened(db: State) -> progress.Progress { progress.of(fake_user("ann"), db, "1") }
+
+fn has_tan_as_before(db: State) -> Bool {
+  opened(db).entries[0].verdict == some(:accepted("tã")) and opened(db).orders.size == 2
+}
+
+fn add_to_class(edit db: State, at: Int, sound: Str) {
+  was = opened(db).phonology.classes
+  var now = copy was
+  now[at].members = "{was[at].members} {sound}"
+  _ = changes.set_classes(fake_user("ann"), edit db, "1", Edit.of(was, now))
+}
+
+test "a change that was saved with a lone tilde gives what it did, and blocks no class edit" {
+  var db = saved_earlier()
+  expect has_tan_as_before(db)
+  add_to_class(edit db, 1, "x")
+  expect has_tan_as_before(db)
+}
