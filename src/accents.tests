@@ -1,10 +1,12 @@
 // An accent needs a letter before it, but what an earlier release saved with one goes on working.
 import calls { Edit }
 import test_tabs { css }
+import unicode
 import server/backend { fake_user }
 import server/private_rows { Private }
 import server/scenarios
-import ../share/orders { phonology_of }
+import ../share/history
+import ../share/orders { Grammar, phonology_of }
 import ../share/rules { written }
 import ../share/sounds { SoundChange, SoundClass, usual_classes }
 import ../share/verdicts { Answer }
@@ -73,25 +75,68 @@ test "with the whole sound written, a later change finds it" with scenarios, tes
   })
 }
 
-// ## Saved by an earlier release
+table Key | text: Str {
+  tilde   | "\u{303}"
+  below   | "\u{323}"
+  a       | "a"
+  open_e  | "ɛ"
+  long    | "ː"
+  space   | " "
+  comma   | ","
+  unseen  | "\u{3164}"
+}
 
-// No call makes such a language now, so these tests put it in a State and call the exports.
-fn saved_earlier() -> State {
+type Keys = List<Key> where 1 <= it.size <= 4
+type Way = as_replacement | in_class | as_word
+
+// A change matches whole sounds, so it would miss a letter that's spread over two.
+test "whatever is accepted, each letter that's seen in a form belongs to one sound" (keys: Keys) {
+  typed = keys.map(it => Text(it.text)).join("")
+  var db = holding(Workshop { words: [Word { spelling: "anama" }] })
+  way = each(Way.as_replacement, :in_class, :as_word)
+  enter(typed, way, edit db) catch _ { return }
+
+  for entry in opened(db).entries {
+    form =
+      history.steps(Grammar(opened(db).phonology), entry.word, [0])[0].after.map(it => it.sound)
+    expect form.sum(it => unicode.grapheme_count(it)) == unicode.grapheme_count(form.join(""))
+  }
+}
+
+fn enter(typed: Str, way: Way, edit db: State) {
+  ann = fake_user("ann")
+  match way {
+    :as_replacement => changes.add(ann, edit db, "1", written("n m > o {typed}"))
+    :in_class => {
+      classes = usual_classes + [SoundClass { name: "N", members: "o {typed}" }]
+      _ = changes.set_classes(ann, edit db, "1", Edit.of(usual_classes, classes))
+      changes.add(ann, edit db, "1", written("n m > N"))
+    }
+    :as_word => {
+      words.add_one(ann, edit db, "1", typed, "")
+      changes.add(ann, edit db, "1", written("> e / # _"))
+    }
+  }
+}
+
+fn holding(workshop: Workshop) -> State {
   var db = State {}
-  db.languages.insert("1", Private("ann", Language {
-    name: "Keshi",
-    description: "",
-    workshop: Workshop {
-      phonology: phonology_of(["n > \u{303} / V _ #", "ã > o"]),
-      words: [Word { spelling: "tan" }],
-      answers: [Answer { word: "tan", verdict: :accepted("tã") }],
-    },
-  }))
-
+  db.languages.insert("1", Private("ann", Language { name: "Keshi", description: "", workshop }))
   db
 }
 
 fn opened(db: State) -> progress.Progress { progress.of(fake_user("ann"), db, "1") }
+
+// ## Saved by an earlier release
+
+// No call makes such a language now, so these tests put it in a State and call the exports.
+fn saved_earlier() -> State {
+  holding(Workshop {
+    phonology: phonology_of(["n > \u{303} / V _ #", "ã > o"]),
+    words: [Word { spelling: "tan" }],
+    answers: [Answer { word: "tan", verdict: :accepted("tã") }],
+  })
+}
 
 fn has_tan_as_before(db: State) -> Bool {
   opened(db).entries[0].verdict == some(:accepted("tã")) and opened(db).orders.size == 2
