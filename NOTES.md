@@ -31,13 +31,14 @@ There are none.
 - After any edit of the sound changes or classes but a rename, each chosen form is kept as long as some order still fits, and the rest are *set aside*. Accepted answers go first, oldest first, and then those that were set aside, which come back if they fit. Taking back an answer brings no other back.
 - Before she adds, edits or removes a change, or edits the classes, she's told each word and form that would be set aside or come back.
 - Sounds that a change brings together stay two sounds. README.md says how a history shows that.
-- An accent with no letter before it is refused in a change, a class, and a new or suggested word.
+- An accent with no letter before it is refused in a change, a class, and a new or suggested word. An apostrophe or a hyphen isn't a letter here. What was saved with one gives the same forms, and blocks no other edit, but such a suggestion can't be added to the words.
 - If a change is renamed or removed while its editor is open, the editor keeps her typing, and Save is refused.
 - Anyone may join, and there's no quota on an account's work.
 - A word has up to 24 letters, apostrophes and hyphens. It's saved in small letters and without its asterisk, and accents and apostrophes count as the same however they were typed. An accent counts toward the 24 if Unicode has no single character for it and its letter.
 - Characters that can't be seen are dropped from a new word, and refused in a change.
 - A change that would take a word past 60 sounds leaves that word alone.
-- A sound that a change writes has at most 8 letters and accents. A saved change that would now be refused goes on working until it's edited, and doesn't block an edit of the classes.
+- A sound that a change writes has at most 8 letters and accents.
+- A saved change that would now be refused goes on working, can be renamed, and doesn't block an edit of the classes. Any other edit of it has to mend it.
 - An author has up to 30 languages, each with up to 200 words and 12 classes. No two of a language's words share a spelling, and no two of its sound changes share a name.
 - If one line of a list of new words is refused, none of them is added. In a line with a tab, all that's before the first tab has to be the word.
 - A class can't be removed or resized if that would break a sound change.

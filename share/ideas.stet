@@ -29,12 +29,17 @@ fn candidates(phonology: Phonology, words: [Text], limit: Int) -> Set<Text> {
     for class in phonology.classes {
       for variant in variants(sounds.split(word, digraphs), choices(class.members), mentioned) {
         if found.size >= limit { return found }
-        if not words.has(variant) and Spelling.of(variant) is not none { found.add(variant) }
+        if not words.has(variant) and is_word(variant) { found.add(variant) }
       }
     }
   }
 
   found
+}
+
+// A saved word or class may have a loose accent, but a new word can't.
+fn is_word(variant: Text) -> Bool {
+  Spelling.of(variant) is not none and not sounds.has_loose_accent(variant)
 }
 
 fn variants(word: Sounds, class: [Text], mentioned: [Text]) -> List<Text> {

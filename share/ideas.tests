@@ -10,3 +10,8 @@ test "there are no ideas if the changes never affect each other, or there are no
   expect find(phonology_of(["p > f", "e > i"]), all_orders(2), ["pel", "kan"]).is_empty()
   expect find(phonology_of(["k > ch / _ i", "e > i"]), all_orders(2), []).is_empty()
 }
+
+test "a word that would be refused for a loose accent isn't offered" {
+  phonology = phonology_of(["k > ch / _ i", "e > i"])
+  expect find(phonology, all_orders(2), ["\u{303}kan"]).is_empty()
+}

@@ -10,6 +10,16 @@ const max_sound_length = 8
 pub data Mistake { field: Text, message: Text }
 
 pub fn mistake_in(change: SoundChange, classes: [SoundClass]) -> Mistake? {
+  mistake_under(change, classes) else first_of([
+    ("target", loose_accent_mistake(change.target)),
+    ("replacement", loose_accent_mistake(change.replacement)),
+    ("preceded_by", loose_accent_mistake(change.preceded_by)),
+    ("followed_by", loose_accent_mistake(change.followed_by)),
+  ])
+}
+
+// Any mistake but a loose accent, which a saved change may have whatever the classes are.
+fn mistake_under(change: SoundChange, classes: [SoundClass]) -> Mistake? {
   misspelling = first_of([
     ("target", swap_mistake(change.target, classes)),
     ("replacement", swap_mistake(change.replacement, classes)),
@@ -42,8 +52,8 @@ fn first_of(findings: [(Str, Text?)]) -> Mistake? {
 
 // A change that an earlier release took may already have a mistake, which isn't this edit's doing.
 pub fn mistake_caused(change: SoundChange, was: [SoundClass], now: [SoundClass]) -> Mistake? {
-  mistake = mistake_in(change, now)
-  if mistake == mistake_in(change, was) { none } else { mistake }
+  mistake = mistake_under(change, now)
+  if mistake == mistake_under(change, was) { none } else { mistake }
 }
 
 fn swap_mistake(list: Str, classes: [SoundClass]) -> Text? {
@@ -128,6 +138,11 @@ fn accent_mistake(list: Str) -> Text? {
     .flat_map(choice => sounds.split(choice, []))
     .first_where(it => it.size > 1 and not sounds.is_spelled(it))
   "A class or # can't take an accent, as in “{symbol}”. Put the accented sounds in a class of their own."
+}
+
+fn loose_accent_mistake(list: Str) -> Text? {
+  if not sounds.has_loose_accent(list) { return none }
+  "{sounds.accent_advice} Write the whole sound, as in “an becomes ã”."
 }
 
 // Such as "k → ch / _i".

@@ -58,6 +58,12 @@ test "an edit of the classes is only blamed for a mistake that it brings in" {
   expect mistake_caused(change, [SoundClass { name: "L", members: "x" }], [long]) is not none
 }
 
+test "an edit of the classes isn't blamed for a loose accent, even by mending another mistake" {
+  (change, long) = (written("a > L / _ \u{303}"), SoundClass { name: "L", members: "x".repeat(9) })
+  expect mistake_caused(change, [long], [SoundClass { name: "L", members: "x" }]) is none
+  expect mistake_caused(change, [long], []) is not none
+}
+
 // The last of these is a letter that joins whatever comes after it, as an accent joins what's
 // before.
 table Key | text: Str {

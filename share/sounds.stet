@@ -8,7 +8,13 @@ pub const max_classes = 12
 // An old word. Capitals are kept for the names of classes, so a word has none.
 pub type Spelling = Text where 1 <= it.char_count() <= 24 and is_spelled(it)
 
-pub const spelling_advice = "A word is up to 24 letters, with no spaces, digits or commas."
+pub const accent_advice = "An accent needs a letter before it."
+
+// Why `read_spelling` refused this.
+pub fn spelling_advice(typed: Str) -> Text {
+  if has_loose_accent(typed) { return accent_advice }
+  "A word is up to 24 letters, with no spaces, digits or commas."
+}
 
 pub type ClassName = Text where it.size == 1 and it[0] is 'A'..='Z', "Use one capital, A to Z."
 
@@ -69,6 +75,30 @@ pub fn is_letter(letter: Char) -> Bool {
     or unicode.mark_category(letter) is not none
 }
 
+// Whether some accent has no letter before it. That would be a sound of its own, though it looks
+// like part of its neighbor. Saved text may have one, so the types above allow it.
+pub fn has_loose_accent(text: Str) -> Bool {
+  var follows_letter = false
+  for symbol in visible(text).chars {
+    if unicode.mark_category(symbol) is none {
+      follows_letter = unicode.is_letter(symbol)
+    } else if not follows_letter {
+      return true
+    }
+  }
+
+  false
+}
+
+// Whether an edit of the classes brings in a sound with a loose accent. One that was there may
+// stay, even if its class gets another letter.
+pub fn adds_loose_accent(was: [SoundClass], now: [SoundClass]) -> Bool {
+  (earlier, later) = (listed_in(was), listed_in(now))
+  later.any(sound => {
+    has_loose_accent(sound) and later.count(it => it == sound) > earlier.count(it => it == sound)
+  })
+}
+
 // Text that looks the same has to match, however its accents and apostrophes were typed.
 pub fn normalized(typed: Str) -> Text {
   unicode.nfc(unicode.trim(typed).replace("’", "'").replace("‘", "'"))
@@ -88,6 +118,7 @@ pub fn visible(typed: Str) -> Text {
 // Reads a word as someone typed it, which may be with capitals or a linguist's asterisk.
 pub fn read_spelling(typed: Str) -> Spelling? {
   text = normalized(visible(unicode.lower(typed)))
+  if has_loose_accent(text) { return none }
   Spelling.of(Text(text.strip_prefix("*") else text))
 }
 
@@ -100,10 +131,11 @@ pub fn members_of(name: Str, classes: [SoundClass]) -> Sounds? {
   classes.first_where(class => class.name == name).map(class => choices(class.members))
 }
 
+fn listed_in(classes: [SoundClass]) -> Sounds { classes.flat_map(class => choices(class.members)) }
+
 // The sounds that are written with several letters, such as "ch", with the longest first.
 pub fn digraphs(classes: [SoundClass]) -> List<Text> {
-  classes
-    .flat_map(class => choices(class.members))
+  listed_in(classes)
     .filter(sound => unicode.grapheme_count(sound) > 1)
     .sorted_by(sound => -sound.size)
 }
@@ -121,8 +153,8 @@ pub fn split(spelling: Str, digraphs: [Text]) -> Sounds {
   sounds
 }
 
-// A change can put a loose accent after a letter. That has to spell the same form as the accented
-// letter does, or the author would be asked to choose between two that look alike.
+// A saved change can put a loose accent after a letter. That has to spell the same form as the
+// accented letter does, or the author would be asked to choose between two that look alike.
 pub fn spell(word: [Text]) -> Text { unicode.nfc(word.join("")) }
 
 // An accent after "ts" makes its s another letter, so comparing the bytes isn't enough.
@@ -133,7 +165,7 @@ fn begins_with(text: Str, digraph: Str) -> Bool {
 
 // The sounds in these words that no class lists, which is often an oversight.
 pub fn unclassed(words: [Text], classes: [SoundClass]) -> Sounds {
-  (listed, long_sounds) = (classes.flat_map(class => choices(class.members)), digraphs(classes))
+  (listed, long_sounds) = (listed_in(classes), digraphs(classes))
   var missing = Sounds()
   for sound in words.flat_map(word => split(word, long_sounds)) {
     if not listed.has(sound) and not missing.has(sound) { missing.push(sound) }

@@ -11,6 +11,15 @@ test "accents and apostrophes are the same however they're typed" {
   expect read_spelling("‘ana") == "'ana"
 }
 
+test "an accent is loose unless it follows a letter, or another accent on one" {
+  expect has_loose_accent(
+    each("~", "~a", "a ~", "a,~", "*~a", "a-~", "'~", "\u{3164}~").replace("~", "\u{303}")
+  )
+  expect not has_loose_accent(
+    each("", "a~", "ɛ~\u{301}", "A~", "t\u{361}s", "aː~", "कि").replace("~", "\u{303}")
+  )
+}
+
 test "several letters are one sound only if a class lists them" {
   expect split("chasha", digraphs(usual_classes)) == ["ch", "a", "sh", "a"]
   expect split("cha", []) == ["c", "h", "a"]

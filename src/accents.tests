@@ -6,7 +6,7 @@ import server/backend { fake_user }
 import server/private_rows { Private }
 import server/scenarios
 import ../share/history
-import ../share/orders { Grammar, phonology_of }
+import ../share/orders { Grammar, Phonology, phonology_of }
 import ../share/rules { written }
 import ../share/sounds { SoundChange, SoundClass, usual_classes }
 import ../share/verdicts { Answer }
@@ -16,7 +16,7 @@ import ./collaborators { collaborator }
 import ./languages { started_by }
 import ./main { play }
 import ./progress
-import ./state { Language, State }
+import ./state { Language, State, Suggestion }
 import ./suggestions
 import ./words
 import ./workshop { Word, Workshop }
@@ -154,4 +154,42 @@ test "a change that was saved with a lone tilde gives what it did, and blocks no
   expect has_tan_as_before(db)
   add_to_class(edit db, 1, "x")
   expect has_tan_as_before(db)
+}
+
+test "such a change can be renamed, but no other edit of it may keep the tilde" {
+  var db = saved_earlier()
+  was = opened(db).phonology.changes[0]
+  reworded = Edit.of(was, SoundChange { ..was, target: "m" })
+  expect changes.update(fake_user("ann"), edit db, "1", was.name, reworded) fails calls.CallError(e)
+    and e.field == "replacement"
+  renamed = Edit.of(was, SoundChange { ..was, name: "Nasalizing" })
+  _ = changes.update(fake_user("ann"), edit db, "1", was.name, renamed)
+  expect has_tan_as_before(db)
+}
+
+test "a class, a word and a suggestion that were saved with one block no other edit" {
+  (ann, nasals) = (fake_user("ann"), SoundClass { name: "N", members: "m \u{303}" })
+  var db = holding(Workshop {
+    phonology: Phonology { classes: usual_classes + [nasals] },
+    words: [Word { spelling: "\u{303}an" }],
+  })
+
+  suggestion = Suggestion { spelling: "\u{303}el", meaning: "", note: "" }
+  db.suggestions.insert(("1", "a"), Private("bo", suggestion))
+
+  add_to_class(edit db, 2, "n")
+  was = opened(db).phonology.classes
+  relettered = usual_classes + [SoundClass { ..was[2], name: "M" }]
+  _ = changes.set_classes(ann, edit db, "1", Edit.of(was, relettered))
+  changes.add(ann, edit db, "1", written("a > o / M _"))
+  words.add(ann, edit db, "1", "man")
+  _ = words.set_meaning(ann, edit db, "1", "\u{303}an", Edit.of("", "hum"))
+  expect opened(db).entries.map(it => it.forms.join(" ")) == ["\u{303}on", "mon"]
+
+  // Each of these would bring in another.
+  expect add_to_class(edit db, 0, "\u{303}") fails calls.CallError(e)
+    and e.message.contains("needs a letter")
+  expect suggestions.adopt(ann, edit db, "1", "a") fails calls.CallError(e)
+    and e.message.contains("needs a letter")
+  suggestions.decline(ann, edit db, "1", "a")
 }

@@ -4,7 +4,7 @@ import unicode
 import server/backend { User }
 import ../share/notation { mistake_caused, mistake_in }
 import ../share/orders { Changes, Classes, Phonology }
-import ../share/sounds { SoundChange }
+import ../share/sounds { SoundChange, accent_advice, adds_loose_accent }
 import ./access
 import ./state { State, edit_loses_nothing, is_revision_right, renaming_alters_nothing }
 import ./workshop { Workshop }
@@ -28,7 +28,7 @@ export mutation update(
     var changes: List<SoundChange> = workshop.phonology.changes
     at = position_of(name, changes)
     change = edited.over(changes[at])
-    check_change(change, workshop.phonology, replacing: name)
+    check_change(change, workshop.phonology, replacing: changes[at])
     changes[at] = change
     set_changes(edit workshop, changes)
     change
@@ -55,6 +55,10 @@ export mutation set_classes(
       fail calls.invalid("Two classes have the same letter.")
     }
 
+    if adds_loose_accent(workshop.phonology.classes, classes) {
+      fail calls.invalid("{accent_advice} List the whole sound, as in ã.")
+    }
+
     for change in workshop.phonology.changes {
       if mistake_caused(change, workshop.phonology.classes, classes) is some(mistake) {
         fail calls.invalid("That would break “{change.name}”. {mistake.message}")
@@ -71,12 +75,14 @@ fn position_of(name: Str, changes: [SoundChange]) -> Int {
     else fail calls.invalid("That sound change has been renamed or removed.")
 }
 
-fn check_change(change: SoundChange, phonology: Phonology, replacing: Text? = none) {
-  if mistake_in(change, phonology.classes) is some(mistake) {
+fn check_change(change: SoundChange, phonology: Phonology, replacing: SoundChange?) {
+  // A change that an earlier release took may have a mistake, and can still be renamed.
+  if replacing?.wording() != change.wording()
+      and mistake_in(change, phonology.classes) is some(mistake) {
     fail calls.invalid(mistake.message, field: mistake.field)
   }
 
-  others = phonology.changes.filter(it => replacing != it.name)
+  others = phonology.changes.filter(it => replacing?.name != it.name)
   if others.any(it => unicode.name_key(it.name) == unicode.name_key(change.name)) {
     fail calls.invalid("Another sound change has that name.", field: "name")
   }

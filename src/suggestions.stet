@@ -2,6 +2,7 @@
 import calls
 import server/backend { Tx, User }
 import server/private_rows { Private }
+import ../share/sounds { accent_advice, has_loose_accent }
 import ./access
 import ./account
 import ./state { State, Suggestion }
@@ -71,6 +72,9 @@ export mutation adopt(user: User, edit db: State, id: Text, suggestion_id: Text)
   Suggestion { spelling, meaning, .. } = found.suggestion
   access.edit_workshop(edit db, user, id, edited => {
     if edited.has_word(spelling) { return }
+
+    // An earlier release took such suggestions.
+    if has_loose_accent(spelling) { fail calls.invalid(accent_advice) }
     edited.add_word(Word { spelling, meaning, suggested_by: found.suggester })
   })
 

@@ -35,7 +35,7 @@ fn read_line(line: Str) -> Word {
 }
 
 pub fn read_word(typed: Str, typed_meaning: Str) -> Word {
-  spelling = read_spelling(typed) else fail calls.invalid(spelling_advice)
+  spelling = read_spelling(typed) else fail calls.invalid(spelling_advice(typed))
   meaning = Meaning.of(Text(unicode.trim(typed_meaning)))
     else fail calls.invalid("Keep the meaning to 60 characters.")
   Word { spelling, meaning }

@@ -15,7 +15,7 @@ pub view TestWordForm(language: Progress) {
   live spelling = read_spelling(@typed)
 
   fn send(meaning: Meaning, note: Note = "") {
-    word = @spelling else fail calls.invalid(spelling_advice)
+    word = @spelling else fail calls.invalid(spelling_advice(@typed))
     if language.is_author {
       await Server.words.add_one(language.id, word, meaning)
       toasts.show("*{word} has been added to the words.", kind: :success)
@@ -54,7 +54,7 @@ pub view TestWordForm(language: Progress) {
       } else if @typed.is_blank() {
         <p class="muted">"Type a word to see what the remaining orders make of it."</p>
       } else {
-        <p class="muted">{spelling_advice}</p>
+        <p class="muted">{spelling_advice(@typed)}</p>
       }
     </div>
     <Field label="Meaning (optional)" name="meaning" autocomplete="off"/>
