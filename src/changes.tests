@@ -1,5 +1,5 @@
 import test_tabs { css }
-import server/scenarios { TestClient }
+import server/scenarios { TestClient, wait }
 import ../share/orders { three_changes }
 import ../share/rules { written }
 import ../share/sounds { SoundClass, usual_classes }
@@ -115,5 +115,40 @@ test "a double click removes one class, and not the next as well" with test_tabs
     tab.double_click("Remove class 1")
     tab.click("Save")
     expect tab.texts(css(".classes dt")) == ["C"]
+  })
+}
+
+test "an editor keeps her typing when its change is renamed or removed in another tab"
+    with test_tabs {
+  is_removed = each(false, true)
+  play(() => {
+    ann = joined("ann")
+    id = ann.send(Server.languages.copy_sample())
+    address: Text = "/languages/{id}/changes"
+    (tab, other) = (ann.open_tab(address), ann.open_tab(address))
+    tab.click("Edit Raising")
+    tab.type("Before", "n")
+    if is_removed {
+      other.click("Remove Raising")
+      other.click("Remove")
+    } else {
+      other.click("Edit Raising")
+      other.type("Name", "Lifting")
+      other.click("Save")
+    }
+
+    wait(2s)
+    saved = ann.send(Server.progress.of(id)).phonology.changes
+    expect tab.texts(css(".change-card .change-chip")) == saved.map(it => Text(it.name))
+    expect tab.value("Before") == "n"
+    tab.click("Save")
+    expect tab.is_visible("That sound change has been renamed or removed.")
+    expect tab.value("Before") == "n" and other.count(css("dialog")) == 0
+    expect ann.send(Server.progress.of(id)).phonology.changes == saved
+    expect if is_removed {
+      saved.size == 4
+    } else {
+      saved[1].name == "Lifting" and saved[1].followed_by == ""
+    }
   })
 }
