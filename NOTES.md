@@ -32,7 +32,7 @@ There are none.
 - Before she adds, edits or removes a change, or edits the classes, she's told each word and form that would be set aside or come back.
 - Sounds that a change brings together stay two sounds. README.md says how a history shows that.
 - An accent with no letter before it is refused in a change, a class, and a new or suggested word. An apostrophe or a hyphen isn't a letter here. What was saved with one gives the same forms, and blocks no other edit, but such a suggestion can't be added to the words.
-- If a change is renamed or removed while its editor is open, the editor keeps her typing, and Save is refused.
+- If a change is renamed or removed while its editor is open, the editor keeps her typing, and Save is refused. So does the editor of a word's meaning, if the word is removed.
 - Anyone may join, and there's no quota on an account's work.
 - A word has up to 24 letters, apostrophes and hyphens. It's saved in small letters and without its asterisk, and accents and apostrophes count as the same however they were typed. An accent counts toward the 24 if Unicode has no single character for it and its letter.
 - Characters that can't be seen are dropped from a new word, and refused in a change.

@@ -38,6 +38,8 @@ pub data SoundChange {
   followed_by: Notation = "",
 }
 
+pub const change_is_gone = "That sound change has been renamed or removed."
+
 // All of a change but its name.
 pub data Wording {
   target: Notation,

@@ -4,7 +4,7 @@ import unicode
 import server/backend { User }
 import ../share/notation { mistake_caused, mistake_in }
 import ../share/orders { Changes, Classes, Phonology }
-import ../share/sounds { SoundChange, accent_advice, adds_loose_accent }
+import ../share/sounds { SoundChange, accent_advice, adds_loose_accent, change_is_gone }
 import ./access
 import ./state { State, edit_loses_nothing, is_revision_right, renaming_alters_nothing }
 import ./workshop { Workshop }
@@ -71,8 +71,7 @@ export mutation set_classes(
 }
 
 fn position_of(name: Str, changes: [SoundChange]) -> Int {
-  changes.find_where(it => it.name == name)
-    else fail calls.invalid("That sound change has been renamed or removed.")
+  changes.find_where(it => it.name == name) else fail calls.invalid(change_is_gone)
 }
 
 fn check_change(change: SoundChange, phonology: Phonology, replacing: SoundChange?) {

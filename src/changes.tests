@@ -152,3 +152,30 @@ test "an editor keeps her typing when its change is renamed or removed in anothe
     }
   })
 }
+
+test "an editor follows its own change, and not another that takes the name" with test_tabs {
+  play(() => {
+    ann = joined("ann")
+    id = with_changes(ann)
+    raising = ann.send(Server.progress.of(id)).phonology.changes[1]
+    tab = ann.open_tab("/languages/{id}/changes")
+    tab.click("Edit Raising")
+    tab.type("Before", "n")
+    widened = SoundChange { ..raising, target: "e a" }
+    _ = ann.send(Server.changes.update(id, "Raising", Edit.of(raising, widened)))
+    wait(2s)
+    expect tab.value("Sound") == "e a"
+    ann.send(Server.changes.remove(id, Seen.of(widened)))
+    wait(2s)
+    namesake = SoundChange { ..written("o > u"), name: "Raising" }
+    ann.send(Server.changes.add(id, namesake))
+    wait(2s)
+    for _ in 0..2 {
+      tab.click("Save")
+      expect tab.is_visible("That sound change has been renamed or removed.")
+    }
+
+    expect tab.value("Sound") == "e a" and tab.value("Before") == "n"
+    expect ann.send(Server.progress.of(id)).phonology.changes[2] == namesake
+  })
+}

@@ -1,8 +1,9 @@
 // The dialogs in which the author writes a sound change, or her classes of sounds.
+import calls
 import editing { Draft }
 import icons { Icon }
 import ../../share/orders { Phonology }
-import ../../share/sounds { SoundChange, max_classes }
+import ../../share/sounds { SoundChange, change_is_gone, max_classes }
 import ../../src/changes
 import ../../src/progress { Progress }
 import ./change_preview { ChangePreview, EditWarning }
@@ -27,20 +28,32 @@ pub view NewChangeForm(language: Progress, on.close) {
   </FormDialog>
 }
 
-pub view ChangeEditor(language: Progress, change: SoundChange, on.close) {
-  var draft = Draft.of(change)
+pub view ChangeEditor(language: Progress, opened: SoundChange, on.close) {
+  var last_seen = opened
+  var is_gone = false
+  var draft = Draft.of(@last_seen)
+
+  // Once the change has been renamed or removed, another that takes its name isn't the same one.
+  task follow_change {
+    run while not @is_gone
+    restart on language.phonology.changes
+
+    saved = language.phonology.changes.first_where(it => it.name == opened.name)
+    if saved is some(change) { @last_seen = change } else { @is_gone = true }
+  }
 
   <FormDialog class="roomy" aria-label="Edit a sound change" on.close={on.close()}>
     <form
       edits={edit @draft}
-      key={change.name}
+      key={opened.name}
       on.submit={
-        await Server.changes.update(language.id, change.name, form)
+        if @is_gone { fail calls.invalid(change_is_gone) }
+        await Server.changes.update(language.id, opened.name, form)
         await on.close()
       }
     >
       <h2>"Edit a sound change"</h2>
-      <ChangeFields language={language} draft={edit @draft} replacing={change.name}/>
+      <ChangeFields language={language} draft={edit @draft} replacing={opened.name}/>
       <DialogButtons label="Save" on.cancel={on.close()}/>
     </form>
   </FormDialog>

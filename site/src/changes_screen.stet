@@ -16,6 +16,7 @@ view ChangesScreen(id: Text) at "/languages/{id}/changes" in LanguageLayout {
   live language = await Server.progress.of(id)
   live count = @language.phonology.changes.size
   var is_adding = false
+  var editing: SoundChange? = none  // Its card goes if it's renamed or removed, but its editor stays.
 
   <title>"Sound changes"</title>
   <div class="with-aside">
@@ -35,7 +36,7 @@ view ChangesScreen(id: Text) at "/languages/{id}/changes" in LanguageLayout {
         </p>
       }
       for change in @language.phonology.changes key change.name {
-        <ChangeCard language={@language} change={change}/>
+        <ChangeCard language={@language} change={change} on.edit={@editing = change}/>
       }
     </div>
     <ClassesCard language={@language}/>
@@ -43,13 +44,15 @@ view ChangesScreen(id: Text) at "/languages/{id}/changes" in LanguageLayout {
   if @is_adding {
     <NewChangeForm language={@language} on.close={@is_adding = false}/>
   }
+  if @editing is some(change) {
+    <ChangeEditor key={change.name} language={@language} opened={change} on.close={@editing = none}/>
+  }
 }
 
-view ChangeCard(language: Progress, change: SoundChange) {
+view ChangeCard(language: Progress, change: SoundChange, on.edit) {
   live position = language.phonology.changes.find(change) else 0
   live decision = calls.deciding_on(change)
   live others = language.phonology.changes.filter(it => it.name != change.name)
-  var is_editing = false
   var is_removing = false
 
   <article class="card change-card change-{@position}">
@@ -59,7 +62,7 @@ view ChangeCard(language: Progress, change: SoundChange) {
         <button
           class="ghost small end"
           aria-label="Edit {change.name}"
-          on.click={@is_editing = true}
+          on.click={on.edit()}
         >
           "Edit"
         </button>
@@ -75,9 +78,6 @@ view ChangeCard(language: Progress, change: SoundChange) {
     </p>
     <Examples language={language} change={change}/>
   </article>
-  if @is_editing {
-    <ChangeEditor language={language} change={change} on.close={@is_editing = false}/>
-  }
   // `dialog.confirm` is worded once, and this warning has to follow the answers.
   if @is_removing {
     <dialog.AlertDialog

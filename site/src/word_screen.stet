@@ -23,11 +23,12 @@ view WordScreen(
   live language = await Server.progress.of(id)
   live found = @language.entries.first_where(it => it.word == word)
   live branches = Grammar(@language.phonology).branches(word, @language.orders)
+  var editing: Entry? = none  // Its card goes if it's removed, but its editor stays.
 
   <title>"*{word}"</title>
   if @found is some(entry) {
     <div class="with-aside aside-first">
-      <WordCard language={@language} entry={entry}/>
+      <WordCard language={@language} entry={entry} on.edit={@editing = entry}/>
       <div class="stack">
         <WordHistory
           phonology={@language.phonology}
@@ -53,11 +54,13 @@ view WordScreen(
   } else {
     <p class="empty">"*{word} isn't one of this language's words."</p>
   }
+  if @editing is some(opened) {
+    <MeaningEditor id={id} entry={@found else opened} on.close={@editing = none}/>
+  }
 }
 
-view WordCard(language: Progress, entry: Entry) {
+view WordCard(language: Progress, entry: Entry, on.edit) {
   live decision = calls.deciding_on(entry.verdict)
-  var is_editing = false
 
   fn remove() {
     detail: Str = if entry.verdict is none { "" } else { "Your answer for it goes too." }
@@ -85,14 +88,11 @@ view WordCard(language: Progress, entry: Entry) {
         if entry.verdict is some(verdict) {
           <TakeBackButton id={language.id} answer={Answer { word: entry.word, verdict }}/>
         }
-        <button class="small" on.click={@is_editing = true}>"Edit meaning"</button>
+        <button class="small" on.click={on.edit()}>"Edit meaning"</button>
         <button class="small" on.click={await remove()}>"Remove word"</button>
       </div>
     }
   </div>
-  if @is_editing {
-    <MeaningEditor id={language.id} entry={entry} on.close={@is_editing = false}/>
-  }
 }
 
 view MeaningEditor(id: Text, entry: Entry, on.close) {
