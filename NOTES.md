@@ -30,7 +30,7 @@ There are none.
 - A suggested word isn't asked about until she adds it.
 - After any edit of the sound changes or classes but a rename, each chosen form is kept as long as some order still fits, and the rest are *set aside*. Accepted answers go first, oldest first, and then those that were set aside, which come back if they fit. Taking back an answer brings no other back.
 - Before she adds, edits or removes a change, or edits the classes, she's told each word and form that would be set aside or come back.
-- Sounds that a change brings together stay two sounds. README.md says how a history shows that.
+- Sounds that a change brings together stay two sounds. README.md says how a history shows that with a dot. The line of forms under a choice has the dot too, except in its last form, which is the modern one.
 - An accent with no letter before it is refused in a change, a class, and a new or suggested word. An apostrophe or a hyphen isn't a letter here. What was saved with one gives the same forms, and blocks no other edit, but such a suggestion can't be added to the words.
 - If a change is renamed or removed while its editor is open, the editor keeps her typing, and Save is refused. So does the editor of a word's meaning, if the word is removed.
 - Anyone may join, and there's no quota on an account's work.

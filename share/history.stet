@@ -1,25 +1,31 @@
 // A word's step-by-step history under one order.
+import unicode
 import ./orders { Grammar }
 import ./sounds
 
-// `is_marked` is true of a sound that a step replaces or brings in.
-pub data Piece { sound: Text, is_marked: Bool = false }
+// `is_marked` is true of a sound that a step replaces or brings in. `follows_dot` is true of one
+// that would be read as one sound with the letter before it, as the h of as·ha would.
+pub data Piece { sound: Text, is_marked: Bool = false, follows_dot: Bool }
 
 // `change` is a position in the list of changes.
 pub data Step { key change: Int, before: List<Piece>, after: List<Piece> }
 
-pub fn spelled(pieces: [Piece]) -> Text { sounds.spell(pieces.map(piece => piece.sound)) }
+fn dotted(pieces: [Piece]) -> Text {
+  sounds.spell(pieces.map(it => if it.follows_dot { "·{it.sound}" } else { it.sound }))
+}
 
-pub fn Step.has_effect(self) -> Bool { spelled(@before) != spelled(@after) }
+pub fn Step.has_effect(self) -> Bool { dotted(@before) != dotted(@after) }
 
 pub fn steps(grammar: Grammar, word: Str, order: [Int]) -> List<Step> {
   var form = sounds.split(word, grammar.digraphs), taken = List<Step>()
+  var pieces = pieces_of(form, grammar.digraphs)
   for change in order {
     rule = grammar.rules[change]
     sites = rule.sites(form)
-    var before = form.map(sound => Piece { sound })
+    var before = copy pieces
     rule.apply(edit form)
-    var after = form.map(sound => Piece { sound }), shift = 0
+    if not sites.is_empty() { pieces = pieces_of(form, grammar.digraphs) }
+    var after = copy pieces, shift = 0
     for site in sites {
       for i in 0..site.swap.from.size { before[site.at + i].is_marked = true }
       for i in 0..site.swap.to.size { after[site.at + shift + i].is_marked = true }
@@ -32,7 +38,37 @@ pub fn steps(grammar: Grammar, word: Str, order: [Int]) -> List<Step> {
   taken
 }
 
-// The forms that a word passes through after its old one.
+// Places are counted in decomposed bytes, since spelling a form can join two characters into one.
+fn pieces_of(form: [Text], digraphs: [Text]) -> List<Piece> {
+  var fresh_starts = Set<Int>(), at = 0
+  for sound in sounds.split(sounds.spell(form), digraphs) {
+    fresh_starts.add(at)
+    at += unicode.nfd(sound).size
+  }
+
+  var pieces = List<Piece>(), start = 0
+  for sound in form {
+    // A saved change can write a loose accent, which is drawn on its letter and not on a dot.
+    pieces.push(Piece {
+      sound,
+      follows_dot: not fresh_starts.has(start) and not begins_with_accent(sound),
+    })
+
+    start += unicode.nfd(sound).size
+  }
+
+  pieces
+}
+
+fn begins_with_accent(sound: Str) -> Bool {
+  not unicode.split_prefix_where(sound, it => unicode.mark_category(it) is not none).0.is_empty()
+}
+
+// The forms that a word passes through after its old one. The last is the modern form, which never
+// has a dot.
 pub fn stages(grammar: Grammar, word: Str, order: [Int]) -> List<Text> {
-  steps(grammar, word, order).filter(step => step.has_effect()).map(step => spelled(step.after))
+  effective = steps(grammar, word, order).filter(step => step.has_effect())
+  last = effective.last() else return []
+  effective[..effective.size - 1].map(step => dotted(step.after))
+    + [sounds.spell(last.after.map(piece => piece.sound))]
 }

@@ -1,4 +1,5 @@
-import ./orders { all_orders, phonology_of, three_changes }
+import ./orders { Phonology, all_orders, phonology_of, three_changes }
+import ./sounds { SoundClass }
 
 fn marked(pieces: [Piece]) -> Text {
   pieces.map(it => if it.is_marked { "[{it.sound}]" } else { it.sound }).join("")
@@ -24,4 +25,22 @@ test "a history ends in the form that its order gives" (letters: List<Letter>) {
 test "a history spells a loose accent as the modern form does" {
   grammar = Grammar(phonology_of(["n > \u{303} / a _"]))
   expect stages(grammar, "tan", [0]) == ["t\u{e3}"] and grammar.evolve("tan", [0]) == "t\u{e3}"
+}
+
+test "a dot lasts through the stages, but isn't in the modern form" {
+  grammar = Grammar(phonology_of(["k > h / s _", "a > e / _ #", "a > o"]))
+  expect stages(grammar, "aska", [0, 1, 2]) == ["as·ha", "as·he", "oshe"]
+}
+
+test "a step that only makes two sounds one isn't shown as no change" {
+  grammar = Grammar(phonology_of(["k > h / s _", "s h > sh 0"]))
+  expect steps(grammar, "aska", [0, 1]).map(it => (dotted(it.after), it.has_effect()))
+    == [("as·ha", true), ("asha", true)]
+}
+
+test "a saved loose accent gets no dot, and doesn't shift the ones after it" {
+  phonology = phonology_of(["n k > \u{303} h"])
+  classes = phonology.classes + [SoundClass { name: "D", members: "ãi" }]
+  after = steps(Grammar(Phonology { ..phonology, classes }), "taniska", [0])[0].after
+  expect dotted(after) == "tã·is·ha"
 }

@@ -55,10 +55,13 @@ test "every step of every history is the model's" (
         (before, after) = alphabet.applied(changes[step.change], expected)
         expect step.before.map(it => (it.sound, it.is_marked)) == before
         expect step.after.map(it => (it.sound, it.is_marked)) == after
+        expect step.before.map(it => it.follows_dot) == alphabet.dots(expected)
         expected = after.map(it => it.0)
+        expect step.after.map(it => it.follows_dot) == alphabet.dots(expected)
       }
 
       expect grammar.evolve(word, order) == expected.join("")
+      expect (history.stages(grammar, word, order).last() else word) == expected.join("")
     }
   }
 }
@@ -149,6 +152,13 @@ fn Alphabet.sounds_of(self, text: Str) -> Sounds {
   known = @members(:vowel) + @members(:consonant) + ["h", "V", "C"]
   longest = known.filter(it => text.starts_with(it)).max_by(it => it.size) else return []
   [longest] + @sounds_of(text[longest.size..])
+}
+
+// For each sound, whether the form, read afresh, has one sound across the gap before it.
+fn Alphabet.dots(self, word: [Text]) -> List<Bool> {
+  afresh = @sounds_of(word.join(""))
+  beginnings = List.filled_by(afresh.size, count => afresh[..count].join(""))
+  List.filled_by(word.size, at => not beginnings.has(word[..at].join("")))
 }
 
 fn Alphabet.sounds_in(self, run: Run?) -> Sounds { @sounds_of(spelled(run)) }
