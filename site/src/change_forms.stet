@@ -140,10 +140,7 @@ pub view ClassesEditor(language: Progress, on.close) {
         <div><button type="button" on.click={_ = @draft.add()}>"Add a class"</button></div>
       }
       if @draft.value() is some(classes) {
-        <EditWarning
-          language={language}
-          phonology={Phonology { ..language.phonology, classes }}
-        />
+        <EditWarning language={language} phonology={Phonology { ..language.phonology, classes }}/>
       }
       <DialogButtons label="Save" on.cancel={on.close()}/>
     </form>

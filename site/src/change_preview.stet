@@ -25,10 +25,7 @@ pub view ChangePreview(language: Progress, change: SoundChange, replacing: Text?
       <p>{in_words(change)}</p>
       <Examples language={language} change={change}/>
       if Changes.of(@edited) is some(changes) {
-        <EditWarning
-          language={language}
-          phonology={Phonology { ..language.phonology, changes }}
-        />
+        <EditWarning language={language} phonology={Phonology { ..language.phonology, changes }}/>
       }
     }
   </div>
@@ -71,9 +68,14 @@ fn edit_warning(language: Progress, phonology: Phonology) -> Text? {
 
   var sentences = List<Text>()
   if not lost.is_empty() {
-    sentences.push("This would set aside {listed(lost, "and")}, which no remaining order would give.")
+    sentences.push(
+      "This would set aside {listed(lost, "and")}, which no remaining order would give."
+    )
   }
 
-  if not regained.is_empty() { sentences.push("This would bring back {listed(regained, "and")}.") }
+  if not regained.is_empty() {
+    sentences.push("This would bring back {listed(regained, "and")}.")
+  }
+
   if sentences.is_empty() { none } else { sentences.join(" ") }
 }

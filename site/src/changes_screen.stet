@@ -16,7 +16,9 @@ view ChangesScreen(id: Text) at "/languages/{id}/changes" in LanguageLayout {
   live language = await Server.progress.of(id)
   live count = @language.phonology.changes.size
   var is_adding = false
-  var editing: SoundChange? = none  // Its card goes if it's renamed or removed, but its editor stays.
+
+  // Its card goes if it's renamed or removed, but its editor stays.
+  var editing: SoundChange? = none
 
   <title>"Sound changes"</title>
   <div class="with-aside">
@@ -45,7 +47,12 @@ view ChangesScreen(id: Text) at "/languages/{id}/changes" in LanguageLayout {
     <NewChangeForm language={@language} on.close={@is_adding = false}/>
   }
   if @editing is some(change) {
-    <ChangeEditor key={change.name} language={@language} opened={change} on.close={@editing = none}/>
+    <ChangeEditor
+      key={change.name}
+      language={@language}
+      opened={change}
+      on.close={@editing = none}
+    />
   }
 }
 
@@ -59,14 +66,14 @@ view ChangeCard(language: Progress, change: SoundChange, on.edit) {
     <div class="row">
       <ChangeChip changes={language.phonology.changes} position={@position}/>
       if language.is_author {
-        <button
-          class="ghost small end"
-          aria-label="Edit {change.name}"
-          on.click={on.edit()}
-        >
+        <button class="ghost small end" aria-label="Edit {change.name}" on.click={on.edit()}>
           "Edit"
         </button>
-        <button class="ghost small" aria-label="Remove {change.name}" on.click={@is_removing = true}>
+        <button
+          class="ghost small"
+          aria-label="Remove {change.name}"
+          on.click={@is_removing = true}
+        >
           "Remove"
         </button>
       }
@@ -78,6 +85,7 @@ view ChangeCard(language: Progress, change: SoundChange, on.edit) {
     </p>
     <Examples language={language} change={change}/>
   </article>
+
   // `dialog.confirm` is worded once, and this warning has to follow the answers.
   if @is_removing {
     <dialog.AlertDialog
@@ -87,7 +95,10 @@ view ChangeCard(language: Progress, change: SoundChange, on.edit) {
     >
       <h2>"Remove {change.name}?"</h2>
       <div id="removal-warning" role="status">
-        <EditWarning language={language} phonology={Phonology { ..language.phonology, changes: @others }}/>
+        <EditWarning
+          language={language}
+          phonology={Phonology { ..language.phonology, changes: @others }}
+        />
       </div>
       <footer>
         <button autofocus on.click={@is_removing = false}>"Cancel"</button>
