@@ -1,6 +1,7 @@
 // Starts the server, which embeds the built page. Its settings are HOST, PORT, HOSTS, DATA,
 // STET_BEHIND_PROXY, ADMIN_EMAIL, ADMIN_PASSWORD and those in mail_settings.stet.
 
+import calls
 import cores
 import settings
 import system
@@ -13,10 +14,12 @@ import server/http
 import server/private_rows
 import server/saved_state
 import ./access
+import ./answers
 import ./people
 import ./privacy
 import ./routes
 import ./state { database }
+import ./workshop
 
 // Only these can look inside a private row. This doesn't cover a copy that they have handed out.
 claim never uses private_rows.read_as except [
@@ -26,6 +29,14 @@ claim never uses private_rows.read_as except [
   state.State.rules,
   state.State.invariants,
 ]
+
+// Only these two calls take an answer, and each is proved to refuse one from an outdated screen.
+claim never uses workshop.Workshop.choose except [answers.choose]
+claim never uses workshop.Workshop.declare_irregular except [answers.declare_irregular]
+
+// What a screen showed can only come from that screen, so no other call can pass them a revision
+// that it has looked up.
+claim never uses calls.Seen.of
 
 fn main() {
   system.private_file_modes()  // so that this machine's other users can't read what it saves
