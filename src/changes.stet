@@ -6,7 +6,7 @@ import ../share/notation { mistake_caused, mistake_in }
 import ../share/orders { Changes, Classes, Phonology }
 import ../share/sounds { SoundChange, accent_advice, adds_loose_accent, change_is_gone }
 import ./access
-import ./state { State, edit_loses_nothing, is_revision_right, renaming_alters_nothing }
+import ./state { State, edit_loses_nothing, is_revision_right, renaming_keeps_answers }
 import ./workshop { Workshop }
 
 export mutation add(user: User, edit db: State, id: Text, change: SoundChange) {
@@ -90,7 +90,7 @@ fn check_change(change: SoundChange, phonology: Phonology, replacing: SoundChang
 fn set_changes(edit workshop: Workshop, take wanted: List<SoundChange>) {
   claim succeeds == (wanted.size <= 5)
   claim is_revision_right(old workshop, workshop) and edit_loses_nothing(old workshop, workshop)
-  claim renaming_alters_nothing(old workshop, workshop)
+  claim renaming_keeps_answers(old workshop, workshop)
   claim if (old workshop).has_order() { workshop.has_order() }
 
   changes = Changes.of(wanted)

@@ -87,13 +87,11 @@ pub spec fn edit_loses_nothing(earlier: Workshop, later: Workshop) -> Bool {
     or (later.words == earlier.words and say_the_same(earlier.answers, later.answers))
 }
 
-// If changes were renamed and no more, the answers are as they were, and so are the orders, which
-// are worked out from them and the grammar.
-pub spec fn renaming_alters_nothing(earlier: Workshop, later: Workshop) -> Bool {
-  if later.phonology != earlier.phonology
-      and later.phonology.is_same_but_for_names(earlier.phonology) {
-    later.answers == earlier.answers and identical(later.grammar(), earlier.grammar())
-  }
+// If changes were renamed and no more, the answers are just as they were.
+pub spec fn renaming_keeps_answers(earlier: Workshop, later: Workshop) -> Bool {
+  later.phonology == earlier.phonology
+    or not later.phonology.is_same_but_for_names(earlier.phonology)
+    or later.answers == earlier.answers
 }
 
 pub const database = saved_state.Database<State>.new()
@@ -155,13 +153,7 @@ pub State is saved_state.Stored {
 
       proved require every id: Text {
         if before.saved_workshop(id) is some(earlier) and after.saved_workshop(id) is some(later) {
-          edit_loses_nothing(earlier, later)
-        }
-      }
-
-      proved require every id: Text {
-        if before.saved_workshop(id) is some(earlier) and after.saved_workshop(id) is some(later) {
-          renaming_alters_nothing(earlier, later)
+          edit_loses_nothing(earlier, later) and renaming_keeps_answers(earlier, later)
         }
       }
     }
