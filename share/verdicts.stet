@@ -72,6 +72,18 @@ pub spec fn say_the_same(answers: [Answer], revised: [Answer]) -> Bool {
   }
 }
 
+// Whether each of the later answers was there before, though it may have been set aside or come
+// back.
+pub spec fn adds_no_answer(earlier: [Answer], later: [Answer]) -> Bool {
+  every answer in later {
+    any given in earlier {
+      given.word == answer.word
+        and given.chosen_form() == answer.chosen_form()
+        and (given.verdict is not :irregular(_) or given == answer)
+    }
+  }
+}
+
 // Which of two answers is kept if they clash: the one with the lower rank. That's an accepted one
 // over one that was set aside, and otherwise the older.
 spec fn rank(answers: [Answer], at: Int) -> Int {

@@ -19,7 +19,7 @@ import ./progress
 import ./state { Language, State, Suggestion }
 import ./suggestions
 import ./words
-import ./workshop { Word, Workshop }
+import ./workshop { Word, Workshop, with_answers }
 
 test "a lone tilde is refused wherever sounds are typed, and a tilde on a letter is taken"
     with scenarios {
@@ -92,7 +92,7 @@ type Way = as_replacement | in_class | as_word
 // A change matches whole sounds, so it would miss a letter that's spread over two.
 test "whatever is accepted, each letter that's seen in a form belongs to one sound" (keys: Keys) {
   typed = keys.map(it => Text(it.text)).join("")
-  var db = holding(Workshop { words: [Word { spelling: "anama" }] })
+  var db = holding(Workshop(words: [Word { spelling: "anama" }]))
   way = each(Way.as_replacement, :in_class, :as_word)
   enter(typed, way, edit db) catch _ { return }
 
@@ -131,11 +131,9 @@ fn opened(db: State) -> progress.Progress { progress.of(fake_user("ann"), db, "1
 
 // No call makes such a language now, so these tests put it in a State and call the exports.
 fn saved_earlier() -> State {
-  holding(Workshop {
-    phonology: phonology_of(["n > \u{303} / V _ #", "ã > o"]),
-    words: [Word { spelling: "tan" }],
-    answers: [Answer { word: "tan", verdict: :accepted("tã") }],
-  })
+  phonology = phonology_of(["n > \u{303} / V _ #", "ã > o"])
+  workshop = Workshop(phonology: phonology, words: [Word { spelling: "tan" }])
+  holding(with_answers(workshop, [Answer { word: "tan", verdict: :accepted("tã") }]))
 }
 
 fn has_tan_as_before(db: State) -> Bool {
@@ -169,10 +167,9 @@ test "such a change can be renamed, but no other edit of it may keep the tilde" 
 
 test "a class, a word and a suggestion that were saved with one block no other edit" {
   (ann, nasals) = (fake_user("ann"), SoundClass { name: "N", members: "m \u{303}" })
-  var db = holding(Workshop {
-    phonology: Phonology { classes: usual_classes + [nasals] },
-    words: [Word { spelling: "\u{303}an" }],
-  })
+  var db = holding(Workshop(phonology: Phonology { classes: usual_classes + [nasals] }, words: [
+    Word { spelling: "\u{303}an" },
+  ]))
 
   suggestion = Suggestion { spelling: "\u{303}el", meaning: "", note: "" }
   db.suggestions.insert(("1", "a"), Private("bo", suggestion))

@@ -42,5 +42,5 @@ fn division(spelling: Str, sizes: [Int]) -> Division {
 }
 
 test "there's no question with no words, or with fewer than two changes" {
-  expect asked(each(Workshop {}, workshop_of([]), workshop_of(["e > i"]))) is none
+  expect asked(each(Workshop(), workshop_of([]), workshop_of(["e > i"]))) is none
 }

@@ -58,7 +58,8 @@ test "calls that overlap end as if they had come one at a time" (
     bo = collaborator("bo", ann, id)
     seen = ann.send(Server.progress.of(id))
     listed = seen.entries.map(it => Word { spelling: it.word })
-    first = Workshop { phonology: seen.phonology, revision: seen.revision, words: listed }
+    var first = Workshop(phonology: seen.phonology, words: listed)
+    first.revision = seen.revision
     if is_disk_slow { set_disk_fault(:slow(5ms)) }
 
     pace = Timing { gaps: [0s, 1ms, 4ms] }

@@ -43,6 +43,6 @@ pub fn language() -> Language {
   Language {
     name: "River Keshi",
     description: "A sample: the speech of a river delta, a thousand years after Old Keshi.",
-    workshop: Workshop { phonology: Phonology { classes: usual_classes, changes }, words },
+    workshop: Workshop(phonology: Phonology { classes: usual_classes, changes }, words: words),
   }
 }

@@ -21,7 +21,7 @@ pub type Description = Text where it.char_count() <= 300, "Keep the description 
 pub data Language {
   name: LanguageName,
   description: Description,
-  workshop: Workshop = Workshop {},
+  workshop: Workshop = Workshop(),
   invitation_code: Text? = none,  // Anyone who has this may join.
 }
 

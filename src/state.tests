@@ -1,7 +1,7 @@
 // These tests break each rule in `State.rules` on purpose. The mutations never do, so nothing else
 // would notice if a rule were weakened or removed.
 import ../share/verdicts { Answer }
-import ./workshop { Word }
+import ./workshop { Word, with_answers }
 
 fn is_allowed(user_id: Str, role: Int = 0, make_edit: fn(edit State)) -> Bool {
   broken_rule(user_id, role, make_edit) is none
@@ -46,10 +46,13 @@ test "only its author can change a language" {
 }
 
 test "an edit of the sound changes gets a new revision" {
-  var workshop = Workshop {}
-  workshop.phonology.classes = []
-  expect not may_save(workshop) and may_save(Workshop { ..workshop, revision: 1 })
-  expect not may_save(Workshop { revision: -1 })
+  var edited = Workshop(), rewound = Workshop()
+  edited.phonology.classes = []
+  expect not may_save(edited)
+  edited.revision = 1
+  expect may_save(edited)
+  rewound.revision = -1
+  expect not may_save(rewound)
 }
 
 test "some order gives every accepted word" {
@@ -126,10 +129,10 @@ fn delete_language(edit current: State) {
 }
 
 fn answered(spellings: [Str], forms: [(Str, Str)]) -> Workshop {
-  Workshop {
-    words: spellings.map(it => Word { spelling: it }),
-    answers: forms.map(((word, form)) => Answer { word, verdict: :accepted(form) }),
-  }
+  with_answers(
+    Workshop(words: spellings.map(it => Word { spelling: it })),
+    forms.map(((word, form)) => Answer { word, verdict: :accepted(form) }),
+  )
 }
 
 fn may_save(workshop: Workshop) -> Bool {

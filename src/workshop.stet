@@ -4,7 +4,9 @@ import unicode
 import server/store
 import ../share/orders { Grammar, Order, Phonology, is_order }
 import ../share/sounds { Spelling, usual_classes }
-import ../share/verdicts { Answer, Verdict, after_edit, say_the_same, sets_aside_only_misfits }
+import ../share/verdicts {
+  Answer, Verdict, adds_no_answer, after_edit, say_the_same, sets_aside_only_misfits,
+}
 
 pub const max_words = 200
 
@@ -14,11 +16,22 @@ pub type Meaning = Text where it.char_count() <= 60, "Keep the meaning to 60 cha
 pub data Word { spelling: Spelling, meaning: Meaning = "", suggested_by: Text? = none }
 
 // The remaining orders aren't saved but worked out from this, so they can't fall behind.
-pub data Workshop {
+pub type Workshop {
+  pub phonology: Phonology = Phonology { classes: usual_classes },
+  pub revision: Int = 0,  // This counts the edits of `phonology`.
+  pub words: List<Word> = [],
+  pub readonly answers: List<Answer> = [],  // oldest first, with at most one for each word
+}
+  // Only the two methods that ask for a screen's revision can give a word an answer.
+  claim every pub method except [choose, declare_irregular] {
+    adds_no_answer(old @answers, @answers)
+  }
+
+pub fn Workshop.new(
   phonology: Phonology = Phonology { classes: usual_classes },
-  revision: Int = 0,  // This counts the edits of `phonology`.
-  words: List<Word> = [],
-  answers: List<Answer> = [],  // oldest first, with at most one for each word
+  words: [Word] = [],
+) -> Workshop {
+  Workshop { phonology, words }
 }
 
 pub fn Workshop.grammar(self) -> Grammar { Grammar(@phonology) }

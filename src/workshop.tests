@@ -8,6 +8,11 @@ pub fn workshop_of(notations: [Str]) -> Workshop {
   Workshop { phonology: phonology_of(notations), words: spellings.map(it => Word { spelling: it }) }
 }
 
+// Unlike `choose`, this takes any answers at all.
+pub fn with_answers(workshop: Workshop, answers: [Answer]) -> Workshop {
+  Workshop { ..workshop, answers }
+}
+
 test "each choice narrows the orders, and taking it back restores them" {
   var workshop = workshop_of(three_changes)
   workshop.choose(0, "ken", "chin")

@@ -19,6 +19,8 @@ CALLS = [
      "never uses Workshop.choose"),
     ("choose(user, edit db, id, Seen.of(access.language(db, user, id).workshop.revision), word, word)",
      "never uses Seen.of"),
+    (EDITING.format("workshop.answers.push(Answer { word, verdict: :irregular(none) })"),
+     "readonly"),
 ]
 
 with tempfile.TemporaryDirectory() as folder:
