@@ -1,7 +1,9 @@
 # Notes
 
 ## Open questions about the spec
-There are none.
+1. What if an old word's first ˈ has no vowel after it? We use the pattern, since the word needs a stress.
+2. Is a class with no vowel, as in C[+], "a consonant"? We say so, and refuse it. A class with some vowels takes a sign, and then matches only those.
+3. Does the notice of unlisted sounds cover what changes write while stress is off? We say no, since the ticket has that under "With stress on".
 
 ## Rules that always hold
 1. Every remaining order reproduces every accepted word exactly, and no order that does so is dropped.
@@ -15,6 +17,9 @@ There are none.
 9. An edit made from an up-to-date screen sets aside and brings back exactly the answers that the author was told it would.
 10. Renaming a change alters no answer and no remaining order.
 11. Every language that's already saved opens with the same forms, answers and orders as before.
+12. With stress on, after every step of every order, a form that has a vowel has exactly one stressed sound, which is a vowel.
+13. With stress off, every form, answer and order is what it was before the app had stress. Stress is off until the author picks a pattern.
+14. With stress on, class V exists, and no class or change contains ˈ. With it off, no change has a condition or is a shift. An edit that would break this is refused, naming what's in the way.
 
 | Who | May see | May do |
 |-|-|-|
@@ -28,23 +33,30 @@ There are none.
 - The best word to ask about leaves the fewest orders if the author picks its commonest form. A tie goes to the word with more forms, and then to the one that was added first.
 - She may accept a word that all the orders agree on, from that word's own page.
 - A suggested word isn't asked about until she adds it.
-- After any edit of the sound changes or classes but a rename, each chosen form is kept as long as some order still fits, and the rest are *set aside*. Accepted answers go first, oldest first, and then those that were set aside, which come back if they fit. Taking back an answer brings no other back.
-- Before she adds, edits or removes a change, or edits the classes, she's told each word and form that would be set aside or come back.
+- After any edit of the sound changes, classes or stress setting but a rename, each chosen form is kept as long as some order still fits, and the rest are *set aside*. Accepted answers go first, oldest first, and then those that were set aside, which come back if they fit. Taking back an answer brings no other back.
+- Before she adds, edits or removes a change, edits the classes or alters the stress setting, she's told each word and form that would be set aside or come back.
 - Sounds that a change brings together stay two sounds. README.md says how a history shows that with a dot. The line of forms under a choice has the dot too, except in its last form, which is the modern one.
-- An accent with no letter before it is refused in a change, a class, and a new or suggested word. An apostrophe or a hyphen isn't a letter here. What was saved with one gives the same forms, and blocks no other edit, but such a suggestion can't be added to the words.
+- An accent with no letter before it is refused in a change, a class, and a new or suggested word. An apostrophe, a hyphen or ˈ isn't a letter here. What was saved with one gives the same forms, and blocks no other edit, but such a suggestion can't be added to the words.
 - If a change is renamed or removed while its editor is open, the editor keeps her typing, and Save is refused. So does the editor of a word's meaning, if the word is removed.
 - Anyone may join, and there's no quota on an account's work.
-- A word has up to 24 letters, apostrophes and hyphens. It's saved in small letters and without its asterisk, and accents and apostrophes count as the same however they were typed. An accent counts toward the 24 if Unicode has no single character for it and its letter.
+- A word has up to 24 letters, apostrophes and hyphens. It's saved in small letters and without its asterisk, and accents and apostrophes count as the same however they were typed. An accent counts toward the 24 if Unicode has no single character for it and its letter, and so does each ˈ.
+- In a new or suggested word, ^ is saved as ˈ, even with stress off. The form that she gives an irregular word is kept as she typed it.
 - Characters that can't be seen are dropped from a new word, and refused in a change.
 - A change that would take a word past 60 sounds leaves that word alone.
 - A sound that a change writes has at most 8 letters and accents.
 - A saved change that would now be refused goes on working, can be renamed, and doesn't block an edit of the classes. Any other edit of it has to mend it.
 - An author has up to 30 languages, each with up to 200 words and 12 classes. No two of a language's words share a spelling, and no two of its sound changes share a name.
 - If one line of a list of new words is refused, none of them is added. In a line with a tab, all that's before the first tab has to be the word.
-- A class can't be removed or resized if that would break a sound change.
-- Editing a class or renaming a change outdates a screen too. Adding a word doesn't.
+- A class can't be removed or edited if that would break a sound change, as taking e out of V would break e[+].
+- Editing a class, altering the stress setting or renaming a change outdates a screen too. Adding a word doesn't.
 - A word has one answer, which has to be taken back before it gets another, unless it was set aside. An irregular word rules out no order.
 - A language has one invitation link, which works for up to 20 collaborators until the author turns it off. Removing a collaborator turns it off too.
 - Each collaborator has up to 10 suggestions listed. A declined one stays until its maker withdraws it, and the author can still add it. Someone's suggestions go when they leave, but the words that were added stay.
 - Where two of a change's sounds could match at one place, the longer wins.
+- With stress on, every ˈ in an old word keeps the letters beside it apart, though only the first places the stress. The secondary stress mark ˌ is a sound like any other.
+- For the Latin pattern, the consonants that count are those between the last two vowels. A sound such as ch is one consonant, and aː has several letters.
+- Sound can't list the same sounds twice if some stress would fit both, as with e[+]n and en.
+- A change's name may contain ˈ.
+- An editor can turn a change into a shift, or back. A shift is saved without its Sound, Becomes, After and Before.
+- A history's step has no raised dot where its ˈ already parts two sounds. A shift's step marks the vowels that lose and get the stress. A ˈ never parts a saved loose accent from its letter.
 - Escape or a click outside a dialog asks before it discards typing. Cancel doesn't ask.
