@@ -5,6 +5,9 @@ import unicode
 pub const max_changes = 5
 pub const max_classes = 12
 
+// Unicode counts this as a letter, so it's a sound in a language whose stress is off.
+pub const stress_mark = "ˈ"
+
 // An old word. Capitals are kept for the names of classes, so a word has none.
 pub type Spelling = Text where 1 <= it.char_count() <= 24 and is_spelled(it)
 
@@ -83,7 +86,7 @@ pub fn has_loose_accent(text: Str) -> Bool {
   var follows_letter = false
   for symbol in visible(text).chars {
     if unicode.mark_category(symbol) is none {
-      follows_letter = unicode.is_letter(symbol)
+      follows_letter = unicode.is_letter(symbol) and symbol != 'ˈ'
     } else if not follows_letter {
       return true
     }
@@ -117,9 +120,10 @@ pub fn visible(typed: Str) -> Text {
   shown
 }
 
-// Reads a word as someone typed it, which may be with capitals or a linguist's asterisk.
+// Reads a word as someone typed it, which may be with capitals or a linguist's asterisk. Few
+// keyboards have the stress mark, so ^ stands for it.
 pub fn read_spelling(typed: Str) -> Spelling? {
-  text = normalized(visible(unicode.lower(typed)))
+  text = normalized(visible(unicode.lower(typed))).replace("^", stress_mark)
   if has_loose_accent(text) { return none }
   Spelling.of(Text(text.strip_prefix("*") else text))
 }

@@ -11,6 +11,12 @@ test "accents and apostrophes are the same however they're typed" {
   expect read_spelling("‘ana") == "'ana"
 }
 
+test "^ is read as the stress mark, which can't carry an accent" {
+  expect read_spelling(each("kamin^a", "*Kaminˈa")) == "kaminˈa"
+  typed = each("ka^\u{303}", "kaˈ\u{303}")
+  expect read_spelling(typed) is none and spelling_advice(typed) == accent_advice
+}
+
 test "an accent is loose unless it follows a letter, or another accent on one" {
   expect has_loose_accent(
     each("~", "~a", "a ~", "a,~", "*~a", "a-~", "'~", "\u{3164}~").replace("~", "\u{303}")
