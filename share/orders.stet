@@ -1,6 +1,9 @@
 // The orders that sound changes could have happened in, and what each makes of a word.
 import ./rules { Rule }
-import ./sounds { SoundChange, SoundClass, Sounds, Wording, max_changes, max_classes }
+import ./sounds {
+  SoundChange, SoundClass, StressPattern, Wording, max_changes, max_classes, stress_mark,
+}
+import ./stress { Form, Stress }
 import ./verdicts { Answer }
 
 pub type Changes = List<SoundChange>
@@ -10,12 +13,13 @@ pub type Classes = List<SoundClass>
   where it.size <= max_classes, "A language has at most 12 classes."
 
 // All that decides a word's descendant, apart from the order. The list's own order means nothing.
-pub data Phonology { classes: Classes, changes: Changes = [] }
+// `stress` is where old words are stressed, or none if stress is off.
+pub data Phonology { classes: Classes, changes: Changes = [], stress: StressPattern? = none }
 
 fn Phonology.wordings(self) -> List<Wording> { @changes.map(change => change.wording()) }
 
 pub fn Phonology.is_same_but_for_names(self, other: Phonology) -> Bool {
-  @classes == other.classes and @wordings() == other.wordings()
+  @classes == other.classes and @stress == other.stress and @wordings() == other.wordings()
 }
 
 // Positions in a list of changes, with the earliest change first.
@@ -25,12 +29,13 @@ pub type Order = List<Int>
 pub data Branch { key form: Text, orders: List<Order> }
 
 // A Phonology that's ready to be applied to many words.
-pub data Grammar { digraphs: List<Text>, rules: List<Rule> }
+pub data Grammar { digraphs: List<Text>, rules: List<Rule>, stress: Stress? }
 
 pub fn Grammar.new(phonology: Phonology) -> Grammar {
   Grammar {
     digraphs: sounds.digraphs(phonology.classes),
     rules: phonology.wordings().map(wording => Rule(wording, phonology.classes)),
+    stress: phonology.stress.map(pattern => Stress(pattern, phonology.classes)),
   }
 }
 
@@ -119,23 +124,27 @@ fn lengthened(starts: [Order], count: Int) -> List<Order> {
   longer
 }
 
-pub fn Grammar.evolve(self, word: Str, order: [Int]) -> Text {
-  @descendant(sounds.split(word, @digraphs), order)
+pub fn Grammar.evolve(self, word: Str, order: [Int]) -> Text { @descendant(@old_form(word), order) }
+
+pub fn Grammar.old_form(self, word: Str) -> Form {
+  stress = @stress else return Form { sounds: sounds.split(word, @digraphs) }
+  stress.old_form(word, @digraphs)
 }
 
 // Splitting a word can cost more than changing it, so a loop over orders splits it only once.
-fn Grammar.descendant(self, old_sounds: Sounds, order: [Int]) -> Text {
-  var form = copy old_sounds
-  for position in order { @rules[position].apply(edit form) }
-  sounds.spell(form)
+fn Grammar.descendant(self, old_form: Form, order: [Int]) -> Text {
+  var form = copy old_form
+  for position in order { @rules[position].apply(edit form, @stress) }
+  if @stress?.mark_position(form) is some(at) { form.sounds.insert(at, stress_mark) }
+  sounds.spell(form.sounds)
 }
 
 // Those of these orders that turn the word into this form.
 pub fn Grammar.giving(self, word: Str, form: Str, orders: [Order]) -> List<Order> {
   claim result == orders.filter(order => @evolve(word, order) == form)
 
-  old_sounds = sounds.split(word, @digraphs)
-  orders.filter(order => @descendant(old_sounds, order) == form)
+  old_form = @old_form(word)
+  orders.filter(order => @descendant(old_form, order) == form)
 }
 
 // Whether this order gives the form that the author has accepted, if she has accepted one.
@@ -193,10 +202,10 @@ pub fn Grammar.branches(self, word: Str, orders: [Order]) -> List<Branch> {
   claim result.sum(branch => branch.orders.size) == orders.size
   claim every i in 1..result.size { result[i - 1].orders.size >= result[i].orders.size }
 
-  old_sounds = sounds.split(word, @digraphs)
+  old_form = @old_form(word)
   var branches = List<Branch>()
   for order in orders {
-    form = @descendant(old_sounds, order)
+    form = @descendant(old_form, order)
     prove form == @evolve(word, order)  // Without this step, the proof needs a long search.
     if branches.find_where(branch => branch.form == form) is some(at) {
       branches[at].orders.push(order)

@@ -1,5 +1,6 @@
 // What one sound change does to a word.
 import ./sounds { SoundClass, Sounds, Wording, choices, members_of }
+import ./stress { Form, Stress }
 import ./surroundings { Surroundings }
 
 // Five changes that each multiply a word's length could otherwise make it enormous.
@@ -79,13 +80,39 @@ pub fn Rule.sites(self, word: [Text]) -> List<Site> {
   if word.size + growth > max_sounds { [] } else { sites }
 }
 
-pub fn Rule.apply(self, edit word: Sounds) {
+// `stress` is none if the language has it off.
+pub fn Rule.apply(self, edit form: Form, stress: Stress?) {
+  sites = @sites(form.sounds)
+  landing = stress.map(it => landing_place(form, sites, it))
+
   // Going backward leaves the earlier sites where they were found.
-  sites = @sites(word)
   for site in reverse sites {
-    word.remove_range(site.at, site.at + site.swap.from.size)
-    for i, sound in site.swap.to { word.insert(site.at + i, sound) }
+    form.sounds.remove_range(site.at, site.at + site.swap.from.size)
+    for i, sound in site.swap.to { form.sounds.insert(site.at + i, sound) }
   }
+
+  if (stress, landing) is (some(on), some(start)) {
+    form.stressed = on.placed_from(start, form.sounds)
+  }
+}
+
+// Where the stressed vowel will be once these swaps are made. If it's replaced and no vowel is
+// written, this is where it was.
+fn landing_place(form: Form, sites: [Site], stress: Stress) -> Int {
+  stressed = form.stressed else return 0
+  var growth = 0
+  for site in sites {
+    if site.at > stressed { break }
+    Swap { from, to } = site.swap
+    if stressed < site.at + from.size {
+      rank = form.sounds[site.at..stressed].count(sound => stress.is_vowel(sound))
+      return site.at + growth + (stress.vowel_of_rank(rank, to) else 0)
+    }
+
+    growth += to.size - from.size
+  }
+
+  stressed + growth
 }
 
 // `may_end` says, for each number of sounds, whether a swap may replace that many of `rest`.

@@ -15,9 +15,9 @@ pub fn written(notation: Str) -> SoundChange {
 }
 
 fn changed(spelling: Str, notation: Str, classes: [SoundClass] = usual_classes) -> Text {
-  var word = sounds.split(spelling, sounds.digraphs(classes))
-  Rule(written(notation).wording(), classes).apply(edit word)
-  word.join("")
+  var form = Form { sounds: sounds.split(spelling, sounds.digraphs(classes)) }
+  Rule(written(notation).wording(), classes).apply(edit form, none)
+  form.sounds.join("")
 }
 
 test "a change applies wherever its surroundings are right" {

@@ -32,6 +32,14 @@ pub type ChangeName = Text
 
 pub type Notation = Text where it.char_count() <= 40, "Keep this to 40 characters."
 
+// Which of a word's vowels is stressed.
+pub table StressPattern | label: Str    | vowel: Str {
+  first                 | "First"       | "the first vowel"
+  last                  | "Last"        | "the last vowel"
+  second_last           | "Second-last" | "the second-last vowel"
+  latin                 | "Latin"       | "the second-last vowel if it has a macron or several letters, or if two or more consonants follow it, and otherwise the third-last"
+}
+
 // In the usual notation, this is `target → replacement / preceded_by _ followed_by`.
 pub data SoundChange {
   name: ChangeName,
@@ -93,6 +101,10 @@ pub fn has_loose_accent(text: Str) -> Bool {
   }
 
   false
+}
+
+pub fn begins_with_accent(sound: Str) -> Bool {
+  not unicode.split_prefix_where(sound, it => unicode.mark_category(it) is not none).0.is_empty()
 }
 
 // Whether an edit of the classes brings in a sound with a loose accent. One that was there may

@@ -96,7 +96,7 @@ view StepRow(changes: [SoundChange], step: Step) {
 view Marked(pieces: List<Piece>) {
   if pieces.is_empty() { "∅" }
   for i, piece in pieces key i {
-    if piece.follows_dot { "·" }
+    "{piece.prefix()}"
     if piece.is_marked { <mark>{piece.sound}</mark> } else { "{piece.sound}" }
   }
 }
