@@ -1,6 +1,7 @@
 // Finding the mistakes in a sound change, and saying what it does.
+import ./orders { Phonology }
 import ./rules { expand, is_nothing, sounds_in }
-import ./sounds { SoundChange, SoundClass, choices, is_letter, members_of }
+import ./sounds { SoundChange, SoundClass, choices, is_letter, members_of, stress_mark }
 import ./surroundings { Side }
 
 // A change can write a sound all over a word, so with `rules.max_sounds` this bounds a form's size.
@@ -9,13 +10,42 @@ const max_sound_length = 8
 // `field` names the part of the SoundChange that's wrong.
 pub data Mistake { field: Text, message: Text }
 
+// Why this change can't be one of this language's.
+pub fn mistake_for(change: SoundChange, phonology: Phonology) -> Mistake? {
+  setting_mistake(change, phonology) else mistake_in(change, phonology.classes)
+}
+
+// Names what doesn't go with the stress setting, if anything.
+pub fn stress_obstacle(phonology: Phonology) -> Text? {
+  if phonology.stress is not none {
+    if members_of("V", phonology.classes) is none {
+      return "With stress on, there has to be a class V, which lists the vowels."
+    }
+
+    if phonology.classes.first_where(it => it.members.contains(stress_mark)) is some(class) {
+      return "Class {class.name} has ˈ in it. With stress on, that isn't a sound."
+    }
+  }
+
+  for change in phonology.changes {
+    if setting_mistake(change, phonology) is some(mistake) {
+      return "“{change.name}” is in the way. {mistake.message}"
+    }
+  }
+
+  none
+}
+
+fn setting_mistake(change: SoundChange, phonology: Phonology) -> Mistake? {
+  if phonology.stress is none { return none }
+  first_in_any_field(change, list => {
+    if not list.contains(stress_mark) { return none }
+    "With stress on, ˈ isn't a sound, so a change can't have it."
+  })
+}
+
 pub fn mistake_in(change: SoundChange, classes: [SoundClass]) -> Mistake? {
-  mistake_under(change, classes) else first_of([
-    ("target", loose_accent_mistake(change.target)),
-    ("replacement", loose_accent_mistake(change.replacement)),
-    ("preceded_by", loose_accent_mistake(change.preceded_by)),
-    ("followed_by", loose_accent_mistake(change.followed_by)),
-  ])
+  mistake_under(change, classes) else first_in_any_field(change, list => loose_accent_mistake(list))
 }
 
 // Any mistake but a loose accent, which a saved change may have whatever the classes are.
@@ -39,6 +69,15 @@ fn mistake_under(change: SoundChange, classes: [SoundClass]) -> Mistake? {
     ("followed_by", hidden_mistake(change.followed_by, classes)),
     ("preceded_by", accent_mistake(change.preceded_by)),
     ("followed_by", accent_mistake(change.followed_by)),
+  ])
+}
+
+fn first_in_any_field(change: SoundChange, mistake: fn(Str) -> Text?) -> Mistake? {
+  first_of([
+    ("target", mistake(change.target)),
+    ("replacement", mistake(change.replacement)),
+    ("preceded_by", mistake(change.preceded_by)),
+    ("followed_by", mistake(change.followed_by)),
   ])
 }
 

@@ -1,10 +1,10 @@
-// Editing a language's sound changes and its classes of sounds.
+// Editing a language's sound changes, its classes of sounds and its stress setting.
 import calls { Edit, Seen }
 import unicode
 import server/backend { User }
-import ../share/notation { mistake_caused, mistake_in }
+import ../share/notation { mistake_caused, mistake_for, stress_obstacle }
 import ../share/orders { Changes, Classes, Phonology }
-import ../share/sounds { SoundChange, accent_advice, adds_loose_accent, change_is_gone }
+import ../share/sounds { SoundChange, StressPattern, accent_advice, adds_loose_accent, change_is_gone }
 import ./access
 import ./state { State, edit_loses_nothing, is_revision_right, renaming_keeps_answers }
 import ./workshop { Workshop }
@@ -65,8 +65,25 @@ export mutation set_classes(
       }
     }
 
-    workshop.set_phonology(Phonology { ..workshop.phonology, classes })
+    phonology = Phonology { ..workshop.phonology, classes }
+    if stress_obstacle(phonology) is some(obstacle) { fail calls.invalid(obstacle) }
+    workshop.set_phonology(phonology)
     classes
+  })
+}
+
+// None turns stress off.
+export mutation set_stress(
+  user: User,
+  edit db: State,
+  id: Text,
+  edited: Edit<StressPattern?>,
+) -> StressPattern? {
+  access.edit_workshop(edit db, user, id, workshop => {
+    phonology = Phonology { ..workshop.phonology, stress: edited.over(workshop.phonology.stress) }
+    if stress_obstacle(phonology) is some(obstacle) { fail calls.invalid(obstacle) }
+    workshop.set_phonology(phonology)
+    phonology.stress
   })
 }
 
@@ -77,7 +94,7 @@ fn position_of(name: Str, changes: [SoundChange]) -> Int {
 fn check_change(change: SoundChange, phonology: Phonology, replacing: SoundChange?) {
   // A change that an earlier release took may have a mistake, and can still be renamed.
   if replacing?.wording() != change.wording()
-      and mistake_in(change, phonology.classes) is some(mistake) {
+      and mistake_for(change, phonology) is some(mistake) {
     fail calls.invalid(mistake.message, field: mistake.field)
   }
 

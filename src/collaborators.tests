@@ -40,6 +40,7 @@ fn try_authors_calls(caller: TestClient, seen: Progress, person_id: Str) -> List
     caller.post_call(Server.changes.update(id, "Softening", Edit.of(changes[0], written("k > s")))),
     caller.post_call(Server.changes.remove(id, Seen.of(changes[1]))),
     caller.post_call(Server.changes.set_classes(id, Edit.of(usual_classes, [usual_classes[0]]))),
+    caller.post_call(Server.changes.set_stress(id, Edit.of(seen.phonology.stress, :first))),
     caller.post_call(Server.collaborators.open_link(id)),
     caller.post_call(Server.collaborators.close_link(id)),
     caller.post_call(Server.collaborators.remove(id, person_id)),

@@ -4,6 +4,7 @@ import server/members
 import server/private_rows { Private }
 import server/saved_state
 import server/store
+import ../share/notation { stress_obstacle }
 import ../share/sounds { Spelling }
 import ../share/verdicts { say_the_same }
 import ./roles { Role }
@@ -213,6 +214,14 @@ pub State is saved_state.Stored {
     })
 
     checks.guard_rule("some order gives every accepted word", has_order)
+
+    suits_setting = after.languages.all_changes(before.languages, (_, _, row) => {
+      stored = row else return true
+      language = stored.read(private_rows.read_as(stored.owner)) else return false
+      stress_obstacle(language.workshop.phonology) is none
+    })
+
+    checks.guard_rule("the classes and changes go with the stress setting", suits_setting)
 
     // An answer without a word of its own would rule out orders where nobody could see it.
     is_consistent = after.languages.all_changes(before.languages, (_, _, row) => {

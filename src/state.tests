@@ -60,6 +60,15 @@ test "some order gives every accepted word" {
   expect not may_save(answered(["ken"], [("ken", "chin")]))
 }
 
+test "the classes and changes go with the stress setting" {
+  var edited = Workshop()
+  edited.revision = 1
+  edited.phonology.stress = :first
+  expect may_save(edited)
+  edited.phonology.classes = []
+  expect not may_save(edited)
+}
+
 test "words differ, and each answer is the only one for a word" {
   expect may_save(answered(["ken", "mun"], [("mun", "mun"), ("ken", "ken")]))
   expect not may_save(answered(["ken", "ken"], []))

@@ -1,5 +1,5 @@
 // What a sound change would do, worked out in the page as the author types.
-import ../../share/notation { formula, in_words, listed, mistake_in }
+import ../../share/notation { formula, in_words, listed, mistake_for }
 import ../../share/orders { Changes, Grammar, Phonology }
 import ../../share/sounds { SoundChange }
 import ../../share/verdicts { after_edit }
@@ -18,7 +18,7 @@ pub view ChangePreview(language: Progress, change: SoundChange, replacing: Text?
   <div class="preview" role="status">
     if change.target.is_blank() and change.replacement.is_blank() {
       <p class="muted">"What the change does will show here as you type."</p>
-    } else if mistake_in(change, language.phonology.classes) is some(mistake) {
+    } else if mistake_for(change, language.phonology) is some(mistake) {
       <p class="muted">{mistake.message}</p>
     } else {
       <p class="formula">{formula(change)}</p>
@@ -34,7 +34,7 @@ pub view ChangePreview(language: Progress, change: SoundChange, replacing: Text?
 // The first few words that this change alters by itself.
 pub view Examples(language: Progress, change: SoundChange) {
   live grammar = Grammar(Phonology { ..language.phonology, changes: [change] })
-  live altered = language.entries.filter(it => @grammar.evolve(it.word, [0]) != it.word)
+  live altered = language.entries.filter(it => @grammar.evolve(it.word, [0]) != @grammar.evolve(it.word, []))
 
   if language.entries.is_empty() { return }
   <p class="examples">
