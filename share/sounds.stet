@@ -181,11 +181,11 @@ fn begins_with(text: Str, digraph: Str) -> Bool {
     and unicode.first_graphemes(text, unicode.grapheme_count(digraph)) == digraph
 }
 
-// The sounds in these words that no class lists, which is often an oversight.
-pub fn unclassed(words: [Text], classes: [SoundClass]) -> Sounds {
-  (listed, long_sounds) = (listed_in(classes), digraphs(classes))
+// Those of these sounds that no class lists, which is often an oversight.
+pub fn unclassed(used: [Text], classes: [SoundClass]) -> Sounds {
+  listed = listed_in(classes)
   var missing = Sounds()
-  for sound in words.flat_map(word => split(word, long_sounds)) {
+  for sound in used {
     if not listed.has(sound) and not missing.has(sound) { missing.push(sound) }
   }
 

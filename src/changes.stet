@@ -4,7 +4,9 @@ import unicode
 import server/backend { User }
 import ../share/notation { mistake_caused, mistake_for, stress_obstacle }
 import ../share/orders { Changes, Classes, Phonology }
-import ../share/sounds { SoundChange, StressPattern, accent_advice, adds_loose_accent, change_is_gone }
+import ../share/sounds {
+  SoundChange, StressPattern, accent_advice, adds_loose_accent, change_is_gone,
+}
 import ./access
 import ./state { State, edit_loses_nothing, is_revision_right, renaming_keeps_answers }
 import ./workshop { Workshop }
@@ -93,8 +95,7 @@ fn position_of(name: Str, changes: [SoundChange]) -> Int {
 
 fn check_change(change: SoundChange, phonology: Phonology, replacing: SoundChange?) {
   // A change that an earlier release took may have a mistake, and can still be renamed.
-  if replacing?.wording() != change.wording()
-      and mistake_for(change, phonology) is some(mistake) {
+  if replacing?.wording() != change.wording() and mistake_for(change, phonology) is some(mistake) {
     fail calls.invalid(mistake.message, field: mistake.field)
   }
 

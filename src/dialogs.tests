@@ -8,6 +8,12 @@ import ./main { play }
 import ./progress
 import ./words { with_words }
 
+const stress_field = "Where old words are stressed"
+
+fn text_for(field: Str) -> Str {
+  if field == stress_field { "latin" } else { "sola" }
+}
+
 test "each dialog asks before it's dismissed, just if something was typed in it"
     with scenarios, test_tabs {
   (buttons, field) = each(
@@ -17,6 +23,7 @@ test "each dialog asks before it's dismissed, just if something was typed in it"
     ("Sound changes, Add a sound change", "Becomes"),
     ("Sound changes, Edit Raising", "Becomes"),
     ("Sound changes, Edit the classes", "Sounds in class 1"),
+    ("Sound changes, Edit the stress", stress_field),
     ("Words, Add words", "Old words"),
     ("Words, *ken, Edit meaning", "Meaning"),
   )
@@ -28,10 +35,10 @@ test "each dialog asks before it's dismissed, just if something was typed in it"
       tab = ann.open_tab(address)
       for button in buttons.split(',') { tab.click(button.trim()) }
       if has_typed {
-        tab.type(field, "sola")
+        tab.type(field, text_for(field))
         tab.press("escape")
         tab.click("Keep editing")
-        expect tab.value(field) == "sola"
+        expect tab.value(field) == text_for(field)
       }
 
       tab.press("escape")
@@ -76,6 +83,7 @@ test "each dialog keeps its typing whatever is done in another tab, and says if 
     ("Sound changes, Edit Raising", "Becomes", "That sound change has been renamed or removed."),
     ("Sound changes, Edit Raising", "Name", "That sound change has been renamed or removed."),
     ("Sound changes, Edit the classes", "Sounds in class 1", ""),
+    ("Sound changes, Edit the stress", stress_field, ""),
     ("Words, Add words", "Old words", ""),
     ("Words, *ken, Edit meaning", "Meaning", "That word has been removed."),
   )
@@ -85,13 +93,13 @@ test "each dialog keeps its typing whatever is done in another tab, and says if 
     id = with_words(ann)
     tab = ann.open_tab("/languages/{id}")
     for button in buttons.split(',') { tab.click(button.trim()) }
-    tab.type(field, "sola")
+    tab.type(field, text_for(field))
     dismantle(ann, id, () => {
-      expect tab.count(css("dialog")) == 1 and tab.value(field) == "sola"
+      expect tab.count(css("dialog")) == 1 and tab.value(field) == text_for(field)
     })
 
     if refusal.is_empty() { return }
     tab.click("Save")
-    expect tab.is_visible(refusal) and tab.value(field) == "sola"
+    expect tab.is_visible(refusal) and tab.value(field) == text_for(field)
   })
 }

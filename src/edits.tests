@@ -28,7 +28,7 @@ fn with_chin(author: TestClient) -> Text {
   id
 }
 
-fn told(tab: BrowserTab) -> List<Text> { tab.texts(css("dialog .alert")) }
+pub fn told(tab: BrowserTab) -> List<Text> { tab.texts(css("dialog .alert")) }
 
 const sets_chin_aside = "This would set aside *ken → chin, which no remaining order would give."
 const brings_chin_back = "This would bring back *ken → chin."
@@ -197,6 +197,8 @@ test "an edit sets aside and brings back just the answers that she was told it w
     "Edit the classes",
     "Edit the classes|Sounds in class 1=a e i o u ",
     "Edit the classes|Sounds in class 2=ch ke",
+    "Edit the stress",
+    "Edit the stress|Where old words are stressed=last",
   )
 
   situation = each(Situation.chin_accepted, :chin_free, :chin_misfit, :chin_behind_kil)

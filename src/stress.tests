@@ -1,14 +1,21 @@
 // The stress setting, and the changes that depend on stress or move it.
 import calls { Edit, ExportCall }
-import server/scenarios { TestClient }
+import test_tabs { BrowserTab, css }
+import server/scenarios { TestClient, wait }
 import ../share/rules { written }
 import ../share/sounds { SoundClass, StressPattern, usual_classes }
 import ./account { joined }
+import ./answers { choosing }
 import ./changes
+import ./collaborators { collaborator }
+import ./edits { told }
 import ./languages { started_by }
 import ./main { play }
 import ./progress
 import ./races { each_lead, race }
+import ./suggestions
+import ./words { table_rows }
+import ./workshop { outdated_screen }
 import ../share/orders
 
 with scenarios
@@ -93,5 +100,113 @@ test "of turning stress on and an edit that it rules out, just one wins a race" 
 
     saved = ann.send(Server.progress.of(id)).phonology
     expect statuses == if saved.stress is none { [400, 200, 200] } else { [200, 400, 400] }
+  })
+}
+
+// ## Through the page
+
+// Opens the setting's dialog and picks a pattern by its name, or "" for off.
+fn pick(tab: BrowserTab, pattern: Str) {
+  tab.click("Sound changes")
+  tab.click("Edit the stress")
+  tab.type("Where old words are stressed", pattern)
+}
+
+test "the author picks a pattern, which a collaborator sees, and ^ overrides it" with test_tabs {
+  play(() => {
+    ann = joined("ann")
+    id = started_by(ann)
+    bo = collaborator("bo", ann, id)
+    ann.send(Server.words.add(id, "kamina\nken\nkamin^a"))
+    bo.send(Server.suggestions.suggest(id, "k^ita", "", ""))
+    expect bo.send(Server.suggestions.list(id))[0].word == "kˈita"
+    (tab, bos) = (ann.open_tab("/languages/{id}"), bo.open_tab("/languages/{id}/changes"))
+    expect bos.texts(css(".stress-setting strong")) == ["Off."]
+    expect bos.is_visible("In the words, but in no class: ˈ")
+    pick(tab, "second_last")
+    tab.click("Save")
+    tab.click("Words")
+    expect table_rows(tab) == [
+      "*kamina |  | kaˈmina | Predicted",
+      "*ken |  | ken | Predicted",
+      "*kaminˈa |  | kamiˈna | Predicted",
+    ]
+
+    wait(2s)
+    expect bos.texts(css(".stress-setting"))
+      == ["Second-last. Old words are stressed on the second-last vowel."]
+    expect not bos.is_visible("Edit the stress") and bos.count(css(".alert")) == 0
+  })
+}
+
+test "turning stress on sets aside what she's told, and turning it off brings that back"
+    with test_tabs {
+  play(() => {
+    ann = joined("ann")
+    id = ann.send(Server.languages.copy_sample())
+    for (word, form) in [("maki", "mach"), ("kela", "chila")] {
+      ann.send(choosing(id, word, form, revision: 0))
+    }
+
+    tab = ann.open_tab("/languages/{id}")
+    expect tab.is_visible("10 of 120 orders left")
+    pick(tab, "first")
+    expect told(tab) == ["This would set aside *kela → chila, which no remaining order would give."]
+    tab.click("Save")
+    tab.click("Workshop")
+    expect tab.is_visible("40 of 120 orders left")
+    tab.visit("/languages/{id}/words/kela")
+    expect tab.texts(css(".choice h3")) == ["ˈkila", "ˈchila"]
+    expect tab.texts(css(".keeps")) == ["Keeps 30 of 40 orders", "Keeps 10 of 40 orders"]
+    expect refusal(ann, id, choosing(id, "kela", "ˈkila", revision: 0)) == outdated_screen
+    expect collaborator("bo", ann, id).send(setting(id, :first, none)) fails e
+      and e.kind is :forbidden
+
+    pick(tab, "")
+    expect told(tab) == ["This would bring back *kela → chila."]
+    tab.click("Save")
+    tab.click("Workshop")
+    expect tab.is_visible("10 of 120 orders left")
+  })
+}
+
+test "an answer in which ˈ blocked a change is set aside once stress is on" with test_tabs {
+  play(() => {
+    ann = joined("ann")
+    id = started_by(ann)
+    ann.send(Server.changes.add(id, written("t > d / V _ V")))
+    ann.send(Server.words.add(id, "aˈta"))
+    ann.send(choosing(id, "aˈta", "aˈta", revision: 1))
+    tab = ann.open_tab("/languages/{id}")
+    pick(tab, "first")
+    expect told(tab) == ["This would set aside *aˈta → aˈta, which no remaining order would give."]
+    tab.click("Save")
+    tab.click("Words")
+    expect table_rows(tab) == ["*aˈta |  | aˈda | Set aside"]
+  })
+}
+
+test "with stress on, the notice names what a change writes, and a history has the mark"
+    with test_tabs {
+  play(() => {
+    ann = joined("ann")
+    id = started_by(ann)
+    for change in ["a > ə / _ m", "k > h / s _"] {
+      ann.send(Server.changes.add(id, written(change)))
+    }
+
+    ann.send(Server.words.add(id, "kami\nasˈka\nsula"))
+    tab = ann.open_tab("/languages/{id}/changes")
+    expect tab.texts(css(".alert")) == ["In the words, but in no class: ˈ"]
+    pick(tab, "first")
+    tab.click("Save")
+    expect tab.texts(css(".alert")) == ["In the words or written by a change, but in no class: ə"]
+    expect tab.texts(css(".examples .word")) == ["*kami → kəmi", "*asˈka → asˈha"]
+    tab.click("Edit the classes")
+    tab.type("Sounds in class 1", "a e i o u ə")
+    tab.click("Save")
+    expect tab.count(css(".alert")) == 0 and tab.is_visible("*kami → ˈkəmi")
+    tab.visit("/languages/{id}/words/asˈka")
+    expect tab.texts(css(".history .form")) == ["*asˈka", "no change", "asˈka › asˈha", "asˈha"]
   })
 }

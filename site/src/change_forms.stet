@@ -1,9 +1,11 @@
-// The dialogs in which the author writes a sound change, or her classes of sounds.
+// The dialogs in which the author writes a sound change, her classes of sounds or her stress
+// setting.
 import calls
 import editing { Draft }
 import icons { Icon }
+import ../../share/notation { stress_obstacle }
 import ../../share/orders { Phonology }
-import ../../share/sounds { SoundChange, change_is_gone, max_classes }
+import ../../share/sounds { SoundChange, StressPattern, change_is_gone, max_classes }
 import ../../src/changes
 import ../../src/progress { Progress }
 import ./change_preview { ChangePreview, EditWarning }
@@ -142,6 +144,48 @@ pub view ClassesEditor(language: Progress, on.close) {
       if @draft.value() is some(classes) {
         <EditWarning language={language} phonology={Phonology { ..language.phonology, classes }}/>
       }
+      <DialogButtons label="Save" on.cancel={on.close()}/>
+    </form>
+  </FormDialog>
+}
+
+pub view StressEditor(language: Progress, on.close) {
+  var draft = Draft.of(language.phonology.stress)
+  live phonology = Phonology { ..language.phonology, stress: @draft.value() }
+
+  <FormDialog aria-label="Stress" on.close={on.close()}>
+    <form
+      edits={edit @draft}
+      key={language.id}
+      on.submit={
+        await Server.changes.set_stress(language.id, form)
+        await on.close()
+      }
+    >
+      <h2>"Stress"</h2>
+      <div>
+        <label>
+          "Where old words are stressed"
+          <select value={edit @draft} autofocus>
+            <option value="">"Off"</option>
+            for pattern in StressPattern.all {
+              <option value={pattern.name}>{pattern.label}</option>
+            }
+          </select>
+        </label>
+      </div>
+      <div class="preview" role="status">
+        if stress_obstacle(@phonology) is some(obstacle) {
+          <p class="muted">{obstacle}</p>
+        } else {
+          if @phonology.stress is some(pattern) {
+            <p>"On {pattern.vowel}."</p>
+          } else {
+            <p>"No vowel is stressed, and a ˈ in a word counts as a sound."</p>
+          }
+          <EditWarning language={language} phonology={@phonology}/>
+        }
+      </div>
       <DialogButtons label="Save" on.cancel={on.close()}/>
     </form>
   </FormDialog>

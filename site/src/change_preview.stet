@@ -34,7 +34,8 @@ pub view ChangePreview(language: Progress, change: SoundChange, replacing: Text?
 // The first few words that this change alters by itself.
 pub view Examples(language: Progress, change: SoundChange) {
   live grammar = Grammar(Phonology { ..language.phonology, changes: [change] })
-  live altered = language.entries.filter(it => @grammar.evolve(it.word, [0]) != @grammar.evolve(it.word, []))
+  live altered =
+    language.entries.filter(it => @grammar.evolve(it.word, [0]) != @grammar.evolve(it.word, []))
 
   if language.entries.is_empty() { return }
   <p class="examples">

@@ -1,13 +1,14 @@
-// A language's sound changes and its classes of sounds.
+// A language's sound changes, its stress setting and its classes of sounds.
 import calls
 import icons { Icon }
 import widgets/dialog
 import ../../share/notation { formula, in_words }
-import ../../share/orders { Phonology }
-import ../../share/sounds { SoundChange, max_changes, unclassed }
+import ../../share/orders { Grammar, Phonology }
+import ../../share/rules { sounds_in }
+import ../../share/sounds { SoundChange, Sounds, max_changes, unclassed }
 import ../../src/changes
 import ../../src/progress { Progress }
-import ./change_forms { ChangeEditor, ClassesEditor, NewChangeForm }
+import ./change_forms { ChangeEditor, ClassesEditor, NewChangeForm, StressEditor }
 import ./change_preview { EditWarning, Examples }
 import ./language_layout { LanguageLayout }
 import ./parts { ChangeChip }
@@ -41,7 +42,10 @@ view ChangesScreen(id: Text) at "/languages/{id}/changes" in LanguageLayout {
         <ChangeCard language={@language} change={change} on.edit={@editing = change}/>
       }
     </div>
-    <ClassesCard language={@language}/>
+    <div class="stack">
+      <StressCard language={@language}/>
+      <ClassesCard language={@language}/>
+    </div>
   </div>
   if @is_adding {
     <NewChangeForm language={@language} on.close={@is_adding = false}/>
@@ -116,8 +120,47 @@ view ChangeCard(language: Progress, change: SoundChange, on.edit) {
   }
 }
 
+view StressCard(language: Progress) {
+  var is_editing = false
+
+  <aside class="card stack">
+    <div class="row">
+      <h2>"Stress"</h2>
+      if language.is_author {
+        <button class="ghost small end" aria-label="Edit the stress" on.click={@is_editing = true}>
+          "Edit"
+        </button>
+      }
+    </div>
+    if language.phonology.stress is some(pattern) {
+      <p class="stress-setting">
+        <strong>"{pattern.label}."</strong>
+        " Old words are stressed on {pattern.vowel}."
+      </p>
+      <p class="muted">
+        "A vowel is a sound of class V. To stress another in an old word, type ˈ or ^ before it."
+      </p>
+    } else {
+      <p class="stress-setting">
+        <strong>"Off."</strong>" No change can depend on stress or move it."
+      </p>
+    }
+  </aside>
+  if @is_editing {
+    <StressEditor language={language} on.close={@is_editing = false}/>
+  }
+}
+
+// A vowel that's missing from V loses its stress, so with stress on, what changes write counts too.
+fn sounds_used(language: Progress) -> Sounds {
+  (phonology, grammar) = (language.phonology, Grammar(language.phonology))
+  of_words = language.entries.flat_map(it => grammar.old_form(it.word).sounds)
+  if phonology.stress is none { return of_words }
+  of_words + phonology.changes.flat_map(it => sounds_in(it.replacement, phonology.classes))
+}
+
 view ClassesCard(language: Progress) {
-  live strays = unclassed(language.entries.map(it => it.word), language.phonology.classes)
+  live strays = unclassed(sounds_used(language), language.phonology.classes)
   var is_editing = false
 
   <aside class="card stack">
@@ -136,7 +179,14 @@ view ClassesCard(language: Progress) {
       }
     </dl>
     if not @strays.is_empty() {
-      <p class="alert warning">"In the words, but in no class: {@strays.join(" ")}"</p>
+      <p class="alert warning">
+        if language.phonology.stress is none {
+          "In the words"
+        } else {
+          "In the words or written by a change"
+        }
+        ", but in no class: {@strays.join(" ")}"
+      </p>
     }
     <p class="muted">
       "In a sound change, a capital stands for any sound in its class. Several letters, such as ch, count as one sound if a class lists them."
