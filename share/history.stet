@@ -30,7 +30,7 @@ pub fn steps(grammar: Grammar, word: Str, order: [Int]) -> List<Step> {
   var pieces = pieces_of(form, grammar)
   for change in order {
     rule = grammar.rules[change]
-    sites = rule.sites(form.sounds)
+    sites = rule.sites(form)
     var before = copy pieces
     rule.apply(edit form, grammar.stress)
     if not sites.is_empty() { pieces = pieces_of(form, grammar) }

@@ -1,5 +1,6 @@
 // Looking for new words that would tell the remaining orders apart. Each is one of the language's
 // own with a sound swapped for another of its class, so that it looks as if it belongs.
+import ./conditions { symbols, texts }
 import ./orders { Grammar, Order, Phonology }
 import ./rules
 import ./sounds { Sounds, Spelling, choices }
@@ -59,6 +60,6 @@ fn mentioned_sounds(phonology: Phonology) -> Sounds {
   digraphs = sounds.digraphs(phonology.classes)
   phonology.changes.flat_map(change => {
     rules.sounds_in(change.target, phonology.classes)
-      + sounds.split("{change.preceded_by} {change.followed_by}", digraphs)
+      + texts(symbols("{change.preceded_by} {change.followed_by}", digraphs))
   })
 }

@@ -1,7 +1,9 @@
 // Finding the mistakes in a sound change, and saying what it does.
+import ./conditions { Symbol, are_met, has_sign, symbols, texts, without_signs }
 import ./orders { Phonology }
-import ./rules { expand, is_nothing, sounds_in }
+import ./rules { expand, expand_with_conditions, is_nothing, sounds_in }
 import ./sounds { SoundChange, SoundClass, choices, is_letter, members_of, stress_mark }
+import ./stress { vowels_of }
 import ./surroundings { Side }
 
 // A change can write a sound all over a word, so with `rules.max_sounds` this bounds a form's size.
@@ -37,10 +39,14 @@ pub fn stress_obstacle(phonology: Phonology) -> Text? {
 }
 
 fn setting_mistake(change: SoundChange, phonology: Phonology) -> Mistake? {
-  if phonology.stress is none { return none }
   first_in_any_field(change, list => {
-    if not list.contains(stress_mark) { return none }
-    "With stress on, ˈ isn't a sound, so a change can't have it."
+    if phonology.stress is none and has_sign(list) {
+      "A change with [+] or [-] needs stress to be on."
+    } else if phonology.stress is not none and list.contains(stress_mark) {
+      "With stress on, ˈ isn't a sound. For a stressed vowel, write [+] after it."
+    } else {
+      none
+    }
   })
 }
 
@@ -55,6 +61,10 @@ fn mistake_under(change: SoundChange, classes: [SoundClass]) -> Mistake? {
     ("replacement", swap_mistake(change.replacement, classes)),
     ("preceded_by", context_mistake(change.preceded_by, classes, :left)),
     ("followed_by", context_mistake(change.followed_by, classes, :right)),
+    ("replacement", written_sign_mistake(change.replacement)),
+    ("target", sign_mistake(change.target, classes)),
+    ("preceded_by", sign_mistake(change.preceded_by, classes)),
+    ("followed_by", sign_mistake(change.followed_by, classes)),
   ])
 
   if misspelling is some(mistake) { return mistake }
@@ -96,7 +106,7 @@ pub fn mistake_caused(change: SoundChange, was: [SoundClass], now: [SoundClass])
 }
 
 fn swap_mistake(list: Str, classes: [SoundClass]) -> Text? {
-  for choice in choices(list) {
+  for choice in choices(list).map(it => without_signs(it)) {
     if is_nothing(choice) { continue }
     if choice.has('#') {
       return "# is the edge of a word, so it goes in After or Before."
@@ -112,7 +122,7 @@ fn swap_mistake(list: Str, classes: [SoundClass]) -> Text? {
 }
 
 fn context_mistake(list: Str, classes: [SoundClass], side: Side) -> Text? {
-  for choice in choices(list) {
+  for choice in choices(list).map(it => without_signs(it)) {
     without_edge = if side is :left { choice.strip_prefix("#") } else { choice.strip_suffix("#") }
     inside = without_edge else choice[..]
     if inside.has('#') {
@@ -125,8 +135,8 @@ fn context_mistake(list: Str, classes: [SoundClass], side: Side) -> Text? {
   none
 }
 
-fn symbol_mistake(symbols: Str, classes: [SoundClass]) -> Text? {
-  for symbol in symbols.chars {
+fn symbol_mistake(choice: Str, classes: [SoundClass]) -> Text? {
+  for symbol in choice.chars {
     if symbol is 'A'..='Z' {
       if members_of("{symbol}", classes) is none {
         return "There's no class {symbol}. Capitals name classes, and sounds are small letters."
@@ -139,12 +149,34 @@ fn symbol_mistake(symbols: Str, classes: [SoundClass]) -> Text? {
   none
 }
 
+fn written_sign_mistake(replacement: Str) -> Text? {
+  if not has_sign(replacement) { return none }
+  "Becomes can't have [+] or [-], since stress stays with its vowel."
+}
+
+fn sign_mistake(list: Str, classes: [SoundClass]) -> Text? {
+  (digraphs, vowels) = (sounds.digraphs(classes), vowels_of(classes))
+  for symbol in choices(list).flat_map(choice => symbols(choice, digraphs)) {
+    condition = symbol.condition else continue
+    if symbol.text.is_empty() {
+      return "{condition.sign} goes right after a vowel or a class."
+    }
+
+    if not (members_of(symbol.text, classes) else [symbol.text]).any(it => vowels.has(it)) {
+      return "“{symbol.text}” can't take {condition.sign}. Only a vowel can, which is a sound of class V."
+    }
+  }
+
+  none
+}
+
 fn pairing_mistake(change: SoundChange, classes: [SoundClass]) -> Mistake? {
   (targets, replacements) = (expand(change.target, classes), expand(change.replacement, classes))
   is_anywhere = choices(change.preceded_by).is_empty() and choices(change.followed_by).is_empty()
-  if targets == replacements {
+  if targets == replacements
+      or (has_sign(change.target) and targets.all(it => replacements == [it])) {
     Mistake { field: "replacement", message: "That wouldn't change anything." }
-  } else if Set.of(targets).size < targets.size {
+  } else if has_overlap(expand_with_conditions(change.target, classes)) {
     Mistake { field: "target", message: "A sound is listed twice." }
   } else if targets.any(it => it.is_empty()) and (is_anywhere or targets.size > 1) {
     Mistake {
@@ -159,6 +191,21 @@ fn pairing_mistake(change: SoundChange, classes: [SoundClass]) -> Mistake? {
   } else {
     none
   }
+}
+
+// Whether two of these match the same sounds with the same stress, as e and e[+] do.
+fn has_overlap(targets: [List<Symbol>]) -> Bool {
+  var matched = Set<(sounds.Sounds, Int)>()
+  for target in targets {
+    // At `target.size`, the stress is elsewhere in the word.
+    for stressed in 0..=target.size {
+      if not are_met(target, stressed) { continue }
+      if matched.has((texts(target), stressed)) { return true }
+      matched.add((texts(target), stressed))
+    }
+  }
+
+  false
 }
 
 fn length_mistake(replacement: Str, classes: [SoundClass]) -> Text? {
@@ -202,8 +249,8 @@ fn context_symbols(list: Str) -> Text {
 }
 
 // Such as "k becomes ch before i".
-pub fn in_words(change: SoundChange) -> Text {
-  targets = choices(change.target)
+pub fn in_words(change: SoundChange, classes: [SoundClass]) -> Text {
+  targets = described(change.target, classes)
   results = choices(change.replacement).map(it => if is_nothing(it) { Text("nothing") } else { it })
   (subject, is_one) = (listed(targets, "and"), targets.size == 1)
   event = if lists_nothing(change.target) {
@@ -214,7 +261,24 @@ pub fn in_words(change: SoundChange) -> Text {
     "{subject} {if is_one { "becomes" } else { "become" }} {listed(results, "and")}"
   }
 
-  "{event} {place_in_words(choices(change.preceded_by), choices(change.followed_by))}"
+  (left, right) = (described(change.preceded_by, classes), described(change.followed_by, classes))
+  "{event} {place_in_words(left, right)}"
+}
+
+// A list's choices with their signs in words, so that sV[+]C is "s + stressed V + C".
+fn described(list: Str, classes: [SoundClass]) -> List<Text> {
+  digraphs = sounds.digraphs(classes)
+  choices(list).map(choice => {
+    var text = "", follows_sign = false
+    for symbol in symbols(choice, digraphs) {
+      if not text.is_empty() and (follows_sign or symbol.condition is not none) { text.add(" + ") }
+      if symbol.condition is some(condition) { text.add("{condition.name} ") }
+      text.add(symbol.text)
+      follows_sign = symbol.condition is not none
+    }
+
+    text
+  })
 }
 
 fn place_in_words(left: [Text], right: [Text]) -> Text {

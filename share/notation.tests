@@ -1,5 +1,6 @@
 import ./rules { Rule, written }
 import ./sounds { ClassMembers, read_spelling, usual_classes }
+import ./stress { Form }
 
 test "a change is shown as a formula and in words" {
   (typed, symbols, words) = each(
@@ -14,10 +15,20 @@ test "a change is shown as a formula and in words" {
     ("0 > e / # _ sC", "∅ → e / #_sC", "e is inserted at the start of a word, before sC"),
     ("s h > h 0", "s h → h ∅", "s and h become h and nothing everywhere"),
     ("t > d / n _", "t → d / n_", "t becomes d after n"),
+    (
+      "e[+] e[-] > ye i",
+      "e[+] e[-] → ye i",
+      "stressed e and unstressed e become ye and i everywhere",
+    ),
+    (
+      "V[-] > / V[+]C _ sCa[-]",
+      "V[-] → ∅ / V[+]C_sCa[-]",
+      "unstressed V is lost after stressed V + C and before sC + unstressed a",
+    ),
   )
 
   expect mistake_in(written(typed), usual_classes) is none
-  expect formula(written(typed)) == symbols and in_words(written(typed)) == words
+  expect formula(written(typed)) == symbols and in_words(written(typed), usual_classes) == words
 }
 
 test "a mistake is explained at the field that has it" {
@@ -37,11 +48,35 @@ test "a mistake is explained at the field that has it" {
     ("a > V", "replacement", "5 results for 1 sound"),
     ("> e", "target", "To insert a sound"),
     ("a 0 > e / # _", "target", "To insert a sound"),
+    ("e > i[+]", "replacement", "Becomes can't have"),
+    ("t[+] > d", "target", "“t” can't take [+]"),
+    ("t > d / C[-] _", "preceded_by", "“C” can't take [-]"),
+    ("t > d / _ #[+]", "followed_by", "“#” can't take [+]"),
+    ("0[+] > e / # _", "target", "“0” can't take [+]"),
+    ("e [+] > i", "target", "right after a vowel"),
+    ("e[+][-] > i", "target", "right after a vowel"),
+    ("e[[+]-] > i", "target", "“[” isn't a sound"),
+    ("V[+]n > a", "target", "has to stand alone"),
+    ("e e[+] > i a", "target", "listed twice"),
+    ("V[-] e > i", "target", "listed twice"),
+    ("e[-]a ea[-] > i", "target", "listed twice"),
+    ("e[+] > e", "replacement", "wouldn't change anything"),
+    ("e[+] e[-] > e", "replacement", "wouldn't change anything"),
   )
 
   expect mistake_in(written(typed), usual_classes) is some(mistake)
     and mistake.field == field
     and mistake.message.contains(explanation)
+}
+
+test "a sign goes on a whole sound, so an edit of the classes can break it" {
+  change = written("ai[+] > e")
+  (vowel, consonant) =
+    (SoundClass { name: "V", members: "ai" }, SoundClass { name: "D", members: "ai" })
+  expect in_words(change, [vowel]) == "stressed ai becomes e everywhere"
+  expect in_words(change, usual_classes) == "a + stressed i becomes e everywhere"
+  expect mistake_caused(change, usual_classes, [vowel]) is none
+  expect mistake_caused(change, usual_classes, usual_classes + [consonant]) is not none
 }
 
 test "a change can't write a sound of 120 letters, but can write a long real one" {
@@ -85,7 +120,7 @@ test "any surroundings that are accepted are found in some word" (keys: Keys, si
   if mistake_in(change, usual_classes) is not none { return }
   neighbors = sounds.split(sounds.normalized(typed.replace("V", "a").replace("#", "")), [])
   word = if side is :left { neighbors + ["p"] } else { ["p"] + neighbors }
-  expect Rule(change.wording(), usual_classes).sites(word).size == 1
+  expect Rule(change.wording(), usual_classes).sites(Form { sounds: word }).size == 1
 }
 
 test "each way of typing an apostrophe is the same sound, wherever sounds are typed" {

@@ -1,12 +1,14 @@
 // What one sound change does to a word.
+import ./conditions { Symbol, are_met, symbols, texts }
 import ./sounds { SoundClass, Sounds, Wording, choices, members_of }
-import ./stress { Form, Stress }
+import ./stress { Form, Stress, vowels_of }
 import ./surroundings { Surroundings }
 
 // Five changes that each multiply a word's length could otherwise make it enormous.
 pub const max_sounds = 60
 
-pub data Swap { from: Sounds, to: Sounds }
+// `written` is `from` with its conditions.
+pub data Swap { from: Sounds, written: List<Symbol>, to: Sounds }
 
 // A sound change with its classes written out.
 pub type Rule {
@@ -21,11 +23,14 @@ pub data Site { at: Int, swap: read Swap }
 
 // This gives a rule for any text. notation.stet says which changes make sense.
 pub fn Rule.new(change: Wording, classes: [SoundClass]) -> Rule {
-  replacements = expand(change.replacement, classes)
+  (replacements, vowels) = (expand(change.replacement, classes), vowels_of(classes))
   var swaps = Map<Text, List<Swap>>(), insertion: Swap? = none
-  for i, target in expand(change.target, classes) {
+  for i, written in expand_with_conditions(change.target, classes) {
+    if not written.all(symbol => symbol.can_match(symbol.text, vowels)) { continue }
+
     // A single replacement serves every target.
-    swap = Swap { from: target, to: replacements.get(i) else replacements.first() else [] }
+    target = texts(written)
+    swap = Swap { from: target, written, to: replacements.get(i) else replacements.first() else [] }
     if target.is_empty() { insertion = swap } else { swaps.get_or_insert(target[0], []).push(swap) }
   }
 
@@ -43,13 +48,18 @@ pub fn is_nothing(choice: Str) -> Bool { choice is "∅" | "0" }
 
 // The runs of sounds that a target or a replacement lists. A blank is one run with nothing in it.
 pub fn expand(list: Str, classes: [SoundClass]) -> List<Sounds> {
+  expand_with_conditions(list, classes).map(run => texts(run))
+}
+
+pub fn expand_with_conditions(list: Str, classes: [SoundClass]) -> List<List<Symbol>> {
   digraphs = sounds.digraphs(classes)
-  var runs = List<Sounds>()
+  var runs = List<List<Symbol>>()
   for choice in choices(list) {
-    if members_of(choice, classes) is some(members) {
-      for member in members { runs.push([member]) }
+    run = symbols(choice, digraphs)
+    if run is [only] and members_of(only.text, classes) is some(members) {
+      for member in members { runs.push([Symbol { ..only, text: member }]) }
     } else {
-      runs.push(if is_nothing(choice) { [] } else { sounds.split(choice, digraphs) })
+      runs.push(if is_nothing(choice) { [] } else { run })
     }
   }
 
@@ -62,13 +72,14 @@ pub fn sounds_in(list: Str, classes: [SoundClass]) -> Sounds {
 
 // Finds where the rule applies, from left to right. It looks only at the word as it was, so a
 // change never feeds or blocks itself.
-pub fn Rule.sites(self, word: [Text]) -> List<Site> {
+pub fn Rule.sites(self, form: Form) -> List<Site> {
   from self
 
-  (may_start, may_end) = (@preceded_by.fitting_gaps(word), @followed_by.fitting_gaps(word))
+  word = form.sounds
+  (may_start, may_end) = (@preceded_by.fitting_gaps(form), @followed_by.fitting_gaps(form))
   var sites = List<Site>(), at = 0
   while at <= word.size {
-    if may_start[at] and @longest_swap(word[at..], may_end[at..]) is some(swap) {
+    if may_start[at] and @longest_swap(form, at, may_end[at..]) is some(swap) {
       sites.push(Site { at, swap })
       at += max(1, swap.from.size)
     } else {
@@ -82,7 +93,7 @@ pub fn Rule.sites(self, word: [Text]) -> List<Site> {
 
 // `stress` is none if the language has it off.
 pub fn Rule.apply(self, edit form: Form, stress: Stress?) {
-  sites = @sites(form.sounds)
+  sites = @sites(form)
   landing = stress.map(it => landing_place(form, sites, it))
 
   // Going backward leaves the earlier sites where they were found.
@@ -103,7 +114,7 @@ fn landing_place(form: Form, sites: [Site], stress: Stress) -> Int {
   var growth = 0
   for site in sites {
     if site.at > stressed { break }
-    Swap { from, to } = site.swap
+    Swap { from, to, .. } = site.swap
     if stressed < site.at + from.size {
       rank = form.sounds[site.at..stressed].count(sound => stress.is_vowel(sound))
       return site.at + growth + (stress.vowel_of_rank(rank, to) else 0)
@@ -115,14 +126,20 @@ fn landing_place(form: Form, sites: [Site], stress: Stress) -> Int {
   stressed + growth
 }
 
-// `may_end` says, for each number of sounds, whether a swap may replace that many of `rest`.
-fn Rule.longest_swap(self, rest: [Text], may_end: [Bool]) -> read Swap? {
+// `may_end` says, for each number of sounds, whether a swap may replace that many from `at` on.
+fn Rule.longest_swap(self, form: Form, at: Int, may_end: [Bool]) -> read Swap? {
   from self
 
+  rest = form.sounds[at..]
   if not rest.is_empty() and @swaps.get(rest[0]) is some(rivals) {
     for swap in rivals {
       size = swap.from.size
-      if size <= rest.size and may_end[size] and rest[..size] == swap.from { return swap }
+      if size <= rest.size
+          and may_end[size]
+          and rest[..size] == swap.from
+          and are_met(swap.written, form.stressed.map(it => it - at)) {
+        return swap
+      }
     }
   }
 

@@ -92,3 +92,23 @@ test "a mark doesn't part a saved loose accent from its letter" {
 test "with stress off, a mark is a sound" {
   expect Grammar(phonology_of(["t > d / V _ V"])).evolve("aˈtata", [0]) == "aˈtada"
 }
+
+test "a sign matches only the stressed vowel, or only an unstressed one" {
+  expect changed("teme", "e[+] e[-] > ye i") == "ˈtyemi"
+  expect changed("taˈtatat", "t > d / V[-] _") == "taˈdatad"
+  expect changed("taˈtatat", "t > d / _ a[+]") == "taˈdatat"
+  expect changed("enˈenen", "e[+]n > o") == "eˈnoen"
+  expect changed("aiˈtai", "ai[-] > e", more_vowels: "ai") == "eˈtai"
+}
+
+test "a change sees the stress as it was, even where it moves it" {
+  expect changed("tatata", "a[+] >") == "ˈttata"
+  expect changed("tatata", "a[+] a[-] > 0 o") == "ˈttoto"
+}
+
+test "a class with a sign matches only its vowels" {
+  (notation, form) = each(("R[-] > o", "ˈrarto"), ("t > d / R[-] _", "ˈrarta"))
+  phonology = stressed_on(:first, [notation])
+  classes = phonology.classes + [SoundClass { name: "R", members: "a r" }]
+  expect Grammar(Phonology { ..phonology, classes }).evolve("rarta", [0]) == form
+}

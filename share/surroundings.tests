@@ -19,13 +19,13 @@ const classes: List<SoundClass> = [
 ]
 
 test "a gap fits just when some pattern is beside it" (
-  symbols: Written,
+  typed: Written,
   letters: List<Letter>,
   side: Side,
 ) {
-  list = symbols.map(it => Text(it.text)).join("")
+  list = typed.map(it => Text(it.text)).join("")
   word = letters.map(it => Text(it.name))
-  expect Surroundings(list, classes, side).fitting_gaps(word)
+  expect Surroundings(list, classes, side).fitting_gaps(Form { sounds: word })
     == List.filled_by(word.size + 1, gap => is_beside(list, side, "#{word.join("")}#", gap + 1))
 }
 
@@ -33,7 +33,8 @@ test "the longest pattern is matched to its far end" {
   word = sounds.split("t{"a".repeat(40)}t", [])
   (side, list, gap): (Side, Text, Int) =
     each((Side.left, "t{"V".repeat(39)}", 40), (Side.right, "{"V".repeat(39)}t", 2))
-  expect Surroundings(list, classes, side).fitting_gaps(word) == List.filled_by(43, at => at == gap)
+  expect Surroundings(list, classes, side).fitting_gaps(Form { sounds: word })
+    == List.filled_by(43, at => at == gap)
 }
 
 fn is_beside(list: Str, side: Side, with_edges: Str, gap: Int) -> Bool {

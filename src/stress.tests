@@ -3,7 +3,7 @@ import calls { Edit, ExportCall }
 import test_tabs { BrowserTab, css }
 import server/scenarios { TestClient, wait }
 import ../share/rules { written }
-import ../share/sounds { SoundClass, StressPattern, usual_classes }
+import ../share/sounds { SoundChange, SoundClass, StressPattern, usual_classes }
 import ./account { joined }
 import ./answers { choosing }
 import ./changes
@@ -75,6 +75,30 @@ test "with stress on, no class or change takes ˈ, and class V stays" {
     ann.send(Server.changes.add(id, voicing))
     marking = Server.changes.update(id, voicing.name, Edit.of(voicing, written("t > d / ˈa _")))
     expect refusal(ann, id, marking).contains("ˈ isn't a sound")
+  })
+}
+
+test "a condition is refused with stress off, and where it makes no sense" {
+  play(() => {
+    ann = joined("ann")
+    (off, on) = (started_by(ann), with_stress(ann, :first))
+    for change in ["V[-] >", "t > d / V[+] _", "t > d / _ V[+]"] {
+      expect refusal(ann, off, Server.changes.add(off, written(change))).contains("needs stress")
+    }
+
+    for (change, reason) in [
+      ("e > i[+]", "Becomes can't have"),
+      ("t[+] > d", "“t” can't take"),
+      ("e e[+] > i a", "listed twice"),
+      ("t > d / _ #[+]", "“#” can't take"),
+    ] {
+      expect refusal(ann, on, Server.changes.add(on, written(change))).contains(reason)
+    }
+
+    ann.send(Server.changes.add(on, written("e[+] > i")))
+    expect refusal(ann, on, setting(on, :first, none)).contains("“e[+] > i” is in the way")
+    without_e = [SoundClass { name: "V", members: "a i o u" }]
+    expect refusal(ann, on, setting_classes(on, without_e)).contains("would break “e[+] > i”")
   })
 }
 
@@ -208,5 +232,43 @@ test "with stress on, the notice names what a change writes, and a history has t
     expect tab.count(css(".alert")) == 0 and tab.is_visible("*kami → ˈkəmi")
     tab.visit("/languages/{id}/words/asˈka")
     expect tab.texts(css(".history .form")) == ["*asˈka", "no change", "asˈka › asˈha", "asˈha"]
+  })
+}
+
+test "voicing before or after the loss of an unstressed vowel gives two forms" with test_tabs {
+  play(() => {
+    ann = joined("ann")
+    id = with_stress(ann, :latin)
+    vowels = SoundClass { name: "V", members: "a e i o u ā" }
+    _ = ann.send(setting_classes(id, [vowels, usual_classes[1]]))
+    ann.send(Server.words.add(id, "populu\nterra\nportāre"))
+    for (name, change) in [
+      ("Breaking", "e[+] o[+] > ye we"),
+      ("Voicing", "p t k > b d g / V _ V"),
+    ] {
+      ann.send(Server.changes.add(id, SoundChange { ..written(change), name }))
+    }
+
+    tab = ann.open_tab("/languages/{id}/changes")
+    expect tab.texts(css(".change-0 .examples span")) == ["*populu → ˈpwepulu", "*terra → ˈtyerra"]
+    tab.click("Add a sound change")
+    expect tab.screen().contains("is an unstressed vowel")
+    for (field, text) in [
+      ("Name", "Syncope"), ("Sound", "V[-]"), ("After", "V[+]C"), ("Before", "CV"),
+    ] {
+      tab.type(field, text)
+    }
+
+    expect tab.is_visible("unstressed V is lost after stressed V + C and before CV")
+    tab.click("Save")
+    tab.click("Workshop")
+    expect tab.texts(css(".headword")) == ["*populu"]
+    expect tab.texts(css(".choice h3")) == ["ˈpweblu", "ˈpweplu"]
+    expect tab.texts(css(".keeps")) == ["Keeps 3 of 6 orders", "Keeps 3 of 6 orders"]
+    expect tab.texts(css(".choice .pairs li"))
+      == ["Voicing before Syncope", "Syncope before Voicing"]
+    tab.click("Words")
+    expect table_rows(tab)[1..]
+      == ["*terra |  | ˈtyerra | Predicted", "*portāre |  | porˈtāre | Predicted"]
   })
 }

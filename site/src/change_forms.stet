@@ -102,6 +102,8 @@ view ChangeFields(language: Progress, edit draft: Draft<SoundChange>, replacing:
     <code>"b d g"</code>
     ". A capital such as " <code>"V"</code> " is a class, and " <code>"#"</code>
     " is the edge of the word. Leave Becomes blank to lose a sound, or Sound blank to insert one."
+    " With stress on, " <code>"e[+]"</code> " is a stressed e and " <code>"V[-]"</code>
+    " is an unstressed vowel, in Sound, After or Before."
   </small>
   <ChangePreview language={language} change={@typed} replacing={replacing}/>
 }

@@ -22,7 +22,7 @@ pub view ChangePreview(language: Progress, change: SoundChange, replacing: Text?
       <p class="muted">{mistake.message}</p>
     } else {
       <p class="formula">{formula(change)}</p>
-      <p>{in_words(change)}</p>
+      <p>{in_words(change, language.phonology.classes)}</p>
       <Examples language={language} change={change}/>
       if Changes.of(@edited) is some(changes) {
         <EditWarning language={language} phonology={Phonology { ..language.phonology, changes }}/>

@@ -84,7 +84,7 @@ view ChangeCard(language: Progress, change: SoundChange, on.edit) {
     </div>
     <p>
       <span class="formula">{formula(change)}</span> <span class="muted reading">
-        {in_words(change)}
+        {in_words(change, language.phonology.classes)}
       </span>
     </p>
     <Examples language={language} change={change}/>

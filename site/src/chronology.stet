@@ -1,19 +1,19 @@
 // What the remaining orders say about when each change happened.
 import ../../share/notation { formula, in_words }
-import ../../share/orders { Order, all_orders, known_steps }
-import ../../share/sounds { SoundChange }
+import ../../share/orders { Order, Phonology, all_orders, known_steps }
 import ./parts { ChangeChip, ChangePair, count_orders }
 
 const ordinals: [Str] = ["1st", "2nd", "3rd", "4th", "5th"]
 
-pub view Chronology(changes: List<SoundChange>, orders: List<Order>) {
-  live positions = List.filled_by(changes.size, i => Int(i))
+pub view Chronology(phonology: Phonology, orders: List<Order>) {
+  live changes = phonology.changes
+  live positions = List.filled_by(@changes.size, i => Int(i))
   live earliest_first = @positions.sorted_by(it => orders.sum(order => order.find(it) else 0))
   live steps = known_steps(orders).sorted_by(step => @earliest_first.find(step.0) else 0)
 
   <div class="card stack">
     <h2 class="orders-left">
-      "{orders.size} of {count_orders(all_orders(changes.size).size)} left"
+      "{orders.size} of {count_orders(all_orders(@changes.size).size)} left"
     </h2>
     <div class="timeline">
       <div class="track" aria-hidden="true">
@@ -21,11 +21,11 @@ pub view Chronology(changes: List<SoundChange>, orders: List<Order>) {
         for place in @positions { <small class="muted">{ordinals[place]}</small> }
       </div>
       for position in @earliest_first {
-        change = changes.get(position) else continue
+        change = @changes.get(position) else continue
         <div class="track">
           <span>
-            <ChangeChip changes={changes} position={position}/>
-            <span class="word muted" tabindex="0" data-tip={in_words(change)}>
+            <ChangeChip changes={@changes} position={position}/>
+            <span class="word muted" tabindex="0" data-tip={in_words(change, phonology.classes)}>
               {formula(change)}
             </span>
           </span>
@@ -45,7 +45,7 @@ pub view Chronology(changes: List<SoundChange>, orders: List<Order>) {
       <h3>"Known so far"</h3>
       <ul class="pairs known">
         for step in @steps key step {
-          <ChangePair changes={changes} pair={step} relation="before"/>
+          <ChangePair changes={@changes} pair={step} relation="before"/>
         }
       </ul>
     }

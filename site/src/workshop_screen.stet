@@ -21,7 +21,7 @@ view WorkshopScreen(id: Text) at "/languages/{id}" in LanguageLayout {
       <Stage language={@language}/>
       <LatestAnswers language={@language}/>
     </div>
-    <Chronology changes={@language.phonology.changes} orders={@language.orders}/>
+    <Chronology phonology={@language.phonology} orders={@language.orders}/>
   </div>
 }
 
