@@ -4,8 +4,9 @@ import ./orders { Grammar }
 import ./sounds { begins_with_accent, stress_mark }
 import ./stress { Form }
 
-// `is_marked` is true of a sound that a step replaces or brings in. `follows_dot` is true of one
-// that would be read as one sound with the letter before it, as the h of as·ha would.
+// `is_marked` is true of a sound that a step replaces or brings in, or that a shift moves the
+// stress from or to. `follows_dot` is true of one that would be read as one sound with the letter
+// before it, as the h of as·ha would.
 pub data Piece {
   sound: Text,
   is_marked: Bool = false,
@@ -32,13 +33,19 @@ pub fn steps(grammar: Grammar, word: Str, order: [Int]) -> List<Step> {
     rule = grammar.rules[change]
     sites = rule.sites(form)
     var before = copy pieces
+    was_stressed = form.stressed
     rule.apply(edit form, grammar.stress)
-    if not sites.is_empty() { pieces = pieces_of(form, grammar) }
-    var after = copy pieces, shift = 0
+    if not sites.is_empty() or form.stressed != was_stressed { pieces = pieces_of(form, grammar) }
+    var after = copy pieces, growth = 0
     for site in sites {
       for i in 0..site.swap.from.size { before[site.at + i].is_marked = true }
-      for i in 0..site.swap.to.size { after[site.at + shift + i].is_marked = true }
-      shift += site.swap.to.size - site.swap.from.size
+      for i in 0..site.swap.to.size { after[site.at + growth + i].is_marked = true }
+      growth += site.swap.to.size - site.swap.from.size
+    }
+
+    if sites.is_empty() and (was_stressed, form.stressed) is (some(from), some(to)) and from != to {
+      before[from].is_marked = true
+      after[to].is_marked = true
     }
 
     taken.push(Step { change, before, after })

@@ -39,6 +39,10 @@ pub fn stress_obstacle(phonology: Phonology) -> Text? {
 }
 
 fn setting_mistake(change: SoundChange, phonology: Phonology) -> Mistake? {
+  if phonology.stress is none and change.shift is not none {
+    return Mistake { field: "shift", message: "A shift needs stress to be on." }
+  }
+
   first_in_any_field(change, list => {
     if phonology.stress is none and has_sign(list) {
       "A change with [+] or [-] needs stress to be on."
@@ -56,6 +60,7 @@ pub fn mistake_in(change: SoundChange, classes: [SoundClass]) -> Mistake? {
 
 // Any mistake but a loose accent, which a saved change may have whatever the classes are.
 fn mistake_under(change: SoundChange, classes: [SoundClass]) -> Mistake? {
+  if change.shift is not none { return none }
   misspelling = first_of([
     ("target", swap_mistake(change.target, classes)),
     ("replacement", swap_mistake(change.replacement, classes)),
@@ -233,6 +238,7 @@ fn loose_accent_mistake(list: Str) -> Text? {
 
 // Such as "k → ch / _i".
 pub fn formula(change: SoundChange) -> Text {
+  if change.shift is some(pattern) { return "stress → {pattern.label}" }
   swap = "{swap_symbols(change.target)} → {swap_symbols(change.replacement)}"
   context = "{context_symbols(change.preceded_by)}_{context_symbols(change.followed_by)}"
   if context == "_" { swap } else { "{swap} / {context}" }
@@ -250,6 +256,7 @@ fn context_symbols(list: Str) -> Text {
 
 // Such as "k becomes ch before i".
 pub fn in_words(change: SoundChange, classes: [SoundClass]) -> Text {
+  if change.shift is some(pattern) { return "stress moves to {pattern.vowel}" }
   targets = described(change.target, classes)
   results = choices(change.replacement).map(it => if is_nothing(it) { Text("nothing") } else { it })
   (subject, is_one) = (listed(targets, "and"), targets.size == 1)

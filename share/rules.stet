@@ -1,6 +1,6 @@
 // What one sound change does to a word.
 import ./conditions { Symbol, are_met, symbols, texts }
-import ./sounds { SoundClass, Sounds, Wording, choices, members_of }
+import ./sounds { SoundClass, Sounds, StressPattern, Wording, choices, members_of }
 import ./stress { Form, Stress, vowels_of }
 import ./surroundings { Surroundings }
 
@@ -16,6 +16,7 @@ pub type Rule {
   insertion: Swap?,
   preceded_by: Surroundings,
   followed_by: Surroundings,
+  shift: StressPattern?,
 }
 
 // A place in a word where a rule makes a swap.
@@ -41,6 +42,7 @@ pub fn Rule.new(change: Wording, classes: [SoundClass]) -> Rule {
     insertion,
     preceded_by: Surroundings(change.preceded_by, classes, :left),
     followed_by: Surroundings(change.followed_by, classes, :right),
+    shift: change.shift,
   }
 }
 
@@ -75,6 +77,7 @@ pub fn sounds_in(list: Str, classes: [SoundClass]) -> Sounds {
 pub fn Rule.sites(self, form: Form) -> List<Site> {
   from self
 
+  if @shift is not none { return [] }
   word = form.sounds
   (may_start, may_end) = (@preceded_by.fitting_gaps(form), @followed_by.fitting_gaps(form))
   var sites = List<Site>(), at = 0
@@ -103,7 +106,11 @@ pub fn Rule.apply(self, edit form: Form, stress: Stress?) {
   }
 
   if (stress, landing) is (some(on), some(start)) {
-    form.stressed = on.placed_from(start, form.sounds)
+    form.stressed = if @shift is some(pattern) {
+      on.placed_by(pattern, form.sounds)
+    } else {
+      on.placed_from(start, form.sounds)
+    }
   }
 }
 

@@ -14,6 +14,10 @@ pub fn written(notation: Str) -> SoundChange {
   }
 }
 
+pub fn shift_to(pattern: StressPattern, name: sounds.ChangeName = "Shift") -> SoundChange {
+  SoundChange { name, target: "", replacement: "", shift: pattern }
+}
+
 fn changed(spelling: Str, notation: Str, classes: [SoundClass] = usual_classes) -> Text {
   var form = Form { sounds: sounds.split(spelling, sounds.digraphs(classes)) }
   Rule(written(notation).wording(), classes).apply(edit form, none)

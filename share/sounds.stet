@@ -40,13 +40,21 @@ pub table StressPattern | label: Str    | vowel: Str {
   latin                 | "Latin"       | "the second-last vowel if it has a macron or several letters, or if two or more consonants follow it, and otherwise the third-last"
 }
 
-// In the usual notation, this is `target → replacement / preceded_by _ followed_by`.
+// In the usual notation, this is `target → replacement / preceded_by _ followed_by`. A shift
+// has a pattern in place of those, by which it stresses a form afresh.
 pub data SoundChange {
   name: ChangeName,
   target: Notation,
   replacement: Notation,
   preceded_by: Notation = "",
   followed_by: Notation = "",
+  shift: StressPattern? = none,
+}
+
+// An editor keeps what was typed before a change was made a shift, and this leaves that out.
+pub fn SoundChange.tidied(self) -> SoundChange {
+  if @shift is none { return self }
+  SoundChange { ..self, target: "", replacement: "", preceded_by: "", followed_by: "" }
 }
 
 pub const change_is_gone = "That sound change has been renamed or removed."
@@ -57,6 +65,7 @@ pub data Wording {
   replacement: Notation,
   preceded_by: Notation,
   followed_by: Notation,
+  shift: StressPattern?,
 }
 
 pub fn SoundChange.wording(self) -> Wording {
@@ -65,6 +74,7 @@ pub fn SoundChange.wording(self) -> Wording {
     replacement: @replacement,
     preceded_by: @preceded_by,
     followed_by: @followed_by,
+    shift: @shift,
   }
 }
 

@@ -1,5 +1,6 @@
 import ./history
 import ./orders { Grammar, Phonology, phonology_of }
+import ./rules { shift_to }
 import ./sounds { usual_classes }
 
 // A language with the usual classes, except that V also lists `more_vowels`.
@@ -111,4 +112,13 @@ test "a class with a sign matches only its vowels" {
   phonology = stressed_on(:first, [notation])
   classes = phonology.classes + [SoundClass { name: "R", members: "a r" }]
   expect Grammar(Phonology { ..phonology, classes }).evolve("rarta", [0]) == form
+}
+
+test "a shift stresses the form as it then is" {
+  phonology = stressed_on(:first, ["V > / C _ #"])
+  grammar =
+    Grammar(Phonology { ..phonology, changes: phonology.changes + [shift_to(:second_last)] })
+  expect history.stages(grammar, "kamina", [1, 0]) == ["kaˈmina", "kaˈmin"]
+  expect history.stages(grammar, "kamina", [0, 1]) == ["ˈkamin"]
+  expect grammar.evolve(each("ka", "k"), [0, 1]) == "k"
 }

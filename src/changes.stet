@@ -13,8 +13,8 @@ import ./workshop { Workshop }
 
 export mutation add(user: User, edit db: State, id: Text, change: SoundChange) {
   access.edit_workshop(edit db, user, id, workshop => {
-    check_change(change, workshop.phonology, replacing: none)
-    set_changes(edit workshop, workshop.phonology.changes + [change])
+    check_change(change.tidied(), workshop.phonology, replacing: none)
+    set_changes(edit workshop, workshop.phonology.changes + [change.tidied()])
   })
 }
 
@@ -29,7 +29,7 @@ export mutation update(
   access.edit_workshop(edit db, user, id, workshop => {
     var changes: List<SoundChange> = workshop.phonology.changes
     at = position_of(name, changes)
-    change = edited.over(changes[at])
+    change = edited.over(changes[at]).tidied()
     check_change(change, workshop.phonology, replacing: changes[at])
     changes[at] = change
     set_changes(edit workshop, changes)

@@ -2,7 +2,7 @@
 import calls { Edit, ExportCall }
 import test_tabs { BrowserTab, css }
 import server/scenarios { TestClient, wait }
-import ../share/rules { written }
+import ../share/rules { shift_to, written }
 import ../share/sounds { SoundChange, SoundClass, StressPattern, usual_classes }
 import ./account { joined }
 import ./answers { choosing }
@@ -99,6 +99,17 @@ test "a condition is refused with stress off, and where it makes no sense" {
     expect refusal(ann, on, setting(on, :first, none)).contains("“e[+] > i” is in the way")
     without_e = [SoundClass { name: "V", members: "a i o u" }]
     expect refusal(ann, on, setting_classes(on, without_e)).contains("would break “e[+] > i”")
+  })
+}
+
+test "a shift is refused with stress off, and as a sixth change" {
+  play(() => {
+    ann = joined("ann")
+    id = ann.send(Server.languages.copy_sample())
+    adding = Server.changes.add(id, shift_to(:last))
+    expect refusal(ann, id, adding) == "A shift needs stress to be on."
+    _ = ann.send(setting(id, none, :first))
+    expect refusal(ann, id, adding).contains("at most five")
   })
 }
 
@@ -270,5 +281,91 @@ test "voicing before or after the loss of an unstressed vowel gives two forms" w
     tab.click("Words")
     expect table_rows(tab)[1..]
       == ["*terra |  | ˈtyerra | Predicted", "*portāre |  | porˈtāre | Predicted"]
+  })
+}
+
+test "Verner's law is found to have come before the stress was fixed" with test_tabs {
+  play(() => {
+    ann = joined("ann")
+    id = with_stress(ann, :first)
+    ann.send(Server.changes.add(id, shift_to(:first, name: "Fixing")))
+    for (name, change) in [("Verner", "f th h > b d g / V[-] _"), ("Grimm", "p t k > f th h")] {
+      ann.send(Server.changes.add(id, SoundChange { ..written(change), name }))
+    }
+
+    ann.send(Server.words.add(id, "brater\npaˈter"))
+    tab = ann.open_tab("/languages/{id}")
+    expect tab.texts(css(".headword")) == ["*paˈter"]
+    expect tab.texts(css(".choice h3")) == ["ˈfather", "ˈfader"]
+    expect tab.texts(css(".keeps")) == ["Keeps 5 of 6 orders", "Keeps 1 of 6 orders"]
+    expect tab.texts(css(".lineage"))[1] == "*paˈter › faˈther › faˈder › ˈfader"
+    expect ann.send(Server.progress.of(id)).entries[0].forms == ["ˈbrather"]
+    tab.click("Choose ˈfader")
+    expect tab.texts(css(".order-chips .change-chip")) == ["Grimm", "Verner", "Fixing"]
+
+    bos = collaborator("bo", ann, id).open_tab("/languages/{id}/words/paˈter")
+    expect bos.texts(css(".history .form"))
+      == ["*paˈter", "paˈter › faˈther", "faˈther › faˈder", "faˈder › ˈfader", "ˈfader"]
+    expect bos.texts(css(".history .change-0 mark")) == ["e", "a"]
+
+    pick(tab, "")
+    expect tab.is_visible("“Fixing” is in the way. A shift needs stress to be on.")
+    tab.click("Save")
+    expect tab.count(css("dialog")) == 1
+    expect refusal(ann, id, setting(id, :first, none)).contains("“Fixing”")
+  })
+}
+
+test "a shift is added, chosen by, renamed, edited and removed like any change" with test_tabs {
+  play(() => {
+    ann = joined("ann")
+    id = with_stress(ann, :first)
+    ann.send(Server.changes.add(id, written("V > / C _ #")))
+    ann.send(Server.words.add(id, "kamina"))
+    tab = ann.open_tab("/languages/{id}/changes")
+    tab.click("Add a sound change")
+    tab.type("Name", "Shift")
+    tab.type("Sound", "t[+]")  // This isn't saved with a shift.
+    tab.type("Kind", "second_last")
+    expect not tab.is_visible("Becomes")
+    expect tab.texts(css(".preview p"))
+      == ["stress → Second-last", "stress moves to the second-last vowel", "*kamina → kaˈmina"]
+    tab.click("Save")
+    expect ann.send(Server.progress.of(id)).phonology.changes[1] == shift_to(:second_last)
+
+    tab.click("Workshop")
+    expect tab.texts(css(".headword")) == ["*kamina"]
+    expect tab.texts(css(".choice h3")) == ["ˈkamin", "kaˈmin"]
+    tab.click("Choose kaˈmin")
+    expect tab.is_visible("Shift came first")
+
+    tab.click("Sound changes")
+    tab.click("Edit Shift")
+    tab.type("Name", "Move")
+    expect told(tab).is_empty()
+    tab.type("Kind", "first")
+    expect told(tab)
+      == ["This would set aside *kamina → kaˈmin, which no remaining order would give."]
+    tab.click("Save")
+    expect ann.send(Server.progress.of(id)).answers[0].verdict == :set_aside("kaˈmin")
+
+    tab.click("Edit Move")
+    tab.type("Kind", "")
+    tab.type("Sound", "a[+]")
+    tab.type("Becomes", "o")
+    tab.click("Save")
+    expect tab.texts(css(".change-1 .formula")) == ["a[+] → o"]
+    tab.click("Edit Move")
+    tab.type("Kind", "last")
+    expect told(tab) == ["This would bring back *kamina → kaˈmin."]
+    tab.click("Save")
+    saved = ann.send(Server.progress.of(id))
+    expect saved.phonology.changes[1] == shift_to(:last, name: "Move")
+    expect saved.answers[0].verdict == :accepted("kaˈmin")
+
+    tab.click("Remove Move")
+    expect told(tab).size == 1
+    tab.click("Remove")
+    expect tab.is_visible("1 of 5")
   })
 }

@@ -69,6 +69,7 @@ view ChangeFields(language: Progress, edit draft: Draft<SoundChange>, replacing:
     replacement: @draft.replacement.value() else "",
     preceded_by: @draft.preceded_by.value() else "",
     followed_by: @draft.followed_by.value() else "",
+    shift: @draft.shift.value(),
   }
 
   <Field
@@ -79,6 +80,22 @@ view ChangeFields(language: Progress, edit draft: Draft<SoundChange>, replacing:
     autofocus
     autocomplete="off"
   />
+  <div>
+    <label>
+      "Kind"
+      <select value={edit @draft.shift}>
+        <option value="">"A change of sounds"</option>
+        for pattern in StressPattern.all {
+          <option value={pattern.name}>"A shift of stress to {pattern.label}"</option>
+        }
+      </select>
+    </label>
+  </div>
+  if @typed.shift is none { <SoundFields draft={edit @draft}/> }
+  <ChangePreview language={language} change={@typed.tidied()} replacing={replacing}/>
+}
+
+view SoundFields(edit draft: Draft<SoundChange>) {
   <div class="sound-fields" autocapitalize="off" spellcheck="false">
     <Field label="Sound" value={edit @draft.target} autocomplete="off"/>
     <Field
@@ -105,7 +122,6 @@ view ChangeFields(language: Progress, edit draft: Draft<SoundChange>, replacing:
     " With stress on, " <code>"e[+]"</code> " is a stressed e and " <code>"V[-]"</code>
     " is an unstressed vowel, in Sound, After or Before."
   </small>
-  <ChangePreview language={language} change={@typed} replacing={replacing}/>
 }
 
 pub view ClassesEditor(language: Progress, on.close) {

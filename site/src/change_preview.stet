@@ -16,7 +16,7 @@ pub view ChangePreview(language: Progress, change: SoundChange, replacing: Text?
   }
 
   <div class="preview" role="status">
-    if change.target.is_blank() and change.replacement.is_blank() {
+    if change.shift is none and change.target.is_blank() and change.replacement.is_blank() {
       <p class="muted">"What the change does will show here as you type."</p>
     } else if mistake_for(change, language.phonology) is some(mistake) {
       <p class="muted">{mistake.message}</p>
