@@ -32,41 +32,59 @@ SURROUNDINGS = {
     "long patterns": "V" * 18 + "x " + "V" * 17 + "y a",
     "many patterns": " ".join(NAMES) + " Vx Vy Vz xV yV V",
 }
+# With stress on, these are tried with long patterns of conditions on both sides.
+STRESSED_SWAPS = {
+    "every class": SWAPS["every class"],
+    "every vowel": lambda number: ("V[+] V[-]", "aaa"),
+    "missed conditions": lambda number: ("a[+] aa[+] aaa[+] aaaa[+] aaaaa[+]", "a" * 40),
+}
+CONDITIONS = "V[-]" * 4 + "x V[+]V[-]y V[+] V[-]"
 WORDS = ["a" * 18 + "".join(ending) for ending in itertools.product("bdfgklmnprstvwz", repeat=2)][:200]
+DETAILS = {"name": "Costly", "description": ""}
 
 
-def start(classes, changes, words):
-    language = call("languages/start", details={"name": "Costly", "description": ""})
+def start(classes, changes, words, stress=None):
+    language = call("languages/start", details=DETAILS)
     usual = call("progress/of", id=language)["phonology"]["classes"]
     call("changes/set_classes", id=language, edited={"was": usual, "now": classes or usual})
+    call("changes/set_stress", id=language, edited={"was": None, "now": stress})
     for fields in changes:
         call("changes/add", id=language, change=dict(zip(FIELDS, fields)))
     call("words/add", id=language, lines="\n".join(words))
     return language
 
 
-def start_costly(members, swap, surroundings):
+def start_costly(members, swap, around, stress=None, shifts=0):
     classes = [{"name": name, "members": MEMBERS[members](number)} for number, name in enumerate(NAMES)]
     classes.append({"name": "V", "members": " ".join(letters(len(NAMES), 59) + ["a"])})
-    around = SURROUNDINGS[surroundings]
-    return start(classes, [(f"Change {n}", *SWAPS[swap](n), around, around) for n in range(5)], WORDS)
+    changes = [(f"Change {n}", *swap(n), around, around) for n in range(5 - shifts)]
+    changes += [(f"Shift {n}", "", "", "", "", "latin") for n in range(shifts)]
+    return start(classes, changes, WORDS, stress)
 
 
-def start_with_longest_forms():
+def start_with_longest_forms(stress=None):
     """Each order gives its own form, full of the longest sounds that the server will take."""
     for size in (120, 60, 30, *range(16, 0, -1)):
         classes = [{"name": NAMES[n], "members": letters(n, 1)[0] * size} for n in range(5)]
+        classes.append({"name": "V", "members": "a"})
         changes = [(f"Change {n}", "", NAMES[n], "a", "") for n in range(5)]
         try:
-            return start(classes, changes, [word[9:] for word in WORDS])
+            return start(classes, changes, [word[9:] for word in WORDS], stress)
         except SystemExit as refusal:
             assert "changes/add was refused" in str(refusal) and "too long" in str(refusal), refusal
 
 
 def costly_languages():
     yield "longest forms", start_with_longest_forms()
-    for mix in itertools.product(MEMBERS, SWAPS, SURROUNDINGS):
-        yield ", ".join(mix), start_costly(*mix)
+    for members, swap, around in itertools.product(MEMBERS, SWAPS, SURROUNDINGS):
+        yield f"{members}, {swap}, {around}", start_costly(members, SWAPS[swap], SURROUNDINGS[around])
+
+    yield "stress, longest forms", start_with_longest_forms("latin")
+    for members, swap in itertools.product(MEMBERS, STRESSED_SWAPS):
+        yield f"stress, {members}, {swap}", start_costly(members, STRESSED_SWAPS[swap], CONDITIONS, "latin")
+
+    # One change leaves a long run of consonants, which each shift has to search for a vowel.
+    yield "shifts", start_costly("many digraphs", lambda number: ("a", "xxx"), "", "latin", shifts=4)
 
 
 def seconds_to_read(language):
@@ -84,6 +102,7 @@ def play():
                 break
         print(f"{label}: {ratio:.1f} times as long")
         assert ratio <= MOST_TIMES_SLOWER
+        call("languages/delete", id=costly, seen=DETAILS)  # An author has at most 30.
 
 
 if __name__ == "__main__":

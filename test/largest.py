@@ -1,5 +1,6 @@
 #!/usr/bin/env python3
-"""Takes the built server through the largest language, with five changes and 200 words.
+"""Takes the built server through the largest language, with five changes and 200 words,
+first with stress off and then with it on.
 
 Every order, form and question is compared with a model that's written with regular expressions.
 """
@@ -17,7 +18,7 @@ import urllib.error
 import urllib.request
 
 URL = os.environ["URL"]
-FIELDS = ("name", "target", "replacement", "preceded_by", "followed_by")
+FIELDS = ("name", "target", "replacement", "preceded_by", "followed_by", "shift")
 
 # Each change as the author writes it, and then as a pattern and what its matches become.
 CHANGES = [
@@ -26,6 +27,27 @@ CHANGES = [
     (("Voicing", "t k", "d g", "V", "V"), r"(?<=[aeiou])[tk](?=[aeiou])", {"t": "d", "k": "g"}),
     (("Loss", "i u", "", "C", "#"), r"(?<=[^aeiou])[iu]$", {"i": "", "u": ""}),
     (("Smoothing", "ai au", "e o", "", ""), r"a[iu]", {"ai": "e", "au": "o"}),
+]
+
+# In the model of a stressed language, the stressed vowel is a capital.
+VOWEL, CONSONANT = "[aeiouAEIOU]", "[^aeiouAEIOU]"
+
+
+def stress_latin(word):
+    heavy = rf"{VOWEL}(?={CONSONANT}{{2,}}{VOWEL}{CONSONANT}*$)"
+    third_last = rf"{VOWEL}(?=({CONSONANT}*{VOWEL}){{2}}{CONSONANT}*$)"
+    pattern = heavy if re.search(heavy, word) else third_last
+    return re.sub(pattern, lambda found: found[0].upper(), word.lower())
+
+
+STRESSED_CHANGES = [
+    (("Breaking", "e[+] o[+]", "ye we", "", ""), lambda word: word.replace("E", "yE").replace("O", "wE")),
+    (("Voicing", "t k", "d g", "V[-]", "V"),
+     lambda word: re.sub(rf"(?<=[aeiou])[tk](?={VOWEL})", lambda found: {"t": "d", "k": "g"}[found[0]], word)),
+    (("Syncope", "V[-]", "", "V[+]C", "CV"),
+     lambda word: re.sub(rf"(?<=[AEIOU]{CONSONANT})[aeiou](?={CONSONANT}{VOWEL})", "", word)),
+    (("Loss", "i[-] u[-]", "", "", "#"), lambda word: re.sub("[iu]$", "", word)),
+    (("Shift", "", "", "", "", "latin"), stress_latin),
 ]
 
 cookies = urllib.request.HTTPCookieProcessor(http.cookiejar.CookieJar(
@@ -58,12 +80,19 @@ def evolve(word, order):
     return word
 
 
+def evolve_stressed(word, order):
+    word = stress_latin(word)
+    for position in order:
+        word = STRESSED_CHANGES[position][1](word)
+    return re.sub(rf"^{CONSONANT}*[AEIOU]|{CONSONANT}?[AEIOU]", lambda found: "ˈ" + found[0].lower(), word)
+
+
 def make_words(chance):
     syllables = [c + v for c in "tkmns" for v in ("a", "e", "i", "o", "u", "ai", "au")]
     return ["".join(chance.choices(syllables, k=12))[-24:] for _ in range(200)]
 
 
-def answer_every_question(language, words, secret):
+def answer_every_question(language, words, evolve, secret):
     orders, open_words = list(itertools.permutations(range(5))), list(words)
     while True:
         began = time.monotonic()
@@ -87,13 +116,19 @@ def answer_every_question(language, words, secret):
         open_words.remove(best)
 
 
-def play():
+def play_language(changes, stress, evolve):
     language = call("languages/start", details={"name": "Largest", "description": ""})
-    for fields, _, _ in CHANGES:
+    call("changes/set_stress", id=language, edited={"was": None, "now": stress})
+    for fields, *_ in changes:
         call("changes/add", id=language, change=dict(zip(FIELDS, fields)))
     words = make_words(random.Random(1))
     call("words/add", id=language, lines="\n".join(f"{word} {'m' * 60}" for word in words))
-    answer_every_question(language, words, secret=(4, 2, 1, 3, 0))
+    answer_every_question(language, words, evolve, secret=(4, 2, 1, 3, 0))
+
+
+def play():
+    play_language(CHANGES, None, evolve)
+    play_language(STRESSED_CHANGES, "latin", evolve_stressed)
 
 
 def with_server(scene):
