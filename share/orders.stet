@@ -3,7 +3,7 @@ import ./rules { Rule }
 import ./sounds {
   SoundChange, SoundClass, StressPattern, Wording, max_changes, max_classes, stress_mark,
 }
-import ./stress { Form, Stress }
+import ./stress { Form, Stress, vowels_of }
 import ./verdicts { Answer }
 
 pub type Changes = List<SoundChange>
@@ -32,6 +32,14 @@ pub data Branch { key form: Text, orders: List<Order> }
 pub data Grammar { digraphs: List<Text>, rules: List<Rule>, stress: Stress? }
 
 pub fn Grammar.new(phonology: Phonology) -> Grammar {
+  // Stress is on just if the author has picked a pattern, and the vowels are the sounds of class V.
+  claim (result.stress is none) == (phonology.stress is none)
+  claim if result.stress is some(on) {
+    every sound: Text {
+      on.is_vowel(sound) == vowels_of(phonology.classes).has(sound)
+    }
+  }
+
   Grammar {
     digraphs: sounds.digraphs(phonology.classes),
     rules: phonology.wordings().map(wording => Rule(wording, phonology.classes)),
@@ -127,16 +135,35 @@ fn lengthened(starts: [Order], count: Int) -> List<Order> {
 pub fn Grammar.evolve(self, word: Str, order: [Int]) -> Text { @descendant(@old_form(word), order) }
 
 pub fn Grammar.old_form(self, word: Str) -> Form {
+  claim @is_well_stressed(result)
+
   stress = @stress else return Form { sounds: sounds.split(word, @digraphs) }
   stress.old_form(word, @digraphs)
 }
 
 // Splitting a word can cost more than changing it, so a loop over orders splits it only once.
 fn Grammar.descendant(self, old_form: Form, order: [Int]) -> Text {
-  var form = copy old_form
-  for position in order { @rules[position].apply(edit form, @stress) }
+  var form = @form_after(old_form, order)
   if @stress?.mark_position(form) is some(at) { form.sounds.insert(at, stress_mark) }
   sounds.spell(form.sounds)
+}
+
+// `steps` may be any part of any order, so the claim covers each form of each history.
+fn Grammar.form_after(self, old_form: Form, steps: [Int]) -> Form {
+  claim if @is_well_stressed(old_form) { @is_well_stressed(result) }
+
+  var form = copy old_form
+  for position in steps { @rules[position].apply(edit form, @stress) }
+  form
+}
+
+// With stress on, a form that has a vowel has one stressed. With it off, nothing is stressed.
+spec fn Grammar.is_well_stressed(self, form: Form) -> Bool {
+  if @stress is some(on) {
+    on.is_well_placed(form.stressed, form.sounds)
+  } else {
+    form.stressed is none
+  }
 }
 
 // Those of these orders that turn the word into this form.

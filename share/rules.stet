@@ -96,6 +96,13 @@ pub fn Rule.sites(self, form: Form) -> List<Site> {
 
 // `stress` is none if the language has it off.
 pub fn Rule.apply(self, edit form: Form, stress: Stress?) {
+  // Whatever the form was, it ends with one stressed vowel if it has any vowel.
+  claim if stress is some(on) {
+    on.is_well_placed(form.stressed, form.sounds)
+  } else {
+    form.stressed == old form.stressed
+  }
+
   sites = @sites(form)
   landing = stress.map(it => landing_place(form, sites, it))
 

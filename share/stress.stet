@@ -27,6 +27,8 @@ pub fn unmarked(word: Str, digraphs: [Text]) -> Sounds {
 
 // The first mark stresses the next vowel. If there's no such vowel, the pattern decides.
 pub fn Stress.old_form(self, word: Str, digraphs: [Text]) -> Form {
+  claim @is_well_placed(result.stressed, result.sounds)
+
   all = unmarked(word, digraphs)
   mark_at = sounds.split(word.cut_text(stress_mark).0, digraphs).size
   stressed = @next_vowel(all, mark_at) else @placed_by(@pattern, all)
@@ -34,6 +36,8 @@ pub fn Stress.old_form(self, word: Str, digraphs: [Text]) -> Form {
 }
 
 pub fn Stress.placed_by(self, pattern: StressPattern, word: [Text]) -> Int? {
+  claim @is_well_placed(result, word)
+
   if pattern is :first { return @next_vowel(word, 0) }
 
   // In a word that's too short, this stops at the first vowel.
@@ -47,6 +51,8 @@ pub fn Stress.placed_by(self, pattern: StressPattern, word: [Text]) -> Int? {
 
 // The first vowel from this position on, or else the word's last.
 pub fn Stress.placed_from(self, start: Int, word: [Text]) -> Int? {
+  claim @is_well_placed(result, word)
+
   @next_vowel(word, start) else @previous_vowel(word, word.size)
 }
 
@@ -73,6 +79,13 @@ fn Stress.previous_vowel(self, word: [Text], end: Int) -> Int? {
 
 // The sound that the stress mark is written before. A form with just one vowel has no mark.
 pub fn Stress.mark_position(self, form: Form) -> Int? {
+  // A form has a mark just if it has two or more vowels.
+  claim if @is_well_placed(form.stressed, form.sounds) {
+    (result is not none) == any i, one in form.sounds {
+      any j, other in form.sounds { i < j and @is_vowel(one) and @is_vowel(other) }
+    }
+  }
+
   stressed = try form.stressed
   if @previous_vowel(form.sounds, stressed) is none {
     return @next_vowel(form.sounds, stressed + 1).map(_ => 0)
@@ -81,4 +94,15 @@ pub fn Stress.mark_position(self, form: Form) -> Int? {
   // A saved change can write a loose accent, which has to stay on its letter.
   previous = form.sounds[stressed - 1]
   if @is_vowel(previous) or sounds.begins_with_accent(previous) { stressed } else { stressed - 1 }
+}
+
+// ## For claims
+
+// Whether the stress is on a vowel of this word, or else the word has no vowel.
+pub spec fn Stress.is_well_placed(self, stressed: Int?, word: [Text]) -> Bool {
+  if stressed is some(at) {
+    0 <= at < word.size and @is_vowel(word[at])
+  } else {
+    every sound in word { not @is_vowel(sound) }
+  }
 }
