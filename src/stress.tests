@@ -369,3 +369,20 @@ test "a shift is added, chosen by, renamed, edited and removed like any change" 
     expect tab.is_visible("1 of 5")
   })
 }
+
+test "a field that a shift hides keeps its typing, unless that would stop the form" with test_tabs {
+  field = each("Sound", "Becomes", "After", "Before")
+  play(() => {
+    ann = joined("ann")
+    tab = ann.open_tab("/languages/{with_stress(ann, :first)}/changes")
+    tab.click("Add a sound change")
+    tab.type("Name", "Shift")
+    tab.type(field, "a")
+    for kind in ["last", ""] { tab.type("Kind", kind) }
+    expect tab.value(field) == "a"
+    tab.type(field, "a".repeat(41))
+    tab.type("Kind", "last")
+    tab.click("Save")
+    expect tab.texts(css(".change-card .formula")) == ["stress → Last"]
+  })
+}

@@ -72,6 +72,14 @@ view ChangeFields(language: Progress, edit draft: Draft<SoundChange>, replacing:
     shift: @draft.shift.value(),
   }
 
+  // A shift hides these fields, where one that's too long would stop the form unseen.
+  fn clear_misfits() {
+    if @draft.target.value() is none { @draft.target.set("") }
+    if @draft.replacement.value() is none { @draft.replacement.set("") }
+    if @draft.preceded_by.value() is none { @draft.preceded_by.set("") }
+    if @draft.followed_by.value() is none { @draft.followed_by.set("") }
+  }
+
   <Field
     label="Name"
     value={edit @draft.name}
@@ -83,7 +91,7 @@ view ChangeFields(language: Progress, edit draft: Draft<SoundChange>, replacing:
   <div>
     <label>
       "Kind"
-      <select value={edit @draft.shift}>
+      <select value={edit @draft.shift} on.change={clear_misfits()}>
         <option value="">"A change of sounds"</option>
         for pattern in StressPattern.all {
           <option value={pattern.name}>"A shift of stress to {pattern.label}"</option>
