@@ -2,14 +2,16 @@ import calls { Edit, Seen }
 import server/access_test { Customer }
 import server/scenarios { TestClient, anonymous, checkpoint }
 import server/two_worlds
+import ../share/rules { shift_to }
 import ./account { joined, mailed_code, signed_in }
-import ./answers { choosing, soften_to }
+import ./answers { choosing }
 import ./changes
 import ./collaborators { collaborator }
 import ./main { play }
 import ./people { invited }
 import ./progress
 import ./reset
+import ./stress { setting }
 import ./suggestions
 import ./words { with_words }
 
@@ -116,7 +118,11 @@ fn work_on(author: TestClient, id: Str, name: Str) {
   author.send(choosing(id, "ken", "kin"))
   author.send(Server.answers.declare_irregular(id, Seen.of(3), "maki", none))
   _ = author.send(Server.words.set_meaning(id, "mun", Edit.of("moon", name)))
-  soften_to(author, id, "s")
+  _ = author.send(setting(id, none, :first))
+  author.send(Server.changes.add(id, shift_to(:last)))
+  softening = author.send(Server.progress.of(id)).phonology.changes[0]
+  shifted = Edit.of(softening, shift_to(:latin, name: softening.name))
+  _ = author.send(Server.changes.update(id, softening.name, shifted))
   author.send(
     Server.changes.remove(id, Seen.of(author.send(Server.progress.of(id)).phonology.changes[2]))
   )

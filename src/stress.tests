@@ -20,7 +20,7 @@ import ../share/orders
 
 with scenarios
 
-fn setting(id: Str, was: StressPattern?, now: StressPattern?) -> ExportCall<StressPattern?> {
+pub fn setting(id: Str, was: StressPattern?, now: StressPattern?) -> ExportCall<StressPattern?> {
   Server.changes.set_stress(id, Edit.of(was, now))
 }
 
