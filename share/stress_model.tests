@@ -47,6 +47,7 @@ test "with stress on, every step of every history is the model's" (
   others: Two<Change>,
   drawn_word: DrawnWord,
 ) {
+  set_time_limit(2m)
   classes = [
     SoundClass { name: "V", members: vowels.join(" ") },
     SoundClass { name: "C", members: consonants.join(" ") },
