@@ -1,9 +1,9 @@
 # Notes
 
 ## Open questions about the spec
-1. What if an old word's first ˈ has no vowel after it? We use the pattern, since the word needs a stress.
-2. Is a class with no vowel, as in C[+], "a consonant"? We say so, and refuse it. A class with some vowels takes a sign, and then matches only those.
-3. Does the notice of unlisted sounds cover what changes write while stress is off? We say no, since the ticket has that under "With stress on".
+1. Is a form in Add words "a choice from a screen showing outdated sound changes", if they were edited since that screen was drawn? We say so, and refuse the list once, keeping her typing. A list with no arrow isn't held up.
+2. What if a line with a tab has more after its form but before the tab, as in "taki > tach reed", a tab and "plant"? We refuse it, as we do without the arrow, since there would be two meanings.
+3. How does she give the form of a word that's worn away altogether? We take ∅, which is how the app shows it.
 
 ## Rules that always hold
 1. Every remaining order reproduces every accepted word exactly, and no order that does so is dropped.
@@ -20,6 +20,8 @@
 12. With stress on, after every step of every order, a form that has a vowel has exactly one stressed sound, which is a vowel.
 13. With stress off, every form, answer and order is what it was before the app had stress. Stress is off until the author picks a pattern.
 14. With stress on, class V exists, and no class or change contains ˈ. With it off, no change has a condition or is a shift. An edit that would break this is refused, naming what's in the way.
+15. If any line of a list of new words is refused, no word and no answer from that list is saved.
+16. A line with no arrow straight after its word is read as it was before lines had arrows, and no saved meaning is read afresh.
 
 | Who | May see | May do |
 |-|-|-|
@@ -46,14 +48,20 @@
 - A sound that a change writes has at most 8 letters and accents.
 - A saved change that would now be refused goes on working, can be renamed, and doesn't block an edit of the classes. Any other edit of it has to mend it.
 - An author has up to 30 languages, each with up to 200 words and 12 classes. No two of a language's words share a spelling, and no two of its sound changes share a name.
-- If one line of a list of new words is refused, none of them is added. In a line with a tab, all that's before the first tab has to be the word.
+- In a list of new words, all that's before a line's first tab has to be the word, or the word, an arrow and a form.
+- A line's form has to be one that the orders still give after the lines above it. Its answer is listed after theirs, and is like any other.
+- That form ends at the next space, tab or =. Its capitals, accents, apostrophes, ^ and unseen characters are read as in an old word, but it takes no asterisk and may have over 24 letters.
+- A line is refused if its arrow lacks a word or a form, or if its word is already in the language, even with no answer. A refusal names the first line at fault, and the dialog keeps her typing.
+- Try a word and suggestions take no form.
 - A class can't be removed or edited if that would break a sound change, as taking e out of V would break e[+].
-- Editing a class, altering the stress setting or renaming a change outdates a screen too. Adding a word doesn't.
+- Editing a class, altering the stress setting or renaming a change outdates a screen too. Adding a word doesn't, even with its form.
 - A word has one answer, which has to be taken back before it gets another, unless it was set aside. An irregular word rules out no order.
 - A language has one invitation link, which works for up to 20 collaborators until the author turns it off. Removing a collaborator turns it off too.
 - Each collaborator has up to 10 suggestions listed. A declined one stays until its maker withdraws it, and the author can still add it. Someone's suggestions go when they leave, but the words that were added stay.
 - Where two of a change's sounds could match at one place, the longer wins.
-- With stress on, every ˈ in an old word keeps the letters beside it apart, though only the first places the stress. The secondary stress mark ˌ is a sound like any other.
+- With stress on, every ˈ in an old word keeps the letters beside it apart, though only the first places the stress. If that one has no vowel after it, the pattern decides. The secondary stress mark ˌ is a sound like any other.
+- A class with no vowel takes no [+] or [-], so C[+] is refused. A class with some vowels takes one, and then matches only those.
+- The notice of sounds that no class lists covers what changes write only while stress is on.
 - For the Latin pattern, the consonants that count are those between the last two vowels. A sound such as ch is one consonant, and aː has several letters.
 - Sound can't list the same sounds twice if some stress would fit both, as with e[+]n and en.
 - A change's name may contain ˈ.
