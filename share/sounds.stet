@@ -185,6 +185,11 @@ pub fn split(spelling: Str, digraphs: [Text]) -> Sounds {
 // accented letter does, or the author would be asked to choose between two that look alike.
 pub fn spell(word: [Text]) -> Text { unicode.nfc(word.join("")) }
 
+// Sound changes can wear a word away altogether.
+pub fn shown_form(form: Str) -> Text {
+  if form.is_empty() { "∅" } else { form }
+}
+
 // An accent after "ts" makes its s another letter, so comparing the bytes isn't enough.
 fn begins_with(text: Str, digraph: Str) -> Bool {
   text.starts_with(digraph)

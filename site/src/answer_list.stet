@@ -1,9 +1,9 @@
 // The author's latest answers, each of which she can take back.
 import calls
+import ../../share/sounds { shown_form }
 import ../../share/verdicts { Answer }
 import ../../src/answers
 import ../../src/progress { Progress }
-import ./parts { shown_form }
 import ./standings { StandingBadge, standing_after }
 
 const answers_shown = 6

@@ -1,10 +1,9 @@
 // What a sound change would do, worked out in the page as the author types.
 import ../../share/notation { formula, in_words, listed, mistake_for }
 import ../../share/orders { Changes, Grammar, Phonology }
-import ../../share/sounds { SoundChange }
+import ../../share/sounds { SoundChange, shown_form }
 import ../../share/verdicts { after_edit }
 import ../../src/progress { Progress }
-import ./parts { shown_form }
 
 // `replacing` is the name of the change that's being edited.
 pub view ChangePreview(language: Progress, change: SoundChange, replacing: Text?) {

@@ -2,10 +2,11 @@
 import calls
 import ../../share/history
 import ../../share/orders { Branch, Grammar, always_before, known_steps }
+import ../../share/sounds { shown_form }
 import ../../src/answers
 import ../../src/progress { Progress }
 import ./layout { DialogButtons, Field, FormDialog }
-import ./parts { ChangePair, count_orders, order_code, shown_form }
+import ./parts { ChangePair, count_orders, order_code }
 
 pub view Choices(language: Progress, word: Text, branches: List<Branch>, on.answered) {
   live decision = calls.deciding_on(language.revision)

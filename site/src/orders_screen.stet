@@ -4,9 +4,10 @@ import extra/data_table
 import extra/sortable { Sortable }
 import ../../share/notation { formula }
 import ../../share/orders { Grammar, Order }
+import ../../share/sounds { shown_form }
 import ../../src/progress { Progress }
 import ./language_layout { LanguageLayout }
-import ./parts { ChangeChip, OrderChips, count_orders, order_code, shown_form }
+import ./parts { ChangeChip, OrderChips, count_orders, order_code }
 
 pub data OrderRow { number: Int }
 

@@ -18,11 +18,6 @@ pub view OrderChips(changes: [SoundChange], order: Order) {
   </span>
 }
 
-// Sound changes can wear a word away altogether.
-pub fn shown_form(form: Str) -> Text {
-  if form.is_empty() { "∅" } else { form }
-}
-
 pub fn count_orders(count: Int) -> Text { count.with_noun("order", "orders") }
 
 // An item for a list of class "pairs", such as "Raising before Apocope".

@@ -1,7 +1,7 @@
 // Where each word stands.
+import ../../share/sounds { shown_form }
 import ../../share/verdicts { Verdict }
 import ../../src/progress { Entry }
-import ./parts { shown_form }
 
 pub table Standing | label: Str  | tone: Literal {
   open             | "Open"      | "primary"

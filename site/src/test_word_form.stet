@@ -3,12 +3,12 @@ import calls
 import widgets/toasts
 import ../../share/ideas
 import ../../share/orders { Grammar }
-import ../../share/sounds { read_spelling, spelling_advice }
+import ../../share/sounds { read_spelling, shown_form, spelling_advice }
 import ../../src/progress { Progress }
 import ../../src/suggestions { Meaning, Note }
 import ../../src/words
 import ./layout { Field }
-import ./parts { count_orders, shown_form }
+import ./parts { count_orders }
 
 pub view TestWordForm(language: Progress) {
   var typed = ""

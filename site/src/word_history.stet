@@ -3,8 +3,8 @@ import widgets/tabs
 import ../../share/history { Piece, Step }
 import ../../share/notation { formula }
 import ../../share/orders { Branch, Grammar, Order, Phonology }
-import ../../share/sounds { SoundChange }
-import ./parts { ChangeChip, count_orders, order_code, shown_form }
+import ../../share/sounds { SoundChange, shown_form }
+import ./parts { ChangeChip, count_orders, order_code }
 
 // `wanted` is an order's code. If that order doesn't fit any more, one that does is shown.
 pub view WordHistory(phonology: Phonology, word: Text, branches: List<Branch>, edit wanted: Text) {

@@ -1,11 +1,12 @@
 // A language's first screen, with the next question and what the answers have shown so far.
 import ../../share/orders { open_pairs }
+import ../../share/sounds { shown_form }
 import ../../src/progress { Progress, Question }
 import ./answer_list { LatestAnswers, SetAsideNotice }
 import ./choices { Choices }
 import ./chronology { Chronology }
 import ./language_layout { LanguageLayout }
-import ./parts { ChangePair, OrderChips, count_orders, shown_form }
+import ./parts { ChangePair, OrderChips, count_orders }
 
 view WorkshopScreen(id: Text) at "/languages/{id}" in LanguageLayout {
   live language = await Server.progress.of(id)
