@@ -33,6 +33,7 @@ claim never uses private_rows.read_as except [
 // Only these two calls take an answer, and each is proved to refuse one from an outdated screen.
 claim never uses workshop.Workshop.choose except [answers.choose]
 claim never uses workshop.Workshop.declare_irregular except [answers.declare_irregular]
+claim never uses workshop.Workshop.add_accepted
 
 // What a screen showed can only come from that screen, so no other call can pass them a revision
 // that it has looked up.

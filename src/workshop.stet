@@ -3,7 +3,7 @@ import calls
 import unicode
 import server/store
 import ../share/orders { Grammar, Order, Phonology, is_order }
-import ../share/sounds { Spelling, usual_classes }
+import ../share/sounds { Spelling, shown_form, usual_classes }
 import ../share/verdicts {
   Answer, Verdict, adds_no_answer, after_edit, say_the_same, sets_aside_only_misfits,
 }
@@ -22,8 +22,8 @@ pub type Workshop {
   pub words: List<Word> = [],
   pub readonly answers: List<Answer> = [],  // oldest first, with at most one for each word
 }
-  // Only the two methods that ask for a screen's revision can give a word an answer.
-  claim every pub method except [choose, declare_irregular] {
+  // Only the three methods that ask for a screen's revision can give a word an answer.
+  claim every pub method except [choose, declare_irregular, add_accepted] {
     adds_no_answer(old @answers, @answers)
   }
 
@@ -38,6 +38,13 @@ pub fn Workshop.grammar(self) -> Grammar { Grammar(@phonology) }
 
 // Whether this is an order of the sound changes that reproduces every accepted word exactly.
 pub spec fn Workshop.allows(self, order: Order) -> Bool { @grammar().explains(order, @answers) }
+
+// Whether these are just the orders that reproduce every accepted word.
+pub spec fn Workshop.leaves(self, orders: [Order]) -> Bool {
+  (every order in orders { @allows(order) }) and every order: Order {
+    if @allows(order) { orders.has(order) }
+  }
+}
 
 pub spec fn Workshop.has_order(self) -> Bool { some_order_explains(@phonology, @answers) }
 
@@ -101,6 +108,11 @@ pub fn Workshop.add_word(edit self, word: Word) {
   claim @words == if succeeds { old @words + [word] } else { old @words }
   claim identical(self, Workshop { ..old self, words: @words })
 
+  @check_room(word)
+  @words.push(word)
+}
+
+fn Workshop.check_room(self, word: Word) {
   if @has_word(word.spelling) {
     fail calls.invalid("*{word.spelling} is already one of the words.")
   }
@@ -108,8 +120,51 @@ pub fn Workshop.add_word(edit self, word: Word) {
   if @words.size >= max_words {
     fail calls.invalid("A language holds up to {max_words} words.")
   }
+}
+
+// Adds a word with this form accepted. It takes the remaining orders and returns those that are
+// then left, since working them out for each word of a list would cost as much as 100 reads.
+pub fn Workshop.add_accepted(
+  edit self,
+  seen_revision: Int,
+  word: Word,
+  form: Str,
+  orders: [Order],
+) -> List<Order> {
+  proved require @leaves(orders)
+  claim succeeds
+    == (seen_revision == old @revision
+      and not old @has_word(word.spelling)
+      and old @words.size < max_words
+      and any order in orders { (old @grammar()).evolve(word.spelling, order) == form })
+  claim if fails { identical(self, old self) }
+  claim if succeeds {
+    @words == old @words + [word]
+      and @answers == old @answers + [Answer { word: word.spelling, verdict: :accepted(form) }]
+      and identical(self, Workshop { ..old self, words: @words, answers: @answers })
+  }
+
+  // It never leaves her without an order.
+  claim if succeeds { @leaves(result) and not result.is_empty() and @has_order() }
+
+  if seen_revision != @revision { fail calls.invalid(outdated_screen) }
+  @check_room(word)
+  grammar = @grammar()
+  left = grammar.giving(word.spelling, form, orders)
+  if left.is_empty() {
+    forms = grammar.branches(word.spelling, orders).map(it => shown_form(it.form))
+    fail calls.invalid("*{word.spelling} can't have that form. It can only be {one_of(forms)}.")
+  }
 
   @words.push(word)
+  @answers.push(Answer { word: word.spelling, verdict: :accepted(form) })
+  left
+}
+
+// Such as "tach, tag or tak".
+fn one_of(forms: [Text]) -> Text {
+  if forms.size < 2 { return forms.join("") }
+  "{forms[..forms.size - 1].join(", ")} or {forms[forms.size - 1]}"
 }
 
 pub fn Workshop.remove_word(edit self, word: Str) {

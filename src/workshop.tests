@@ -30,6 +30,33 @@ test "a form that only a ruled-out order gives is refused" {
   expect workshop.choose(0, "take", "tach") fails e and e.message.contains("No order that's left")
 }
 
+fn accepting(edit workshop: Workshop, spelling: Spelling, form: Str, revision: Int = 0) {
+  left = workshop.add_accepted(revision, Word { spelling }, form, workshop.remaining())
+  expect left == workshop.remaining()
+}
+
+test "a word that comes with its form ends as one that's added and then chosen" {
+  var together = workshop_of(three_changes), apart = workshop_of(three_changes)
+  accepting(edit together, "kel", "chil")
+  apart.add_word(Word { spelling: "kel" })
+  apart.choose(0, "kel", "chil")
+  expect together == apart and together.remaining().size == 3
+}
+
+test "a word isn't added with a form that it can't have, and she's told those that it can" {
+  var workshop = workshop_of(three_changes)
+  expect accepting(edit workshop, "kel", "kel") fails e
+    and e.message == "*kel can't have that form. It can only be kil or chil."
+  expect accepting(edit workshop, "a", "a") fails e and e.message.ends_with("only be ∅.")
+  expect accepting(edit workshop, "ken", "ken") fails e and e.message.contains("already one of")
+  expect accepting(edit workshop, "kel", "kil", revision: 1) fails e
+    and e.message == outdated_screen
+  expect workshop == workshop_of(three_changes)
+
+  workshop.choose(0, "ken", "kin")
+  expect accepting(edit workshop, "kel", "chil") fails e and e.message.ends_with("only be kil.")
+}
+
 test "an edit sets aside what no longer fits, and undoing it brings that back" {
   var workshop = workshop_of(three_changes)
   workshop.choose(0, "ken", "chin")
