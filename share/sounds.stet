@@ -142,10 +142,15 @@ pub fn visible(typed: Str) -> Text {
   shown
 }
 
-// Reads a word as someone typed it, which may be with capitals or a linguist's asterisk. Few
-// keyboards have the stress mark, so ^ stands for it.
+// Reads a word or a form as someone typed it, which may be with capitals. Few keyboards have the
+// stress mark, so ^ stands for it.
+pub fn read_letters(typed: Str) -> Text {
+  normalized(visible(unicode.lower(typed))).replace("^", stress_mark)
+}
+
+// An old word may have a linguist's asterisk.
 pub fn read_spelling(typed: Str) -> Spelling? {
-  text = normalized(visible(unicode.lower(typed))).replace("^", stress_mark)
+  text = read_letters(typed)
   if has_loose_accent(text) { return none }
   Spelling.of(Text(text.strip_prefix("*") else text))
 }

@@ -33,6 +33,7 @@ fn try_authors_calls(caller: TestClient, seen: Progress, person_id: Str) -> List
     caller.post_call(Server.answers.declare_irregular(id, Seen.of(seen.revision), "take", none)),
     caller.post_call(Server.answers.take_back(id, Seen.of(seen.answers[0]))),
     caller.post_call(Server.words.add(id, "sol")),
+    caller.post_call(Server.words.add_with_forms(id, Seen.of(seen.revision), "kel > chil")),
     caller.post_call(Server.words.add_one(id, "lun", "")),
     caller.post_call(Server.words.set_meaning(id, "ken", Edit.of("dog", "cat"))),
     caller.post_call(Server.words.remove(id, "mun", Seen.of(seen.entries[3].verdict))),

@@ -19,6 +19,7 @@ import ./people
 import ./privacy
 import ./routes
 import ./state { database }
+import ./words
 import ./workshop
 
 // Only these can look inside a private row. This doesn't cover a copy that they have handed out.
@@ -30,10 +31,10 @@ claim never uses private_rows.read_as except [
   state.State.invariants,
 ]
 
-// Only these two calls take an answer, and each is proved to refuse one from an outdated screen.
+// Only these three calls take an answer, and each is proved to refuse one from an outdated screen.
 claim never uses workshop.Workshop.choose except [answers.choose]
 claim never uses workshop.Workshop.declare_irregular except [answers.declare_irregular]
-claim never uses workshop.Workshop.add_accepted
+claim never uses workshop.Workshop.add_accepted except [words.add_with_forms]
 
 // What a screen showed can only come from that screen, so no other call can pass them a revision
 // that it has looked up.

@@ -2,11 +2,12 @@
 import calls { Edit, Seen }
 import unicode
 import server/backend { User }
-import ../share/sounds { read_spelling, spelling_advice }
+import ../share/sounds { read_letters, read_spelling, shown_form, spelling_advice }
 import ../share/verdicts { Verdict }
+import ../share/word_lines { cut_at_arrow }
 import ./access
 import ./state { State }
-import ./workshop { Meaning, Word }
+import ./workshop { Meaning, Word, outdated_screen }
 
 pub type WordList = Text
   where not it.is_blank() and it.char_count() <= 20_000, "Enter up to 200 words, one on each line."
@@ -14,24 +15,88 @@ pub type WordList = Text
 // If any line is refused, none is saved, so the author can mend it and send them all again.
 export mutation add(user: User, edit db: State, id: Text, lines: WordList) {
   access.edit_workshop(edit db, user, id, workshop => {
-    for index, line in lines.lines() {
-      if line.is_blank() { continue }
-      workshop.add_word(read_line(line)) catch refusal {
-        fail calls.invalid("Line {index + 1}: {refusal.message}", field: "lines")
+    for_each_line(lines, line => {
+      // Only a page from an earlier release sends a form here.
+      if line.form is not none {
+        fail calls.invalid("Reload the page before you give a form.")
       }
-    }
+
+      workshop.add_word(line.word)
+    })
   })
+}
+
+// The same for a list in which some line has a form. That's a choice like any other, so it needs
+// the revision that her screen showed.
+export mutation add_with_forms(
+  user: User,
+  edit db: State,
+  id: Text,
+  revision: Seen<Int>,
+  lines: WordList,
+) {
+  access.edit_workshop(edit db, user, id, workshop => {
+    revision.check_unchanged(workshop.revision, message: outdated_screen)
+    var orders = workshop.remaining()
+    for_each_line(lines, line => {
+      if line.form is some(form) {
+        orders = workshop.add_accepted(revision.value, line.word, form, orders)
+      } else {
+        workshop.add_word(line.word)
+      }
+    })
+  })
+}
+
+fn for_each_line(lines: Str, take_line: fn(Line) fails calls.CallError) {
+  for index, line in lines.lines() {
+    if line.is_blank() { continue }
+    take_line(read_line(line)) catch refusal {
+      fail calls.invalid("Line {index + 1}: {refusal.message}", field: "lines")
+    }
+  }
 }
 
 export mutation add_one(user: User, edit db: State, id: Text, word: Text, meaning: Meaning) {
   access.edit_workshop(edit db, user, id, workshop => workshop.add_word(read_word(word, meaning)))
 }
 
-// Reads "kita stone" or "kita = stone", or two cells that were pasted from a spreadsheet.
-fn read_line(line: Str) -> Word {
-  if line.cut('\t') is (cell, some(meaning)) { return read_word(cell, meaning) }
-  (spelling, rest) = unicode.split_prefix_where(unicode.trim(line), it => it is not ' ' | '=')
-  read_word(spelling, rest.trim().strip_prefix("=") else rest)
+data Line { word: Word, form: Text? = none }
+
+// Reads "kita stone" or "kita = stone", or two cells that were pasted from a spreadsheet. In each,
+// the word may have an arrow and its modern form after it, as in "taki > tach reed".
+fn read_line(line: Str) -> Line {
+  (first_cell, second_cell) = line.cut('\t')
+  if cut_at_arrow(line) is some((spelling, after_arrow)) {
+    return read_with_form(spelling, after_arrow, second_cell)
+  }
+
+  if second_cell is some(cell) { return Line { word: read_word(first_cell, cell) } }
+  (spelling, meaning) = cut_at_meaning(line)
+  Line { word: read_word(spelling, meaning) }
+}
+
+fn read_with_form(spelling: Str, after_arrow: Str, second_cell: Str?) -> Line {
+  if spelling.is_empty() { fail calls.invalid("Put the old word before the arrow.") }
+  (typed_form, meaning) = cut_at_meaning(after_arrow)
+  word = read_word(spelling, second_cell else meaning)
+  if second_cell is not none and typed_form != after_arrow {
+    fail calls.invalid("Put only the word, the arrow and the form before the tab.")
+  }
+
+  Line { word, form: read_form(typed_form) }
+}
+
+fn cut_at_meaning(text: Str) -> (Str, Str) {
+  (first, rest) = unicode.split_prefix_where(unicode.trim(text), it => it is not ' ' | '=')
+  (first, rest.trim().strip_prefix("=") else rest)
+}
+
+// A form isn't a Spelling, since the changes can make it longer than one, or leave nothing of it.
+fn read_form(typed: Str) -> Text {
+  form = read_letters(typed)
+  if form.is_empty() { fail calls.invalid("Put the modern form after the arrow.") }
+  if form == shown_form("") { "" } else { form }
 }
 
 pub fn read_word(typed: Str, typed_meaning: Str) -> Word {

@@ -1,3 +1,4 @@
+import calls { ExportCall }
 import test_tabs { BrowserTab, css, role }
 import server/scenarios { TestClient, becomes_true, wait }
 import ../share/rules { written }
@@ -18,6 +19,11 @@ pub fn with_words(author: TestClient) -> Text {
   id
 }
 
+// `with_words` leaves its language at revision 3.
+pub fn adding(id: Str, lines: WordList, revision: Int = 3) -> ExportCall<()> {
+  Server.words.add_with_forms(id, Seen.of(revision), lines)
+}
+
 pub fn table_rows(tab: BrowserTab) -> List<Text> {
   var rows = List<Text>()
   cells = tab.texts(css("tbody tr > *"))
@@ -27,8 +33,8 @@ pub fn table_rows(tab: BrowserTab) -> List<Text> {
 
 test "a line is a word and then its meaning" {
   line = each("kita a stone", " *Kita = a stone ", "kita=a stone", "kita\ta stone\r")
-  expect read_line(line) == Word { spelling: "kita", meaning: "a stone" }
-  expect read_line("kita") == Word { spelling: "kita" }
+  expect read_line(line) == Line { word: Word { spelling: "kita", meaning: "a stone" } }
+  expect read_line("kita") == Line { word: Word { spelling: "kita" } }
   expect read_line(each("kita, meru", "= stone", "kita {"a".repeat(61)}")) fails _
 }
 
@@ -53,7 +59,45 @@ test "a pasted row is read as its two cells would be in the form for one word" (
   (word, meaning) =
     (first.map(it => Text(it.text)).join(""), second.map(it => Text(it.text)).join(""))
   pasted = some(read_line("{word}\t{meaning}")) catch _ { none }
-  expect pasted == (some(read_word(word, meaning)) catch _ { none })
+  expect pasted == (some(Line { word: read_word(word, meaning) }) catch _ { none })
+}
+
+test "an arrow straight after the word gives its form" {
+  (arrow, meaning) = (
+    each(">", " > ", "→", "  →", "> "),
+    each(" a reed", " = a reed", "=a reed", "\ta reed\r", " \t a reed"),
+  )
+  expect read_line(" *Taki{arrow}Tach{meaning}")
+    == Line { word: Word { spelling: "taki", meaning: "a reed" }, form: "tach" }
+  expect read_line("taki{arrow}tach") == Line { word: Word { spelling: "taki" }, form: "tach" }
+}
+
+test "any other arrow is part of the meaning" {
+  (line, meaning, form) = each(
+    ("taki reed > cane", "reed > cane", none),
+    ("taki\t> tach", "> tach", none),
+    ("taki = > tach", "> tach", none),
+    ("taki -> tach", "-> tach", none),
+    ("taki > tach > tash", "> tash", "tach"),
+  )
+
+  expect read_line(line) == Line { word: Word { spelling: "taki", meaning }, form }
+}
+
+test "a form is read as an old word is, but may be longer or be nothing" {
+  expect read_line("a > ^A\u{301}\u{200b}k’a").form == "ˈ\u{e1}k'a"
+  expect read_line("a > {"a".repeat(60)}").form == "a".repeat(60)
+  expect read_line("a > ∅ of").form == ""
+}
+
+test "an arrow needs a word before it and a form after it, on its side of any tab" {
+  expect read_line(each("> tach", " →tach", ">", ">\treed")) fails e
+    and e.message == "Put the old word before the arrow."
+  expect read_line(each("taki >", "taki > = reed", "taki >\ttach", "taki > \u{200b}")) fails e
+    and e.message == "Put the modern form after the arrow."
+  expect read_line(each("taki > tach reed\tplant", "taki > tach=\treed")) fails e
+    and e.message.contains("before the tab")
+  expect read_line(each("ta1ki > tach", "* > tach", "taki > tach {"a".repeat(61)}")) fails _
 }
 
 test "words are added together, and listed with what the orders make of them" with test_tabs {
@@ -79,6 +123,24 @@ test "words are added together, and listed with what the orders make of them" wi
     tab.click("Sound changes")
     expect tab.texts(css(".examples .word"))
       == ["*take → taki", "*take → tak", "*muna → mun", "*a → ∅"]
+  })
+}
+
+test "a list's forms need the current revision, and each has to fit the lines above it" {
+  play(() => {
+    ann = joined("ann")
+    id = with_words(ann)
+    before = ann.send(Server.progress.of(id))
+    lines = "sol\nkel > kil\n\nsake > sak"
+    expect ann.send(Server.words.add(id, lines)) fails e and e.message.starts_with("Line 2: Reload")
+    expect ann.send(adding(id, lines, revision: 2)) fails e and e.message == outdated_screen
+    expect ann.send(adding(id, "{lines}\nlake > lach\n>")) fails e
+      and e.message == "Line 5: *lake can't have that form. It can only be lak."
+    expect ann.send(Server.progress.of(id)) == before
+
+    ann.send(adding(id, lines))
+    expect ann.send(Server.progress.of(id)).answers.map(it => it.verdict)
+      == [:accepted("kil"), :accepted("sak")]
   })
 }
 
