@@ -1,11 +1,13 @@
 // Every old word, and what has become of it.
 import browser
+import calls
 import csv
 import fields
 import icons { Icon }
 import extra/data_table { DataTable }
-import ../../src/progress { Entry }
-import ../../src/words
+import ../../share/word_lines { has_arrow }
+import ../../src/progress { Entry, Progress }
+import ../../src/words { WordList }
 import ./language_layout { LanguageLayout }
 import ./layout { DialogButtons, FormDialog }
 import ./standings { Standing, StandingBadge, modern_forms, standing_of }
@@ -66,7 +68,7 @@ view WordsScreen(id: Text) at "/languages/{id}/words" in LanguageLayout {
       }
     }
   </DataTable>
-  if @is_adding { <NewWordsForm id={id} on.close={@is_adding = false}/> }
+  if @is_adding { <NewWordsForm language={@language} on.close={@is_adding = false}/> }
 }
 
 fn spreadsheet(rows: [WordRow]) -> Text {
@@ -80,17 +82,32 @@ fn spreadsheet(rows: [WordRow]) -> Text {
   "\u{feff}{sheet.take_text()}"
 }
 
-view NewWordsForm(id: Text, on.close) {
+view NewWordsForm(language: Progress, on.close) {
+  live decision = calls.deciding_on(language.revision)
+
+  // An edit of the sound changes only holds up a list that chooses a form.
+  fn send(lines: WordList) {
+    if has_arrow(lines) {
+      await Server.words.add_with_forms(language.id, @decision.seen, lines)
+    } else {
+      await Server.words.add(language.id, lines)
+    }
+  }
+
   <FormDialog aria-label="Add old words" on.close={on.close()}>
     <form
       on.submit={
-        await Server.words.add(id, form)
+        await send(form)
         await on.close()
       }
     >
       <h2>"Add old words"</h2>
       <p class="muted">
         "Put each on its own line, followed by its meaning if you like. You can paste two columns from a spreadsheet."
+      </p>
+      <p class="muted">
+        "If you know its modern form, put > or → and that form straight after the word, as in “taki > tach reed”. The form is accepted as your answer, so an order that's left has to give it."
+        if language.phonology.stress is not none { " Include its ˈ, or type ^ for that." }
       </p>
       <div>
         <label>
@@ -99,7 +116,7 @@ view NewWordsForm(id: Text, on.close) {
             name="lines"
             class="word"
             style.min-height="10rem"
-            placeholder="kita stone\nmeru to wander"
+            placeholder="kita stone\nmeru to wander\ntaki > tach reed"
             required
             autofocus
             autocapitalize="off"

@@ -1,0 +1,176 @@
+// New words that come with their modern forms, as the author adds them in the dialog.
+import test_tabs { BrowserTab, css }
+import server/scenarios { TestClient, becomes_true, wait }
+import ../share/rules { shift_to, written }
+import ../share/sounds { SoundChange }
+import ../share/verdicts { Answer }
+import ./account { joined }
+import ./answers { soften_to }
+import ./changes
+import ./collaborators { collaborator }
+import ./languages { started_by }
+import ./main { play }
+import ./progress
+import ./stress { setting }
+import ./suggestions
+import ./words { table_rows, with_words }
+import ./workshop { outdated_screen }
+
+with scenarios
+
+// Types a list into the dialog, and doesn't send it yet.
+fn typing(author: TestClient, id: Str, lines: Str) -> BrowserTab {
+  tab = author.open_tab("/languages/{id}/words")
+  tab.click("Add words")
+  tab.type("Old words", lines)
+  tab
+}
+
+fn add_in_dialog(author: TestClient, id: Str, lines: Str) -> BrowserTab {
+  tab = typing(author, id, lines)
+  tab.click("Add")
+  tab
+}
+
+fn with_sample(author: TestClient) -> Text { author.send(Server.languages.copy_sample()) }
+
+test "a word that comes with its form is accepted, and rules orders out" with test_tabs {
+  play(() => {
+    ann = joined("ann")
+    tab = add_in_dialog(ann, with_sample(ann), "taki > tach reed")
+    rows = table_rows(tab)
+    expect rows.size == 13 and rows[12] == "*taki | reed | tach | Accepted"
+    expect rows[2] == "*maki | fish | mach | Predicted"
+    tab.click("Workshop")
+    expect tab.is_visible("40 of 120 orders left") and tab.texts(css(".headword")) == ["*sake"]
+  })
+}
+
+test "a list's answers are in the order of its lines" with test_tabs {
+  play(() => {
+    ann = joined("ann")
+    id = with_sample(ann)
+    tab = add_in_dialog(ann, id, "taki>tach\n*Kena → China = sun\nnomi bread")
+    expect table_rows(tab)[12..] == [
+      "*taki |  | tach | Accepted",
+      "*kena | sun | china | Accepted",
+      "*nomi | bread | num | Predicted",
+    ]
+
+    expect ann.send(Server.progress.of(id)).answers == [
+      Answer { word: "taki", verdict: :accepted("tach") },
+      Answer { word: "kena", verdict: :accepted("china") },
+    ]
+
+    tab.click("Workshop")
+    expect tab.is_visible("10 of 120 orders left") and tab.texts(css(".headword")) == ["*lupo"]
+
+    // The latest is at the top.
+    expect tab.texts(css(".answers .word")) == ["*kena → china", "*taki → tach"]
+  })
+}
+
+test "an arrow that isn't straight after the word stays in the meaning" with test_tabs {
+  play(() => {
+    ann = joined("ann")
+    tab = add_in_dialog(
+      ann,
+      with_sample(ann),
+      "mana > mana\tspirit\npata stone > rock\nsona\t> sound",
+    )
+    expect table_rows(tab)[12..] == [
+      "*mana | spirit | mana | Accepted",
+      "*pata | stone > rock | pada | Predicted",
+      "*sona | > sound | suna | Predicted",
+    ]
+
+    tab.click("Workshop")
+    expect tab.is_visible("120 of 120 orders left")
+  })
+}
+
+test "a refused line is named, nothing is saved, and her typing stays" with test_tabs {
+  (lines, message) = each(
+    (
+      "nomi bread\ntaki > tash",
+      "Line 2: *taki can't have that form. It can only be tach, tag or tak.",
+    ),
+    ("taki >", "Line 1: Put the modern form after the arrow."),
+    ("> tach", "Line 1: Put the old word before the arrow."),
+    ("maki > mach", "Line 1: *maki is already one of the words."),
+    ("taki > tach\ntaki > tach", "Line 2: *taki is already one of the words."),
+    ("taki > tach\n\nnaki > nak", "Line 3: *naki can't have that form. It can only be nach."),
+  )
+
+  play(() => {
+    ann = joined("ann")
+    id = with_sample(ann)
+    before = ann.send(Server.progress.of(id))
+    tab = add_in_dialog(ann, id, lines)
+    expect tab.is_visible(message) and tab.value("Old words") == lines
+    expect ann.send(Server.progress.of(id)) == before and before.entries.size == 12
+    tab.type("Old words", "taki > tak")
+    tab.click("Add")
+    expect table_rows(tab)[12..] == ["*taki |  | tak | Accepted"]
+  })
+}
+
+test "Try a word and a suggestion take no form" with test_tabs {
+  play(() => {
+    ann = joined("ann")
+    id = with_sample(ann)
+    bo = collaborator("bo", ann, id)
+    before = ann.send(Server.progress.of(id))
+    for (person, button) in [(copy ann, "Add to the words"), (copy bo, "Suggest it")] {
+      tab = person.open_tab("/languages/{id}/suggestions")
+      tab.type("Old word", "taki > tach")
+      tab.click(button)
+      expect tab.screen().contains("A word is up to 24 letters")
+    }
+
+    word = each("taki > tach", "taki>tach", "taki→tach")
+    expect ann.send(Server.words.add_one(id, word, "")) fails e and e.kind is :invalid
+    expect bo.send(Server.suggestions.suggest(id, word, "", "")) fails e and e.kind is :invalid
+    expect ann.send(Server.progress.of(id)) == before
+    expect ann.send(Server.suggestions.list(id)).is_empty()
+  })
+}
+
+test "such an answer can be set aside or taken back" with test_tabs {
+  play(() => {
+    ann = joined("ann")
+    tab = add_in_dialog(ann, with_sample(ann), "taki > tach reed")
+    tab.click("Sound changes")
+    tab.click("Remove Palatalization")
+    expect tab.is_visible("This would set aside *taki → tach, which no remaining order would give.")
+    tab.click("Cancel")
+    tab.click("Workshop")
+    tab.click("Take back *taki")
+    expect tab.is_visible("120 of 120 orders left")
+    tab.click("Words")
+    expect table_rows(tab)[12] == "*taki | reed | tach, tag, tak | Open"
+  })
+}
+
+test "with stress on, a form has to have its ˈ" with test_tabs {
+  play(() => {
+    ann = joined("ann")
+    id = started_by(ann)
+    _ = ann.send(setting(id, none, :first))
+    for (name, change) in [("Grimm", "p t k > f th h"), ("Verner", "f th h > b d g / V[-] _")] {
+      ann.send(Server.changes.add(id, SoundChange { ..written(change), name }))
+    }
+
+    ann.send(Server.changes.add(id, shift_to(:first, name: "Fixing")))
+    ann.send(Server.words.add(id, "brater"))
+    tab = add_in_dialog(ann, id, "pa^ter > fader")
+    expect tab.screen().contains("Include its ˈ, or type ^ for that.")
+    expect tab.is_visible("Line 1: *paˈter can't have that form. It can only be ˈfather or ˈfader.")
+    tab.type("Old words", "pa^ter > ^fader father")
+    tab.click("Add")
+    expect table_rows(tab)[1] == "*paˈter | father | ˈfader | Accepted"
+    tab.click("Workshop")
+    expect tab.is_visible("1 of 6 orders left")
+    expect tab.texts(css(".order-chips .change-chip")) == ["Grimm", "Verner", "Fixing"]
+  })
+}
