@@ -4,7 +4,7 @@ import calls { Edit, Seen }
 import concurrency_check { Call, Timing }
 import tasks
 import server/scenarios { TestClient, set_disk_fault, wait }
-import ../share/sounds { SoundChange }
+import ../share/sounds { SoundChange, Spelling }
 import ../share/verdicts { Answer }
 import ./account { joined }
 import ./answers { choosing }
@@ -12,7 +12,7 @@ import ./changes
 import ./collaborators { collaborator }
 import ./main { play }
 import ./progress
-import ./words { with_words }
+import ./words { WordList, adding, with_words }
 import ./workshop { Word, Workshop }
 
 with scenarios
@@ -39,6 +39,7 @@ table Choice | word: Str | form: Str {
 type Action =
   | choose(choice: Choice, has_seen_edit: Bool)
   | choose_as_collaborator(Choice)
+  | add_like(choice: Choice, has_seen_edit: Bool)  // a new word that develops as this one does
   | declare_ken(has_seen_edit: Bool)
   | take_back(Choice)
   | soften(is_undo: Bool)
@@ -95,6 +96,10 @@ fn send(action: Action, author: TestClient, helper: TestClient, id: Str) -> Outc
     :choose(choice, has_seen_edit) =>
       author.post_call(choosing(id, choice.word, choice.form, revision_on_screen(has_seen_edit)))
     :choose_as_collaborator(choice) => helper.post_call(choosing(id, choice.word, choice.form))
+    :add_like(choice, has_seen_edit) => {
+      line = "m{choice.word} > m{choice.form}"
+      author.post_call(adding(id, WordList(line), revision_on_screen(has_seen_edit)))
+    }
     :declare_ken(has_seen_edit) => {
       seen = Seen.of(revision_on_screen(has_seen_edit))
       author.post_call(Server.answers.declare_irregular(id, seen, "ken", none))
@@ -123,6 +128,12 @@ fn expected(edit model: Workshop, action: Action) -> Outcome {
     :choose(choice, has_seen_edit) =>
       model.choose(revision_on_screen(has_seen_edit), choice.word, choice.form)
     :choose_as_collaborator(_) => return :refused
+    :add_like(choice, has_seen_edit) => {
+      var added = copy model
+      added.add_word(Word { spelling: Spelling("m{choice.word}") })
+      added.choose(revision_on_screen(has_seen_edit), "m{choice.word}", "m{choice.form}")
+      model = added
+    }
     :declare_ken(has_seen_edit) =>
       model.declare_irregular(revision_on_screen(has_seen_edit), "ken", none)
     :take_back(choice) => {

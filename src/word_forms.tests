@@ -1,6 +1,6 @@
 // New words that come with their modern forms, as the author adds them in the dialog.
 import test_tabs { BrowserTab, css }
-import server/scenarios { TestClient, becomes_true, wait }
+import server/scenarios { TestClient, kill, start, wait }
 import ../share/rules { shift_to, written }
 import ../share/sounds { SoundChange }
 import ../share/verdicts { Answer }
@@ -13,7 +13,7 @@ import ./main { play }
 import ./progress
 import ./stress { setting }
 import ./suggestions
-import ./words { table_rows, with_words }
+import ./words { adding, table_rows, with_words }
 import ./workshop { outdated_screen }
 
 with scenarios
@@ -172,5 +172,67 @@ test "with stress on, a form has to have its ˈ" with test_tabs {
     tab.click("Workshop")
     expect tab.is_visible("1 of 6 orders left")
     expect tab.texts(css(".order-chips .change-chip")) == ["Grimm", "Verner", "Fixing"]
+  })
+}
+
+// ## Outdated screens, races and faults
+
+// Some order gives kil before and after each of these edits, so only the revision can refuse it.
+test "a form isn't taken from a screen that an edit has outdated" with test_tabs {
+  (has_heard, is_undone) = (each(false, true), each(false, true))
+  play(() => {
+    ann = joined("ann")
+    id = with_words(ann)
+    tab = typing(ann, id, "sol\nkel > kil")
+    if not has_heard { tab.set_network(:lost_request(1000), only: "/_calls/") }
+    soften_to(ann, id, "s")
+    if is_undone { soften_to(ann, id, "ch") }
+    wait(2s)
+    tab.set_network(:ok)
+    tab.click("Add")
+    expect tab.screen().contains(if has_heard { "has changed since" } else { outdated_screen })
+    expect ann.send(Server.progress.of(id)).entries.size == 4
+
+    // The screen is now up to date, and has kept her typing.
+    tab.click("Add")
+    expect table_rows(tab)[4..] == ["*sol |  | sol | Predicted", "*kel |  | kil | Accepted"]
+  })
+}
+
+test "an edit doesn't hold up a list that has no form" with test_tabs {
+  has_heard = each(false, true)
+  play(() => {
+    ann = joined("ann")
+    id = with_words(ann)
+    tab = typing(ann, id, "sol sun > day")
+    if not has_heard { tab.set_network(:lost_request(1000), only: "/_calls/") }
+    soften_to(ann, id, "s")
+    wait(2s)
+    tab.set_network(:ok)
+    tab.click("Add")
+    expect table_rows(tab)[4..] == ["*sol | sun > day | sol | Predicted"]
+  })
+}
+
+test "a list with a form counts once, whatever the network does" with test_tabs {
+  play(() => {
+    ann = joined("ann")
+    tab = typing(ann, with_words(ann), "kel > kil")
+    tab.set_network(each(:lost_request(1), :lost_reply(1), :repeat(5s)))
+    tab.click("Add")
+    wait(45s)
+    expect table_rows(tab)[4..] == ["*kel |  | kil | Accepted"] and tab.count(css("dialog")) == 0
+  })
+}
+
+test "a list is saved whole or not at all, through crashes and failed disks" {
+  play(() => {
+    ann = joined("ann")
+    id = with_words(ann)
+    _ = simulate(() => ann.post_call(adding(id, "kel > chil\nsol\nlake > lach")))
+    kill()
+    start([])
+    saved = ann.send(Server.progress.of(id))
+    expect (saved.entries.size, saved.answers.size) is (4, 0) | (7, 2)
   })
 }

@@ -3,6 +3,7 @@ import test_tabs { BrowserTab, css, role }
 import server/scenarios { TestClient, becomes_true, wait }
 import ../share/rules { written }
 import ../share/sounds { SoundClass, usual_classes }
+import ../share/word_lines { has_arrow }
 import ./account { joined }
 import ./answers { choosing }
 import ./changes { with_changes }
@@ -98,6 +99,46 @@ test "an arrow needs a word before it and a form after it, on its side of any ta
   expect read_line(each("taki > tach reed\tplant", "taki > tach=\treed")) fails e
     and e.message.contains("before the tab")
   expect read_line(each("ta1ki > tach", "* > tach", "taki > tach {"a".repeat(61)}")) fails _
+}
+
+table Typed | text: Str {
+  letter    | "a"
+  capital   | "K"
+  space     | " "
+  equals    | "="
+  tab       | "\t"
+  sign      | ">"
+  arrow     | "→"
+}
+
+type TypedLine = List<Typed> where it.size <= 9
+
+// The ticket's rule, key by key: the first key after the word and any spaces is an arrow.
+fn has_arrow_after_word(keys: [Typed]) -> Bool {
+  var at = 0
+  while keys.get(at) is some(:space) { at += 1 }
+  while keys.get(at) is some(:letter | :capital) { at += 1 }
+  while keys.get(at) is some(:space) { at += 1 }
+  keys.get(at) is some(:sign | :arrow)
+}
+
+// This is a copy of `read_line` from before a line could have a form.
+fn read_without_form(line: Str) -> Word {
+  if line.cut('\t') is (cell, some(meaning)) { return read_word(cell, meaning) }
+  (spelling, rest) = unicode.split_prefix_where(unicode.trim(line), it => it is not ' ' | '=')
+  read_word(spelling, rest.trim().strip_prefix("=") else rest)
+}
+
+test "a line with no arrow straight after its word is read as it always was" (keys: TypedLine) {
+  typed = each(List<Typed>(), [:letter], [:letter, :space]) + keys
+  line = typed.map(it => Text(it.text)).join("")
+  expect has_arrow(line) == has_arrow_after_word(typed)
+  read_now = some(read_line(line)) catch _ { none }
+  if has_arrow_after_word(typed) {
+    expect read_now is none or read_now?.form is not none
+  } else {
+    expect read_now == (some(Line { word: read_without_form(line) }) catch _ { none })
+  }
 }
 
 test "words are added together, and listed with what the orders make of them" with test_tabs {
