@@ -9,8 +9,9 @@ import ./access
 import ./state { State }
 import ./workshop { Meaning, Word, outdated_screen }
 
+// There's room for 200 lines, each with the longest word, form and meaning.
 pub type WordList = Text
-  where not it.is_blank() and it.char_count() <= 20_000, "Enter up to 200 words, one on each line."
+  where not it.is_blank() and it.char_count() <= 120_000, "Enter up to 200 words, one on each line."
 
 // If any line is refused, none is saved, so the author can mend it and send them all again.
 export mutation add(user: User, edit db: State, id: Text, lines: WordList) {
@@ -37,10 +38,11 @@ export mutation add_with_forms(
 ) {
   access.edit_workshop(edit db, user, id, workshop => {
     revision.check_unchanged(workshop.revision, message: outdated_screen)
+    grammar = workshop.grammar()
     var orders = workshop.remaining()
     for_each_line(lines, line => {
       if line.form is some(form) {
-        orders = workshop.add_accepted(revision.value, line.word, form, orders)
+        orders = workshop.add_accepted(revision.value, line.word, form, grammar, orders)
       } else {
         workshop.add_word(line.word)
       }

@@ -122,21 +122,22 @@ fn Workshop.check_room(self, word: Word) {
   }
 }
 
-// Adds a word with this form accepted. It takes the remaining orders and returns those that are
-// then left, since working them out for each word of a list would cost as much as 100 reads.
+// Adds a word with this form accepted. It takes the grammar and the remaining orders, and returns
+// the orders that are then left. Working those out for each word of a list would cost 100 reads.
 pub fn Workshop.add_accepted(
   edit self,
   seen_revision: Int,
   word: Word,
   form: Str,
+  grammar: Grammar,
   orders: [Order],
 ) -> List<Order> {
-  proved require @leaves(orders)
+  proved require identical(grammar, @grammar()) and @leaves(orders)
   claim succeeds
     == (seen_revision == old @revision
       and not old @has_word(word.spelling)
       and old @words.size < max_words
-      and any order in orders { (old @grammar()).evolve(word.spelling, order) == form })
+      and any order in orders { grammar.evolve(word.spelling, order) == form })
   claim if fails { identical(self, old self) }
   claim if succeeds {
     @words == old @words + [word]
@@ -149,7 +150,6 @@ pub fn Workshop.add_accepted(
 
   if seen_revision != @revision { fail calls.invalid(outdated_screen) }
   @check_room(word)
-  grammar = @grammar()
   left = grammar.giving(word.spelling, form, orders)
   if left.is_empty() {
     forms = grammar.branches(word.spelling, orders).map(it => shown_form(it.form))

@@ -31,7 +31,8 @@ test "a form that only a ruled-out order gives is refused" {
 }
 
 fn accepting(edit workshop: Workshop, spelling: Spelling, form: Str, revision: Int = 0) {
-  left = workshop.add_accepted(revision, Word { spelling }, form, workshop.remaining())
+  (grammar, orders) = (workshop.grammar(), workshop.remaining())
+  left = workshop.add_accepted(revision, Word { spelling }, form, grammar, orders)
   expect left == workshop.remaining()
 }
 

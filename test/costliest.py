@@ -11,6 +11,11 @@ import time
 from largest import CHANGES, FIELDS, call, make_words, with_server
 
 MOST_TIMES_SLOWER = 20
+
+# A list with forms goes through its words once to check them, and once more as it's saved.
+# It's tried on the language with the longest lines, and on one where every order always remains.
+MOST_READS_FOR_A_LIST = 6
+ADDED_WITH_FORMS = ("stress, longest forms", "stress, many digraphs, missed conditions")
 NAMES = "ABCDEFGHIJK"
 
 
@@ -50,7 +55,8 @@ def start(classes, changes, words, stress=None):
     call("changes/set_stress", id=language, edited={"was": None, "now": stress})
     for fields in changes:
         call("changes/add", id=language, change=dict(zip(FIELDS, fields)))
-    call("words/add", id=language, lines="\n".join(words))
+    if words:
+        call("words/add", id=language, lines="\n".join(words))
     return language
 
 
@@ -93,6 +99,30 @@ def seconds_to_read(language):
     return time.monotonic() - began
 
 
+def seconds_to_add_with_forms(language):
+    """Adds this language's words to an empty copy of it, each with its first form."""
+    progress = call("progress/of", id=language)
+    phonology = progress["phonology"]
+    changes = [[change.get(field) for field in FIELDS] for change in phonology["changes"]]
+    copy = start(phonology["classes"], changes, [], phonology.get("stress"))
+    lines = "\n".join(f"{entry['word']} > {entry['forms'][0]} {'m' * 60}" for entry in progress["entries"])
+    revision = call("progress/of", id=copy)["revision"]
+    began = time.monotonic()
+    call("words/add_with_forms", id=copy, revision=revision, lines=lines)
+    seconds = time.monotonic() - began
+    call("languages/delete", id=copy, seen=DETAILS)
+    return seconds
+
+
+def check_list_with_forms(language):
+    for _ in range(3):
+        reads = seconds_to_add_with_forms(language) / seconds_to_read(language)
+        if reads <= MOST_READS_FOR_A_LIST:
+            break
+    print(f"  adding its words with their forms: {reads:.1f} reads")
+    assert reads <= MOST_READS_FOR_A_LIST
+
+
 def play():
     ordinary = start(None, [fields for fields, _, _ in CHANGES], make_words(random.Random(1)))
     for label, costly in costly_languages():
@@ -102,6 +132,8 @@ def play():
                 break
         print(f"{label}: {ratio:.1f} times as long")
         assert ratio <= MOST_TIMES_SLOWER
+        if label in ADDED_WITH_FORMS:
+            check_list_with_forms(costly)
         call("languages/delete", id=costly, seen=DETAILS)  # An author has at most 30.
 
 

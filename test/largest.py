@@ -2,6 +2,7 @@
 """Takes the built server through the largest language, with five changes and 200 words,
 first with stress off and then with it on.
 
+Its words are added once by themselves, and once with their modern forms.
 Every order, form and question is compared with a model that's written with regular expressions.
 """
 import collections
@@ -116,14 +117,34 @@ def answer_every_question(language, words, evolve, secret):
         open_words.remove(best)
 
 
-def play_language(changes, stress, evolve):
+def add_with_forms(language, words, evolve, secret):
+    forms = {word: evolve(word, secret) for word in words}
+    lines = "\n".join(f"{word} > {form} {'m' * 60}" for word, form in forms.items())
+    revision = call("progress/of", id=language)["revision"]
+    began = time.monotonic()
+    call("words/add_with_forms", id=language, revision=revision, lines=lines)
+    print(f"{len(lines)} characters with forms, added in {time.monotonic() - began:.2f} s")
+
+    progress = call("progress/of", id=language)
+    assert progress["answers"] == [{"word": word, "verdict": {"accepted": form}} for word, form in forms.items()]
+    assert [tuple(order) for order in progress["orders"]] == [
+        order for order in itertools.permutations(range(5))
+        if all(evolve(word, order) == form for word, form in forms.items())]
+
+
+def start_language(changes, stress):
     language = call("languages/start", details={"name": "Largest", "description": ""})
     call("changes/set_stress", id=language, edited={"was": None, "now": stress})
     for fields, *_ in changes:
         call("changes/add", id=language, change=dict(zip(FIELDS, fields)))
-    words = make_words(random.Random(1))
+    return language
+
+
+def play_language(changes, stress, evolve):
+    language, words, secret = start_language(changes, stress), make_words(random.Random(1)), (4, 2, 1, 3, 0)
     call("words/add", id=language, lines="\n".join(f"{word} {'m' * 60}" for word in words))
-    answer_every_question(language, words, evolve, secret=(4, 2, 1, 3, 0))
+    answer_every_question(language, words, evolve, secret)
+    add_with_forms(start_language(changes, stress), words, evolve, secret)
 
 
 def play():

@@ -17,7 +17,7 @@ CALLS = [
      "never uses Workshop.declare_irregular"),
     (EDITING.format("workshop.choose(workshop.revision, word, word)"),
      "never uses Workshop.choose"),
-    (EDITING.format("_ = workshop.add_accepted(workshop.revision, workshop.words[0], word, workshop.remaining())"),
+    (EDITING.format("_ = workshop.add_accepted(workshop.revision, workshop.words[0], word, workshop.grammar(), [])"),
      "never uses Workshop.add_accepted"),
     ("choose(user, edit db, id, Seen.of(access.language(db, user, id).workshop.revision), word, word)",
      "never uses Seen.of"),
