@@ -3,11 +3,11 @@ import calls { Edit, Seen }
 import unicode
 import server/backend { User }
 import ../share/sounds { read_letters, read_spelling, shown_form, spelling_advice }
-import ../share/verdicts { Verdict }
+import ../share/verdicts { Answer, Verdict }
 import ../share/word_lines { cut_at_arrow }
 import ./access
 import ./state { State }
-import ./workshop { Meaning, Word, outdated_screen }
+import ./workshop { Meaning, Word, Workshop, outdated_screen }
 
 // There's room for 200 lines, each with the longest word, form and meaning.
 pub type WordList = Text
@@ -15,15 +15,19 @@ pub type WordList = Text
 
 // If any line is refused, none is saved, so the author can mend it and send them all again.
 export mutation add(user: User, edit db: State, id: Text, lines: WordList) {
-  access.edit_workshop(edit db, user, id, workshop => {
-    for_each_line(lines, line => {
-      // Only a page from an earlier release sends a form here.
-      if line.form is not none {
-        fail calls.invalid("Reload the page before you give a form.")
-      }
+  claim if fails { identical(db, old db) }
 
-      workshop.add_word(line.word)
-    })
+  access.edit_workshop(edit db, user, id, workshop => {
+    for index, line in lines.lines() {
+      on_line(index, line, entry => {
+        // Only a page from an earlier release sends a form here.
+        if entry.form is not none {
+          fail calls.invalid("Reload the page before you give a form.")
+        }
+
+        workshop.add_word(entry.word)
+      })
+    }
   })
 }
 
@@ -36,26 +40,46 @@ export mutation add_with_forms(
   revision: Seen<Int>,
   lines: WordList,
 ) {
+  claim if fails { identical(db, old db) }
+  claim if succeeds {
+    (old db).languages.row(id)?.owner == user.id
+      and db.languages.differs_only_at((old db).languages, id)
+      and (old db).saved_workshop(id) is some(was)
+      and db.saved_workshop(id) is some(now)
+      and revision.value == was.revision
+      and adds_just(lines.lines(), was, now)
+  }
+
+  // No list takes away her last order.
+  claim if (old db).saved_workshop(id) is some(was) and db.saved_workshop(id) is some(now) {
+    if was.has_order() { now.has_order() }
+  }
+
   access.edit_workshop(edit db, user, id, workshop => {
     revision.check_unchanged(workshop.revision, message: outdated_screen)
-    grammar = workshop.grammar()
+    spec was = workshop
+    (grammar, all_lines) = (workshop.grammar(), lines.lines())
     var orders = workshop.remaining()
-    for_each_line(lines, line => {
-      if line.form is some(form) {
-        orders = workshop.add_accepted(revision.value, line.word, form, grammar, orders)
-      } else {
-        workshop.add_word(line.word)
-      }
-    })
+    for index, line in all_lines {
+      invariant workshop.leaves(orders) and adds_just(all_lines[..index], was, workshop)
+      invariant if was.has_order() { workshop.has_order() }
+
+      on_line(index, line, entry => {
+        if entry.form is some(form) {
+          orders = workshop.add_accepted(revision.value, entry.word, form, grammar, orders)
+        } else {
+          workshop.add_word(entry.word)
+        }
+      })
+    }
   })
 }
 
-fn for_each_line(lines: Str, take_line: fn(Line) fails calls.CallError) {
-  for index, line in lines.lines() {
-    if line.is_blank() { continue }
-    take_line(read_line(line)) catch refusal {
-      fail calls.invalid("Line {index + 1}: {refusal.message}", field: "lines")
-    }
+// Passes over a blank line, and puts any other's number in its refusal.
+fn on_line(index: Int, line: Str, add_read: fn(Line) fails calls.CallError) {
+  if line.is_blank() { return }
+  add_read(read_line(line)) catch refusal {
+    fail calls.invalid("Line {index + 1}: {refusal.message}", field: "lines")
   }
 }
 
@@ -131,4 +155,25 @@ export mutation remove(user: User, edit db: State, id: Text, word: Text, seen: S
     seen.check_unchanged(workshop.verdict_on(word))
     workshop.remove_word(word)
   })
+}
+
+// ## For claims
+
+// Whether `now` has these lines' words and answers after its own, in the lines' order, and is
+// otherwise as it was.
+spec fn adds_just(lines: [Str], was: Workshop, now: Workshop) -> Bool {
+  (every line in lines { line.is_blank() or as_read(line) is not none })
+    and now.words == was.words + lines.filter_map(line => as_read(line)?.word)
+    and now.answers == was.answers + lines.filter_map(line => answer_in(line))
+    and identical(now.phonology, was.phonology)
+    and now.revision == was.revision
+}
+
+spec fn as_read(line: Str) -> Line? {
+  if not line.is_blank() and read_line(line) returns entry { entry } else { none }
+}
+
+spec fn answer_in(line: Str) -> Answer? {
+  entry = try as_read(line)
+  Answer { word: entry.word.spelling, verdict: :accepted(try entry.form) }
 }

@@ -68,7 +68,9 @@ view WordsScreen(id: Text) at "/languages/{id}/words" in LanguageLayout {
       }
     }
   </DataTable>
-  if @is_adding { <NewWordsForm language={@language} on.close={@is_adding = false}/> }
+  if @is_adding {
+    <NewWordsForm language={@language} on.close={@is_adding = false}/>
+  }
 }
 
 fn spreadsheet(rows: [WordRow]) -> Text {
