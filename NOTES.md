@@ -1,9 +1,7 @@
 # Notes
 
 ## Open questions about the spec
-1. Is a form in Add words "a choice from a screen showing outdated sound changes", if they were edited without that screen hearing of it, or while the dialog was open? We say so, and refuse the list once, keeping her typing. A list with no arrow isn't held up.
-2. What if a line with a tab has more after its form but before the tab, as in "taki > tach reed", a tab and "plant"? We refuse it, as we do without the arrow, since there would be two meanings.
-3. How does she give the form of a word that's worn away altogether? We take ∅, which is how the app shows it.
+None.
 
 ## Rules that always hold
 1. Every remaining order reproduces every accepted word exactly, and no order that does so is dropped.
@@ -48,9 +46,10 @@
 - A sound that a change writes has at most 8 letters and accents.
 - A saved change that would now be refused goes on working, can be renamed, and doesn't block an edit of the classes. Any other edit of it has to mend it.
 - An author has up to 30 languages, each with up to 200 words and 12 classes. No two of a language's words share a spelling, and no two of its sound changes share a name.
-- In a list of new words, all that's before a line's first tab has to be the word, or the word, an arrow and a form.
+- In a list of new words, all that's before a line's first tab has to be the word, or the word, an arrow and a form. So "taki > tach reed", a tab and "plant" is refused.
+- A list with an arrow straight after any word is refused once if the sound changes were edited without its screen hearing of it, or while the dialog was open. The dialog keeps her typing. A list with no such arrow isn't held up.
 - A line's form has to be one that the orders still give after the lines above it. Its answer is listed after theirs, and is like any other.
-- That form ends at the next space, tab or =. Its capitals, accents, apostrophes, ^ and unseen characters are read as in an old word, but it takes no asterisk and may have over 24 letters.
+- That form ends at the next space, tab or =. Its capitals, accents, apostrophes, ^ and unseen characters are read as in an old word, but it takes no asterisk and may have over 24 letters. A word that's worn away altogether has the form ∅.
 - A line is refused if its arrow lacks a word or a form, or if its word is already in the language, even with no answer. Such a refusal names the first line at fault, and the dialog keeps her typing.
 - Try a word and suggestions take no form.
 - A class can't be removed or edited if that would break a sound change, as taking e out of V would break e[+].
