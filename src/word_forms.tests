@@ -89,6 +89,19 @@ test "an arrow that isn't straight after the word stays in the meaning" with tes
   })
 }
 
+test "a chain of forms is refused, and she's told what to give" with test_tabs {
+  chain = each("kena > kina > china", "kena>kina>china")
+  play(() => {
+    ann = joined("ann")
+    id = with_sample(ann)
+    tab = add_in_dialog(ann, id, "nomi bread\n{chain}")
+    saved = ann.send(Server.progress.of(id))
+    expect (saved.entries.size, saved.answers.size, saved.orders.size) == (12, 0, 120)
+    expect tab.is_visible("Line 2: Give only the old word and its modern form, with one arrow.")
+    expect tab.value("Old words") == "nomi bread\n{chain}"
+  })
+}
+
 test "a refused line is named, nothing is saved, and her typing stays" with test_tabs {
   (lines, message) = each(
     (
