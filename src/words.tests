@@ -101,6 +101,48 @@ test "an arrow needs a word before it and a form after it, on its side of any ta
   expect read_line(each("ta1ki > tach", "* > tach", "taki > tach {"a".repeat(61)}")) fails _
 }
 
+table Arrow | text: Str {
+  sign      | ">"
+  thin      | "→"
+}
+
+table Gap  | text: Str {
+  nothing  | ""
+  space    | " "
+  no_break | "\u{a0} "
+}
+
+data Link { before: Gap, arrow: Arrow, after: Gap }
+type Links = List<Link> where it.size <= 2
+
+table Ending   | text: Str    | meaning: Str {
+  nothing      | ""           | ""
+  plain        | " sun"       | "sun"
+  with_arrow   | " sun > day" | "sun > day"
+  after_equals | " = > day"   | "> day"
+  after_tab    | "\t> day"    | "> day"
+}
+
+test "a line that gives a word's history accepts its last form, or is refused for giving several" (
+  earlier: Links,
+  last: Link,
+  ending: Ending,
+) {
+  var line = "kena"
+  for link in earlier {
+    line.add("{link.before.text}{link.arrow.text}{link.after.text}kina")
+  }
+
+  line.add("{last.before.text}{last.arrow.text}{last.after.text}china{ending.text}")
+  expect has_arrow(line)
+  if earlier.is_empty() {
+    expect read_line(line)
+      == Line { word: Word { spelling: "kena", meaning: ending.meaning }, form: "china" }
+  } else {
+    expect read_line(line) fails e and e.message.contains("only the old word and its modern form")
+  }
+}
+
 table Typed | text: Str {
   letter    | "a"
   capital   | "K"
