@@ -50,7 +50,7 @@ None.
 - A list with an arrow straight after any word is refused once if the sound changes were edited without its screen hearing of it, or while the dialog was open. The dialog keeps her typing. A list with no such arrow isn't held up.
 - A line's form has to be one that the orders still give after the lines above it. Its answer is listed after theirs, and is like any other.
 - That form ends at the next space, tab or =. Its capitals, accents, apostrophes, ^ and unseen characters are read as in an old word, but it takes no asterisk and may have over 24 letters. A word that's worn away altogether has the form ∅.
-- A line is refused if its arrow lacks a word or a form, or if its word is already in the language, even with no answer. Such a refusal names the first line at fault, and the dialog keeps her typing.
+- A line is refused if its arrow lacks a word or a form, if a second arrow comes straight after the first or after its form, or if its word is already in the language, even with no answer. Such a refusal names the first line at fault, and the dialog keeps her typing.
 - Try a word and suggestions take no form.
 - A class can't be removed or edited if that would break a sound change, as taking e out of V would break e[+].
 - Editing a class, altering the stress setting or renaming a change outdates a screen too. Adding a word doesn't, even with its form.

@@ -104,6 +104,10 @@ fn read_line(line: Str) -> Line {
 
 fn read_with_form(spelling: Str, after_arrow: Str, second_cell: Str?) -> Line {
   if spelling.is_empty() { fail calls.invalid("Put the old word before the arrow.") }
+  if cut_at_arrow(after_arrow) is not none {
+    fail calls.invalid("Give only the old word and its modern form, with one arrow.")
+  }
+
   (typed_form, meaning) = cut_at_meaning(after_arrow)
   word = read_word(spelling, second_cell else meaning)
   if second_cell is not none and typed_form != after_arrow {

@@ -79,10 +79,15 @@ test "any other arrow is part of the meaning" {
     ("taki\t> tach", "> tach", none),
     ("taki = > tach", "> tach", none),
     ("taki -> tach", "-> tach", none),
-    ("taki > tach > tash", "> tash", "tach"),
+    ("taki > tach reed > cane", "reed > cane", "tach"),
   )
 
   expect read_line(line) == Line { word: Word { spelling: "taki", meaning }, form }
+}
+
+test "a second arrow straight after the form is refused, whatever follows it" {
+  line = each("taki > tach > tash", "taki > tach >", "taki >> tach", "taki > tach > tash\treed")
+  expect read_line(line) fails e and e.message.contains("only the old word and its modern form")
 }
 
 test "a form is read as an old word is, but may be longer or be nothing" {
