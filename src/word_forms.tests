@@ -89,8 +89,57 @@ test "an arrow that isn't straight after the word stays in the meaning" with tes
   })
 }
 
+test "each way of typing an arrow accepts the form" with test_tabs {
+  line = each(
+    "taki -> tach reed",
+    "taki->tach reed",
+    "taki=>tach reed",
+    "taki --> tach = reed",
+    "taki ⇒ tach reed",
+    "taki › tach\treed",
+    "taki \u{200e}> tach reed",
+  )
+
+  play(() => {
+    ann = joined("ann")
+    id = with_sample(ann)
+    expect table_rows(add_in_dialog(ann, id, line))[12..] == ["*taki | reed | tach | Accepted"]
+    expect ann.send(Server.progress.of(id)).orders.size == 40
+  })
+}
+
+test "an arrow later in the meaning, or after a tab or a separate =, stays there" with test_tabs {
+  play(() => {
+    ann = joined("ann")
+    lines = "kena > china sun > day\nmana > mana = > spirit\npata stone -> rock\nsona\t-> sound"
+    tab = add_in_dialog(ann, with_sample(ann), lines)
+    expect table_rows(tab)[12..] == [
+      "*kena | sun > day | china | Accepted",
+      "*mana | > spirit | mana | Accepted",
+      "*pata | stone -> rock | pada | Predicted",
+      "*sona | -> sound | suna | Predicted",
+    ]
+
+    tab.click("Workshop")
+    expect tab.is_visible("60 of 120 orders left") and tab.texts(css(".headword")) == ["*sake"]
+  })
+}
+
+test "a word's last hyphen needs a space before the arrow" with test_tabs {
+  play(() => {
+    ann = joined("ann")
+    id = with_sample(ann)
+    tab = add_in_dialog(ann, id, "taki->tachi-")
+    expect tab.is_visible("Line 1: *taki can't have that form. It can only be tach, tag or tak.")
+    tab.type("Old words", "taki- > tachi-")
+    tab.click("Add")
+    expect table_rows(tab)[12..] == ["*taki- |  | tachi- | Accepted"]
+    expect ann.send(Server.progress.of(id)).orders.size == 60
+  })
+}
+
 test "a chain of forms is refused, and she's told what to give" with test_tabs {
-  chain = each("kena > kina > china", "kena>kina>china")
+  chain = each("kena > kina > china", "kena>kina>china", "kena -> kina → china sun")
   play(() => {
     ann = joined("ann")
     id = with_sample(ann)
@@ -209,6 +258,22 @@ test "a form isn't taken from a screen that an edit has outdated" with test_tabs
     // The screen is now up to date, and has kept her typing.
     tab.click("Add")
     expect table_rows(tab)[4..] == ["*sol |  | sol | Predicted", "*kel |  | kil | Accepted"]
+  })
+}
+
+test "an outdated screen is refused whichever arrow its line has" with test_tabs {
+  arrow = each("→", "->", "-->", "=>", "⇒", "›", "\u{200e}>")
+  play(() => {
+    ann = joined("ann")
+    id = with_words(ann)
+    tab = typing(ann, id, "kel {arrow} kil")
+    tab.set_network(:lost_request(1000), only: "/_calls/")
+    soften_to(ann, id, "s")
+    wait(2s)
+    tab.set_network(:ok)
+    tab.click("Add")
+    expect ann.send(Server.progress.of(id)).entries.size == 4
+    expect tab.screen().contains(outdated_screen)
   })
 }
 
