@@ -106,15 +106,24 @@ test "an arrow needs a word before it and a form after it, on its side of any ta
   expect read_line(each("ta1ki > tach", "* > tach", "taki > tach {"a".repeat(61)}")) fails _
 }
 
-table Arrow | text: Str {
-  sign      | ">"
-  thin      | "→"
+table Arrow      | text: Str {
+  sign           | ">"
+  thin           | "→"
+  hyphen         | "->"
+  hyphens        | "-->"
+  equals         | "=>"
+  double         | "⇒"
+  angle          | "›"
+  parted_hyphens | "-\u{200b}-\u{200e}>"
+  parted_equals  | "=\u{2060}>"
 }
 
-table Gap  | text: Str {
-  nothing  | ""
-  space    | " "
-  no_break | "\u{a0} "
+table Gap          | text: Str {
+  nothing          | ""
+  space            | " "
+  no_break         | "\u{a0} "
+  unseen           | "\u{200e}"
+  unseen_in_spaces | " \u{fe0f} "
 }
 
 data Link { before: Gap, arrow: Arrow, after: Gap }
@@ -125,6 +134,7 @@ table Ending   | text: Str    | meaning: Str {
   plain        | " sun"       | "sun"
   with_arrow   | " sun > day" | "sun > day"
   after_equals | " = > day"   | "> day"
+  with_unseen  | " ☀\u{fe0f}" | "☀\u{fe0f}"
   after_tab    | "\t> day"    | "> day"
 }
 
@@ -151,22 +161,30 @@ test "a line that gives a word's history accepts its last form, or is refused fo
 table Typed | text: Str {
   letter    | "a"
   capital   | "K"
+  hyphen    | "-"
   space     | " "
   equals    | "="
   tab       | "\t"
+  unseen    | "\u{200e}"
   sign      | ">"
   arrow     | "→"
+  double    | "⇒"
+  angle     | "›"
 }
 
 type TypedLine = List<Typed> where it.size <= 9
 
-// The ticket's rule, key by key: the first key after the word and any spaces is an arrow.
-fn has_arrow_after_word(keys: [Typed]) -> Bool {
+// The rule, key by key: what's seen after the word and any spaces is an arrow.
+fn has_arrow_after_word(typed: [Typed]) -> Bool {
+  keys = typed.filter(it => it is not :unseen)
   var at = 0
   while keys.get(at) is some(:space) { at += 1 }
-  while keys.get(at) is some(:letter | :capital) { at += 1 }
+  while keys.get(at) is some(:letter | :capital | :hyphen) { at += 1 }
   while keys.get(at) is some(:space) { at += 1 }
-  keys.get(at) is some(:sign | :arrow)
+  if keys.get(at) is some(:arrow | :double | :angle) { return true }
+  if keys.get(at) is some(:equals) { return keys.get(at + 1) is some(:sign) }
+  while keys.get(at) is some(:hyphen) { at += 1 }
+  keys.get(at) is some(:sign)
 }
 
 // This is a copy of `read_line` from before a line could have a form.
