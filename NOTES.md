@@ -20,6 +20,7 @@ None.
 14. With stress on, class V exists, and no class or change contains ˈ. With it off, no change has a condition or is a shift. An edit that would break this is refused, naming what's in the way.
 15. If any line of a list of new words is refused, no word and no answer from that list is saved.
 16. A line with no arrow straight after its word is read as it was before lines had arrows, and no saved meaning is read afresh.
+17. A line with an arrow straight after its word is either refused or accepts its form, whichever arrow it has. It's refused from a screen that shows outdated sound changes.
 
 | Who | May see | May do |
 |-|-|-|

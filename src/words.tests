@@ -78,11 +78,24 @@ test "any other arrow is part of the meaning" {
     ("taki reed > cane", "reed > cane", none),
     ("taki\t> tach", "> tach", none),
     ("taki = > tach", "> tach", none),
-    ("taki -> tach", "-> tach", none),
+    ("taki - > tach", "- > tach", none),
+    ("taki = => tach", "=> tach", none),
     ("taki > tach reed > cane", "reed > cane", "tach"),
   )
 
   expect read_line(line) == Line { word: Word { spelling: "taki", meaning }, form }
+}
+
+test "hyphens belong to the arrow only if they're just before a >" {
+  (line, spelling) = each(
+    ("-ki--->-chi", "-ki"),
+    ("-ki-\u{200e}>-chi", "-ki"),
+    ("-ki- ->-chi", "-ki-"),
+    ("-ki-=>-chi", "-ki-"),
+    ("-ki-→-chi", "-ki-"),
+  )
+
+  expect read_line(line) == Line { word: Word { spelling }, form: "-chi" }
 }
 
 test "a second arrow straight after the form is refused, whatever follows it" {
@@ -97,7 +110,7 @@ test "a form is read as an old word is, but may be longer or be nothing" {
 }
 
 test "an arrow needs a word before it and a form after it, on its side of any tab" {
-  expect read_line(each("> tach", " →tach", ">", ">\treed")) fails e
+  expect read_line(each("> tach", " →tach", "-> tach", "=> tach", ">", ">\treed")) fails e
     and e.message == "Put the old word before the arrow."
   expect read_line(each("taki >", "taki > = reed", "taki >\ttach", "taki > \u{200b}")) fails e
     and e.message == "Put the modern form after the arrow."

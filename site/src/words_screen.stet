@@ -108,7 +108,7 @@ view NewWordsForm(language: Progress, on.close) {
         "Put each on its own line, followed by its meaning if you like. You can paste two columns from a spreadsheet."
       </p>
       <p class="muted">
-        "If you know its modern form, put > or → and that form straight after the word, as in “taki > tach reed”. The form is accepted as your answer, so an order that's left has to give it."
+        "If you know its modern form, put an arrow, such as >, -> or →, and that form straight after the word, as in “taki > tach reed”. The form is accepted as your answer, so an order that's left has to give it."
         if language.phonology.stress is not none { " Include its ˈ, or type ^ for that." }
       </p>
       <div>
