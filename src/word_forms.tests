@@ -26,13 +26,13 @@ fn typing(author: TestClient, id: Str, lines: Str) -> BrowserTab {
   tab
 }
 
-fn add_in_dialog(author: TestClient, id: Str, lines: Str) -> BrowserTab {
+pub fn add_in_dialog(author: TestClient, id: Str, lines: Str) -> BrowserTab {
   tab = typing(author, id, lines)
   tab.click("Add")
   tab
 }
 
-fn with_sample(author: TestClient) -> Text { author.send(Server.languages.copy_sample()) }
+pub fn with_sample(author: TestClient) -> Text { author.send(Server.languages.copy_sample()) }
 
 test "a word that comes with its form is accepted, and rules orders out" with test_tabs {
   play(() => {
