@@ -131,6 +131,12 @@ pub fn normalized(typed: Str) -> Text {
   unicode.nfc(unicode.trim(typed).replace("’", "'").replace("‘", "'"))
 }
 
+// How a language reads ʼ (U+02BC) and ʻ (U+02BB), which Unicode counts as letters. An earlier
+// release saved them as sounds of their own, and a language that has one keeps them `apart` from '.
+pub type Apostrophes = alike | apart
+
+pub fn has_letter_apostrophe(text: Str) -> Bool { text.chars.any(it => it is '\u{2bc}' | '\u{2bb}') }
+
 // Pasted text can have characters that don't show, and would make two things that look alike
 // differ.
 pub fn visible(typed: Str) -> Text {

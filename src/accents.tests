@@ -119,13 +119,13 @@ fn enter(typed: Str, way: Way, edit db: State) {
   }
 }
 
-fn holding(workshop: Workshop) -> State {
+pub fn holding(workshop: Workshop) -> State {
   var db = State {}
   db.languages.insert("1", Private("ann", Language { name: "Keshi", description: "", workshop }))
   db
 }
 
-fn opened(db: State) -> progress.Progress { progress.of(fake_user("ann"), db, "1") }
+pub fn opened(db: State) -> progress.Progress { progress.of(fake_user("ann"), db, "1") }
 
 // ## Saved by an earlier release
 

@@ -1,22 +1,27 @@
 // Every apostrophe counts as ', except in a language that an earlier release saved with ʼ or ʻ.
+import calls { Edit, Seen }
 import test_tabs { css }
+import server/backend { fake_user }
 import server/private_rows { Private }
 import server/rules as server_rules
 import server/saved_state { act_as }
 import server/scenarios { TestClient }
 import ../share/orders { phonology_of }
-import ../share/sounds { SoundChange }
+import ../share/sounds { SoundChange, SoundClass, usual_classes }
 import ../share/rules { written }
 import ../share/verdicts { Answer }
+import ./accents { holding, opened }
 import ./account { joined, signed_in }
 import ./changes
+import ./edits { told }
 import ./languages { started_by }
 import ./main { play }
 import ./people
 import ./progress
-import ./state { Language, database, store_options }
+import ./state { Language, State, database, store_options }
+import ./suggestions
 import ./word_forms { add_in_dialog, with_sample }
-import ./words { table_rows }
+import ./words { adding, table_rows }
 import ./workshop { Word, Workshop, with_answers }
 
 // These look alike, so they're spelled out.
@@ -51,6 +56,108 @@ test "a word and its form may have different apostrophes" with scenarios, test_t
     ann = joined("ann")
     tab = add_in_dialog(ann, with_sample(ann), "ma’a > ma{ipa}a")
     expect table_rows(tab)[12..] == ["*ma'a |  | ma'a | Accepted"]
+  })
+}
+
+table Key    | text: Str {
+  apostrophe | "'"
+  k          | "k"
+  a          | "a"
+  tilde      | "\u{303}"
+  space      | " "
+}
+
+type Keys = List<Key> where it.size <= 3
+
+type Way =
+  | in_list
+  | with_form
+  | as_form
+  | tried
+  | suggested
+  | in_class
+  | in_change(Part)
+  | in_edit(Part)
+
+table Part    | notation: Str {
+  target      | "? > t"
+  replacement | "k' > ?"
+  preceded_by | "a > o / ? _"
+  followed_by | "a > o / _ ?"
+}
+
+fn enter(typed: Str, way: Way, edit db: State) {
+  ann = fake_user("ann")
+  match way {
+    :in_list => words.add(ann, edit db, "1", typed)
+    :with_form => words.add_with_forms(ann, edit db, "1", Seen.of(0), "s{typed} > s{typed}")
+    :as_form => words.add_with_forms(ann, edit db, "1", Seen.of(0), "sk' > s{typed}")
+    :tried => words.add_one(ann, edit db, "1", typed, "")
+    :suggested => {
+      var tx = saved_state.fake_tx("ann", Moment.epoch())
+      suggestions.suggest(ann, edit db, edit tx, "1", typed, "", "")
+    }
+    :in_class => {
+      classes = [usual_classes[0], SoundClass { name: "C", members: "t {typed}" }]
+      _ = changes.set_classes(ann, edit db, "1", Edit.of(usual_classes, classes))
+    }
+    :in_change(part) => changes.add(ann, edit db, "1", with_part(part, typed))
+    :in_edit(part) => {
+      was = opened(db).phonology.changes[0]
+      _ = changes.update(ann, edit db, "1", was.name, Edit.of(was, with_part(part, typed)))
+    }
+  }
+}
+
+fn with_part(part: Part, typed: Str) -> SoundChange {
+  SoundChange { ..written(part.notation.replace("?", typed)), name: "Typed" }
+}
+
+// The refusal, or else the words, forms and suggestions that she then sees.
+fn outcome(typed: Str, way: Way) -> List<Text> {
+  var db = holding(Workshop(phonology: phonology_of(["a > e / C _"]), words: [
+    Word { spelling: "ak'a" },
+    Word { spelling: "k'" },
+  ]))
+
+  enter(typed, way, edit db) catch calls.CallError(refusal) { return [refusal.message] }
+  opened(db).entries.map(it => "{it.word} {it.forms.join(" ")}")
+    + suggestions.list(fake_user("ann"), db, "1").map(it => it.word)
+}
+
+test "wherever sounds are typed, every apostrophe does what ' does" (
+  before: Keys,
+  after: Keys,
+  way: Way,
+) {
+  typed = (before + [Key.apostrophe] + after).map(it => Text(it.text)).join("")
+  expect outcome(typed.replace("'", each("’", "‘", ipa, okina)), way) == outcome(typed, way)
+}
+
+test "what the page foretells is the same with every apostrophe" with scenarios, test_tabs {
+  typed = "k{each("'", "’", ipa, okina)}"
+  play(() => {
+    ann = joined("ann")
+    id = started_by(ann)
+    ann.send(Server.changes.add(id, written("a > e / C _")))
+    ann.send(adding(id, "k'a > k'a", revision: 1))
+    tab = ann.open_tab("/languages/{id}/suggestions")
+    tab.type("Old word", "{typed}ata")
+    expect tab.texts(css(".preview strong")) == ["k'ate"]
+
+    warning = "This would set aside *k'a → k'a, which no remaining order would give."
+    tab.click("Sound changes")
+    tab.click("Edit the classes")
+    tab.type("Sounds in class 2", typed)
+    expect told(tab) == [warning]
+    tab.click("Cancel")
+    tab.click("Edit a > e")
+    tab.type("After", typed)
+    expect tab.texts(css(".preview p"))
+      == ["a → e / k'_", "a becomes e after k'", "*k'a → k'e", warning]
+    tab.click("Save")
+    expect tab.count(css("dialog")) == 0
+    expect ann.send(Server.progress.of(id)).answers[0].verdict == :set_aside("k'a")
   })
 }
 

@@ -159,6 +159,17 @@ pub State is saved_state.Stored {
       }
     }
 
+    // One that slipped in would alter how the language reads all that's typed from then on.
+    stays_alike = languages.all_changes(before.languages, (_, old_row, new_row) => {
+      (some(was), some(now)) = (old_row, new_row) else return true
+      reader = private_rows.read_as(was.owner)
+      earlier = was.read(reader) else return false
+      later = now.read(reader) else return false
+      earlier.workshop.apostrophes() is :apart or later.workshop.apostrophes() is :alike
+    })
+
+    tx.guard_rule("a language that has no ʼ or ʻ never gets one", stays_alike)
+
     by_consent = collaborators.all_changes(before.collaborators, (key, _, joined) => {
       (language_id, person_id) = key
       person_id == tx.user_id or (joined is none and before.author_of(language_id) == tx.user_id)

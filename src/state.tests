@@ -1,5 +1,6 @@
 // These tests break each rule in `State.rules` on purpose. The mutations never do, so nothing else
 // would notice if a rule were weakened or removed.
+import ../share/orders { phonology_of }
 import ../share/verdicts { Answer }
 import ./workshop { Word, with_answers }
 
@@ -53,6 +54,20 @@ test "an edit of the sound changes gets a new revision" {
   expect may_save(edited)
   rewound.revision = -1
   expect not may_save(rewound)
+}
+
+test "a language that has no ʼ or ʻ never gets one" {
+  (sound, is_taken) = each(("k'", true), ("k\u{2bc}", false), ("k\u{2bb}", false))
+  expect may_save(answered([sound], [])) == is_taken
+  var classed = Workshop()
+  classed.revision = 1
+  classed.phonology.classes[1].members = sound
+  expect may_save(classed) == is_taken
+  for notation in ["? > g", "g > ?", "a > o / ? _", "a > o / _ ?"] {
+    var changed = Workshop(phonology: phonology_of([notation.replace("?", sound)]))
+    changed.revision = 1
+    expect may_save(changed) == is_taken
+  }
 }
 
 test "some order gives every accepted word" {

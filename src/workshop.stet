@@ -3,7 +3,7 @@ import calls
 import unicode
 import server/store
 import ../share/orders { Grammar, Order, Phonology, is_order }
-import ../share/sounds { Spelling, shown_form, usual_classes }
+import ../share/sounds { Apostrophes, Spelling, has_letter_apostrophe, shown_form, usual_classes }
 import ../share/verdicts {
   Answer, Verdict, adds_no_answer, after_edit, say_the_same, sets_aside_only_misfits,
 }
@@ -35,6 +35,16 @@ pub fn Workshop.new(
 }
 
 pub fn Workshop.grammar(self) -> Grammar { Grammar(@phonology) }
+
+// A name or a meaning has no sounds, so its apostrophes don't count.
+pub fn Workshop.apostrophes(self) -> Apostrophes {
+  has_one = @words.any(it => has_letter_apostrophe(it.spelling))
+    or @phonology.classes.any(it => has_letter_apostrophe(it.members))
+    or @phonology.changes.any(
+      it => has_letter_apostrophe("{it.target}{it.replacement}{it.preceded_by}{it.followed_by}")
+    )
+  if has_one { :apart } else { :alike }
+}
 
 // Whether this is an order of the sound changes that reproduces every accepted word exactly.
 pub spec fn Workshop.allows(self, order: Order) -> Bool { @grammar().explains(order, @answers) }
