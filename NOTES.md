@@ -21,6 +21,7 @@ None.
 15. If any line of a list of new words is refused, no word and no answer from that list is saved.
 16. A line with no arrow straight after its word is read as it was before lines had arrows, and no saved meaning is read afresh.
 17. A line with an arrow straight after its word is either refused or accepts its form, whichever arrow it has. It's refused from a screen that shows outdated sound changes.
+18. A language that has no ʼ or ʻ in a word, class or change reads both as ', and never gets one there.
 
 | Who | May see | May do |
 |-|-|-|
@@ -40,7 +41,9 @@ None.
 - An accent with no letter before it is refused in a change, a class, and a new or suggested word. An apostrophe, a hyphen or ˈ isn't a letter here. What was saved with one gives the same forms, and blocks no other edit, but such a suggestion can't be added to the words.
 - If a change is renamed or removed while its editor is open, the editor keeps her typing, and Save is refused. So does the editor of a word's meaning, if the word is removed.
 - Anyone may join, and there's no quota on an account's work.
-- A word has up to 24 letters, apostrophes and hyphens. It's saved in small letters and without its asterisk, and accents and apostrophes count as the same however they were typed. An accent counts toward the 24 if Unicode has no single character for it and its letter, and so does each ˈ.
+- A word has up to 24 letters, apostrophes and hyphens. It's saved in small letters and without its asterisk, and accents count as the same however they were typed. So do apostrophes, with the exception that README.md gives. An accent counts toward the 24 if Unicode has no single character for it and its letter, and so does each ˈ.
+- A class or a change that's typed with ʼ or ʻ is saved with ', unless its language keeps those apart. One in a name, a meaning, an answer or a suggestion doesn't make a language do so. A suggestion that was saved with one is shown and added as its language now reads it.
+- A chosen form that has ʼ or ʻ is never respelled. If she retypes its language's last one as ', that answer is set aside, and she has to choose again.
 - In a new or suggested word, ^ is saved as ˈ, even with stress off. The form that she gives an irregular word is kept as she typed it.
 - Characters that can't be seen are dropped from a new word, and refused in a change.
 - A change that would take a word past 60 sounds leaves that word alone.

@@ -125,7 +125,7 @@ test "any surroundings that are accepted are found in some word" (keys: Keys, si
 
 test "each way of typing an apostrophe is the same sound, wherever sounds are typed" {
   mark = each("'", "’", "‘")
-  expect read_spelling("{mark}a{mark}") == "'a'"
+  expect read_spelling("{mark}a{mark}", :alike) == "'a'"
   expect ClassMembers.of("h {mark}").map(it => choices(it)) == some(["h", "'"])
   change = written("{mark} > {mark}{mark} / {mark} _ {mark}")
   expect mistake_in(change, usual_classes) is none and formula(change) == "' → '' / '_'"
@@ -133,7 +133,8 @@ test "each way of typing an apostrophe is the same sound, wherever sounds are ty
 
 test "a character that can't be seen gets into no word, and no change" {
   hidden = each("\u{34f}", "\u{fe0f}", "\u{3164}")
-  expect read_spelling("ke{hidden}\u{301}n") == "kén" and read_spelling(hidden) is none
+  expect read_spelling("ke{hidden}\u{301}n", :alike) == "kén"
+    and read_spelling(hidden, :alike) is none
   for typed in ["t_ > d", "t > t_", "t > d / a_ |", "t > d / | a_", "t > H"] {
     change = written(typed.replace("_", hidden).replace("|", "_"))
     expect mistake_in(change, [SoundClass { name: "H", members: "t{hidden}" }]) is some(mistake)

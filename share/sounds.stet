@@ -14,8 +14,8 @@ pub type Spelling = Text where 1 <= it.char_count() <= 24 and is_spelled(it)
 pub const accent_advice = "An accent needs a letter before it."
 
 // Why `read_spelling` refused this.
-pub fn spelling_advice(typed: Str) -> Text {
-  if has_loose_accent(typed) { return accent_advice }
+pub fn spelling_advice(typed: Str, apostrophes: Apostrophes) -> Text {
+  if has_loose_accent(apostrophes.read(typed)) { return accent_advice }
   "A word is up to 24 letters, with no spaces, digits or commas."
 }
 
@@ -26,6 +26,11 @@ pub type ClassMembers = Text
     "List sounds in small letters, with spaces between them, in up to 120 characters."
 
 pub data SoundClass { name: ClassName, members: ClassMembers }
+
+// What's saved of a class that was typed so.
+pub fn SoundClass.tidied(self, apostrophes: Apostrophes) -> SoundClass {
+  SoundClass { ..self, members: apostrophes.read(@members) }
+}
 
 pub type ChangeName = Text
   where not it.is_blank() and it.char_count() <= 24, "Enter a name of up to 24 characters."
@@ -51,10 +56,20 @@ pub data SoundChange {
   shift: StressPattern? = none,
 }
 
-// An editor keeps what was typed before a change was made a shift, and this leaves that out.
-pub fn SoundChange.tidied(self) -> SoundChange {
-  if @shift is none { return self }
-  SoundChange { ..self, target: "", replacement: "", preceded_by: "", followed_by: "" }
+// What's saved of a change that was typed so. An editor keeps what was typed before a change was
+// made a shift, and this leaves that out.
+pub fn SoundChange.tidied(self, apostrophes: Apostrophes) -> SoundChange {
+  if @shift is not none {
+    return SoundChange { ..self, target: "", replacement: "", preceded_by: "", followed_by: "" }
+  }
+
+  SoundChange {
+    ..self,
+    target: apostrophes.read(@target),
+    replacement: apostrophes.read(@replacement),
+    preceded_by: apostrophes.read(@preceded_by),
+    followed_by: apostrophes.read(@followed_by),
+  }
 }
 
 pub const change_is_gone = "That sound change has been renamed or removed."
@@ -135,7 +150,15 @@ pub fn normalized(typed: Str) -> Text {
 // release saved them as sounds of their own, and a language that has one keeps them `apart` from '.
 pub type Apostrophes = alike | apart
 
-pub fn has_letter_apostrophe(text: Str) -> Bool { text.chars.any(it => it is '\u{2bc}' | '\u{2bb}') }
+pub fn has_letter_apostrophe(text: Str) -> Bool {
+  text.chars.any(it => it is '\u{2bc}' | '\u{2bb}')
+}
+
+// Unlike `normalized`, this is for text on its way in. So what's saved is always read the same way,
+// and only an earlier release's languages have either letter.
+pub fn Apostrophes.read(self, typed: Str) -> Text {
+  if self is :apart { typed } else { typed.replace("\u{2bc}", "'").replace("\u{2bb}", "'") }
+}
 
 // Pasted text can have characters that don't show, and would make two things that look alike
 // differ.
@@ -150,13 +173,13 @@ pub fn visible(typed: Str) -> Text {
 
 // Reads a word or a form as someone typed it, which may be with capitals. Few keyboards have the
 // stress mark, so ^ stands for it.
-pub fn read_letters(typed: Str) -> Text {
-  normalized(visible(unicode.lower(typed))).replace("^", stress_mark)
+pub fn read_letters(typed: Str, apostrophes: Apostrophes) -> Text {
+  normalized(visible(unicode.lower(apostrophes.read(typed)))).replace("^", stress_mark)
 }
 
 // An old word may have a linguist's asterisk.
-pub fn read_spelling(typed: Str) -> Spelling? {
-  text = read_letters(typed)
+pub fn read_spelling(typed: Str, apostrophes: Apostrophes) -> Spelling? {
+  text = read_letters(typed, apostrophes)
   if has_loose_accent(text) { return none }
   Spelling.of(Text(text.strip_prefix("*") else text))
 }

@@ -18,7 +18,7 @@ import ./languages { started_by }
 import ./main { play }
 import ./people
 import ./progress
-import ./state { Language, State, database, store_options }
+import ./state { Language, State, Suggestion, database, store_options }
 import ./suggestions
 import ./word_forms { add_in_dialog, with_sample }
 import ./words { adding, table_rows }
@@ -216,4 +216,62 @@ test "a language that was saved with IPA's apostrophe keeps its answer, and take
     expect table_rows(tab) == ["*ak{ipa}a |  | aka | Accepted", "*ik{ipa}a |  | ika | Predicted"]
     expect author.send(Server.progress.of("ipa")).orders.size == 1
   })
+}
+
+test "such a language keeps both letters apart wherever they're typed, and the page foretells that"
+    with scenarios, test_tabs {
+  play_as_earlier_author(author => {
+    tab = author.open_tab("/languages/ipa/suggestions")
+    tab.type("Old word", "uk{okina}a")
+    expect tab.texts(css(".preview strong")) == ["uk{okina}a"]
+    tab.click("Add to the words")
+    tab.click("Sound changes")
+    tab.click("Edit k > g")
+    tab.type("Sound", "k{okina}")
+    expect tab.texts(css(".preview .word")) == ["*uk{okina}a → uga"]
+    tab.click("Save")
+    author.send(adding("ipa", "ok{ipa}{okina}a > ok{okina}a", revision: 1))
+    expect author.send(Server.progress.of("ipa")).entries[1].forms == ["uga"]
+  })
+}
+
+test "a language keeps them apart for just as long as a word, class or change has one" {
+  (ann, letter) = (fake_user("ann"), each(ipa, okina))
+  place = each("word", "class", "change", "name", "meaning")
+  var workshop = saved_with("'", ["ta"])
+  was = copy workshop.phonology
+  match place {
+    "word" => workshop.words[0].spelling = "t{letter}a"
+    "class" => workshop.phonology.classes[1].members = "t{letter}"
+    "change" => workshop.phonology.changes[1].followed_by = letter
+    "name" => workshop.phonology.changes[1].name = "Ka{letter}u"
+    else => workshop.words[0].meaning = "Ka{letter}u"
+  }
+
+  var db = holding(workshop)
+  typed = "a{ipa}a{okina}"
+  words.add(ann, edit db, "1", typed)
+  expect opened(db).entries[1].word == if place is "name" | "meaning" { "a'a'" } else { typed }
+
+  for entry in opened(db).entries {
+    words.remove(ann, edit db, "1", entry.word, Seen.of(entry.verdict))
+  }
+
+  now = opened(db).phonology
+  _ = changes.set_classes(ann, edit db, "1", Edit.of(now.classes, was.classes))
+  changes.remove(ann, edit db, "1", Seen.of(now.changes[1]))
+  words.add(ann, edit db, "1", typed)
+  expect opened(db).entries.map(it => it.word) == ["a'a'"]
+}
+
+test "a suggestion that was saved with IPA's apostrophe is read as its language reads that" {
+  (in_change, word) = each(("'", "ak'a"), (ipa, "ak{ipa}a"))
+  var db = holding(saved_with(in_change, [])), tx = saved_state.fake_tx("ann", Moment.epoch())
+  (ann, made) = (fake_user("ann"), Suggestion { spelling: "ak{ipa}a", meaning: "", note: "" })
+  db.suggestions.insert(("1", "a"), Private("bo", made))
+  expect suggestions.list(ann, db, "1").map(it => it.word) == [word]
+  expect suggestions.suggest(ann, edit db, edit tx, "1", word, "", "") fails calls.CallError(e)
+    and e.message.contains("already been suggested")
+  suggestions.adopt(ann, edit db, "1", "a")
+  expect opened(db).entries.map(it => "{it.word}: {it.forms.join(" ")}") == ["{word}: aga aka"]
 }

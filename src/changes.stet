@@ -13,8 +13,9 @@ import ./workshop { Workshop }
 
 export mutation add(user: User, edit db: State, id: Text, change: SoundChange) {
   access.edit_workshop(edit db, user, id, workshop => {
-    check_change(change.tidied(), workshop.phonology, replacing: none)
-    set_changes(edit workshop, workshop.phonology.changes + [change.tidied()])
+    added = change.tidied(workshop.apostrophes())
+    check_change(added, workshop.phonology, replacing: none)
+    set_changes(edit workshop, workshop.phonology.changes + [added])
   })
 }
 
@@ -29,7 +30,7 @@ export mutation update(
   access.edit_workshop(edit db, user, id, workshop => {
     var changes: List<SoundChange> = workshop.phonology.changes
     at = position_of(name, changes)
-    change = edited.over(changes[at]).tidied()
+    change = edited.over(changes[at]).tidied(workshop.apostrophes())
     check_change(change, workshop.phonology, replacing: changes[at])
     changes[at] = change
     set_changes(edit workshop, changes)
@@ -52,7 +53,8 @@ export mutation set_classes(
   edited: Edit<Classes>,
 ) -> Classes {
   access.edit_workshop(edit db, user, id, workshop => {
-    classes = edited.over(workshop.phonology.classes)
+    apostrophes = workshop.apostrophes()
+    classes = edited.over(workshop.phonology.classes).map(it => it.tidied(apostrophes))
     if Set.of(classes.map(it => it.name)).size < classes.size {
       fail calls.invalid("Two classes have the same letter.")
     }

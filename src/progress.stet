@@ -2,6 +2,7 @@
 // belong to the sound changes that it shows.
 import server/backend { User }
 import ../share/orders { Branch, Grammar, Order, Phonology, are_distinct }
+import ../share/sounds { Apostrophes }
 import ../share/verdicts { Answer, Verdict }
 import ./access
 import ./account
@@ -25,6 +26,7 @@ pub data Progress {
   id: Text,
   is_author: Bool,
   phonology: Phonology,
+  apostrophes: Apostrophes,
   revision: Int,
   orders: List<Order>,
   entries: List<Entry>,
@@ -84,6 +86,7 @@ export query of(user: User, db: State, id: Text) -> Progress {
     id,
     is_author: access.is_author(db, user, id),
     phonology: workshop.phonology,
+    apostrophes: workshop.apostrophes(),
     revision: workshop.revision,
     orders: survey.orders,
     entries,

@@ -2,7 +2,7 @@
 import calls
 import server/backend { Tx, User }
 import server/private_rows { Private }
-import ../share/sounds { accent_advice, has_loose_accent }
+import ../share/sounds { Apostrophes, Spelling, accent_advice, has_loose_accent }
 import ./access
 import ./account
 import ./state { State, Suggestion }
@@ -24,10 +24,16 @@ pub data Listed {
   is_declined: Bool,
 }
 
+// An earlier release may have saved it with an apostrophe that its language doesn't keep apart.
+fn word_of(suggestion: Suggestion, apostrophes: Apostrophes) -> Spelling {
+  apostrophes.read(suggestion.spelling)
+}
+
 export query list(user: User, db: State, id: Text) -> List<Listed> {
+  apostrophes = access.language(db, user, id).workshop.apostrophes()
   access.suggestions(db, user, id).reversed().map(found => Listed {
     id: found.id,
-    word: found.suggestion.spelling,
+    word: word_of(found.suggestion, apostrophes),
     meaning: found.suggestion.meaning,
     note: found.suggestion.note,
     suggested_by: account.name_of(db, found.suggester),
@@ -47,12 +53,13 @@ export mutation suggest(
 ) {
   language = access.language(db, user, id)
   earlier = access.suggestions(db, user, id)
-  typed = read_word(word, meaning)
+  apostrophes = language.workshop.apostrophes()
+  typed = read_word(word, meaning, apostrophes)
   if language.workshop.has_word(typed.spelling) {
     fail calls.invalid("*{typed.spelling} is already one of the words.", field: "word")
   }
 
-  if earlier.any(it => it.suggestion.spelling == typed.spelling) {
+  if earlier.any(it => word_of(it.suggestion, apostrophes) == typed.spelling) {
     fail calls.invalid("*{typed.spelling} has already been suggested.", field: "word")
   }
 
@@ -69,8 +76,9 @@ export mutation suggest(
 // A suggestion's word never changes, so its id is enough to say what the author saw.
 export mutation adopt(user: User, edit db: State, id: Text, suggestion_id: Text) {
   found = access.suggestion(db, user, id, suggestion_id, :decide)
-  Suggestion { spelling, meaning, .. } = found.suggestion
   access.edit_workshop(edit db, user, id, edited => {
+    (spelling, meaning) =
+      (word_of(found.suggestion, edited.apostrophes()), found.suggestion.meaning)
     if edited.has_word(spelling) { return }
 
     // An earlier release took such suggestions.

@@ -2,7 +2,7 @@
 import calls { Edit, Seen }
 import unicode
 import server/backend { User }
-import ../share/sounds { read_letters, read_spelling, shown_form, spelling_advice }
+import ../share/sounds { Apostrophes, read_letters, read_spelling, shown_form, spelling_advice }
 import ../share/verdicts { Answer, Verdict }
 import ../share/word_lines { cut_at_arrow }
 import ./access
@@ -18,8 +18,9 @@ export mutation add(user: User, edit db: State, id: Text, lines: WordList) {
   claim if fails { identical(db, old db) }
 
   access.edit_workshop(edit db, user, id, workshop => {
+    apostrophes = workshop.apostrophes()
     for index, line in lines.lines() {
-      on_line(index, line, entry => {
+      on_line(index, line, apostrophes, entry => {
         // Only a page from an earlier release sends a form here.
         if entry.form is not none {
           fail calls.invalid("Reload the page before you give a form.")
@@ -58,13 +59,13 @@ export mutation add_with_forms(
   access.edit_workshop(edit db, user, id, workshop => {
     revision.check_unchanged(workshop.revision, message: outdated_screen)
     spec was = workshop
-    (grammar, all_lines) = (workshop.grammar(), lines.lines())
+    (grammar, apostrophes, all_lines) = (workshop.grammar(), workshop.apostrophes(), lines.lines())
     var orders = workshop.remaining()
     for index, line in all_lines {
       invariant workshop.leaves(orders) and adds_just(all_lines[..index], was, workshop)
       invariant if was.has_order() { workshop.has_order() }
 
-      on_line(index, line, entry => {
+      on_line(index, line, apostrophes, entry => {
         if entry.form is some(form) {
           orders = workshop.add_accepted(revision.value, entry.word, form, grammar, orders)
         } else {
@@ -76,45 +77,60 @@ export mutation add_with_forms(
 }
 
 // Passes over a blank line, and puts any other's number in its refusal.
-fn on_line(index: Int, line: Str, add_read: fn(Line) fails calls.CallError) {
+fn on_line(
+  index: Int,
+  line: Str,
+  apostrophes: Apostrophes,
+  add_read: fn(Line) fails calls.CallError,
+) {
   if line.is_blank() { return }
-  add_read(read_line(line)) catch refusal {
+  add_read(read_line(line, apostrophes)) catch refusal {
     fail calls.invalid("Line {index + 1}: {refusal.message}", field: "lines")
   }
 }
 
 export mutation add_one(user: User, edit db: State, id: Text, word: Text, meaning: Meaning) {
-  access.edit_workshop(edit db, user, id, workshop => workshop.add_word(read_word(word, meaning)))
+  access.edit_workshop(edit db, user, id, workshop => {
+    workshop.add_word(read_word(word, meaning, workshop.apostrophes()))
+  })
 }
 
 data Line { word: Word, form: Text? = none }
 
 // Reads "kita stone" or "kita = stone", or two cells that were pasted from a spreadsheet. In each,
 // the word may have an arrow and its modern form after it, as in "taki > tach reed".
-fn read_line(line: Str) -> Line {
+fn read_line(line: Str, apostrophes: Apostrophes) -> Line {
   (first_cell, second_cell) = line.cut('\t')
   if cut_at_arrow(line) is some((spelling, after_arrow)) {
-    return read_with_form(spelling, after_arrow, second_cell)
+    return read_with_form(spelling, after_arrow, second_cell, apostrophes)
   }
 
-  if second_cell is some(cell) { return Line { word: read_word(first_cell, cell) } }
+  if second_cell is some(cell) {
+    return Line { word: read_word(first_cell, cell, apostrophes) }
+  }
+
   (spelling, meaning) = cut_at_meaning(line)
-  Line { word: read_word(spelling, meaning) }
+  Line { word: read_word(spelling, meaning, apostrophes) }
 }
 
-fn read_with_form(spelling: Str, after_arrow: Str, second_cell: Str?) -> Line {
+fn read_with_form(
+  spelling: Str,
+  after_arrow: Str,
+  second_cell: Str?,
+  apostrophes: Apostrophes,
+) -> Line {
   if spelling.is_empty() { fail calls.invalid("Put the old word before the arrow.") }
   if cut_at_arrow(after_arrow) is not none {
     fail calls.invalid("Give only the old word and its modern form, with one arrow.")
   }
 
   (typed_form, meaning) = cut_at_meaning(after_arrow)
-  word = read_word(spelling, second_cell else meaning)
+  word = read_word(spelling, second_cell else meaning, apostrophes)
   if second_cell is not none and typed_form != after_arrow {
     fail calls.invalid("Put only the word, the arrow and the form before the tab.")
   }
 
-  Line { word, form: read_form(typed_form) }
+  Line { word, form: read_form(typed_form, apostrophes) }
 }
 
 fn cut_at_meaning(text: Str) -> (Str, Str) {
@@ -123,14 +139,15 @@ fn cut_at_meaning(text: Str) -> (Str, Str) {
 }
 
 // A form isn't a Spelling, since the changes can make it longer than one, or leave nothing of it.
-fn read_form(typed: Str) -> Text {
-  form = read_letters(typed)
+fn read_form(typed: Str, apostrophes: Apostrophes) -> Text {
+  form = read_letters(typed, apostrophes)
   if form.is_empty() { fail calls.invalid("Put the modern form after the arrow.") }
   if form == shown_form("") { "" } else { form }
 }
 
-pub fn read_word(typed: Str, typed_meaning: Str) -> Word {
-  spelling = read_spelling(typed) else fail calls.invalid(spelling_advice(typed))
+pub fn read_word(typed: Str, typed_meaning: Str, apostrophes: Apostrophes) -> Word {
+  spelling =
+    read_spelling(typed, apostrophes) else fail calls.invalid(spelling_advice(typed, apostrophes))
   meaning = Meaning.of(Text(unicode.trim(typed_meaning)))
     else fail calls.invalid("Keep the meaning to 60 characters.")
   Word { spelling, meaning }
@@ -166,18 +183,19 @@ export mutation remove(user: User, edit db: State, id: Text, word: Text, seen: S
 // Whether `now` has these lines' words and answers after its own, in the lines' order, and is
 // otherwise as it was.
 spec fn adds_just(lines: [Str], was: Workshop, now: Workshop) -> Bool {
-  (every line in lines { line.is_blank() or as_read(line) is not none })
-    and now.words == was.words + lines.filter_map(line => as_read(line)?.word)
-    and now.answers == was.answers + lines.filter_map(line => answer_in(line))
+  apostrophes = was.apostrophes()
+  (every line in lines { line.is_blank() or as_read(line, apostrophes) is not none })
+    and now.words == was.words + lines.filter_map(line => as_read(line, apostrophes)?.word)
+    and now.answers == was.answers + lines.filter_map(line => answer_in(line, apostrophes))
     and identical(now.phonology, was.phonology)
     and now.revision == was.revision
 }
 
-spec fn as_read(line: Str) -> Line? {
-  if not line.is_blank() and read_line(line) returns entry { entry } else { none }
+spec fn as_read(line: Str, apostrophes: Apostrophes) -> Line? {
+  if not line.is_blank() and read_line(line, apostrophes) returns entry { entry } else { none }
 }
 
-spec fn answer_in(line: Str) -> Answer? {
-  entry = try as_read(line)
+spec fn answer_in(line: Str, apostrophes: Apostrophes) -> Answer? {
+  entry = try as_read(line, apostrophes)
   Answer { word: entry.word.spelling, verdict: :accepted(try entry.form) }
 }

@@ -100,7 +100,11 @@ view ChangeFields(language: Progress, edit draft: Draft<SoundChange>, replacing:
     </label>
   </div>
   if @typed.shift is none { <SoundFields draft={edit @draft}/> }
-  <ChangePreview language={language} change={@typed.tidied()} replacing={replacing}/>
+  <ChangePreview
+    language={language}
+    change={@typed.tidied(language.apostrophes)}
+    replacing={replacing}
+  />
 }
 
 view SoundFields(edit draft: Draft<SoundChange>) {
@@ -167,7 +171,8 @@ pub view ClassesEditor(language: Progress, on.close) {
       if @draft.size < max_classes {
         <div><button type="button" on.click={_ = @draft.add()}>"Add a class"</button></div>
       }
-      if @draft.value() is some(classes) {
+      if @draft.value() is some(typed) {
+        classes = typed.map(it => it.tidied(language.apostrophes))
         <EditWarning language={language} phonology={Phonology { ..language.phonology, classes }}/>
       }
       <DialogButtons label="Save" on.cancel={on.close()}/>

@@ -12,10 +12,10 @@ import ./parts { count_orders }
 
 pub view TestWordForm(language: Progress) {
   var typed = ""
-  live spelling = read_spelling(@typed)
+  live spelling = read_spelling(@typed, language.apostrophes)
 
   fn send(meaning: Meaning, note: Note = "") {
-    word = @spelling else fail calls.invalid(spelling_advice(@typed))
+    word = @spelling else fail calls.invalid(spelling_advice(@typed, language.apostrophes))
     if language.is_author {
       await Server.words.add_one(language.id, word, meaning)
       toasts.show("*{word} has been added to the words.", kind: :success)
@@ -54,7 +54,7 @@ pub view TestWordForm(language: Progress) {
       } else if @typed.is_blank() {
         <p class="muted">"Type a word to see what the remaining orders make of it."</p>
       } else {
-        <p class="muted">{spelling_advice(@typed)}</p>
+        <p class="muted">{spelling_advice(@typed, language.apostrophes)}</p>
       }
     </div>
     <Field label="Meaning (optional)" name="meaning" autocomplete="off"/>
