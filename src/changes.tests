@@ -107,6 +107,24 @@ test "the author writes a change, and sees what it means before saving" with tes
   })
 }
 
+test "the preview says that a field is too long, and describes no other change" with test_tabs {
+  play(() => {
+    ann = joined("ann")
+    tab = ann.open_tab("/languages/{ann.send(Server.languages.copy_sample())}/changes")
+    tab.click("Edit Palatalization")
+    tab.type("Before", "i e ii ee ia ie io iu ea ei eo eu ya ye yo")
+    expect tab.texts(css(".preview p")) == ["Before is over 40 characters."]
+    tab.type("Before", "i e ii ee ia ie io iu ea ei eo eu ya ye")
+    expect tab.texts(css(".preview .formula"))[0].starts_with("k → ch / _")
+    expect tab.texts(css(".preview .word")).has("*kela → chela")
+    tab.click("Cancel")
+
+    tab.click("Edit Voicing")
+    tab.type("Becomes", "b d g ".repeat(8))
+    expect tab.texts(css(".preview p")) == ["Becomes is over 40 characters."]
+  })
+}
+
 test "a double click removes one class, and not the next as well" with test_tabs {
   play(() => {
     ann = joined("ann")
