@@ -4,10 +4,12 @@ import ../share/orders { three_changes }
 import ../share/rules { written }
 import ../share/sounds { SoundClass, usual_classes }
 import ./account { joined }
+import ./answers { choosing }
 import ./languages { started_by }
 import ./main { play }
 import ./progress
 import ./races { each_lead, race }
+import ./words { with_words }
 
 with scenarios
 
@@ -122,6 +124,47 @@ test "the preview says that a field is too long, and describes no other change" 
     tab.click("Edit Voicing")
     tab.type("Becomes", "b d g ".repeat(8))
     expect tab.texts(css(".preview p")) == ["Becomes is over 40 characters."]
+  })
+}
+
+// Spaces alter nothing but a field's length. A macron makes it longer in bytes than in characters.
+type Length = as_typed | at_limit | over_limit
+
+fn padded(text: Str, length: Length) -> Text {
+  match length {
+    :as_typed => text
+    :at_limit => text.pad_end(40)
+    :over_limit => text.pad_end(41)
+  }
+}
+
+test "a preview describes the change that's typed, or else names each field that's too long" (
+  lengths: [Length; 4],
+  is_new: Bool,
+) with test_tabs {
+  fields = [("Sound", "e"), ("Becomes", "ō"), ("After", "k"), ("Before", "n")]
+  play(() => {
+    ann = joined("ann")
+    id = with_words(ann)
+    ann.send(choosing(id, "ken", "chin"))
+    before = ann.send(Server.progress.of(id))
+    tab = ann.open_tab("/languages/{id}/changes")
+    tab.click(if is_new { "Add a sound change" } else { "Edit Raising" })
+    tab.type("Name", "Rounding")
+    var too_long = List<Text>()
+    for at, (label, text) in fields {
+      tab.type(label, padded(text, lengths[at]))
+      if lengths[at] is :over_limit { too_long.push("{label} is over 40 characters.") }
+      if not too_long.is_empty() { expect tab.texts(css(".preview p")) == too_long }
+    }
+
+    if too_long.is_empty() {
+      expect tab.texts(css(".preview p"))[..3]
+        == ["e → ō / k_n", "e becomes ō after k and before n", "*ken → kōn"]
+    }
+
+    tab.click("Save")
+    expect (ann.send(Server.progress.of(id)) == before) == not too_long.is_empty()
   })
 }
 
