@@ -22,6 +22,7 @@ None.
 16. A line with no arrow straight after its word is read as it was before lines had arrows, and no saved meaning is read afresh.
 17. A line with an arrow straight after its word is either refused or accepts its form, whichever arrow it has. It's refused from a screen that shows outdated sound changes.
 18. A language that has no ʼ or ʻ in a word, class or change reads both as ', and never gets one there.
+19. A preview never describes a change other than the one that's typed.
 
 | Who | May see | May do |
 |-|-|-|
@@ -47,6 +48,7 @@ None.
 - In a new or suggested word, ^ is saved as ˈ, even with stress off. The form that she gives an irregular word is kept as she typed it.
 - Characters that can't be seen are dropped from a new word, and refused in a change.
 - A change that would take a word past 60 sounds leaves that word alone.
+- Sound, Becomes, After and Before each take up to 40 characters. While any is longer, the preview names each such field and the limit, and shows nothing else. Save is refused.
 - A sound that a change writes has at most 8 letters and accents.
 - A saved change that would now be refused goes on working, can be renamed, and doesn't block an edit of the classes. Any other edit of it has to mend it.
 - An author has up to 30 languages, each with up to 200 words and 12 classes. No two of a language's words share a spelling, and no two of its sound changes share a name.

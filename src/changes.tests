@@ -127,44 +127,42 @@ test "the preview says that a field is too long, and describes no other change" 
   })
 }
 
-// Spaces alter nothing but a field's length. A macron makes it longer in bytes than in characters.
-type Length = as_typed | at_limit | over_limit
+test "a preview describes the change that's typed, or else names each field that's too long"
+    with test_tabs {
+  set_time_limit(5m)
 
-fn padded(text: Str, length: Length) -> Text {
-  match length {
-    :as_typed => text
-    :at_limit => text.pad_end(40)
-    :over_limit => text.pad_end(41)
-  }
-}
-
-test "a preview describes the change that's typed, or else names each field that's too long" (
-  lengths: [Length; 4],
-  is_new: Bool,
-) with test_tabs {
+  // Spaces alter nothing but a field's length. A macron has more bytes than characters.
   fields = [("Sound", "e"), ("Becomes", "ō"), ("After", "k"), ("Before", "n")]
+  (lengths, button) = ([41, 1, 40], each("Add a sound change", "Edit Raising"))
   play(() => {
     ann = joined("ann")
     id = with_words(ann)
     ann.send(choosing(id, "ken", "chin"))
-    before = ann.send(Server.progress.of(id))
     tab = ann.open_tab("/languages/{id}/changes")
-    tab.click(if is_new { "Add a sound change" } else { "Edit Raising" })
+    tab.click(button)
     tab.type("Name", "Rounding")
-    var too_long = List<Text>()
-    for at, (label, text) in fields {
-      tab.type(label, padded(text, lengths[at]))
-      if lengths[at] is :over_limit { too_long.push("{label} is over 40 characters.") }
-      if not too_long.is_empty() { expect tab.texts(css(".preview p")) == too_long }
+
+    // Each field has each length beside each length of the others.
+    for mix in 0..81 {
+      var too_long = List<Text>()
+      for at, (label, text) in fields {
+        length = lengths[mix / 3.pow(at) % 3]
+        if mix % 3.pow(at) == 0 { tab.type(label, text.pad_end(length)) }
+        if length > 40 { too_long.push("{label} is over 40 characters.") }
+      }
+
+      if too_long.is_empty() {
+        expect tab.texts(css(".preview p"))[..3]
+          == ["e → ō / k_n", "e becomes ō after k and before n", "*ken → kōn"]
+      } else {
+        expect tab.texts(css(".preview p")) == too_long
+        if too_long.size == 1 { tab.click("Save") }
+      }
     }
 
-    if too_long.is_empty() {
-      expect tab.texts(css(".preview p"))[..3]
-        == ["e → ō / k_n", "e becomes ō after k and before n", "*ken → kōn"]
-    }
-
+    expect ann.send(Server.progress.of(id)).revision == 3
     tab.click("Save")
-    expect (ann.send(Server.progress.of(id)) == before) == not too_long.is_empty()
+    expect ann.send(Server.progress.of(id)).revision == 4
   })
 }
 

@@ -62,16 +62,6 @@ pub view ChangeEditor(language: Progress, opened: SoundChange, on.close) {
 }
 
 view ChangeFields(language: Progress, edit draft: Draft<SoundChange>, replacing: Text?) {
-  // The preview doesn't wait for a name.
-  live typed = SoundChange {
-    name: "Unsaved",
-    target: @draft.target.value() else "",
-    replacement: @draft.replacement.value() else "",
-    preceded_by: @draft.preceded_by.value() else "",
-    followed_by: @draft.followed_by.value() else "",
-    shift: @draft.shift.value(),
-  }
-
   // A shift hides these fields, where one that's too long would stop the form unseen.
   fn clear_misfits() {
     if @draft.target.value() is none { @draft.target.set("") }
@@ -99,12 +89,8 @@ view ChangeFields(language: Progress, edit draft: Draft<SoundChange>, replacing:
       </select>
     </label>
   </div>
-  if @typed.shift is none { <SoundFields draft={edit @draft}/> }
-  <ChangePreview
-    language={language}
-    change={@typed.tidied(language.apostrophes)}
-    replacing={replacing}
-  />
+  if @draft.shift.value() is none { <SoundFields draft={edit @draft}/> }
+  <ChangePreview language={language} draft={@draft} replacing={replacing}/>
 }
 
 view SoundFields(edit draft: Draft<SoundChange>) {

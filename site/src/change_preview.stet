@@ -1,4 +1,5 @@
 // What a sound change would do, worked out in the page as the author types.
+import editing { Draft }
 import ../../share/notation { formula, in_words, listed, mistake_for }
 import ../../share/orders { Changes, Grammar, Phonology }
 import ../../share/sounds { SoundChange, shown_form }
@@ -6,7 +7,44 @@ import ../../share/verdicts { after_edit }
 import ../../src/progress { Progress }
 
 // `replacing` is the name of the change that's being edited.
-pub view ChangePreview(language: Progress, change: SoundChange, replacing: Text?) {
+pub view ChangePreview(language: Progress, draft: Draft<SoundChange>, replacing: Text?) {
+  <div class="preview" role="status">
+    if typed_change(draft) is some(change) {
+      <Outcome
+        language={language}
+        change={change.tidied(language.apostrophes)}
+        replacing={replacing}
+      />
+    } else {
+      for label in overlong_fields(draft) { <p class="muted">"{label} is over 40 characters."</p> }
+    }
+  </div>
+}
+
+// This is none while a field is too long to be a Notation. The preview doesn't wait for a name.
+fn typed_change(draft: Draft<SoundChange>) -> SoundChange? {
+  SoundChange {
+    name: "Unsaved",
+    target: try draft.target.value(),
+    replacement: try draft.replacement.value(),
+    preceded_by: try draft.preceded_by.value(),
+    followed_by: try draft.followed_by.value(),
+    shift: draft.shift.value(),
+  }
+}
+
+fn overlong_fields(draft: Draft<SoundChange>) -> List<Text> {
+  fields = [
+    ("Sound", draft.target.value()),
+    ("Becomes", draft.replacement.value()),
+    ("After", draft.preceded_by.value()),
+    ("Before", draft.followed_by.value()),
+  ]
+
+  fields.filter(it => it.1 is none).map(it => Text(it.0))
+}
+
+view Outcome(language: Progress, change: SoundChange, replacing: Text?) {
   // An edited change keeps its place, as it does when it's saved, or a rename would look like more.
   live edited = if replacing is none {
     language.phonology.changes + [change]
@@ -14,20 +52,18 @@ pub view ChangePreview(language: Progress, change: SoundChange, replacing: Text?
     language.phonology.changes.map(it => if replacing == it.name { change } else { it })
   }
 
-  <div class="preview" role="status">
-    if change.shift is none and change.target.is_blank() and change.replacement.is_blank() {
-      <p class="muted">"What the change does will show here as you type."</p>
-    } else if mistake_for(change, language.phonology) is some(mistake) {
-      <p class="muted">{mistake.message}</p>
-    } else {
-      <p class="formula">{formula(change)}</p>
-      <p>{in_words(change, language.phonology.classes)}</p>
-      <Examples language={language} change={change}/>
-      if Changes.of(@edited) is some(changes) {
-        <EditWarning language={language} phonology={Phonology { ..language.phonology, changes }}/>
-      }
+  if change.shift is none and change.target.is_blank() and change.replacement.is_blank() {
+    <p class="muted">"What the change does will show here as you type."</p>
+  } else if mistake_for(change, language.phonology) is some(mistake) {
+    <p class="muted">{mistake.message}</p>
+  } else {
+    <p class="formula">{formula(change)}</p>
+    <p>{in_words(change, language.phonology.classes)}</p>
+    <Examples language={language} change={change}/>
+    if Changes.of(@edited) is some(changes) {
+      <EditWarning language={language} phonology={Phonology { ..language.phonology, changes }}/>
     }
-  </div>
+  }
 }
 
 // The first few words that this change alters by itself.
