@@ -1,8 +1,12 @@
 // The search on the Words screen.
+import calls { Seen }
 import test_tabs { BrowserTab, css }
 import server/scenarios { wait }
 import ./account { joined }
+import ./answers
+import ./changes { with_changes }
 import ./main { play }
+import ./progress
 import ./stress { setting }
 import ./word_forms { add_in_dialog, with_sample }
 import ./words { table_rows }
@@ -32,5 +36,51 @@ test "a word is found with its asterisk, and without its ˈ" {
       expect found(tab, search) == ["*kita"]
       expect table_rows(tab) == ["*kita | stone | chiˈda | Predicted"]
     }
+  })
+}
+
+// With stress on or off, this has words that are open, accepted and irregular, and one with two ˈ.
+fn varied_words(is_stressed: Bool) -> BrowserTab {
+  ann = joined("ann")
+  id = with_changes(ann)
+  if is_stressed { _ = ann.send(setting(id, none, :last)) }
+  ann.send(Server.words.add(id, "ke^len dog\n^mu^nat moon\nsōlam sun\nab^us ˈx"))
+  seen = ann.send(Server.progress.of(id))
+  revision = Seen.of(seen.revision)
+  ann.send(Server.answers.choose(id, revision, "ˈmuˈnat", seen.entries[1].forms[0]))
+  ann.send(Server.answers.declare_irregular(id, revision, "abˈus", "oˈvo"))
+  ann.open_tab("/languages/{id}/words")
+}
+
+test "each word and form that the table shows finds just its row, however its ˈ is typed" {
+  set_time_limit(2m)
+  (is_stressed, mark) = (each(false, true), each("ˈ", "^", ""))
+  play(() => {
+    tab = varied_words(is_stressed)
+    for row in table_rows(tab) {
+      [word, _, forms, _] = row.split_text(" | ").list() else panic("A row has four cells.")
+      for shown in [word, word[1..]] + forms.split_text(", ").list() {
+        expect found(tab, shown.replace("ˈ", mark)) == [word]
+      }
+    }
+  })
+}
+
+test "a search finds nothing that isn't there, and alters neither the order nor the download" {
+  play(() => {
+    tab = varied_words(true)
+    expect found(tab, "DOG open") == ["*keˈlen"] and found(tab, "solam") == ["*sōlam"]
+    for search in ["^kelen", "*ovo", "*dog", "lenke"] { expect found(tab, search).is_empty() }
+
+    _ = found(tab, "")
+    tab.click("Modern form")
+    expect tab.texts(css("tbody a")) == ["*ˈmuˈnat", "*keˈlen", "*abˈus", "*sōlam"]
+    tab.click("Download")
+    expect tab.downloads()[0].text().replace(`"`, "").lines()[1..] == [
+      "keˈlen,dog,kiˈlin, chiˈlin,Open",
+      "ˈmuˈnat,moon,ˈmunat,Accepted",
+      "sōlam,sun,sōlam,Predicted",
+      "abˈus,ˈx,oˈvo,Irregular",
+    ]
   })
 }
