@@ -72,4 +72,5 @@ None.
 - A change's name may contain ˈ.
 - An editor can turn a change into a shift, or back. A shift is saved without its Sound, Becomes, After and Before.
 - A history's step has no raised dot where its ˈ already parts two sounds. A shift's step marks the vowels that lose and get the stress. A ˈ never parts a saved loose accent from its letter.
+- The Words search finds an old word with or without its asterisk, and an old word or a modern form with its ˈ typed as ˈ, typed as ^ or left out. If it has several, they're all typed the same way.
 - Escape or a click outside a dialog asks before it discards typing. Cancel doesn't ask.

@@ -5,6 +5,7 @@ import csv
 import fields
 import icons { Icon }
 import extra/data_table { DataTable }
+import ../../share/sounds { stress_mark }
 import ../../share/word_lines { has_arrow }
 import ../../src/progress { Entry, Progress }
 import ../../src/words { WordList }
@@ -12,26 +13,43 @@ import ./language_layout { LanguageLayout }
 import ./layout { DialogButtons, FormDialog }
 import ./standings { Standing, StandingBadge, modern_forms, standing_of }
 
-pub data WordRow { word: Text, meaning: Text, modern: Text, standing: Standing }
+// Only the search reads `word_as_typed` and `modern_as_typed`.
+pub data WordRow {
+  word: Text,
+  meaning: Text,
+  modern: Text,
+  standing: Standing,
+  word_as_typed: Text,
+  modern_as_typed: Text,
+}
 
 pub WordRow is fields.Fields
 
 fn WordRow.new(entry: Entry) -> WordRow {
+  modern = modern_forms(entry).join(", ")
   WordRow {
     word: entry.word,
     meaning: entry.meaning,
-    modern: modern_forms(entry).join(", "),
+    modern,
     standing: standing_of(entry),
+    word_as_typed: "*{entry.word} {without_stress_key("*{entry.word}")}",
+    modern_as_typed: without_stress_key(modern),
   }
+}
+
+// The two ways to type this on a keyboard that has no ˈ, if it needs one.
+fn without_stress_key(shown: Str) -> Text {
+  if not shown.contains(stress_mark) { return "" }
+  "{shown.replace(stress_mark, "^")} {shown.replace(stress_mark, "")}"
 }
 
 view WordsScreen(id: Text) at "/languages/{id}/words" in LanguageLayout {
   live language = await Server.progress.of(id)
   live rows = @language.entries.map(entry => WordRow(entry))
   live columns = [
-    data_table.column("word", "Old word"),
+    data_table.column("word", "Old word", also_shows: ["word_as_typed"]),
     data_table.column("meaning", "Meaning", cell_class: "wrap"),
-    data_table.column("modern", "Modern form", cell_class: "wrap"),
+    data_table.column("modern", "Modern form", cell_class: "wrap", also_shows: ["modern_as_typed"]),
     data_table.column(
       "standing",
       "Standing",
