@@ -1,7 +1,7 @@
 # Notes
 
 ## Open questions about the spec
-None.
+1. Does a ʼ or ʻ in a change's name, or in a suggestion that's waiting, make a saved language keep those apart from '? We say not, since neither decides any form, and nor does one in a meaning or an answer.
 
 ## Rules that always hold
 1. Every remaining order reproduces every accepted word exactly, and no order that does so is dropped.
@@ -43,7 +43,7 @@ None.
 - If a change is renamed or removed while its editor is open, the editor keeps her typing, and Save is refused. So does the editor of a word's meaning, if the word is removed.
 - Anyone may join, and there's no quota on an account's work.
 - A word has up to 24 letters, apostrophes and hyphens. It's saved in small letters and without its asterisk, and accents count as the same however they were typed. So do apostrophes, with the exception that README.md gives. An accent counts toward the 24 if Unicode has no single character for it and its letter, and so does each ˈ.
-- A class or a change that's typed with ʼ or ʻ is saved with ', unless its language keeps those apart. One in a name, a meaning, an answer or a suggestion doesn't make a language do so. A suggestion that was saved with one is shown and added as its language now reads it.
+- A class or a change that's typed with ʼ or ʻ is saved with ', unless its language keeps those apart. A suggestion that was saved with one is shown and added as its language now reads it.
 - A chosen form that has ʼ or ʻ is never respelled. If she retypes its language's last one as ', that answer is set aside, and she has to choose again.
 - In a new or suggested word, ^ is saved as ˈ, even with stress off. The form that she gives an irregular word is kept as she typed it.
 - Characters that can't be seen are dropped from a new word, and refused in a change.
