@@ -59,6 +59,23 @@ test "a word and its form may have different apostrophes" with scenarios, test_t
   })
 }
 
+test "an irregular word's form is kept as it's typed, and doesn't keep the apostrophes apart"
+    with scenarios, test_tabs {
+  play(() => {
+    ann = joined("ann")
+    id = with_sample(ann)
+    tab = ann.open_tab("/languages/{id}/words/maki")
+    tab.click("Declare it irregular")
+    tab.type("Its modern form (optional)", " Ma^k{ipa}i ")
+    tab.click("Declare")
+    expect tab.is_visible("It became Ma^k{ipa}i, whatever the sound changes would make of it.")
+    ann.send(Server.words.add(id, "ak{ipa}a"))
+    saved = ann.send(Server.progress.of(id))
+    expect saved.answers[0].verdict == :irregular("Ma^k{ipa}i") and saved.orders.size == 120
+    expect saved.entries[12].word == "ak'a"
+  })
+}
+
 table Key    | text: Str {
   apostrophe | "'"
   k          | "k"
@@ -170,6 +187,12 @@ fn saved_with(apostrophe: Str, spellings: [Text]) -> Workshop {
   )
 }
 
+fn saved_with_ejective() -> Workshop {
+  phonology = phonology_of(["t > t{ipa} / _ a"])
+  workshop = Workshop(phonology: phonology, words: [Word { spelling: "ta" }])
+  with_answers(workshop, [Answer { word: "ta", verdict: :accepted("t{ipa}a") }])
+}
+
 // No call makes such languages now, so this puts them in the store before the server starts.
 fn save_earlier_languages() {
   with saved_state.Store = database.open(store_options) {
@@ -181,6 +204,7 @@ fn save_earlier_languages() {
       for (id, workshop) in [
         ("mixed", saved_with("’", ["ak{ipa}a", "ak'a"])),
         ("ipa", with_answers(saved_with(ipa, ["ak{ipa}a"]), [answer])),
+        ("ejective", saved_with_ejective()),
       ] {
         db.languages.insert(id, Private(admin, Language { name: id, description: "", workshop }))
       }
@@ -232,6 +256,22 @@ test "such a language keeps both letters apart wherever they're typed, and the p
     tab.click("Save")
     author.send(adding("ipa", "ok{ipa}{okina}a > ok{okina}a", revision: 1))
     expect author.send(Server.progress.of("ipa")).entries[1].forms == ["uga"]
+  })
+}
+
+test "retyping the last one sets aside an answer that has it, which doesn't keep them apart"
+    with scenarios, test_tabs {
+  play_as_earlier_author(author => {
+    tab = author.open_tab("/languages/ejective/changes")
+    tab.click("Edit t > t{ipa}")
+    tab.type("Becomes", "t'")
+    expect told(tab) == ["This would set aside *ta → t{ipa}a, which no remaining order would give."]
+    tab.click("Save")
+    author.send(Server.words.add("ejective", "ak{ipa}a"))
+    saved = author.send(Server.progress.of("ejective"))
+    expect saved.answers == [Answer { word: "ta", verdict: :set_aside("t{ipa}a") }]
+    expect saved.orders.size == 1 and saved.entries[0].forms == ["t'a"]
+    expect saved.entries[1].word == "ak'a"
   })
 }
 

@@ -9,6 +9,7 @@ import ./languages { started_by }
 import ./main { play }
 import ./progress
 import ./races { each_lead, race }
+import ./stress { setting }
 import ./words { with_words }
 
 with scenarios
@@ -42,6 +43,25 @@ test "the server refuses a change that makes no sense, or whose name is taken" {
     expect ann.send(Server.changes.add(id, written("F > i"))) fails e and e.field == "target"
     twin = SoundChange { ..written("p > f"), name: "RAISING" }
     expect ann.send(Server.changes.add(id, twin)) fails e and e.field == "name"
+  })
+}
+
+test "a change with two mistakes is refused for just one" {
+  (has_stress, typed, field, reason) = each(
+    (false, "K > g / _ #a", "target", "There's no class K."),
+    (false, "K > g / _ V[+]", "followed_by", "needs stress to be on"),
+    (false, "p t k > b d / V\u{301} _", "replacement", "2 results for 3 sounds"),
+    (true, "t[+] > d / _ F", "followed_by", "There's no class F."),
+    (true, "t[+] > d[+]", "replacement", "Becomes can't have [+] or [-]"),
+  )
+
+  play(() => {
+    ann = joined("ann")
+    id = started_by(ann)
+    if has_stress { _ = ann.send(setting(id, none, :first)) }
+    expect ann.send(Server.changes.add(id, written(typed))) fails e
+      and e.field == field
+      and e.message.contains(reason)
   })
 }
 

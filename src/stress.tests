@@ -78,6 +78,18 @@ test "with stress on, no class or change takes ˈ, and class V stays" {
   })
 }
 
+test "with stress on, a change's name may have ˈ, and ˌ is a sound like any other" {
+  play(() => {
+    ann = joined("ann")
+    id = with_stress(ann, :first)
+    ann.send(Server.changes.add(id, SoundChange { ..written("t > d / V _ V"), name: "ˈVoicing" }))
+    ann.send(Server.words.add(id, "ata\naˌta\nˌata^ta"))
+    saved = ann.send(Server.progress.of(id))
+    expect saved.phonology.changes[0].name == "ˈVoicing"
+    expect saved.entries.map(it => it.forms.join(" ")) == ["ˈada", "ˈaˌta", "ˌadaˈda"]
+  })
+}
+
 test "a condition is refused with stress off, and where it makes no sense" {
   play(() => {
     ann = joined("ann")

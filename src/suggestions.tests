@@ -7,6 +7,7 @@ import ./main { play }
 import ./progress
 import ./races { each_lead, race }
 import ./words { with_words }
+import ./languages
 
 with scenarios
 
@@ -48,6 +49,22 @@ test "a word that's there already is refused, as is an eleventh suggestion" {
     // Bo's suggestions leave with him.
     bo.send(Server.collaborators.leave(id))
     expect ann.send(Server.suggestions.list(id)).map(it => it.word) == ["sol"]
+  })
+}
+
+test "a declined word can still be added, and stays with its credit when its maker leaves" {
+  play(() => {
+    ann = joined("ann")
+    id = ann.send(Server.languages.copy_sample())
+    bo = collaborator("bo", ann, id)
+    (taki, _) = (suggested(bo, id, "taki"), suggested(bo, id, "nomi"))
+    ann.send(Server.suggestions.decline(id, taki))
+    ann.send(Server.suggestions.adopt(id, taki))
+    bo.send(Server.collaborators.leave(id))
+    expect ann.send(Server.suggestions.list(id)).is_empty()
+    added = ann.send(Server.progress.of(id)).entries[12..]
+    expect added.map(it => it.word) == ["taki"]
+    expect added[0].suggested_by == "bo" and added[0].forms == ["tach", "tag", "tak"]
   })
 }
 

@@ -70,6 +70,18 @@ test "a list's answers are in the order of its lines" with test_tabs {
   })
 }
 
+test "of a list's seven answers, only the latest six are listed" with test_tabs {
+  play(() => {
+    ann = joined("ann")
+    lines = "a > a\nma > ma\nna > na\nla > la\nra > ra\nsa > sa\nwa > wa"
+    tab = add_in_dialog(ann, with_sample(ann), lines)
+    tab.click("Workshop")
+    expect tab.texts(css(".answers .word"))
+      == ["*wa → wa", "*sa → sa", "*ra → ra", "*la → la", "*na → na", "*ma → ma"]
+    expect tab.is_visible("120 of 120 orders left") and tab.texts(css(".headword")) == ["*maki"]
+  })
+}
+
 test "an arrow that isn't straight after the word stays in the meaning" with test_tabs {
   play(() => {
     ann = joined("ann")
@@ -157,6 +169,10 @@ test "a refused line is named, nothing is saved, and her typing stays" with test
       "nomi bread\ntaki > tash",
       "Line 2: *taki can't have that form. It can only be tach, tag or tak.",
     ),
+    (
+      "take > tash",
+      "Line 1: *take can't have that form. It can only be tagi, tag, tak, tach or tachi.",
+    ),
     ("taki >", "Line 1: Put the modern form after the arrow."),
     ("> tach", "Line 1: Put the old word before the arrow."),
     ("maki > mach", "Line 1: *maki is already one of the words."),
@@ -174,6 +190,22 @@ test "a refused line is named, nothing is saved, and her typing stays" with test
     tab.type("Old words", "taki > tak")
     tab.click("Add")
     expect table_rows(tab)[12..] == ["*taki |  | tak | Accepted"]
+  })
+}
+
+test "a line with two faults is refused for just one" with test_tabs {
+  misspelled = "A word is up to 24 letters, with no spaces, digits or commas."
+  (line, reason) = each(
+    ("ta1ki > tach > tash", "Give only the old word and its modern form, with one arrow."),
+    ("ta1ki >", misspelled),
+    ("ta1ki > tach reed\tplant", misspelled),
+    ("maki > mach {"a".repeat(61)}", "Keep the meaning to 60 characters."),
+    ("maki > tash", "*maki is already one of the words."),
+  )
+
+  play(() => {
+    ann = joined("ann")
+    expect add_in_dialog(ann, with_sample(ann), line).is_visible("Line 1: {reason}")
   })
 }
 
