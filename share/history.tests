@@ -1,4 +1,5 @@
-import ./orders { Phonology, all_orders, phonology_of, three_changes }
+import ./helpers { phonology_of, three_changes }
+import ./orders { Phonology, all_orders }
 import ./sounds { SoundClass }
 
 fn marked(pieces: [Piece]) -> Text {

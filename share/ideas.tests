@@ -1,4 +1,5 @@
-import ./orders { all_orders, phonology_of }
+import ./helpers { phonology_of }
+import ./orders { all_orders }
 
 test "a word one sound away is found, but not one that the language has" {
   phonology = phonology_of(["k > ch / _ i", "e > i"])

@@ -1,4 +1,5 @@
-import ./rules { Rule, written }
+import ./helpers { written }
+import ./rules { Rule }
 import ./sounds { ClassMembers, read_spelling, usual_classes }
 import ./stress { Form }
 

@@ -1,12 +1,4 @@
-import ./rules { written }
-import ./sounds { usual_classes }
-
-// Raising feeds the softening of k, and losing the last vowel bleeds both.
-pub const three_changes: [Str] = ["k > ch / _ i", "e > i", "V > / _ #"]
-
-pub fn phonology_of(notations: [Str]) -> Phonology {
-  Phonology { classes: usual_classes, changes: notations.map(it => written(it)) }
-}
+import ./helpers { phonology_of, three_changes, written }
 
 fn accepted(word: Str, form: Str) -> Answer { Answer { word, verdict: :accepted(form) } }
 

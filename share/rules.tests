@@ -1,22 +1,5 @@
+import ./helpers { written }
 import ./sounds { SoundChange, usual_classes }
-
-// Reads a change such as "k > ch / _ i", and names it by what it swaps.
-pub fn written(notation: Str) -> SoundChange {
-  (swap, surroundings) = notation.cut('/')
-  (target, replacement) = swap.cut('>')
-  (preceded_by, followed_by) = (surroundings else "_").cut('_')
-  SoundChange {
-    name: swap.trim(),
-    target: target.trim(),
-    replacement: (replacement else "").trim(),
-    preceded_by: preceded_by.trim(),
-    followed_by: (followed_by else "").trim(),
-  }
-}
-
-pub fn shift_to(pattern: StressPattern, name: sounds.ChangeName = "Shift") -> SoundChange {
-  SoundChange { name, target: "", replacement: "", shift: pattern }
-}
 
 fn changed(spelling: Str, notation: Str, classes: [SoundClass] = usual_classes) -> Text {
   var form = Form { sounds: sounds.split(spelling, sounds.digraphs(classes)) }

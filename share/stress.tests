@@ -1,10 +1,10 @@
+import ./helpers { phonology_of, shift_to }
 import ./history
-import ./orders { Grammar, Phonology, phonology_of }
-import ./rules { shift_to }
+import ./orders { Grammar, Phonology }
 import ./sounds { usual_classes }
 
 // A language with the usual classes, except that V also lists `more_vowels`.
-pub fn stressed_on(pattern: StressPattern, notations: [Str], more_vowels: Str = "") -> Phonology {
+fn stressed_on(pattern: StressPattern, notations: [Str], more_vowels: Str = "") -> Phonology {
   vowels = SoundClass { name: "V", members: "a e i o u {more_vowels}" }
   Phonology { ..phonology_of(notations), classes: [vowels, usual_classes[1]], stress: pattern }
 }

@@ -5,17 +5,16 @@ import unicode
 import server/backend { fake_user }
 import server/private_rows { Private }
 import server/scenarios
+import ../share/helpers { phonology_of, written }
 import ../share/history
-import ../share/orders { Grammar, Phonology, phonology_of }
-import ../share/rules { written }
+import ../share/orders { Grammar, Phonology }
 import ../share/sounds { SoundChange, SoundClass, usual_classes }
 import ../share/verdicts { Answer }
 import ./account { joined }
 import ./changes
-import ./collaborators { collaborator }
-import ./languages { started_by }
 import ./main { play }
 import ./progress
+import ./scene_helpers { collaborator, started_by }
 import ./state { Language, State, Suggestion }
 import ./suggestions
 import ./words

@@ -2,18 +2,18 @@ import calls { Edit, Seen }
 import server/access_test { Customer }
 import server/scenarios { TestClient, anonymous, checkpoint }
 import server/two_worlds
-import ../share/rules { shift_to }
+import ../share/helpers { shift_to }
 import ./account { joined, mailed_code, signed_in }
-import ./answers { choosing }
+import ./answers
 import ./changes
-import ./collaborators { collaborator }
+import ./collaborators
 import ./main { play }
 import ./people { invited }
 import ./progress
 import ./reset
-import ./stress { setting }
+import ./scene_helpers { choosing, collaborator, setting, with_words, words_revision }
 import ./suggestions
-import ./words { with_words }
+import ./words
 
 // This fails if a user can see or change what's another's, or use what's only for staff. It finds
 // each export by itself. What the app is meant to share is listed here.
@@ -116,7 +116,7 @@ fn set_up_users(name: Str) -> Customer {
 // This makes the calls whose arguments have to agree, which the test can't make up by itself.
 fn work_on(author: TestClient, id: Str, name: Str) {
   author.send(choosing(id, "ken", "kin"))
-  author.send(Server.answers.declare_irregular(id, Seen.of(3), "maki", none))
+  author.send(Server.answers.declare_irregular(id, Seen.of(words_revision), "maki", none))
   _ = author.send(Server.words.set_meaning(id, "mun", Edit.of("moon", name)))
   _ = author.send(setting(id, none, :first))
   author.send(Server.changes.add(id, shift_to(:last)))

@@ -6,26 +6,12 @@ import ./account { joined }
 import ./changes
 import ./main { play }
 import ./progress
-import ./races { each_lead, race }
-import ./words { table_rows, with_words }
+import ./scene_helpers {
+  choosing, each_lead, race, soften_to, table_rows, with_words, words_revision,
+}
+import ./words
 
 with scenarios
-
-// `with_words` has added three changes, so its language is at this revision.
-const first_revision = 3
-
-pub fn choosing(id: Str, word: Str, form: Str, revision: Int = first_revision) -> ExportCall<()> {
-  Server.answers.choose(id, Seen.of(revision), word, form)
-}
-
-// Changes what k becomes.
-pub fn soften_to(author: TestClient, id: Str, replacement: Str) {
-  seen = author.send(Server.progress.of(id)).phonology.changes[0]
-  _ = author.send(Server.changes.update(id, seen.name, Edit.of(seen, SoundChange {
-    ..seen,
-    replacement,
-  })))
-}
 
 test "a choice is refused once the changes have been edited, even if they were put back" {
   play(() => {
@@ -34,11 +20,11 @@ test "a choice is refused once the changes have been edited, even if they were p
     for replacement in ["s", "ch"] {
       soften_to(ann, id, replacement)
       expect ann.send(choosing(id, "ken", "kin")) fails e and e.message == outdated_screen
-      declaring = Server.answers.declare_irregular(id, Seen.of(first_revision), "ken", none)
+      declaring = Server.answers.declare_irregular(id, Seen.of(words_revision), "ken", none)
       expect ann.send(declaring) fails e and e.message == outdated_screen
     }
 
-    ann.send(choosing(id, "ken", "kin", revision: 5))
+    ann.send(choosing(id, "ken", "kin", revision: words_revision + 2))
   })
 }
 

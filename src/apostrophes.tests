@@ -6,22 +6,19 @@ import server/private_rows { Private }
 import server/rules as server_rules
 import server/saved_state { act_as }
 import server/scenarios { TestClient }
-import ../share/orders { phonology_of }
+import ../share/helpers { phonology_of, written }
 import ../share/sounds { SoundChange, SoundClass, usual_classes }
-import ../share/rules { written }
 import ../share/verdicts { Answer }
 import ./accents { holding, opened }
 import ./account { joined, signed_in }
 import ./changes
-import ./edits { told }
-import ./languages { started_by }
 import ./main { play }
 import ./people
 import ./progress
+import ./scene_helpers { add_in_dialog, adding, started_by, table_rows, told, with_sample }
 import ./state { Language, State, Suggestion, database, store_options }
 import ./suggestions
-import ./word_forms { add_in_dialog, with_sample }
-import ./words { adding, table_rows }
+import ./words
 import ./workshop { Word, Workshop, with_answers }
 
 // These look alike, so they're spelled out.

@@ -1,28 +1,16 @@
 import test_tabs { css }
 import server/scenarios { TestClient, wait }
-import ../share/orders { three_changes }
-import ../share/rules { written }
+import ../share/helpers { three_changes, written }
 import ../share/sounds { SoundClass, usual_classes }
 import ./account { joined }
-import ./answers { choosing }
-import ./languages { started_by }
+import ./languages
 import ./main { play }
 import ./progress
-import ./races { each_lead, race }
-import ./stress { setting }
-import ./words { with_words }
+import ./scene_helpers {
+  choosing, each_lead, race, setting, started_by, with_changes, with_words, words_revision,
+}
 
 with scenarios
-
-// Starts a language that has `three_changes`, and returns its id.
-pub fn with_changes(author: TestClient) -> Text {
-  id = started_by(author)
-  for i, name in ["Softening", "Raising", "Apocope"] {
-    author.send(Server.changes.add(id, SoundChange { ..written(three_changes[i]), name }))
-  }
-
-  id
-}
 
 test "of four changes that race for the last two places, two are saved" {
   play(() => {
@@ -180,9 +168,9 @@ test "a preview describes the change that's typed, or else names each field that
       }
     }
 
-    expect ann.send(Server.progress.of(id)).revision == 3
+    expect ann.send(Server.progress.of(id)).revision == words_revision
     tab.click("Save")
-    expect ann.send(Server.progress.of(id)).revision == 4
+    expect ann.send(Server.progress.of(id)).revision == words_revision + 1
   })
 }
 

@@ -1,28 +1,18 @@
 import calls { Edit, Seen }
 import test_tabs { css, open_tab }
 import server/scenarios { Reply, TestClient, anonymous, becomes_true, wait }
-import ../share/rules { written }
+import ../share/helpers { written }
 import ../share/sounds { usual_classes }
 import ./account { join_by_form, joined, signed_in }
-import ./answers { choosing }
+import ./answers
 import ./changes
 import ./languages
 import ./main { play }
 import ./progress { Progress }
-import ./words { with_words }
+import ./scene_helpers { choosing, collaborator, link_code, with_words }
+import ./words
 
 with scenarios
-
-pub fn link_code(author: TestClient, id: Str) -> Text {
-  author.send(Server.collaborators.open_link(id))
-  author.send(Server.collaborators.team(id)).code else panic("the link was just opened")
-}
-
-pub fn collaborator(name: Str, author: TestClient, id: Str) -> TestClient {
-  person = joined(name)
-  person.send(Server.collaborators.accept(id, link_code(author, id)))
-  person
-}
 
 // Makes each call that's only for the author, in a way that would work for her.
 fn try_authors_calls(caller: TestClient, seen: Progress, person_id: Str) -> List<Reply> {

@@ -6,7 +6,8 @@ import ./account { joined }
 import ./changes
 import ./main { play }
 import ./progress
-import ./words { with_words }
+import ./scene_helpers { with_words }
+import ./words
 
 const stress_field = "Where old words are stressed"
 

@@ -2,15 +2,15 @@
 import calls { Seen }
 import test_tabs { BrowserTab, css }
 import server/scenarios { TestClient, wait }
-import ../share/rules { written }
+import ../share/helpers { written }
 import ../share/sounds { SoundChange }
 import ../share/verdicts { Answer }
 import ./account { joined }
-import ./answers { choosing, soften_to }
+import ./answers
 import ./changes
-import ./languages { started_by }
 import ./main { play }
 import ./progress
+import ./scene_helpers { choosing, soften_to, started_by, told }
 import ./words
 import ./workshop { outdated_screen }
 
@@ -27,8 +27,6 @@ fn with_chin(author: TestClient) -> Text {
   author.send(choosing(id, "ken", "chin", revision: 2))
   id
 }
-
-pub fn told(tab: BrowserTab) -> List<Text> { tab.texts(css("dialog .alert")) }
 
 const sets_chin_aside = "This would set aside *ken → chin, which no remaining order would give."
 const brings_chin_back = "This would bring back *ken → chin."

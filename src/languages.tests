@@ -1,9 +1,8 @@
 import test_tabs { css, open_tab }
 import server/scenarios { TestClient }
 import ./account { join_by_form, joined }
-import ./collaborators { collaborator }
 import ./main { play }
-import ./suggestions { suggested }
+import ./scene_helpers { collaborator, started_by, suggested }
 
 with scenarios
 
@@ -67,8 +66,4 @@ test "an author has at most 30 languages" {
     for _ in 0..30 { _ = ann.send(starting) }
     expect ann.send(starting) fails e and e.message.contains("You have 30 languages")
   })
-}
-
-pub fn started_by(author: TestClient) -> Text {
-  author.send(Server.languages.start(Details { name: "Keshi", description: "" }))
 }

@@ -2,11 +2,9 @@ import calls { Seen }
 import test_tabs { css }
 import server/scenarios { anonymous, becomes_true }
 import ./account { joined, signed_in }
-import ./answers { choosing }
 import ./changes
-import ./languages { started_by }
 import ./main { play }
-import ./words { with_words }
+import ./scene_helpers { choosing, started_by, with_words }
 
 test "a new language has one empty order, and not even an admin can read it" with scenarios {
   play(() => {

@@ -1,4 +1,5 @@
-import ../share/orders { all_orders, three_changes }
+import ../share/helpers { three_changes }
+import ../share/orders { all_orders }
 import ./workshop { workshop_of }
 
 fn asked(workshop: Workshop) -> Text? {

@@ -7,26 +7,15 @@ import server/scenarios { TestClient, set_disk_fault, wait }
 import ../share/sounds { SoundChange, Spelling }
 import ../share/verdicts { Answer }
 import ./account { joined }
-import ./answers { choosing }
+import ./answers
 import ./changes
-import ./collaborators { collaborator }
 import ./main { play }
 import ./progress
-import ./words { WordList, adding, with_words }
+import ./scene_helpers { adding, choosing, collaborator, with_words, words_revision }
+import ./words { WordList }
 import ./workshop { Word, Workshop }
 
 with scenarios
-
-// How far apart a race's calls start. Each is tried with its own orders of the server's tasks.
-pub fn each_lead() -> Duration { 1ms * each(-8, -4, -2, -1, 0, 1, 2, 4, 8) }
-
-// Makes `count` calls, each `lead` after the one before. If that's negative, the last goes first.
-pub fn race<T: Owned>(count: Size, lead: Duration, call: concurrent fn(Int) -> T) -> List<T> {
-  simulate(only: [], () => tasks.map_index(count, i => {
-    wait(if lead < 0s { lead * (i + 1 - count) } else { lead * i })
-    call(i)
-  }))
-}
 
 // No order gives both kin and tach, and chin and tach only fit while k becomes ch.
 table Choice | word: Str | form: Str {
@@ -77,7 +66,7 @@ test "calls that overlap end as if they had come one at a time" (
 }
 
 fn revision_on_screen(has_seen_edit: Bool) -> Int {
-  if has_seen_edit { 4 } else { 3 }
+  if has_seen_edit { words_revision + 1 } else { words_revision }
 }
 
 fn softening(is_original: Bool) -> SoundChange {

@@ -4,12 +4,10 @@ import test_tabs { BrowserTab, css }
 import server/scenarios { wait }
 import ./account { joined }
 import ./answers
-import ./changes { with_changes }
 import ./main { play }
 import ./progress
-import ./stress { setting }
-import ./word_forms { add_in_dialog, with_sample }
-import ./words { table_rows }
+import ./scene_helpers { add_in_dialog, setting, table_rows, with_changes, with_sample }
+import ./words
 
 with scenarios, test_tabs
 

@@ -1,6 +1,6 @@
 // These tests break each rule in `State.rules` on purpose. The mutations never do, so nothing else
 // would notice if a rule were weakened or removed.
-import ../share/orders { phonology_of }
+import ../share/helpers { phonology_of }
 import ../share/verdicts { Answer }
 import ./workshop { Word, with_answers }
 

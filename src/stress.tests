@@ -2,27 +2,22 @@
 import calls { Edit, ExportCall }
 import test_tabs { BrowserTab, css }
 import server/scenarios { TestClient, wait }
-import ../share/rules { shift_to, written }
+import ../share/helpers { shift_to, written }
 import ../share/sounds { SoundChange, SoundClass, StressPattern, usual_classes }
 import ./account { joined }
-import ./answers { choosing }
 import ./changes
-import ./collaborators { collaborator }
-import ./edits { told }
-import ./languages { started_by }
+import ./languages
 import ./main { play }
 import ./progress
-import ./races { each_lead, race }
+import ./scene_helpers {
+  choosing, collaborator, each_lead, race, setting, started_by, table_rows, told,
+}
 import ./suggestions
-import ./words { table_rows }
+import ./words
 import ./workshop { outdated_screen }
 import ../share/orders
 
 with scenarios
-
-pub fn setting(id: Str, was: StressPattern?, now: StressPattern?) -> ExportCall<StressPattern?> {
-  Server.changes.set_stress(id, Edit.of(was, now))
-}
 
 fn setting_classes(id: Str, classes: [SoundClass]) -> ExportCall<orders.Classes> {
   Server.changes.set_classes(id, Edit.of(usual_classes, classes))

@@ -1,21 +1,13 @@
 import test_tabs { css }
 import server/scenarios { TestClient, becomes_true, wait }
 import ./account { joined }
-import ./answers { choosing }
-import ./collaborators { collaborator }
+import ./collaborators
 import ./main { play }
 import ./progress
-import ./races { each_lead, race }
-import ./words { with_words }
 import ./languages
+import ./scene_helpers { choosing, collaborator, each_lead, race, suggested, with_words }
 
 with scenarios
-
-// Returns the suggestion's id.
-pub fn suggested(person: TestClient, id: Str, word: Str) -> Text {
-  person.send(Server.suggestions.suggest(id, word, "", ""))
-  person.send(Server.suggestions.list(id))[0].id
-}
 
 test "only the author decides on a suggestion, and only its maker withdraws it" {
   play(() => {

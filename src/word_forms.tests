@@ -1,38 +1,22 @@
 // New words that come with their modern forms, as the author adds them in the dialog.
 import test_tabs { BrowserTab, css }
 import server/scenarios { TestClient, kill, start, wait }
-import ../share/rules { shift_to, written }
+import ../share/helpers { shift_to, written }
 import ../share/sounds { SoundChange }
 import ../share/verdicts { Answer }
 import ./account { joined }
-import ./answers { soften_to }
 import ./changes
-import ./collaborators { collaborator }
-import ./languages { started_by }
 import ./main { play }
 import ./progress
-import ./stress { setting }
+import ./scene_helpers {
+  add_in_dialog, adding, collaborator, setting, soften_to, started_by, table_rows, typing,
+  with_sample, with_words,
+}
 import ./suggestions
-import ./words { adding, table_rows, with_words }
+import ./words
 import ./workshop { outdated_screen }
 
 with scenarios
-
-// Types a list into the dialog, and doesn't send it yet.
-fn typing(author: TestClient, id: Str, lines: Str) -> BrowserTab {
-  tab = author.open_tab("/languages/{id}/words")
-  tab.click("Add words")
-  tab.type("Old words", lines)
-  tab
-}
-
-pub fn add_in_dialog(author: TestClient, id: Str, lines: Str) -> BrowserTab {
-  tab = typing(author, id, lines)
-  tab.click("Add")
-  tab
-}
-
-pub fn with_sample(author: TestClient) -> Text { author.send(Server.languages.copy_sample()) }
 
 test "a word that comes with its form is accepted, and rules orders out" with test_tabs {
   play(() => {

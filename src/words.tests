@@ -1,36 +1,18 @@
 import calls { ExportCall }
 import test_tabs { BrowserTab, css, role }
 import server/scenarios { TestClient, becomes_true, wait }
-import ../share/rules { written }
+import ../share/helpers { written }
 import ../share/sounds { SoundClass, usual_classes }
 import ../share/word_lines { has_arrow }
 import ./account { joined }
-import ./answers { choosing }
-import ./changes { with_changes }
-import ./languages { started_by }
+import ./changes
 import ./main { play }
 import ./progress
+import ./scene_helpers {
+  adding, choosing, started_by, table_rows, with_changes, with_words, words_revision,
+}
 
 with scenarios
-
-// Starts a language with three changes and four words, and returns its id.
-pub fn with_words(author: TestClient) -> Text {
-  id = with_changes(author)
-  author.send(Server.words.add(id, "ken dog\nmaki fish\ntake reed\nmun moon"))
-  id
-}
-
-// `with_words` leaves its language at revision 3.
-pub fn adding(id: Str, lines: WordList, revision: Int = 3) -> ExportCall<()> {
-  Server.words.add_with_forms(id, Seen.of(revision), lines)
-}
-
-pub fn table_rows(tab: BrowserTab) -> List<Text> {
-  var rows = List<Text>()
-  cells = tab.texts(css("tbody tr > *"))
-  for row in cells.chunks(tab.count(css("thead th"))) { rows.push(row.join(" | ")) }
-  rows
-}
 
 test "a line is a word and then its meaning" {
   line = each("kita a stone", " *Kita = a stone ", "kita=a stone", "kita\ta stone\r")
@@ -257,7 +239,8 @@ test "a list's forms need the current revision, and each has to fit the lines ab
     before = ann.send(Server.progress.of(id))
     lines = "sol\nkel > kil\n\nsake > sak"
     expect ann.send(Server.words.add(id, lines)) fails e and e.message.starts_with("Line 2: Reload")
-    expect ann.send(adding(id, lines, revision: 2)) fails e and e.message == outdated_screen
+    expect ann.send(adding(id, lines, revision: words_revision - 1)) fails e
+      and e.message == outdated_screen
     expect ann.send(adding(id, "{lines}\nlake > lach\n>")) fails e
       and e.message == "Line 5: *lake can't have that form. It can only be lak."
     expect ann.send(Server.progress.of(id)) == before

@@ -1,5 +1,5 @@
-import ../share/orders { all_orders, phonology_of, three_changes }
-import ../share/rules { written }
+import ../share/helpers { phonology_of, three_changes, written }
+import ../share/orders { all_orders }
 import ../share/sounds { SoundChange }
 
 const spellings: List<Spelling> = ["ken", "maki", "keki", "take", "mun"]
