@@ -1,4 +1,4 @@
-import ./helpers { phonology_of, three_changes, written }
+import ./helpers { phonology_of, three_changes }
 
 fn accepted(word: Str, form: Str) -> Answer { Answer { word, verdict: :accepted(form) } }
 

@@ -1,5 +1,5 @@
 import ./helpers { written }
-import ./sounds { SoundChange, usual_classes }
+import ./sounds { usual_classes }
 
 fn changed(spelling: Str, notation: Str, classes: [SoundClass] = usual_classes) -> Text {
   var form = Form { sounds: sounds.split(spelling, sounds.digraphs(classes)) }

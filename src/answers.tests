@@ -1,13 +1,13 @@
-import calls { Edit, ExportCall }
+import calls { Edit }
 import test_tabs { BrowserTab, css }
-import server/scenarios { TestClient, becomes_true, kill, start, wait }
-import ../share/sounds { SoundChange, SoundClass, usual_classes }
+import server/scenarios { becomes_true, kill, start, wait }
+import ../share/sounds { SoundClass, usual_classes }
 import ./account { joined }
 import ./changes
 import ./main { play }
 import ./progress
 import ./scene_helpers {
-  choosing, each_lead, race, soften_to, table_rows, with_words, words_revision,
+  choosing, each_lead, edit_behind, race, soften_to, table_rows, with_words, words_revision,
 }
 import ./words
 
@@ -206,11 +206,7 @@ test "no answer is taken from a screen that hasn't heard of an edit" with test_t
     id = with_words(ann)
     tab = ann.open_tab("/languages/{id}{screen}")
     (button, answer) = about_to(intent, tab)
-    tab.set_network(:lost_request(1000), only: "/_calls/")
-    soften_to(ann, id, "s")
-    if is_undone { soften_to(ann, id, "ch") }
-    wait(2s)
-    tab.set_network(:ok)
+    edit_behind(tab, ann, id, is_missed: true, is_undone: is_undone)
     expect tab.texts(css(".choice h3")) == ["kin", "chin"]
     tab.click(button)
     expect tab.is_visible(outdated_screen) and ann.send(Server.progress.of(id)).answers.is_empty()

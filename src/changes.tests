@@ -1,13 +1,13 @@
 import test_tabs { css }
-import server/scenarios { TestClient, wait }
-import ../share/helpers { three_changes, written }
+import server/scenarios { wait }
+import ../share/helpers { written }
 import ../share/sounds { SoundClass, usual_classes }
 import ./account { joined }
-import ./languages
 import ./main { play }
 import ./progress
 import ./scene_helpers {
-  choosing, each_lead, race, setting, started_by, with_changes, with_words, words_revision,
+  choosing, each_lead, race, setting, started_by, with_changes, with_sample, with_words,
+  words_revision,
 }
 
 with scenarios
@@ -20,7 +20,7 @@ test "of four changes that race for the last two places, two are saved" {
     replies = race(4, each_lead(), i => ann.post_call(Server.changes.add(id, changes[i])))
     expect replies.count(it => it.contains("at most five sound changes")) == 2
     saved = ann.send(Server.progress.of(id))
-    expect saved.orders.size == 120 and saved.revision == 5
+    expect saved.orders.size == 120 and saved.revision == words_revision + 2
   })
 }
 
@@ -120,7 +120,7 @@ test "the author writes a change, and sees what it means before saving" with tes
 test "the preview says that a field is too long, and describes no other change" with test_tabs {
   play(() => {
     ann = joined("ann")
-    tab = ann.open_tab("/languages/{ann.send(Server.languages.copy_sample())}/changes")
+    tab = ann.open_tab("/languages/{with_sample(ann)}/changes")
     tab.click("Edit Palatalization")
     tab.type("Before", "i e ii ee ia ie io iu ea ei eo eu ya ye yo")
     expect tab.texts(css(".preview p")) == ["Before is over 40 characters."]
@@ -190,7 +190,7 @@ test "an editor keeps her typing when its change is renamed or removed in anothe
   is_removed = each(false, true)
   play(() => {
     ann = joined("ann")
-    id = ann.send(Server.languages.copy_sample())
+    id = with_sample(ann)
     address: Text = "/languages/{id}/changes"
     (tab, other) = (ann.open_tab(address), ann.open_tab(address))
     tab.click("Edit Raising")

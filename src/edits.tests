@@ -3,14 +3,13 @@ import calls { Seen }
 import test_tabs { BrowserTab, css }
 import server/scenarios { TestClient, wait }
 import ../share/helpers { written }
-import ../share/sounds { SoundChange }
 import ../share/verdicts { Answer }
 import ./account { joined }
 import ./answers
 import ./changes
 import ./main { play }
 import ./progress
-import ./scene_helpers { choosing, soften_to, started_by, told }
+import ./scene_helpers { add_changes, choosing, soften_to, started_by, told }
 import ./words
 import ./workshop { outdated_screen }
 
@@ -19,10 +18,7 @@ with scenarios
 // Starts a language with Softening, Raising, *ken and *kel, and chooses chin for *ken.
 fn with_chin(author: TestClient) -> Text {
   id = started_by(author)
-  for (name, notation) in [("Softening", "k > ch / _ i"), ("Raising", "e > i")] {
-    author.send(Server.changes.add(id, SoundChange { ..written(notation), name }))
-  }
-
+  add_changes(author, id, [("Softening", "k > ch / _ i"), ("Raising", "e > i")])
   author.send(Server.words.add(id, "ken\nkel"))
   author.send(choosing(id, "ken", "chin", revision: 2))
   id

@@ -1,5 +1,5 @@
 import test_tabs { css, open_tab }
-import server/scenarios { TestClient }
+import server/scenarios
 import ./account { join_by_form, joined }
 import ./main { play }
 import ./scene_helpers { collaborator, started_by, suggested }

@@ -3,7 +3,7 @@
 import calls { Edit, Seen }
 import concurrency_check { Call, Timing }
 import tasks
-import server/scenarios { TestClient, set_disk_fault, wait }
+import server/scenarios { TestClient, set_disk_fault }
 import ../share/sounds { SoundChange, Spelling }
 import ../share/verdicts { Answer }
 import ./account { joined }

@@ -25,9 +25,11 @@ pub fn with_sample(author: TestClient) -> Text { author.send(Server.languages.co
 // Starts a language that has `three_changes`, and returns its id.
 pub fn with_changes(author: TestClient) -> Text {
   id = started_by(author)
-  for i, name in ["Softening", "Raising", "Apocope"] {
-    author.send(Server.changes.add(id, SoundChange { ..written(three_changes[i]), name }))
-  }
+  add_changes(author, id, [
+    ("Softening", three_changes[0]),
+    ("Raising", three_changes[1]),
+    ("Apocope", three_changes[2]),
+  ])
 
   id
 }
@@ -39,7 +41,7 @@ pub fn with_words(author: TestClient) -> Text {
   id
 }
 
-// The revision that `with_words` leaves its language at, since each change raises it by one.
+// The revision that `with_changes` and `with_words` end at, since each change raises it by one.
 pub const words_revision: Int = three_changes.size
 
 // ## Calls for a scene to send
@@ -58,6 +60,13 @@ pub fn setting(id: Str, was: StressPattern?, now: StressPattern?) -> ExportCall<
 
 // ## Steps
 
+// Each of these is a name, and then a change as `written` reads it.
+pub fn add_changes(author: TestClient, id: Str, named: [(Str, Str)]) {
+  for (name, notation) in named {
+    author.send(Server.changes.add(id, SoundChange { ..written(notation), name }))
+  }
+}
+
 // Changes what k becomes.
 pub fn soften_to(author: TestClient, id: Str, replacement: Str) {
   seen = author.send(Server.progress.of(id)).phonology.changes[0]
@@ -65,6 +74,22 @@ pub fn soften_to(author: TestClient, id: Str, replacement: Str) {
     ..seen,
     replacement,
   })))
+}
+
+// Edits the first change while this tab is open, and waits for the news to reach it. If it
+// `is_missed`, the tab is cut off meanwhile. If it `is_undone`, a second edit puts the change back.
+pub fn edit_behind(
+  tab: BrowserTab,
+  author: TestClient,
+  id: Str,
+  is_missed: Bool,
+  is_undone: Bool = false,
+) {
+  if is_missed { tab.set_network(:lost_request(1000), only: "/_calls/") }
+  soften_to(author, id, "s")
+  if is_undone { soften_to(author, id, "ch") }
+  wait(2s)
+  tab.set_network(:ok)
 }
 
 pub fn link_code(author: TestClient, id: Str) -> Text {

@@ -6,11 +6,11 @@ import ../share/helpers { shift_to, written }
 import ../share/sounds { SoundChange, SoundClass, StressPattern, usual_classes }
 import ./account { joined }
 import ./changes
-import ./languages
 import ./main { play }
 import ./progress
 import ./scene_helpers {
-  choosing, collaborator, each_lead, race, setting, started_by, table_rows, told,
+  add_changes, choosing, collaborator, each_lead, race, setting, started_by, table_rows, told,
+  with_sample,
 }
 import ./suggestions
 import ./words
@@ -112,7 +112,7 @@ test "a condition is refused with stress off, and where it makes no sense" {
 test "a shift is refused with stress off, and as a sixth change" {
   play(() => {
     ann = joined("ann")
-    id = ann.send(Server.languages.copy_sample())
+    id = with_sample(ann)
     adding = Server.changes.add(id, shift_to(:last))
     expect refusal(ann, id, adding) == "A shift needs stress to be on."
     _ = ann.send(setting(id, none, :first))
@@ -185,7 +185,7 @@ test "turning stress on sets aside what she's told, and turning it off brings th
     with test_tabs {
   play(() => {
     ann = joined("ann")
-    id = ann.send(Server.languages.copy_sample())
+    id = with_sample(ann)
     for (word, form) in [("maki", "mach"), ("kela", "chila")] {
       ann.send(choosing(id, word, form, revision: 0))
     }
@@ -260,13 +260,7 @@ test "voicing before or after the loss of an unstressed vowel gives two forms" w
     vowels = SoundClass { name: "V", members: "a e i o u ā" }
     _ = ann.send(setting_classes(id, [vowels, usual_classes[1]]))
     ann.send(Server.words.add(id, "populu\nterra\nportāre"))
-    for (name, change) in [
-      ("Breaking", "e[+] o[+] > ye we"),
-      ("Voicing", "p t k > b d g / V _ V"),
-    ] {
-      ann.send(Server.changes.add(id, SoundChange { ..written(change), name }))
-    }
-
+    add_changes(ann, id, [("Breaking", "e[+] o[+] > ye we"), ("Voicing", "p t k > b d g / V _ V")])
     tab = ann.open_tab("/languages/{id}/changes")
     expect tab.texts(css(".change-0 .examples span")) == ["*populu → ˈpwepulu", "*terra → ˈtyerra"]
     tab.click("Add a sound change")
@@ -296,10 +290,7 @@ test "Verner's law is found to have come before the stress was fixed" with test_
     ann = joined("ann")
     id = with_stress(ann, :first)
     ann.send(Server.changes.add(id, shift_to(:first, name: "Fixing")))
-    for (name, change) in [("Verner", "f th h > b d g / V[-] _"), ("Grimm", "p t k > f th h")] {
-      ann.send(Server.changes.add(id, SoundChange { ..written(change), name }))
-    }
-
+    add_changes(ann, id, [("Verner", "f th h > b d g / V[-] _"), ("Grimm", "p t k > f th h")])
     ann.send(Server.words.add(id, "brater\npaˈter"))
     tab = ann.open_tab("/languages/{id}")
     expect tab.texts(css(".headword")) == ["*paˈter"]

@@ -1,11 +1,12 @@
 import test_tabs { css }
-import server/scenarios { TestClient, becomes_true, wait }
+import server/scenarios { becomes_true, wait }
 import ./account { joined }
 import ./collaborators
 import ./main { play }
 import ./progress
-import ./languages
-import ./scene_helpers { choosing, collaborator, each_lead, race, suggested, with_words }
+import ./scene_helpers {
+  choosing, collaborator, each_lead, race, suggested, with_sample, with_words,
+}
 
 with scenarios
 
@@ -47,7 +48,7 @@ test "a word that's there already is refused, as is an eleventh suggestion" {
 test "a declined word can still be added, and stays with its credit when its maker leaves" {
   play(() => {
     ann = joined("ann")
-    id = ann.send(Server.languages.copy_sample())
+    id = with_sample(ann)
     bo = collaborator("bo", ann, id)
     (taki, _) = (suggested(bo, id, "taki"), suggested(bo, id, "nomi"))
     ann.send(Server.suggestions.decline(id, taki))

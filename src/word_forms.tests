@@ -1,16 +1,15 @@
 // New words that come with their modern forms, as the author adds them in the dialog.
-import test_tabs { BrowserTab, css }
-import server/scenarios { TestClient, kill, start, wait }
-import ../share/helpers { shift_to, written }
-import ../share/sounds { SoundChange }
+import test_tabs { css }
+import server/scenarios { kill, start, wait }
+import ../share/helpers { shift_to }
 import ../share/verdicts { Answer }
 import ./account { joined }
 import ./changes
 import ./main { play }
 import ./progress
 import ./scene_helpers {
-  add_in_dialog, adding, collaborator, setting, soften_to, started_by, table_rows, typing,
-  with_sample, with_words,
+  add_changes, add_in_dialog, adding, collaborator, edit_behind, setting, started_by, table_rows,
+  typing, with_sample, with_words,
 }
 import ./suggestions
 import ./words
@@ -235,10 +234,7 @@ test "with stress on, a form has to have its ˈ" with test_tabs {
     ann = joined("ann")
     id = started_by(ann)
     _ = ann.send(setting(id, none, :first))
-    for (name, change) in [("Grimm", "p t k > f th h"), ("Verner", "f th h > b d g / V[-] _")] {
-      ann.send(Server.changes.add(id, SoundChange { ..written(change), name }))
-    }
-
+    add_changes(ann, id, [("Grimm", "p t k > f th h"), ("Verner", "f th h > b d g / V[-] _")])
     ann.send(Server.changes.add(id, shift_to(:first, name: "Fixing")))
     ann.send(Server.words.add(id, "brater"))
     tab = add_in_dialog(ann, id, "pa^ter > fader")
@@ -262,11 +258,7 @@ test "a form isn't taken from a screen that an edit has outdated" with test_tabs
     ann = joined("ann")
     id = with_words(ann)
     tab = typing(ann, id, "sol\nkel > kil")
-    if not has_heard { tab.set_network(:lost_request(1000), only: "/_calls/") }
-    soften_to(ann, id, "s")
-    if is_undone { soften_to(ann, id, "ch") }
-    wait(2s)
-    tab.set_network(:ok)
+    edit_behind(tab, ann, id, is_missed: not has_heard, is_undone: is_undone)
     tab.click("Add")
     expect tab.screen().contains(if has_heard { "has changed since" } else { outdated_screen })
     expect ann.send(Server.progress.of(id)).entries.size == 4
@@ -283,10 +275,7 @@ test "an outdated screen is refused whichever arrow its line has" with test_tabs
     ann = joined("ann")
     id = with_words(ann)
     tab = typing(ann, id, "kel {arrow} kil")
-    tab.set_network(:lost_request(1000), only: "/_calls/")
-    soften_to(ann, id, "s")
-    wait(2s)
-    tab.set_network(:ok)
+    edit_behind(tab, ann, id, is_missed: true)
     tab.click("Add")
     expect ann.send(Server.progress.of(id)).entries.size == 4
     expect tab.screen().contains(outdated_screen)
@@ -299,10 +288,7 @@ test "an edit doesn't hold up a list that has no form" with test_tabs {
     ann = joined("ann")
     id = with_words(ann)
     tab = typing(ann, id, "sol sun > day")
-    if not has_heard { tab.set_network(:lost_request(1000), only: "/_calls/") }
-    soften_to(ann, id, "s")
-    wait(2s)
-    tab.set_network(:ok)
+    edit_behind(tab, ann, id, is_missed: not has_heard)
     tab.click("Add")
     expect table_rows(tab)[4..] == ["*sol | sun > day | sol | Predicted"]
   })

@@ -1,6 +1,5 @@
-import calls { ExportCall }
-import test_tabs { BrowserTab, css, role }
-import server/scenarios { TestClient, becomes_true, wait }
+import test_tabs { css, role }
+import server/scenarios { becomes_true, wait }
 import ../share/helpers { written }
 import ../share/sounds { SoundClass, usual_classes }
 import ../share/word_lines { has_arrow }
