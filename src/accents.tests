@@ -13,9 +13,9 @@ import ../share/verdicts { Answer }
 import ./account { joined }
 import ./changes
 import ./main { play }
-import ./progress
 import ./scene_helpers { collaborator, started_by }
-import ./state { Language, State, Suggestion }
+import ./state { State, Suggestion }
+import ./state_helpers { Way, enter, holding, opened }
 import ./suggestions
 import ./words
 import ./workshop { Word, Workshop, with_answers }
@@ -86,14 +86,20 @@ table Key | text: Str {
 }
 
 type Keys = List<Key> where 1 <= it.size <= 4
-type Way = as_replacement | in_class | as_word
 
 // A change matches whole sounds, so it would miss a letter that's spread over two.
 test "whatever is accepted, each letter that's seen in a form belongs to one sound" (keys: Keys) {
   typed = keys.map(it => Text(it.text)).join("")
   var db = holding(Workshop(words: [Word { spelling: "anama" }]))
-  way = each(Way.as_replacement, :in_class, :as_word)
-  enter(typed, way, edit db) catch _ { return }
+  ways: List<Way> = each(
+    [:in_change("n m > o {typed}")],
+    [:in_class("N", "o {typed}"), :in_change("n m > N")],
+    [:tried(typed), :in_change("> e / # _")],
+  )
+
+  for way in ways {
+    enter(way, edit db) catch _ { return }
+  }
 
   for entry in opened(db).entries {
     form =
@@ -101,30 +107,6 @@ test "whatever is accepted, each letter that's seen in a form belongs to one sou
     expect form.sum(it => unicode.grapheme_count(it)) == unicode.grapheme_count(form.join(""))
   }
 }
-
-fn enter(typed: Str, way: Way, edit db: State) {
-  ann = fake_user("ann")
-  match way {
-    :as_replacement => changes.add(ann, edit db, "1", written("n m > o {typed}"))
-    :in_class => {
-      classes = usual_classes + [SoundClass { name: "N", members: "o {typed}" }]
-      _ = changes.set_classes(ann, edit db, "1", Edit.of(usual_classes, classes))
-      changes.add(ann, edit db, "1", written("n m > N"))
-    }
-    :as_word => {
-      words.add_one(ann, edit db, "1", typed, "")
-      changes.add(ann, edit db, "1", written("> e / # _"))
-    }
-  }
-}
-
-pub fn holding(workshop: Workshop) -> State {
-  var db = State {}
-  db.languages.insert("1", Private("ann", Language { name: "Keshi", description: "", workshop }))
-  db
-}
-
-pub fn opened(db: State) -> progress.Progress { progress.of(fake_user("ann"), db, "1") }
 
 // ## Saved by an earlier release
 

@@ -7,16 +7,15 @@ import server/rules as server_rules
 import server/saved_state { act_as }
 import server/scenarios { TestClient }
 import ../share/helpers { phonology_of, written }
-import ../share/sounds { SoundChange, SoundClass, usual_classes }
 import ../share/verdicts { Answer }
-import ./accents { holding, opened }
 import ./account { joined, signed_in }
 import ./changes
 import ./main { play }
 import ./people
 import ./progress
 import ./scene_helpers { add_in_dialog, adding, started_by, table_rows, told, with_sample }
-import ./state { Language, State, Suggestion, database, store_options }
+import ./state { Language, Suggestion, database, store_options }
+import ./state_helpers { Way, enter, holding, opened }
 import ./suggestions
 import ./words
 import ./workshop { Word, Workshop, with_answers }
@@ -83,69 +82,37 @@ table Key    | text: Str {
 
 type Keys = List<Key> where it.size <= 3
 
-type Way =
-  | in_list
-  | with_form
-  | as_form
-  | tried
-  | suggested
-  | in_class
-  | in_change(Part)
-  | in_edit(Part)
+// Every place where this could be typed.
+fn ways_to_enter(typed: Str) -> List<Way> {
+  in_each_field = ["{typed} > t", "k' > {typed}", "a > o / {typed} _", "a > o / _ {typed}"]
+  elsewhere: List<Way> = [
+    :in_list(typed),
+    :with_forms("s{typed} > s{typed}"),
+    :with_forms("sk' > s{typed}"),
+    :tried(typed),
+    :suggested(typed),
+    :in_class("C", "t {typed}"),
+  ]
 
-table Part    | notation: Str {
-  target      | "? > t"
-  replacement | "k' > ?"
-  preceded_by | "a > o / ? _"
-  followed_by | "a > o / _ ?"
-}
-
-fn enter(typed: Str, way: Way, edit db: State) {
-  ann = fake_user("ann")
-  match way {
-    :in_list => words.add(ann, edit db, "1", typed)
-    :with_form => words.add_with_forms(ann, edit db, "1", Seen.of(0), "s{typed} > s{typed}")
-    :as_form => words.add_with_forms(ann, edit db, "1", Seen.of(0), "sk' > s{typed}")
-    :tried => words.add_one(ann, edit db, "1", typed, "")
-    :suggested => {
-      var tx = saved_state.fake_tx("ann", Moment.epoch())
-      suggestions.suggest(ann, edit db, edit tx, "1", typed, "", "")
-    }
-    :in_class => {
-      classes = [usual_classes[0], SoundClass { name: "C", members: "t {typed}" }]
-      _ = changes.set_classes(ann, edit db, "1", Edit.of(usual_classes, classes))
-    }
-    :in_change(part) => changes.add(ann, edit db, "1", with_part(part, typed))
-    :in_edit(part) => {
-      was = opened(db).phonology.changes[0]
-      _ = changes.update(ann, edit db, "1", was.name, Edit.of(was, with_part(part, typed)))
-    }
-  }
-}
-
-fn with_part(part: Part, typed: Str) -> SoundChange {
-  SoundChange { ..written(part.notation.replace("?", typed)), name: "Typed" }
+  elsewhere + in_each_field.map(it => Way.in_change(it)) + in_each_field.map(it => Way.in_edit(it))
 }
 
 // The refusal, or else the words, forms and suggestions that she then sees.
-fn outcome(typed: Str, way: Way) -> List<Text> {
+fn outcome(way: Way) -> List<Text> {
   var db = holding(Workshop(phonology: phonology_of(["a > e / C _"]), words: [
     Word { spelling: "ak'a" },
     Word { spelling: "k'" },
   ]))
 
-  enter(typed, way, edit db) catch calls.CallError(refusal) { return [refusal.message] }
+  enter(way, edit db) catch calls.CallError(refusal) { return [refusal.message] }
   opened(db).entries.map(it => "{it.word} {it.forms.join(" ")}")
     + suggestions.list(fake_user("ann"), db, "1").map(it => it.word)
 }
 
-test "wherever sounds are typed, every apostrophe does what ' does" (
-  before: Keys,
-  after: Keys,
-  way: Way,
-) {
+test "wherever sounds are typed, every apostrophe does what ' does" (before: Keys, after: Keys) {
   typed = (before + [Key.apostrophe] + after).map(it => Text(it.text)).join("")
-  expect outcome(typed.replace("'", each("’", "‘", ipa, okina)), way) == outcome(typed, way)
+  retyped = typed.replace("'", each("’", "‘", ipa, okina))
+  expect ways_to_enter(retyped).map(outcome) == ways_to_enter(typed).map(outcome)
 }
 
 test "what the page foretells is the same with every apostrophe" with scenarios, test_tabs {
