@@ -8,7 +8,8 @@ import itertools
 import random
 import time
 
-from largest import CHANGES, FIELDS, call, make_words, with_server
+from client import DETAILS, FIELDS, call, start_language, with_server
+from largest import CHANGES, as_written, make_words
 
 MOST_TIMES_SLOWER = 20
 
@@ -45,19 +46,6 @@ STRESSED_SWAPS = {
 }
 CONDITIONS = "V[-]" * 4 + "x V[+]V[-]y V[+] V[-]"
 WORDS = ["a" * 18 + "".join(ending) for ending in itertools.product("bdfgklmnprstvwz", repeat=2)][:200]
-DETAILS = {"name": "Costly", "description": ""}
-
-
-def start(classes, changes, words, stress=None):
-    language = call("languages/start", details=DETAILS)
-    usual = call("progress/of", id=language)["phonology"]["classes"]
-    call("changes/set_classes", id=language, edited={"was": usual, "now": classes or usual})
-    call("changes/set_stress", id=language, edited={"was": None, "now": stress})
-    for fields in changes:
-        call("changes/add", id=language, change=dict(zip(FIELDS, fields)))
-    if words:
-        call("words/add", id=language, lines="\n".join(words))
-    return language
 
 
 def start_costly(members, swap, around, stress=None, shifts=0):
@@ -65,7 +53,7 @@ def start_costly(members, swap, around, stress=None, shifts=0):
     classes.append({"name": "V", "members": " ".join(letters(len(NAMES), 59) + ["a"])})
     changes = [(f"Change {n}", *swap(n), around, around) for n in range(5 - shifts)]
     changes += [(f"Shift {n}", "", "", "", "", "latin") for n in range(shifts)]
-    return start(classes, changes, WORDS, stress)
+    return start_language(changes, stress, classes, WORDS)
 
 
 def start_with_longest_forms(stress=None):
@@ -75,7 +63,7 @@ def start_with_longest_forms(stress=None):
         classes.append({"name": "V", "members": "a"})
         changes = [(f"Change {n}", "", NAMES[n], "a", "") for n in range(5)]
         try:
-            return start(classes, changes, [word[9:] for word in WORDS], stress)
+            return start_language(changes, stress, classes, [word[9:] for word in WORDS])
         except SystemExit as refusal:
             assert "changes/add was refused" in str(refusal) and "too long" in str(refusal), refusal
 
@@ -104,7 +92,7 @@ def seconds_to_add_with_forms(language):
     progress = call("progress/of", id=language)
     phonology = progress["phonology"]
     changes = [[change.get(field) for field in FIELDS] for change in phonology["changes"]]
-    copy = start(phonology["classes"], changes, [], phonology.get("stress"))
+    copy = start_language(changes, phonology.get("stress"), phonology["classes"])
     lines = "\n".join(f"{entry['word']} > {entry['forms'][0]} {'m' * 60}" for entry in progress["entries"])
     revision = call("progress/of", id=copy)["revision"]
     began = time.monotonic()
@@ -124,7 +112,7 @@ def check_list_with_forms(language):
 
 
 def play():
-    ordinary = start(None, [fields for fields, _, _ in CHANGES], make_words(random.Random(1)))
+    ordinary = start_language(as_written(CHANGES), words=make_words(random.Random(1)))
     for label, costly in costly_languages():
         for _ in range(3):  # Other work on this machine can slow one read.
             ratio = seconds_to_read(costly) / seconds_to_read(ordinary)

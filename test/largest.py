@@ -6,20 +6,12 @@ Its words are added once by themselves, and once with their modern forms.
 Every order, form and question is compared with a model that's written with regular expressions.
 """
 import collections
-import http.cookiejar
 import itertools
-import json
-import os
 import random
 import re
-import subprocess
-import tempfile
 import time
-import urllib.error
-import urllib.request
 
-URL = os.environ["URL"]
-FIELDS = ("name", "target", "replacement", "preceded_by", "followed_by", "shift")
+from client import call, start_language, with_server
 
 # Each change as the author writes it, and then as a pattern and what its matches become.
 CHANGES = [
@@ -51,27 +43,9 @@ STRESSED_CHANGES = [
     (("Shift", "", "", "", "", "latin"), stress_latin),
 ]
 
-cookies = urllib.request.HTTPCookieProcessor(http.cookiejar.CookieJar(
-    http.cookiejar.DefaultCookiePolicy(secure_protocols=("http",))))
-browser = urllib.request.build_opener(urllib.request.ProxyHandler({}), cookies)
 
-
-def call(path, **arguments):
-    headers = {"Content-Type": "application/json", "Origin": URL}
-    request = urllib.request.Request(f"{URL}/_calls/{path}", json.dumps(arguments).encode(), headers)
-    try:
-        return json.loads(browser.open(request, timeout=30).read() or "null")
-    except urllib.error.HTTPError as refusal:
-        raise SystemExit(f"{path} was refused: {refusal.read()}")
-
-
-def wait_for_server():
-    for _ in range(300):
-        try:
-            return browser.open(f"{URL}/healthz", timeout=5)
-        except OSError:
-            time.sleep(0.1)
-    raise SystemExit("the server didn't start")
+def as_written(changes):
+    return [fields for fields, *_ in changes]
 
 
 def evolve(word, order):
@@ -132,37 +106,16 @@ def add_with_forms(language, words, evolve, secret):
         if all(evolve(word, order) == form for word, form in forms.items())]
 
 
-def start_language(changes, stress):
-    language = call("languages/start", details={"name": "Largest", "description": ""})
-    call("changes/set_stress", id=language, edited={"was": None, "now": stress})
-    for fields, *_ in changes:
-        call("changes/add", id=language, change=dict(zip(FIELDS, fields)))
-    return language
-
-
 def play_language(changes, stress, evolve):
-    language, words, secret = start_language(changes, stress), make_words(random.Random(1)), (4, 2, 1, 3, 0)
-    call("words/add", id=language, lines="\n".join(f"{word} {'m' * 60}" for word in words))
+    words, secret = make_words(random.Random(1)), (4, 2, 1, 3, 0)
+    language = start_language(as_written(changes), stress, words=[f"{word} {'m' * 60}" for word in words])
     answer_every_question(language, words, evolve, secret)
-    add_with_forms(start_language(changes, stress), words, evolve, secret)
+    add_with_forms(start_language(as_written(changes), stress), words, evolve, secret)
 
 
 def play():
     play_language(CHANGES, None, evolve)
     play_language(STRESSED_CHANGES, "latin", evolve_stressed)
-
-
-def with_server(scene):
-    with tempfile.TemporaryDirectory() as data:
-        settings = {"DATA": data, "ADMIN_EMAIL": "admin@example.com", "ADMIN_PASSWORD": "a-long-password"}
-        server = subprocess.Popen([os.environ["PROGRAM"]], env=os.environ | settings)
-        try:
-            wait_for_server()
-            call("account/sign_in", email="admin@example.com", password="a-long-password")
-            scene()
-        finally:
-            server.terminate()
-            server.wait()
 
 
 if __name__ == "__main__":
