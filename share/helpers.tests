@@ -1,6 +1,5 @@
 // Short ways to write sound changes, for the tests here and in src/.
-import ./orders { Phonology }
-import ./sounds { ChangeName, SoundChange, StressPattern, usual_classes }
+import ./phonology { ChangeName, Phonology, SoundChange, StressPattern, usual_classes }
 
 // Reads a change such as "k > ch / _ i", and names it by what it swaps.
 pub fn written(notation: Str) -> SoundChange {

@@ -1,7 +1,8 @@
 // A word's step-by-step history under one order.
 import unicode
+import ./letters { begins_with_accent, stress_mark }
 import ./orders { Grammar }
-import ./sounds { begins_with_accent, stress_mark }
+import ./sounds
 import ./stress { Form }
 
 // `is_marked` is true of a sound that a step replaces or brings in, or that a shift moves the

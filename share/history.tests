@@ -1,6 +1,6 @@
 import ./helpers { phonology_of, three_changes }
-import ./orders { Phonology, all_orders }
-import ./sounds { SoundClass }
+import ./orders { all_orders }
+import ./phonology { Phonology, SoundClass }
 
 fn marked(pieces: [Piece]) -> Text {
   pieces.map(it => if it.is_marked { "[{it.sound}]" } else { it.sound }).join("")

@@ -1,9 +1,12 @@
 // Looking for new words that would tell the remaining orders apart. Each is one of the language's
 // own with a sound swapped for another of its class, so that it looks as if it belongs.
 import ./conditions { symbols, texts }
-import ./orders { Grammar, Order, Phonology }
+import ./letters { has_loose_accent }
+import ./orders { Grammar, Order }
+import ./phonology { Phonology }
 import ./rules
-import ./sounds { Sounds, Spelling, choices }
+import ./sounds { Sounds, choices }
+import ./vocabulary { Spelling }
 
 const max_ideas = 6
 
@@ -40,7 +43,7 @@ fn candidates(phonology: Phonology, words: [Text], limit: Int) -> Set<Text> {
 
 // A saved word or class may have a loose accent, but a new word can't.
 fn is_word(variant: Text) -> Bool {
-  Spelling.of(variant) is not none and not sounds.has_loose_accent(variant)
+  Spelling.of(variant) is not none and not has_loose_accent(variant)
 }
 
 fn variants(word: Sounds, class: [Text], mentioned: [Text]) -> List<Text> {

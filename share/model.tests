@@ -3,8 +3,8 @@
 // works from the drawn values, and shares no code with sounds.stet or rules.stet.
 import ./history
 import ./notation { mistake_in }
-import ./orders { Grammar, Phonology, all_orders }
-import ./sounds { SoundChange, SoundClass }
+import ./orders { Grammar, all_orders }
+import ./phonology { Phonology, SoundChange, SoundClass }
 
 // There are few, so that changes often meet. The last three are one sound only if C lists them.
 table Sound | text: Str {

@@ -1,8 +1,9 @@
 // Finding the mistakes in a sound change, and saying what it does.
 import ./conditions { Symbol, are_met, has_sign, symbols, texts, without_signs }
-import ./orders { Phonology }
+import ./letters { has_loose_accent, is_letter, is_spelled, stress_mark, visible }
+import ./phonology { Phonology, SoundChange, SoundClass }
 import ./rules { expand, expand_with_conditions, is_nothing, sounds_in }
-import ./sounds { SoundChange, SoundClass, choices, is_letter, members_of, stress_mark }
+import ./sounds { choices, members_of }
 import ./stress { vowels_of }
 import ./surroundings { Side }
 
@@ -118,7 +119,7 @@ fn swap_mistake(list: Str, classes: [SoundClass]) -> Text? {
     }
 
     if symbol_mistake(choice, classes) is some(message) { return message }
-    if choice.size > 1 and not sounds.is_spelled(choice) {
+    if choice.size > 1 and not is_spelled(choice) {
       return "Here a class has to stand alone, as in V. Put its neighbors in After or Before."
     }
   }
@@ -219,7 +220,7 @@ fn length_mistake(replacement: Str, classes: [SoundClass]) -> Text? {
 }
 
 fn hidden_mistake(list: Str, classes: [SoundClass]) -> Text? {
-  sound = try sounds_in(list, classes).first_where(it => sounds.visible(it) != it)
+  sound = try sounds_in(list, classes).first_where(it => visible(it) != it)
   "“{sound}” has a character that can't be seen. Delete it and type it again."
 }
 
@@ -227,12 +228,12 @@ fn hidden_mistake(list: Str, classes: [SoundClass]) -> Text? {
 fn accent_mistake(list: Str) -> Text? {
   symbol = try choices(list)
     .flat_map(choice => sounds.split(choice, []))
-    .first_where(it => it.size > 1 and not sounds.is_spelled(it))
+    .first_where(it => it.size > 1 and not is_spelled(it))
   "A class or # can't take an accent, as in “{symbol}”. Put the accented sounds in a class of their own."
 }
 
 fn loose_accent_mistake(list: Str) -> Text? {
-  if not sounds.has_loose_accent(list) { return none }
+  if not has_loose_accent(list) { return none }
   "{sounds.accent_advice} Write the whole sound, as in “an becomes ã”."
 }
 

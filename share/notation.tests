@@ -1,6 +1,7 @@
 import ./helpers { written }
+import ./phonology { ClassMembers, usual_classes }
 import ./rules { Rule }
-import ./sounds { ClassMembers, read_spelling, usual_classes }
+import ./sounds { read_spelling }
 import ./stress { Form }
 
 test "a change is shown as a formula and in words" {

@@ -1,26 +1,10 @@
 // The orders that sound changes could have happened in, and what each makes of a word.
+import ./letters { stress_mark }
+import ./phonology { Phonology }
 import ./rules { Rule }
-import ./sounds {
-  SoundChange, SoundClass, StressPattern, Wording, max_changes, max_classes, stress_mark,
-}
+import ./sounds
 import ./stress { Form, Stress, vowels_of }
 import ./verdicts { Answer }
-
-pub type Changes = List<SoundChange>
-  where it.size <= max_changes, "A language has at most five sound changes."
-
-pub type Classes = List<SoundClass>
-  where it.size <= max_classes, "A language has at most 12 classes."
-
-// All that decides a word's descendant, apart from the order. The list's own order means nothing.
-// `stress` is where old words are stressed, or none if stress is off.
-pub data Phonology { classes: Classes, changes: Changes = [], stress: StressPattern? = none }
-
-fn Phonology.wordings(self) -> List<Wording> { @changes.map(change => change.wording()) }
-
-pub fn Phonology.is_same_but_for_names(self, other: Phonology) -> Bool {
-  @classes == other.classes and @stress == other.stress and @wordings() == other.wordings()
-}
 
 // Positions in a list of changes, with the earliest change first.
 pub type Order = List<Int>

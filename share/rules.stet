@@ -1,6 +1,7 @@
 // What one sound change does to a word.
 import ./conditions { Symbol, are_met, symbols, texts }
-import ./sounds { SoundClass, Sounds, StressPattern, Wording, choices, members_of }
+import ./phonology { SoundClass, StressPattern, Wording }
+import ./sounds { Sounds, choices, members_of }
 import ./stress { Form, Stress, vowels_of }
 import ./surroundings { Surroundings }
 

@@ -1,5 +1,6 @@
 import ./helpers { written }
-import ./sounds { usual_classes }
+import ./phonology { usual_classes }
+import ./sounds
 
 fn changed(spelling: Str, notation: Str, classes: [SoundClass] = usual_classes) -> Text {
   var form = Form { sounds: sounds.split(spelling, sounds.digraphs(classes)) }

@@ -1,15 +1,9 @@
 // Sound changes and classes of sounds, as their author writes them, and how a spelling is read as
 // sounds.
 import unicode
-
-pub const max_changes = 5
-pub const max_classes = 12
-
-// Unicode counts this as a letter, so it's a sound in a language whose stress is off.
-pub const stress_mark = "ˈ"
-
-// An old word. Capitals are kept for the names of classes, so a word has none.
-pub type Spelling = Text where 1 <= it.char_count() <= 24 and is_spelled(it)
+import ./letters { has_loose_accent, stress_mark, visible }
+import ./phonology { SoundClass }
+import ./vocabulary { Spelling }
 
 pub const accent_advice = "An accent needs a letter before it."
 
@@ -19,118 +13,9 @@ pub fn spelling_advice(typed: Str, apostrophes: Apostrophes) -> Text {
   "A word is up to 24 letters, with no spaces, digits or commas."
 }
 
-pub type ClassName = Text where it.size == 1 and it[0] is 'A'..='Z', "Use one capital, A to Z."
-
-pub type ClassMembers = Text
-  where it.char_count() <= 120 and is_list_of_sounds(it),
-    "List sounds in small letters, with spaces between them, in up to 120 characters."
-
-pub data SoundClass { name: ClassName, members: ClassMembers }
-
-// What's saved of a class that was typed so.
-pub fn SoundClass.tidied(self, apostrophes: Apostrophes) -> SoundClass {
-  SoundClass { ..self, members: apostrophes.read(@members) }
-}
-
-pub type ChangeName = Text
-  where not it.is_blank() and it.char_count() <= 24, "Enter a name of up to 24 characters."
-
-pub type Notation = Text where it.char_count() <= 40, "Keep this to 40 characters."
-
-// Which of a word's vowels is stressed.
-pub table StressPattern | label: Str    | vowel: Str {
-  first                 | "First"       | "the first vowel"
-  last                  | "Last"        | "the last vowel"
-  second_last           | "Second-last" | "the second-last vowel"
-  latin                 | "Latin"       | "the second-last vowel if it has a macron or several letters, or if two or more consonants follow it, and otherwise the third-last"
-}
-
-// In the usual notation, this is `target → replacement / preceded_by _ followed_by`. A shift
-// has a pattern in place of those, by which it stresses a form afresh.
-pub data SoundChange {
-  name: ChangeName,
-  target: Notation,
-  replacement: Notation,
-  preceded_by: Notation = "",
-  followed_by: Notation = "",
-  shift: StressPattern? = none,
-}
-
-// What's saved of a change that was typed so. An editor keeps what was typed before a change was
-// made a shift, and this leaves that out.
-pub fn SoundChange.tidied(self, apostrophes: Apostrophes) -> SoundChange {
-  if @shift is not none {
-    return SoundChange { ..self, target: "", replacement: "", preceded_by: "", followed_by: "" }
-  }
-
-  SoundChange {
-    ..self,
-    target: apostrophes.read(@target),
-    replacement: apostrophes.read(@replacement),
-    preceded_by: apostrophes.read(@preceded_by),
-    followed_by: apostrophes.read(@followed_by),
-  }
-}
-
 pub const change_is_gone = "That sound change has been renamed or removed."
 
-// All of a change but its name.
-pub data Wording {
-  target: Notation,
-  replacement: Notation,
-  preceded_by: Notation,
-  followed_by: Notation,
-  shift: StressPattern?,
-}
-
-pub fn SoundChange.wording(self) -> Wording {
-  Wording {
-    target: @target,
-    replacement: @replacement,
-    preceded_by: @preceded_by,
-    followed_by: @followed_by,
-    shift: @shift,
-  }
-}
-
 pub type Sounds = List<Text>
-
-pub const usual_classes: List<SoundClass> = [
-  SoundClass { name: "V", members: "a e i o u" },
-  SoundClass { name: "C", members: "p t k b d g ch j f v th s z sh h m n l r w y" },
-]
-
-pub fn is_spelled(text: Str) -> Bool { text.chars.all(letter => is_letter(letter)) }
-
-fn is_list_of_sounds(text: Str) -> Bool {
-  text.chars.any(it => is_letter(it))
-    and text.chars.all(it => is_letter(it) or it is ' ' | ',' | '’' | '‘')
-}
-
-pub fn is_letter(letter: Char) -> Bool {
-  letter is '\'' | '-'
-    or (unicode.is_letter(letter) and not unicode.is_upper(letter))
-    or unicode.mark_category(letter) is not none
-}
-
-// Whether some accent has no letter before it. That would be a sound of its own, though it looks
-// like part of its neighbor. Saved text may have one, so the types above allow it.
-pub fn has_loose_accent(text: Str) -> Bool {
-  var follows_letter = false
-  for symbol in visible(text).chars {
-    if unicode.mark_category(symbol) is none {
-      follows_letter = unicode.is_letter(symbol) and symbol != 'ˈ'
-    } else if not follows_letter {
-      return true
-    }
-  }
-
-  false
-}
-
-pub fn begins_with_accent(sound: Str) -> Bool {
-  not unicode.split_prefix_where(sound, it => unicode.mark_category(it) is not none).0.is_empty()
-}
 
 // Whether an edit of the classes brings in a sound with a loose accent. One that was there may
 // stay, even if its class gets another letter.
@@ -158,17 +43,6 @@ pub fn has_letter_apostrophe(text: Str) -> Bool {
 // and only an earlier release's languages have either letter.
 pub fn Apostrophes.read(self, typed: Str) -> Text {
   if self is :apart { typed } else { typed.replace("\u{2bc}", "'").replace("\u{2bb}", "'") }
-}
-
-// Pasted text can have characters that don't show, and would make two things that look alike
-// differ.
-pub fn visible(typed: Str) -> Text {
-  var shown = ""
-  for letter in typed.chars {
-    if not unicode.is_default_ignorable(letter) { shown.push_char(letter) }
-  }
-
-  shown
 }
 
 // Reads a word or a form as someone typed it, which may be with capitals. Few keyboards have the

@@ -1,3 +1,5 @@
+import ./phonology { usual_classes }
+
 test "a word is read without its asterisk or its capitals" {
   expect read_spelling(" *Kita ", :alike) == "kita"
   expect read_spelling("ʔaŋʷe", :alike) == "ʔaŋʷe"
@@ -16,15 +18,6 @@ test "^ is read as the stress mark, which can't carry an accent" {
   expect read_spelling(each("kamin^a", "*Kaminˈa"), :alike) == "kaminˈa"
   typed = each("ka^\u{303}", "kaˈ\u{303}")
   expect read_spelling(typed, :alike) is none and spelling_advice(typed, :alike) == accent_advice
-}
-
-test "an accent is loose unless it follows a letter, or another accent on one" {
-  expect has_loose_accent(
-    each("~", "~a", "a ~", "a,~", "*~a", "a-~", "'~", "\u{3164}~").replace("~", "\u{303}")
-  )
-  expect not has_loose_accent(
-    each("", "a~", "ɛ~\u{301}", "A~", "t\u{361}s", "aː~", "कि").replace("~", "\u{303}")
-  )
 }
 
 test "several letters are one sound only if a class lists them" {

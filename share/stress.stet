@@ -1,6 +1,8 @@
 // Which vowel of a form is stressed, and how that's written.
 import unicode
-import ./sounds { SoundClass, Sounds, StressPattern, members_of, stress_mark }
+import ./letters { begins_with_accent, stress_mark }
+import ./phonology { SoundClass, StressPattern }
+import ./sounds { Sounds, members_of }
 
 // A word at some point in its history. `stressed` is a position in `sounds`, so there's never more
 // than one stress. It's none if stress is off, or if there's no vowel.
@@ -93,7 +95,7 @@ pub fn Stress.mark_position(self, form: Form) -> Int? {
 
   // A saved change can write a loose accent, which has to stay on its letter.
   previous = form.sounds[stressed - 1]
-  if @is_vowel(previous) or sounds.begins_with_accent(previous) { stressed } else { stressed - 1 }
+  if @is_vowel(previous) or begins_with_accent(previous) { stressed } else { stressed - 1 }
 }
 
 // ## For claims

@@ -1,7 +1,7 @@
 import ./helpers { phonology_of, shift_to }
 import ./history
-import ./orders { Grammar, Phonology }
-import ./sounds { usual_classes }
+import ./orders { Grammar }
+import ./phonology { Phonology, usual_classes }
 
 // A language with the usual classes, except that V also lists `more_vowels`.
 fn stressed_on(pattern: StressPattern, notations: [Str], more_vowels: Str = "") -> Phonology {

@@ -2,8 +2,8 @@
 // the model each sound says whether it's stressed, and no code is shared with the rules.
 import ./history { Piece }
 import ./notation { mistake_for }
-import ./orders { Grammar, Phonology, all_orders }
-import ./sounds { SoundChange, SoundClass, StressPattern }
+import ./orders { Grammar, all_orders }
+import ./phonology { Phonology, SoundChange, SoundClass, StressPattern }
 
 // "ai" and "sh" are single sounds, and ə is in no class.
 const vowels: List<Text> = ["a", "i", "ā", "ai"]

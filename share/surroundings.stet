@@ -4,7 +4,8 @@
 // with the patterns or their classes. Each slot of each pattern therefore gets a bit, and one pass
 // over the word matches them all at once. This is known as the shift-and search.
 import ./conditions { symbols }
-import ./sounds { Notation, SoundClass, choices, members_of }
+import ./phonology { Notation, SoundClass }
+import ./sounds { choices, members_of }
 import ./stress { Form, vowels_of }
 
 pub type Side = left | right

@@ -1,5 +1,6 @@
 // What an author has said about her words.
-import ./orders { Grammar, Order, Phonology, is_order }
+import ./orders { Grammar, Order, is_order }
+import ./phonology { Phonology }
 
 pub type Verdict =
   | accepted(Text)

@@ -7,9 +7,10 @@ import server/private_rows { Private }
 import server/scenarios
 import ../share/helpers { phonology_of, written }
 import ../share/history
-import ../share/orders { Grammar, Phonology }
-import ../share/sounds { SoundChange, SoundClass, usual_classes }
+import ../share/orders { Grammar }
+import ../share/phonology { Phonology, SoundChange, SoundClass, usual_classes }
 import ../share/verdicts { Answer }
+import ../share/vocabulary { Word }
 import ./account { joined }
 import ./changes
 import ./main { play }
@@ -18,7 +19,7 @@ import ./state { State, Suggestion }
 import ./state_helpers { Way, enter, holding, opened }
 import ./suggestions
 import ./words
-import ./workshop { Word, Workshop, with_answers }
+import ./workshop { Workshop, with_answers }
 
 test "a lone tilde is refused wherever sounds are typed, and a tilde on a letter is taken"
     with scenarios {

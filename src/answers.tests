@@ -1,7 +1,7 @@
 import calls { Edit }
 import test_tabs { BrowserTab, css }
 import server/scenarios { becomes_true, kill, start, wait }
-import ../share/sounds { SoundClass, usual_classes }
+import ../share/phonology { SoundClass, usual_classes }
 import ./account { joined }
 import ./changes
 import ./main { play }

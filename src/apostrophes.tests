@@ -8,6 +8,7 @@ import server/saved_state { act_as }
 import server/scenarios { TestClient }
 import ../share/helpers { phonology_of, written }
 import ../share/verdicts { Answer }
+import ../share/vocabulary { Word }
 import ./account { joined, signed_in }
 import ./changes
 import ./main { play }
@@ -18,7 +19,7 @@ import ./state { Language, Suggestion, database, store_options }
 import ./state_helpers { Way, enter, holding, opened }
 import ./suggestions
 import ./words
-import ./workshop { Word, Workshop, with_answers }
+import ./workshop { Workshop, with_answers }
 
 // These look alike, so they're spelled out.
 const ipa = "\u{2bc}"

@@ -3,10 +3,8 @@ import calls { Edit, Seen }
 import unicode
 import server/backend { User }
 import ../share/notation { mistake_caused, mistake_for, stress_obstacle }
-import ../share/orders { Changes, Classes, Phonology }
-import ../share/sounds {
-  SoundChange, StressPattern, accent_advice, adds_loose_accent, change_is_gone,
-}
+import ../share/phonology { Changes, Classes, Phonology, SoundChange, StressPattern }
+import ../share/sounds { accent_advice, adds_loose_accent, change_is_gone }
 import ./access
 import ./state { State, edit_loses_nothing, is_revision_right, renaming_keeps_answers }
 import ./workshop { Workshop }

@@ -1,7 +1,7 @@
 import test_tabs { css }
 import server/scenarios { wait }
 import ../share/helpers { written }
-import ../share/sounds { SoundClass, usual_classes }
+import ../share/phonology { SoundClass, usual_classes }
 import ./account { joined }
 import ./main { play }
 import ./progress

@@ -2,7 +2,7 @@ import calls { Edit, Seen }
 import test_tabs { css, open_tab }
 import server/scenarios { Reply, TestClient, anonymous, becomes_true, wait }
 import ../share/helpers { written }
-import ../share/sounds { usual_classes }
+import ../share/phonology { usual_classes }
 import ./account { join_by_form, joined, signed_in }
 import ./answers
 import ./changes

@@ -1,7 +1,7 @@
 import calls { Edit, Seen }
 import test_tabs { css }
 import server/scenarios { TestClient, wait }
-import ../share/sounds { SoundChange }
+import ../share/phonology { SoundChange }
 import ./account { joined }
 import ./changes
 import ./main { play }

@@ -3,7 +3,7 @@ import calls { Edit }
 import test_tabs { css, role }
 import server/scenarios { becomes_true, wait }
 import ../share/helpers { written }
-import ../share/sounds { SoundClass, usual_classes }
+import ../share/phonology { SoundClass, usual_classes }
 import ./account { joined }
 import ./changes
 import ./main { play }

@@ -1,14 +1,16 @@
 // How far a language has got. It's one query, so that a screen's forms, orders and revision always
 // belong to the sound changes that it shows.
 import server/backend { User }
-import ../share/orders { Branch, Grammar, Order, Phonology, are_distinct }
+import ../share/orders { Branch, Grammar, Order, are_distinct }
+import ../share/phonology { Phonology }
 import ../share/sounds { Apostrophes }
 import ../share/verdicts { Answer, Verdict }
+import ../share/vocabulary { Meaning, Word }
 import ./access
 import ./account
 import ./questions { Division }
 import ./state { State }
-import ./workshop { Meaning, Word, Workshop }
+import ./workshop { Workshop }
 
 // `forms` and `worst_case` are only given for a word that has no answer yet.
 pub data Entry {

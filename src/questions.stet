@@ -1,6 +1,7 @@
 // Picking the word to ask the author about.
 import ../share/orders { Branch, Grammar, Order }
-import ./workshop { Word, Workshop }
+import ../share/vocabulary { Word }
+import ./workshop { Workshop }
 
 // How a word divides the remaining orders.
 pub data Division { word: Word, branches: List<Branch> }

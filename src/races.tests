@@ -4,8 +4,9 @@ import calls { Edit, Seen }
 import concurrency_check { Call, Timing }
 import tasks
 import server/scenarios { TestClient, set_disk_fault }
-import ../share/sounds { SoundChange, Spelling }
+import ../share/phonology { SoundChange }
 import ../share/verdicts { Answer }
+import ../share/vocabulary { Spelling, Word }
 import ./account { joined }
 import ./answers
 import ./changes
@@ -13,7 +14,7 @@ import ./main { play }
 import ./progress
 import ./scene_helpers { adding, choosing, collaborator, with_words, words_revision }
 import ./words { WordList }
-import ./workshop { Word, Workshop }
+import ./workshop { Workshop }
 
 with scenarios
 

@@ -1,8 +1,8 @@
 // A small language that anyone can copy, to see how the workshop goes.
-import ../share/orders { Phonology }
-import ../share/sounds { SoundChange, usual_classes }
+import ../share/phonology { Phonology, SoundChange, usual_classes }
+import ../share/vocabulary { Word }
 import ./state { Language }
-import ./workshop { Word, Workshop }
+import ./workshop { Workshop }
 
 const changes: List<SoundChange> = [
   SoundChange { name: "Palatalization", target: "k", replacement: "ch", followed_by: "i" },

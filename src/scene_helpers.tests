@@ -4,7 +4,7 @@ import tasks
 import test_tabs { BrowserTab, css }
 import server/scenarios { TestClient, wait }
 import ../share/helpers { three_changes, written }
-import ../share/sounds { SoundChange, StressPattern }
+import ../share/phonology { SoundChange, StressPattern }
 import ./account { joined }
 import ./answers
 import ./changes

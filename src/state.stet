@@ -5,10 +5,10 @@ import server/private_rows { Private }
 import server/saved_state
 import server/store
 import ../share/notation { stress_obstacle }
-import ../share/sounds { Spelling }
 import ../share/verdicts { say_the_same }
+import ../share/vocabulary { Meaning, Spelling }
 import ./roles { Role }
-import ./workshop { Meaning, Workshop }
+import ./workshop { Workshop }
 
 // A form shows the message that follows each `where`.
 pub type UserName = Text

@@ -2,7 +2,8 @@
 // would notice if a rule were weakened or removed.
 import ../share/helpers { phonology_of }
 import ../share/verdicts { Answer }
-import ./workshop { Word, with_answers }
+import ../share/vocabulary { Word }
+import ./workshop { with_answers }
 
 fn is_allowed(user_id: Str, role: Int = 0, make_edit: fn(edit State)) -> Bool {
   broken_rule(user_id, role, make_edit) is none

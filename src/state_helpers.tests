@@ -5,7 +5,7 @@ import server/backend { fake_user }
 import server/private_rows { Private }
 import server/saved_state
 import ../share/helpers { written }
-import ../share/sounds { SoundChange, SoundClass }
+import ../share/phonology { SoundChange, SoundClass }
 import ./changes
 import ./progress { Progress }
 import ./state { Language, State }

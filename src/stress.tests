@@ -3,7 +3,7 @@ import calls { Edit, ExportCall }
 import test_tabs { BrowserTab, css }
 import server/scenarios { TestClient, wait }
 import ../share/helpers { shift_to, written }
-import ../share/sounds { SoundChange, SoundClass, StressPattern, usual_classes }
+import ../share/phonology { Classes, SoundChange, SoundClass, StressPattern, usual_classes }
 import ./account { joined }
 import ./changes
 import ./main { play }
@@ -15,11 +15,10 @@ import ./scene_helpers {
 import ./suggestions
 import ./words
 import ./workshop { outdated_screen }
-import ../share/orders
 
 with scenarios
 
-fn setting_classes(id: Str, classes: [SoundClass]) -> ExportCall<orders.Classes> {
+fn setting_classes(id: Str, classes: [SoundClass]) -> ExportCall<Classes> {
   Server.changes.set_classes(id, Edit.of(usual_classes, classes))
 }
 

@@ -2,16 +2,18 @@
 import calls
 import server/backend { Tx, User }
 import server/private_rows { Private }
-import ../share/sounds { Apostrophes, Spelling, accent_advice, has_loose_accent }
+import ../share/letters { has_loose_accent }
+import ../share/sounds { Apostrophes, accent_advice }
+import ../share/vocabulary { Spelling, Word }
 import ./access
 import ./account
 import ./state { State, Suggestion }
 import ./words { read_word }
-import ./workshop { Word }
+import ./workshop
 
 const max_for_each_person = 10
 
-pub type Meaning = workshop.Meaning
+pub type Meaning = vocabulary.Meaning
 pub type Note = state.Note
 
 pub data Listed {

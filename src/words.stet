@@ -4,10 +4,11 @@ import unicode
 import server/backend { User }
 import ../share/sounds { Apostrophes, read_letters, read_spelling, shown_form, spelling_advice }
 import ../share/verdicts { Answer, Verdict }
+import ../share/vocabulary { Meaning, Word }
 import ../share/word_lines { cut_at_arrow }
 import ./access
 import ./state { State }
-import ./workshop { Meaning, Word, Workshop, outdated_screen }
+import ./workshop { Workshop, outdated_screen }
 
 // There's room for 200 lines, each with the longest word, form and meaning.
 pub type WordList = Text

@@ -2,18 +2,15 @@
 import calls
 import unicode
 import server/store
-import ../share/orders { Grammar, Order, Phonology, is_order }
-import ../share/sounds { Apostrophes, Spelling, has_letter_apostrophe, shown_form, usual_classes }
+import ../share/orders { Grammar, Order, is_order }
+import ../share/phonology { Phonology, usual_classes }
+import ../share/sounds { Apostrophes, has_letter_apostrophe, shown_form }
 import ../share/verdicts {
   Answer, Verdict, adds_no_answer, after_edit, say_the_same, sets_aside_only_misfits,
 }
+import ../share/vocabulary { Spelling, Word }
 
 pub const max_words = 200
-
-pub type Meaning = Text where it.char_count() <= 60, "Keep the meaning to 60 characters."
-
-// `suggested_by` is a collaborator's id.
-pub data Word { spelling: Spelling, meaning: Meaning = "", suggested_by: Text? = none }
 
 // The remaining orders aren't saved but worked out from this, so they can't fall behind.
 pub type Workshop {

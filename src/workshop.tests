@@ -1,6 +1,6 @@
 import ../share/helpers { phonology_of, three_changes, written }
 import ../share/orders { all_orders }
-import ../share/sounds { SoundChange }
+import ../share/phonology { SoundChange }
 
 const spellings: List<Spelling> = ["ken", "maki", "keki", "take", "mun"]
 

@@ -4,8 +4,8 @@ import calls
 import editing { Draft }
 import icons { Icon }
 import ../../share/notation { stress_obstacle }
-import ../../share/orders { Phonology }
-import ../../share/sounds { SoundChange, StressPattern, change_is_gone, max_classes }
+import ../../share/phonology { Phonology, SoundChange, StressPattern, max_classes }
+import ../../share/sounds { change_is_gone }
 import ../../src/changes
 import ../../src/progress { Progress }
 import ./change_preview { ChangePreview, EditWarning }

@@ -1,8 +1,9 @@
 // What a sound change would do, worked out in the page as the author types.
 import editing { Draft }
 import ../../share/notation { formula, in_words, listed, mistake_for }
-import ../../share/orders { Changes, Grammar, Phonology }
-import ../../share/sounds { SoundChange, shown_form }
+import ../../share/orders { Grammar }
+import ../../share/phonology { Changes, Phonology, SoundChange }
+import ../../share/sounds { shown_form }
 import ../../share/verdicts { after_edit }
 import ../../src/progress { Progress }
 

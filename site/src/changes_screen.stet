@@ -3,9 +3,10 @@ import calls
 import icons { Icon }
 import widgets/dialog
 import ../../share/notation { formula, in_words }
-import ../../share/orders { Grammar, Phonology }
+import ../../share/orders { Grammar }
+import ../../share/phonology { Phonology, SoundChange, max_changes }
 import ../../share/rules { sounds_in }
-import ../../share/sounds { SoundChange, Sounds, max_changes, unclassed }
+import ../../share/sounds { Sounds, unclassed }
 import ../../src/changes
 import ../../src/progress { Progress }
 import ./change_forms { ChangeEditor, ClassesEditor, NewChangeForm, StressEditor }

@@ -1,6 +1,7 @@
 // What the remaining orders say about when each change happened.
 import ../../share/notation { formula, in_words }
-import ../../share/orders { Order, Phonology, all_orders, known_steps }
+import ../../share/orders { Order, all_orders, known_steps }
+import ../../share/phonology { Phonology }
 import ./parts { ChangeChip, ChangePair, count_orders }
 
 const ordinals: [Str] = ["1st", "2nd", "3rd", "4th", "5th"]

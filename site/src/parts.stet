@@ -1,6 +1,6 @@
 // Small pieces that many screens draw.
 import ../../share/orders { Order }
-import ../../share/sounds { SoundChange }
+import ../../share/phonology { SoundChange }
 
 // A change has the same color wherever it's shown.
 pub view ChangeChip(changes: [SoundChange], position: Int) {

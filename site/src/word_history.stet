@@ -2,8 +2,9 @@
 import widgets/tabs
 import ../../share/history { Piece, Step }
 import ../../share/notation { formula }
-import ../../share/orders { Branch, Grammar, Order, Phonology }
-import ../../share/sounds { SoundChange, shown_form }
+import ../../share/orders { Branch, Grammar, Order }
+import ../../share/phonology { Phonology, SoundChange }
+import ../../share/sounds { shown_form }
 import ./parts { ChangeChip, count_orders, order_code }
 
 // `wanted` is an order's code. If that order doesn't fit any more, one that does is shown.

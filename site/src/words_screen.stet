@@ -5,7 +5,7 @@ import csv
 import fields
 import icons { Icon }
 import extra/data_table { DataTable }
-import ../../share/sounds { stress_mark }
+import ../../share/letters { stress_mark }
 import ../../share/word_lines { has_arrow }
 import ../../src/progress { Entry, Progress }
 import ../../src/words { WordList }

@@ -1,0 +1,108 @@
+// A language's classes of sounds, sound changes and stress setting, as they're saved.
+import ./letters { is_letter }
+import ./sounds { Apostrophes }
+
+pub const max_changes = 5
+pub const max_classes = 12
+
+// All that decides a word's descendant, apart from the order. The list's own order means nothing.
+// `stress` is where old words are stressed, or none if stress is off.
+pub data Phonology { classes: Classes, changes: Changes = [], stress: StressPattern? = none }
+
+pub fn Phonology.wordings(self) -> List<Wording> { @changes.map(change => change.wording()) }
+
+pub fn Phonology.is_same_but_for_names(self, other: Phonology) -> Bool {
+  @classes == other.classes and @stress == other.stress and @wordings() == other.wordings()
+}
+
+// Which of a word's vowels is stressed.
+pub table StressPattern | label: Str    | vowel: Str {
+  first                 | "First"       | "the first vowel"
+  last                  | "Last"        | "the last vowel"
+  second_last           | "Second-last" | "the second-last vowel"
+  latin                 | "Latin"       | "the second-last vowel if it has a macron or several letters, or if two or more consonants follow it, and otherwise the third-last"
+}
+
+// ## Classes of sounds
+
+pub type Classes = List<SoundClass>
+  where it.size <= max_classes, "A language has at most 12 classes."
+
+pub data SoundClass { name: ClassName, members: ClassMembers }
+
+pub type ClassName = Text where it.size == 1 and it[0] is 'A'..='Z', "Use one capital, A to Z."
+
+pub type ClassMembers = Text
+  where it.char_count() <= 120 and is_list_of_sounds(it),
+    "List sounds in small letters, with spaces between them, in up to 120 characters."
+
+fn is_list_of_sounds(text: Str) -> Bool {
+  text.chars.any(it => is_letter(it))
+    and text.chars.all(it => is_letter(it) or it is ' ' | ',' | '’' | '‘')
+}
+
+pub const usual_classes: List<SoundClass> = [
+  SoundClass { name: "V", members: "a e i o u" },
+  SoundClass { name: "C", members: "p t k b d g ch j f v th s z sh h m n l r w y" },
+]
+
+// What's saved of a class that was typed so.
+pub fn SoundClass.tidied(self, apostrophes: Apostrophes) -> SoundClass {
+  SoundClass { ..self, members: apostrophes.read(@members) }
+}
+
+// ## Sound changes
+
+pub type Changes = List<SoundChange>
+  where it.size <= max_changes, "A language has at most five sound changes."
+
+// In the usual notation, this is `target → replacement / preceded_by _ followed_by`. A shift
+// has a pattern in place of those, by which it stresses a form afresh.
+pub data SoundChange {
+  name: ChangeName,
+  target: Notation,
+  replacement: Notation,
+  preceded_by: Notation = "",
+  followed_by: Notation = "",
+  shift: StressPattern? = none,
+}
+
+pub type ChangeName = Text
+  where not it.is_blank() and it.char_count() <= 24, "Enter a name of up to 24 characters."
+
+pub type Notation = Text where it.char_count() <= 40, "Keep this to 40 characters."
+
+// What's saved of a change that was typed so. An editor keeps what was typed before a change was
+// made a shift, and this leaves that out.
+pub fn SoundChange.tidied(self, apostrophes: Apostrophes) -> SoundChange {
+  if @shift is not none {
+    return SoundChange { ..self, target: "", replacement: "", preceded_by: "", followed_by: "" }
+  }
+
+  SoundChange {
+    ..self,
+    target: apostrophes.read(@target),
+    replacement: apostrophes.read(@replacement),
+    preceded_by: apostrophes.read(@preceded_by),
+    followed_by: apostrophes.read(@followed_by),
+  }
+}
+
+// All of a change but its name.
+pub data Wording {
+  target: Notation,
+  replacement: Notation,
+  preceded_by: Notation,
+  followed_by: Notation,
+  shift: StressPattern?,
+}
+
+pub fn SoundChange.wording(self) -> Wording {
+  Wording {
+    target: @target,
+    replacement: @replacement,
+    preceded_by: @preceded_by,
+    followed_by: @followed_by,
+    shift: @shift,
+  }
+}
