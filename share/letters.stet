@@ -12,11 +12,13 @@ pub fn is_letter(letter: Char) -> Bool {
 
 pub fn is_spelled(text: Str) -> Bool { text.chars.all(letter => is_letter(letter)) }
 
+pub const accent_advice = "An accent needs a letter before it."
+
 // Whether some accent has no letter before it. That would be a sound of its own, though it looks
-// like part of its neighbor. Saved text may have one, so the types above allow it.
+// like part of its neighbor. Saved text may have one, so the saved types allow it.
 pub fn has_loose_accent(text: Str) -> Bool {
   var follows_letter = false
-  for symbol in visible(text).chars {
+  for symbol in without_unseen(text).chars {
     if unicode.mark_category(symbol) is none {
       follows_letter = unicode.is_letter(symbol) and symbol != 'ˈ'
     } else if not follows_letter {
@@ -33,7 +35,7 @@ pub fn begins_with_accent(sound: Str) -> Bool {
 
 // Pasted text can have characters that don't show, and would make two things that look alike
 // differ.
-pub fn visible(typed: Str) -> Text {
+pub fn without_unseen(typed: Str) -> Text {
   var shown = ""
   for letter in typed.chars {
     if not unicode.is_default_ignorable(letter) { shown.push_char(letter) }

@@ -1,6 +1,8 @@
 // Finding the mistakes in a sound change, and saying what it does.
 import ./conditions { Symbol, are_met, has_sign, symbols, texts, without_signs }
-import ./letters { has_loose_accent, is_letter, is_spelled, stress_mark, visible }
+import ./letters {
+  accent_advice, has_loose_accent, is_letter, is_spelled, stress_mark, without_unseen,
+}
 import ./phonology { Phonology, SoundChange, SoundClass }
 import ./rules { expand, expand_with_conditions, is_nothing, sounds_in }
 import ./sounds { choices, members_of }
@@ -220,7 +222,7 @@ fn length_mistake(replacement: Str, classes: [SoundClass]) -> Text? {
 }
 
 fn hidden_mistake(list: Str, classes: [SoundClass]) -> Text? {
-  sound = try sounds_in(list, classes).first_where(it => visible(it) != it)
+  sound = try sounds_in(list, classes).first_where(it => without_unseen(it) != it)
   "“{sound}” has a character that can't be seen. Delete it and type it again."
 }
 
@@ -234,7 +236,7 @@ fn accent_mistake(list: Str) -> Text? {
 
 fn loose_accent_mistake(list: Str) -> Text? {
   if not has_loose_accent(list) { return none }
-  "{sounds.accent_advice} Write the whole sound, as in “an becomes ã”."
+  "{accent_advice} Write the whole sound, as in “an becomes ã”."
 }
 
 // Such as "k → ch / _i".

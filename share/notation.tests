@@ -1,8 +1,10 @@
+import unicode
 import ./helpers { written }
 import ./phonology { ClassMembers, usual_classes }
 import ./rules { Rule }
-import ./sounds { read_spelling }
+import ./sounds
 import ./stress { Form }
+import ./typed_text { read_spelling }
 
 test "a change is shown as a formula and in words" {
   (typed, symbols, words) = each(
@@ -120,7 +122,7 @@ test "any surroundings that are accepted are found in some word" (keys: Keys, si
   typed = keys.map(it => Text(it.text)).join("")
   change = written(if side is :left { "p > f / {typed} _" } else { "p > f / _ {typed}" })
   if mistake_in(change, usual_classes) is not none { return }
-  neighbors = sounds.split(sounds.normalized(typed.replace("V", "a").replace("#", "")), [])
+  neighbors = sounds.split(unicode.nfc(typed.replace("V", "a").replace("#", "")), [])
   word = if side is :left { neighbors + ["p"] } else { ["p"] + neighbors }
   expect Rule(change.wording(), usual_classes).sites(Form { sounds: word }).size == 1
 }

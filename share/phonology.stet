@@ -1,6 +1,6 @@
 // A language's classes of sounds, sound changes and stress setting, as they're saved.
+import ./apostrophes { is_curly_apostrophe }
 import ./letters { is_letter }
-import ./sounds { Apostrophes }
 
 pub const max_changes = 5
 pub const max_classes = 12
@@ -38,18 +38,13 @@ pub type ClassMembers = Text
 
 fn is_list_of_sounds(text: Str) -> Bool {
   text.chars.any(it => is_letter(it))
-    and text.chars.all(it => is_letter(it) or it is ' ' | ',' | '’' | '‘')
+    and text.chars.all(it => is_letter(it) or it is ' ' | ',' or is_curly_apostrophe(it))
 }
 
 pub const usual_classes: List<SoundClass> = [
   SoundClass { name: "V", members: "a e i o u" },
   SoundClass { name: "C", members: "p t k b d g ch j f v th s z sh h m n l r w y" },
 ]
-
-// What's saved of a class that was typed so.
-pub fn SoundClass.tidied(self, apostrophes: Apostrophes) -> SoundClass {
-  SoundClass { ..self, members: apostrophes.read(@members) }
-}
 
 // ## Sound changes
 
@@ -71,22 +66,6 @@ pub type ChangeName = Text
   where not it.is_blank() and it.char_count() <= 24, "Enter a name of up to 24 characters."
 
 pub type Notation = Text where it.char_count() <= 40, "Keep this to 40 characters."
-
-// What's saved of a change that was typed so. An editor keeps what was typed before a change was
-// made a shift, and this leaves that out.
-pub fn SoundChange.tidied(self, apostrophes: Apostrophes) -> SoundChange {
-  if @shift is not none {
-    return SoundChange { ..self, target: "", replacement: "", preceded_by: "", followed_by: "" }
-  }
-
-  SoundChange {
-    ..self,
-    target: apostrophes.read(@target),
-    replacement: apostrophes.read(@replacement),
-    preceded_by: apostrophes.read(@preceded_by),
-    followed_by: apostrophes.read(@followed_by),
-  }
-}
 
 // All of a change but its name.
 pub data Wording {

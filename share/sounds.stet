@@ -1,17 +1,8 @@
-// Sound changes and classes of sounds, as their author writes them, and how a spelling is read as
-// sounds.
+// How a word or a class is split into sounds, and how sounds are spelled again.
 import unicode
-import ./letters { has_loose_accent, stress_mark, visible }
+import ./apostrophes { fold_curly }
+import ./letters { has_loose_accent }
 import ./phonology { SoundClass }
-import ./vocabulary { Spelling }
-
-pub const accent_advice = "An accent needs a letter before it."
-
-// Why `read_spelling` refused this.
-pub fn spelling_advice(typed: Str, apostrophes: Apostrophes) -> Text {
-  if has_loose_accent(apostrophes.read(typed)) { return accent_advice }
-  "A word is up to 24 letters, with no spaces, digits or commas."
-}
 
 pub const change_is_gone = "That sound change has been renamed or removed."
 
@@ -26,41 +17,11 @@ pub fn adds_loose_accent(was: [SoundClass], now: [SoundClass]) -> Bool {
   })
 }
 
-// Text that looks the same has to match, however its accents and apostrophes were typed.
-pub fn normalized(typed: Str) -> Text {
-  unicode.nfc(unicode.trim(typed).replace("’", "'").replace("‘", "'"))
-}
-
-// How a language reads ʼ (U+02BC) and ʻ (U+02BB), which Unicode counts as letters. An earlier
-// release saved them as sounds of their own, and a language that has one keeps them `apart` from '.
-pub type Apostrophes = alike | apart
-
-pub fn has_letter_apostrophe(text: Str) -> Bool {
-  text.chars.any(it => it is '\u{2bc}' | '\u{2bb}')
-}
-
-// Unlike `normalized`, this is for text on its way in. So what's saved is always read the same way,
-// and only an earlier release's languages have either letter.
-pub fn Apostrophes.read(self, typed: Str) -> Text {
-  if self is :apart { typed } else { typed.replace("\u{2bc}", "'").replace("\u{2bb}", "'") }
-}
-
-// Reads a word or a form as someone typed it, which may be with capitals. Few keyboards have the
-// stress mark, so ^ stands for it.
-pub fn read_letters(typed: Str, apostrophes: Apostrophes) -> Text {
-  normalized(visible(unicode.lower(apostrophes.read(typed)))).replace("^", stress_mark)
-}
-
-// An old word may have a linguist's asterisk.
-pub fn read_spelling(typed: Str, apostrophes: Apostrophes) -> Spelling? {
-  text = read_letters(typed, apostrophes)
-  if has_loose_accent(text) { return none }
-  Spelling.of(Text(text.strip_prefix("*") else text))
-}
-
-// The items of a list such as "p t k" or "p, t, k".
+// The items of a list such as "p t k" or "p, t, k". A class or a change is saved much as it was
+// typed, so this is where their accents and curly apostrophes are made to match a word's.
 pub fn choices(list: Str) -> List<Text> {
-  normalized(list).replace(",", " ").words().list().map(choice => Text(choice))
+  plain = unicode.nfc(fold_curly(unicode.trim(list)))
+  plain.replace(",", " ").words().list().map(choice => Text(choice))
 }
 
 pub fn members_of(name: Str, classes: [SoundClass]) -> Sounds? {

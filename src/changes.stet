@@ -2,16 +2,18 @@
 import calls { Edit, Seen }
 import unicode
 import server/backend { User }
+import ../share/letters { accent_advice }
 import ../share/notation { mistake_caused, mistake_for, stress_obstacle }
 import ../share/phonology { Changes, Classes, Phonology, SoundChange, StressPattern }
-import ../share/sounds { accent_advice, adds_loose_accent, change_is_gone }
+import ../share/sounds { adds_loose_accent, change_is_gone }
+import ../share/typed_text { read_change, read_class }
 import ./access
 import ./state { State, edit_loses_nothing, is_revision_right, renaming_keeps_answers }
 import ./workshop { Workshop }
 
 export mutation add(user: User, edit db: State, id: Text, change: SoundChange) {
   access.edit_workshop(edit db, user, id, workshop => {
-    added = change.tidied(workshop.apostrophes())
+    added = read_change(change, workshop.apostrophes())
     check_change(added, workshop.phonology, replacing: none)
     set_changes(edit workshop, workshop.phonology.changes + [added])
   })
@@ -28,7 +30,7 @@ export mutation update(
   access.edit_workshop(edit db, user, id, workshop => {
     var changes: List<SoundChange> = workshop.phonology.changes
     at = position_of(name, changes)
-    change = edited.over(changes[at]).tidied(workshop.apostrophes())
+    change = read_change(edited.over(changes[at]), workshop.apostrophes())
     check_change(change, workshop.phonology, replacing: changes[at])
     changes[at] = change
     set_changes(edit workshop, changes)
@@ -52,7 +54,7 @@ export mutation set_classes(
 ) -> Classes {
   access.edit_workshop(edit db, user, id, workshop => {
     apostrophes = workshop.apostrophes()
-    classes = edited.over(workshop.phonology.classes).map(it => it.tidied(apostrophes))
+    classes = edited.over(workshop.phonology.classes).map(it => read_class(it, apostrophes))
     if Set.of(classes.map(it => it.name)).size < classes.size {
       fail calls.invalid("Two classes have the same letter.")
     }

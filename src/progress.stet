@@ -1,9 +1,9 @@
 // How far a language has got. It's one query, so that a screen's forms, orders and revision always
 // belong to the sound changes that it shows.
 import server/backend { User }
+import ../share/apostrophes { Apostrophes }
 import ../share/orders { Branch, Grammar, Order, are_distinct }
 import ../share/phonology { Phonology }
-import ../share/sounds { Apostrophes }
 import ../share/verdicts { Answer, Verdict }
 import ../share/vocabulary { Meaning, Word }
 import ./access

@@ -2,8 +2,8 @@
 import calls
 import server/backend { Tx, User }
 import server/private_rows { Private }
-import ../share/letters { has_loose_accent }
-import ../share/sounds { Apostrophes, accent_advice }
+import ../share/apostrophes { Apostrophes }
+import ../share/letters { accent_advice, has_loose_accent }
 import ../share/vocabulary { Spelling, Word }
 import ./access
 import ./account
@@ -28,7 +28,7 @@ pub data Listed {
 
 // An earlier release may have saved it with an apostrophe that its language doesn't keep apart.
 fn word_of(suggestion: Suggestion, apostrophes: Apostrophes) -> Spelling {
-  apostrophes.read(suggestion.spelling)
+  apostrophes.fold_letters(suggestion.spelling)
 }
 
 export query list(user: User, db: State, id: Text) -> List<Listed> {

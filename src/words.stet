@@ -2,7 +2,8 @@
 import calls { Edit, Seen }
 import unicode
 import server/backend { User }
-import ../share/sounds { Apostrophes, read_letters, read_spelling, shown_form, spelling_advice }
+import ../share/apostrophes { Apostrophes }
+import ../share/typed_text { read_form, read_spelling, spelling_advice }
 import ../share/verdicts { Answer, Verdict }
 import ../share/vocabulary { Meaning, Word }
 import ../share/word_lines { cut_at_arrow }
@@ -131,19 +132,14 @@ fn read_with_form(
     fail calls.invalid("Put only the word, the arrow and the form before the tab.")
   }
 
-  Line { word, form: read_form(typed_form, apostrophes) }
+  form = read_form(typed_form, apostrophes)
+    else fail calls.invalid("Put the modern form after the arrow.")
+  Line { word, form }
 }
 
 fn cut_at_meaning(text: Str) -> (Str, Str) {
   (first, rest) = unicode.split_prefix_where(unicode.trim(text), it => it is not ' ' | '=')
   (first, rest.trim().strip_prefix("=") else rest)
-}
-
-// A form isn't a Spelling, since the changes can make it longer than one, or leave nothing of it.
-fn read_form(typed: Str, apostrophes: Apostrophes) -> Text {
-  form = read_letters(typed, apostrophes)
-  if form.is_empty() { fail calls.invalid("Put the modern form after the arrow.") }
-  if form == shown_form("") { "" } else { form }
 }
 
 pub fn read_word(typed: Str, typed_meaning: Str, apostrophes: Apostrophes) -> Word {

@@ -2,9 +2,10 @@
 import calls
 import unicode
 import server/store
+import ../share/apostrophes { Apostrophes, has_letter_apostrophe }
 import ../share/orders { Grammar, Order, is_order }
 import ../share/phonology { Phonology, usual_classes }
-import ../share/sounds { Apostrophes, has_letter_apostrophe, shown_form }
+import ../share/sounds { shown_form }
 import ../share/verdicts {
   Answer, Verdict, adds_no_answer, after_edit, say_the_same, sets_aside_only_misfits,
 }

@@ -6,6 +6,7 @@ import icons { Icon }
 import ../../share/notation { stress_obstacle }
 import ../../share/phonology { Phonology, SoundChange, StressPattern, max_classes }
 import ../../share/sounds { change_is_gone }
+import ../../share/typed_text { read_class }
 import ../../src/changes
 import ../../src/progress { Progress }
 import ./change_preview { ChangePreview, EditWarning }
@@ -158,7 +159,7 @@ pub view ClassesEditor(language: Progress, on.close) {
         <div><button type="button" on.click={_ = @draft.add()}>"Add a class"</button></div>
       }
       if @draft.value() is some(typed) {
-        classes = typed.map(it => it.tidied(language.apostrophes))
+        classes = typed.map(it => read_class(it, language.apostrophes))
         <EditWarning language={language} phonology={Phonology { ..language.phonology, classes }}/>
       }
       <DialogButtons label="Save" on.cancel={on.close()}/>

@@ -4,6 +4,7 @@ import ../../share/notation { formula, in_words, listed, mistake_for }
 import ../../share/orders { Grammar }
 import ../../share/phonology { Changes, Phonology, SoundChange }
 import ../../share/sounds { shown_form }
+import ../../share/typed_text { read_change }
 import ../../share/verdicts { after_edit }
 import ../../src/progress { Progress }
 
@@ -13,7 +14,7 @@ pub view ChangePreview(language: Progress, draft: Draft<SoundChange>, replacing:
     if typed_change(draft) is some(change) {
       <Outcome
         language={language}
-        change={change.tidied(language.apostrophes)}
+        change={read_change(change, language.apostrophes)}
         replacing={replacing}
       />
     } else {

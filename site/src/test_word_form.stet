@@ -3,7 +3,8 @@ import calls
 import widgets/toasts
 import ../../share/ideas
 import ../../share/orders { Grammar }
-import ../../share/sounds { read_spelling, shown_form, spelling_advice }
+import ../../share/sounds { shown_form }
+import ../../share/typed_text { read_spelling, spelling_advice }
 import ../../src/progress { Progress }
 import ../../src/suggestions { Meaning, Note }
 import ../../src/words
