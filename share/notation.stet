@@ -3,7 +3,7 @@ import ./conditions { Symbol, are_met, has_sign, symbols, texts, without_signs }
 import ./letters {
   accent_advice, has_loose_accent, is_letter, is_spelled, stress_mark, without_unseen,
 }
-import ./phonology { Phonology, SoundChange, SoundClass }
+import ./phonology { ChangeField, Phonology, SoundChange, SoundClass }
 import ./rules { expand, expand_with_conditions, is_nothing, sounds_in }
 import ./sounds { choices, members_of }
 import ./stress { vowels_of }
@@ -91,12 +91,7 @@ fn mistake_under(change: SoundChange, classes: [SoundClass]) -> Mistake? {
 }
 
 fn first_in_any_field(change: SoundChange, mistake: fn(Str) -> Text?) -> Mistake? {
-  first_of([
-    ("target", mistake(change.target)),
-    ("replacement", mistake(change.replacement)),
-    ("preceded_by", mistake(change.preceded_by)),
-    ("followed_by", mistake(change.followed_by)),
-  ])
+  first_of(ChangeField.all.map(it => (it.name, mistake(change.text_in(it)))))
 }
 
 fn first_of(findings: [(Str, Text?)]) -> Mistake? {

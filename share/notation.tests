@@ -124,7 +124,7 @@ test "any surroundings that are accepted are found in some word" (keys: Keys, si
   if mistake_in(change, usual_classes) is not none { return }
   neighbors = sounds.split(unicode.nfc(typed.replace("V", "a").replace("#", "")), [])
   word = if side is :left { neighbors + ["p"] } else { ["p"] + neighbors }
-  expect Rule(change.wording(), usual_classes).sites(Form { sounds: word }).size == 1
+  expect Rule(change, usual_classes).sites(Form { sounds: word }).size == 1
 }
 
 test "each way of typing an apostrophe is the same sound, wherever sounds are typed" {

@@ -26,7 +26,7 @@ pub fn Grammar.new(phonology: Phonology) -> Grammar {
 
   Grammar {
     digraphs: sounds.digraphs(phonology.classes),
-    rules: phonology.wordings().map(wording => Rule(wording, phonology.classes)),
+    rules: phonology.unnamed_changes().map(change => Rule(change, phonology.classes)),
     stress: phonology.stress.map(pattern => Stress(pattern, phonology.classes)),
   }
 }

@@ -9,10 +9,12 @@ pub const max_classes = 12
 // `stress` is where old words are stressed, or none if stress is off.
 pub data Phonology { classes: Classes, changes: Changes = [], stress: StressPattern? = none }
 
-pub fn Phonology.wordings(self) -> List<Wording> { @changes.map(change => change.wording()) }
+pub fn Phonology.unnamed_changes(self) -> List<SoundChange> { @changes.map(it => it.unnamed()) }
 
 pub fn Phonology.is_same_but_for_names(self, other: Phonology) -> Bool {
-  @classes == other.classes and @stress == other.stress and @wordings() == other.wordings()
+  @classes == other.classes
+    and @stress == other.stress
+    and @unnamed_changes() == other.unnamed_changes()
 }
 
 // Which of a word's vowels is stressed.
@@ -65,23 +67,27 @@ pub data SoundChange {
 pub type ChangeName = Text
   where not it.is_blank() and it.char_count() <= 24, "Enter a name of up to 24 characters."
 
-pub type Notation = Text where it.char_count() <= 40, "Keep this to 40 characters."
+// The message below has to spell this out, since one that follows a `where` can't have a hole.
+pub const max_notation_length = 40
 
-// All of a change but its name.
-pub data Wording {
-  target: Notation,
-  replacement: Notation,
-  preceded_by: Notation,
-  followed_by: Notation,
-  shift: StressPattern?,
+pub type Notation = Text where it.char_count() <= max_notation_length, "Keep this to 40 characters."
+
+// The fields of a change that hold a Notation, with their labels in the editor.
+pub table ChangeField | label: Str {
+  target              | "Sound"
+  replacement         | "Becomes"
+  preceded_by         | "After"
+  followed_by         | "Before"
 }
 
-pub fn SoundChange.wording(self) -> Wording {
-  Wording {
-    target: @target,
-    replacement: @replacement,
-    preceded_by: @preceded_by,
-    followed_by: @followed_by,
-    shift: @shift,
+pub fn SoundChange.text_in(self, field: ChangeField) -> edit Notation {
+  match field {
+    :target => @target
+    :replacement => @replacement
+    :preceded_by => @preceded_by
+    :followed_by => @followed_by
   }
 }
+
+// Two changes that differ only in their names are equal after this.
+pub fn SoundChange.unnamed(self) -> SoundChange { SoundChange { ..self, name: "Unnamed" } }

@@ -1,6 +1,6 @@
 // What one sound change does to a word.
 import ./conditions { Symbol, are_met, symbols, texts }
-import ./phonology { SoundClass, StressPattern, Wording }
+import ./phonology { SoundChange, SoundClass, StressPattern }
 import ./sounds { Sounds, choices, members_of }
 import ./stress { Form, Stress, vowels_of }
 import ./surroundings { Surroundings }
@@ -24,7 +24,7 @@ pub type Rule {
 pub data Site { at: Int, swap: read Swap }
 
 // This gives a rule for any text. notation.stet says which changes make sense.
-pub fn Rule.new(change: Wording, classes: [SoundClass]) -> Rule {
+pub fn Rule.new(change: SoundChange, classes: [SoundClass]) -> Rule {
   (replacements, vowels) = (expand(change.replacement, classes), vowels_of(classes))
   var swaps = Map<Text, List<Swap>>(), insertion: Swap? = none
   for i, written in expand_with_conditions(change.target, classes) {

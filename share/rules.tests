@@ -4,7 +4,7 @@ import ./sounds
 
 fn changed(spelling: Str, notation: Str, classes: [SoundClass] = usual_classes) -> Text {
   var form = Form { sounds: sounds.split(spelling, sounds.digraphs(classes)) }
-  Rule(written(notation).wording(), classes).apply(edit form, none)
+  Rule(written(notation), classes).apply(edit form, none)
   form.sounds.join("")
 }
 

@@ -3,7 +3,7 @@
 import unicode
 import ./apostrophes { Apostrophes, fold_curly }
 import ./letters { accent_advice, has_loose_accent, stress_mark, without_unseen }
-import ./phonology { SoundChange, SoundClass }
+import ./phonology { ChangeField, SoundChange, SoundClass }
 import ./sounds { shown_form }
 import ./vocabulary { Spelling }
 
@@ -34,17 +34,13 @@ pub fn read_class(typed: SoundClass, apostrophes: Apostrophes) -> SoundClass {
 
 // An editor keeps what was typed before a change was made a shift, and this leaves that out.
 pub fn read_change(typed: SoundChange, apostrophes: Apostrophes) -> SoundChange {
-  if typed.shift is not none {
-    return SoundChange { ..typed, target: "", replacement: "", preceded_by: "", followed_by: "" }
+  var change = copy typed
+  for field in ChangeField.all {
+    text = typed.text_in(field)
+    change.text_in(field) = if typed.shift is none { apostrophes.fold_letters(text) } else { "" }
   }
 
-  SoundChange {
-    ..typed,
-    target: apostrophes.fold_letters(typed.target),
-    replacement: apostrophes.fold_letters(typed.replacement),
-    preceded_by: apostrophes.fold_letters(typed.preceded_by),
-    followed_by: apostrophes.fold_letters(typed.followed_by),
-  }
+  change
 }
 
 // Words that look the same have to match, however their capitals, accents and apostrophes were

@@ -97,7 +97,7 @@ fn position_of(name: Str, changes: [SoundChange]) -> Int {
 
 fn check_change(change: SoundChange, phonology: Phonology, replacing: SoundChange?) {
   // A change that an earlier release took may have a mistake, and can still be renamed.
-  if replacing?.wording() != change.wording() and mistake_for(change, phonology) is some(mistake) {
+  if replacing?.unnamed() != change.unnamed() and mistake_for(change, phonology) is some(mistake) {
     fail calls.invalid(mistake.message, field: mistake.field)
   }
 

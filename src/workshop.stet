@@ -4,7 +4,7 @@ import unicode
 import server/store
 import ../share/apostrophes { Apostrophes, has_letter_apostrophe }
 import ../share/orders { Grammar, Order, is_order }
-import ../share/phonology { Phonology, usual_classes }
+import ../share/phonology { ChangeField, Phonology, usual_classes }
 import ../share/sounds { shown_form }
 import ../share/verdicts {
   Answer, Verdict, adds_no_answer, after_edit, say_the_same, sets_aside_only_misfits,
@@ -39,7 +39,7 @@ pub fn Workshop.apostrophes(self) -> Apostrophes {
   has_one = @words.any(it => has_letter_apostrophe(it.spelling))
     or @phonology.classes.any(it => has_letter_apostrophe(it.members))
     or @phonology.changes.any(
-      it => has_letter_apostrophe("{it.target}{it.replacement}{it.preceded_by}{it.followed_by}")
+      change => ChangeField.all.any(it => has_letter_apostrophe(change.text_in(it)))
     )
   if has_one { :apart } else { :alike }
 }

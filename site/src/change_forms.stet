@@ -4,12 +4,14 @@ import calls
 import editing { Draft }
 import icons { Icon }
 import ../../share/notation { stress_obstacle }
-import ../../share/phonology { Phonology, SoundChange, StressPattern, max_classes }
+import ../../share/phonology {
+  ChangeField, Notation, Phonology, SoundChange, StressPattern, max_classes,
+}
 import ../../share/sounds { change_is_gone }
 import ../../share/typed_text { read_class }
 import ../../src/changes
 import ../../src/progress { Progress }
-import ./change_preview { ChangePreview, EditWarning }
+import ./change_preview { ChangePreview, EditWarning, part_of }
 import ./layout { DialogButtons, Field, FormDialog }
 
 pub view NewChangeForm(language: Progress, on.close) {
@@ -65,10 +67,9 @@ pub view ChangeEditor(language: Progress, opened: SoundChange, on.close) {
 view ChangeFields(language: Progress, edit draft: Draft<SoundChange>, replacing: Text?) {
   // A shift hides these fields, where one that's too long would stop the form unseen.
   fn clear_misfits() {
-    if @draft.target.value() is none { @draft.target.set("") }
-    if @draft.replacement.value() is none { @draft.replacement.set("") }
-    if @draft.preceded_by.value() is none { @draft.preceded_by.set("") }
-    if @draft.followed_by.value() is none { @draft.followed_by.set("") }
+    for field in ChangeField.all {
+      if part_of(@draft, field).value() is none { part_of(edit @draft, field).set("") }
+    }
   }
 
   <Field
@@ -96,20 +97,10 @@ view ChangeFields(language: Progress, edit draft: Draft<SoundChange>, replacing:
 
 view SoundFields(edit draft: Draft<SoundChange>) {
   <div class="sound-fields" autocapitalize="off" spellcheck="false">
-    <Field label="Sound" value={edit @draft.target} autocomplete="off"/>
-    <Field
-      label="Becomes"
-      value={edit @draft.replacement}
-      placeholder="nothing"
-      autocomplete="off"
-    />
-    <Field label="After" value={edit @draft.preceded_by} placeholder="anything" autocomplete="off"/>
-    <Field
-      label="Before"
-      value={edit @draft.followed_by}
-      placeholder="anything"
-      autocomplete="off"
-    />
+    <SoundField field={:target} part={edit @draft.target}/>
+    <SoundField field={:replacement} part={edit @draft.replacement} placeholder="nothing"/>
+    <SoundField field={:preceded_by} part={edit @draft.preceded_by} placeholder="anything"/>
+    <SoundField field={:followed_by} part={edit @draft.followed_by} placeholder="anything"/>
   </div>
   <small class="muted">
     "Put spaces between several sounds, as in "
@@ -121,6 +112,10 @@ view SoundFields(edit draft: Draft<SoundChange>) {
     " With stress on, " <code>"e[+]"</code> " is a stressed e and " <code>"V[-]"</code>
     " is an unstressed vowel, in Sound, After or Before."
   </small>
+}
+
+view SoundField(field: ChangeField, edit part: Draft<Notation>, ...input) {
+  <Field label={field.label} value={edit @part} autocomplete="off" .../>
 }
 
 pub view ClassesEditor(language: Progress, on.close) {

@@ -2,7 +2,9 @@
 import editing { Draft }
 import ../../share/notation { formula, in_words, listed, mistake_for }
 import ../../share/orders { Grammar }
-import ../../share/phonology { Changes, Phonology, SoundChange }
+import ../../share/phonology {
+  ChangeField, Changes, Notation, Phonology, SoundChange, max_notation_length,
+}
 import ../../share/sounds { shown_form }
 import ../../share/typed_text { read_change }
 import ../../share/verdicts { after_edit }
@@ -18,32 +20,29 @@ pub view ChangePreview(language: Progress, draft: Draft<SoundChange>, replacing:
         replacing={replacing}
       />
     } else {
-      for label in overlong_fields(draft) { <p class="muted">"{label} is over 40 characters."</p> }
+      for field in ChangeField.all if part_of(draft, field).value() is none {
+        <p class="muted">"{field.label} is over {max_notation_length} characters."</p>
+      }
     }
   </div>
 }
 
 // This is none while a field is too long to be a Notation. The preview doesn't wait for a name.
 fn typed_change(draft: Draft<SoundChange>) -> SoundChange? {
-  SoundChange {
-    name: "Unsaved",
-    target: try draft.target.value(),
-    replacement: try draft.replacement.value(),
-    preceded_by: try draft.preceded_by.value(),
-    followed_by: try draft.followed_by.value(),
-    shift: draft.shift.value(),
-  }
+  var change = SoundChange { name: "Unsaved", target: "", replacement: "" }
+  change.shift = draft.shift.value()
+  for field in ChangeField.all { change.text_in(field) = try part_of(draft, field).value() }
+  change
 }
 
-fn overlong_fields(draft: Draft<SoundChange>) -> List<Text> {
-  fields = [
-    ("Sound", draft.target.value()),
-    ("Becomes", draft.replacement.value()),
-    ("After", draft.preceded_by.value()),
-    ("Before", draft.followed_by.value()),
-  ]
-
-  fields.filter(it => it.1 is none).map(it => Text(it.0))
+// This is to a draft what `text_in` is to a change.
+pub fn part_of(draft: Draft<SoundChange>, field: ChangeField) -> edit Draft<Notation> {
+  match field {
+    :target => draft.target
+    :replacement => draft.replacement
+    :preceded_by => draft.preceded_by
+    :followed_by => draft.followed_by
+  }
 }
 
 view Outcome(language: Progress, change: SoundChange, replacing: Text?) {
