@@ -1,7 +1,7 @@
 // The five apostrophes, which all count as '. They're folded at two different times:
 // - The curly ones are saved in a class or a change as they were typed, and folded as that's read.
 // - The two that Unicode counts as letters are folded on their way in. Folding them as saved text
-//   is read would alter the forms of a language that an earlier release saved with one.
+//   is read would alter the forms of a language that was saved with one (old_data.stet).
 
 const curly: [Str] = ["’", "‘"]
 const letters: [Str] = ["\u{2bc}", "\u{2bb}"]  // IPA's ʼ, and the okina ʻ

@@ -1,6 +1,7 @@
 // A word's step-by-step history under one order.
 import unicode
-import ./letters { begins_with_accent, stress_mark }
+import ./letters { stress_mark }
+import ./old_data
 import ./orders { Grammar }
 import ./sounds
 import ./stress { Form }
@@ -74,10 +75,9 @@ fn with_dots(form: [Text], digraphs: [Text]) -> List<Piece> {
 
   var pieces = List<Piece>(), start = 0
   for sound in form {
-    // A saved change can write a loose accent, which is drawn on its letter and not on a dot.
     pieces.push(Piece {
       sound,
-      follows_dot: not fresh_starts.has(start) and not begins_with_accent(sound),
+      follows_dot: not fresh_starts.has(start) and not old_data.is_loose_accent(sound),
     })
 
     start += unicode.nfd(sound).size

@@ -1,7 +1,7 @@
 // Looking for new words that would tell the remaining orders apart. Each is one of the language's
 // own with a sound swapped for another of its class, so that it looks as if it belongs.
 import ./conditions { symbols, texts }
-import ./letters { has_loose_accent }
+import ./old_data
 import ./orders { Grammar, Order }
 import ./phonology { Phonology }
 import ./rules
@@ -33,17 +33,14 @@ fn candidates(phonology: Phonology, words: [Text], limit: Int) -> Set<Text> {
     for class in phonology.classes {
       for variant in variants(sounds.split(word, digraphs), choices(class.members), mentioned) {
         if found.size >= limit { return found }
-        if not words.has(variant) and is_word(variant) { found.add(variant) }
+        if words.has(variant) { continue }
+        spelling = Spelling.of(variant) else continue
+        if old_data.may_become_word(spelling) { found.add(variant) }
       }
     }
   }
 
   found
-}
-
-// A saved word or class may have a loose accent, but a new word can't.
-fn is_word(variant: Text) -> Bool {
-  Spelling.of(variant) is not none and not has_loose_accent(variant)
 }
 
 fn variants(word: Sounds, class: [Text], mentioned: [Text]) -> List<Text> {

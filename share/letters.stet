@@ -15,7 +15,7 @@ pub fn is_spelled(text: Str) -> Bool { text.chars.all(letter => is_letter(letter
 pub const accent_advice = "An accent needs a letter before it."
 
 // Whether some accent has no letter before it. That would be a sound of its own, though it looks
-// like part of its neighbor. Saved text may have one, so the saved types allow it.
+// like part of its neighbor.
 pub fn has_loose_accent(text: Str) -> Bool {
   var follows_letter = false
   for symbol in without_unseen(text).chars {
@@ -27,10 +27,6 @@ pub fn has_loose_accent(text: Str) -> Bool {
   }
 
   false
-}
-
-pub fn begins_with_accent(sound: Str) -> Bool {
-  not unicode.split_prefix_where(sound, it => unicode.mark_category(it) is not none).0.is_empty()
 }
 
 // Pasted text can have characters that don't show, and would make two things that look alike

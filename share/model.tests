@@ -2,7 +2,7 @@
 // them out as an author would, and compares each step of a history with a plain model. The model
 // works from the drawn values, and shares no code with sounds.stet or rules.stet.
 import ./history
-import ./notation { mistake_in }
+import ./mistakes { notation_mistake }
 import ./orders { Grammar, all_orders }
 import ./phonology { Phonology, SoundChange, SoundClass }
 
@@ -67,7 +67,8 @@ test "every step of every history is the model's" (
 }
 
 test "a drawn change is refused only if it makes no sense" (alphabet: Alphabet, change: Change) {
-  expect (mistake_in(typed(change), alphabet.classes()) is none) == alphabet.makes_sense(change)
+  expect (notation_mistake(typed(change), alphabet.classes()) is none)
+    == alphabet.makes_sense(change)
 }
 
 // A drawn word seldom has a change's surroundings, so this adds some that are made to.

@@ -1,21 +1,9 @@
 // How a word or a class is split into sounds, and how sounds are spelled again.
 import unicode
 import ./apostrophes { fold_curly }
-import ./letters { has_loose_accent }
 import ./phonology { SoundClass }
 
-pub const change_is_gone = "That sound change has been renamed or removed."
-
 pub type Sounds = List<Text>
-
-// Whether an edit of the classes brings in a sound with a loose accent. One that was there may
-// stay, even if its class gets another letter.
-pub fn adds_loose_accent(was: [SoundClass], now: [SoundClass]) -> Bool {
-  (earlier, later) = (listed_in(was), listed_in(now))
-  later.any(sound => {
-    has_loose_accent(sound) and later.count(it => it == sound) > earlier.count(it => it == sound)
-  })
-}
 
 // The items of a list such as "p t k" or "p, t, k". A class or a change is saved much as it was
 // typed, so this is where their accents and curly apostrophes are made to match a word's.
@@ -28,7 +16,9 @@ pub fn members_of(name: Str, classes: [SoundClass]) -> Sounds? {
   classes.first_where(class => class.name == name).map(class => choices(class.members))
 }
 
-fn listed_in(classes: [SoundClass]) -> Sounds { classes.flat_map(class => choices(class.members)) }
+pub fn listed_in(classes: [SoundClass]) -> Sounds {
+  classes.flat_map(class => choices(class.members))
+}
 
 // The sounds that are written with several letters, such as "ch", with the longest first.
 pub fn digraphs(classes: [SoundClass]) -> List<Text> {
@@ -50,8 +40,8 @@ pub fn split(spelling: Str, digraphs: [Text]) -> Sounds {
   sounds
 }
 
-// A saved change can put a loose accent after a letter. That has to spell the same form as the
-// accented letter does, or the author would be asked to choose between two that look alike.
+// A letter and then an accent have to spell the same form as the accented letter does, or the
+// author would be asked to choose between two that look alike.
 pub fn spell(word: [Text]) -> Text { unicode.nfc(word.join("")) }
 
 // Sound changes can wear a word away altogether.

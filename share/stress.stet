@@ -1,6 +1,7 @@
 // Which vowel of a form is stressed, and how that's written.
 import unicode
-import ./letters { begins_with_accent, stress_mark }
+import ./letters { stress_mark }
+import ./old_data
 import ./phonology { SoundClass, StressPattern }
 import ./sounds { Sounds, members_of }
 
@@ -93,9 +94,8 @@ pub fn Stress.mark_position(self, form: Form) -> Int? {
     return @next_vowel(form.sounds, stressed + 1).map(_ => 0)
   }
 
-  // A saved change can write a loose accent, which has to stay on its letter.
   previous = form.sounds[stressed - 1]
-  if @is_vowel(previous) or begins_with_accent(previous) { stressed } else { stressed - 1 }
+  if @is_vowel(previous) or old_data.is_loose_accent(previous) { stressed } else { stressed - 1 }
 }
 
 // ## For claims

@@ -1,7 +1,7 @@
 // As model.tests does with stress off, this compares each step of a history with a plain model. In
 // the model each sound says whether it's stressed, and no code is shared with the rules.
 import ./history { Piece }
-import ./notation { mistake_for }
+import ./mistakes { first_mistake }
 import ./orders { Grammar, all_orders }
 import ./phonology { Phonology, SoundChange, SoundClass, StressPattern }
 
@@ -54,7 +54,7 @@ test "with stress on, every step of every history is the model's" (
   ]
 
   bare = Phonology { classes, stress: pattern }
-  changes = ([first] + others).map(typed).filter(it => mistake_for(it, bare) is none)
+  changes = ([first] + others).map(typed).filter(it => first_mistake(it, bare) is none)
   grammar = Grammar(Phonology { ..bare, changes })
   for word in words_to_try(changes, drawn_word) {
     for order in all_orders(changes.size) {

@@ -3,9 +3,9 @@ import calls { Edit, Seen }
 import unicode
 import server/backend { User }
 import ../share/letters { accent_advice }
-import ../share/notation { mistake_caused, mistake_for, stress_obstacle }
+import ../share/mistakes { change_is_gone, first_mistake, stress_obstacle }
+import ../share/old_data
 import ../share/phonology { Changes, Classes, Phonology, SoundChange, StressPattern }
-import ../share/sounds { adds_loose_accent, change_is_gone }
 import ../share/typed_text { read_change, read_class }
 import ./access
 import ./state { State, edit_loses_nothing, is_revision_right, renaming_keeps_answers }
@@ -59,12 +59,12 @@ export mutation set_classes(
       fail calls.invalid("Two classes have the same letter.")
     }
 
-    if adds_loose_accent(workshop.phonology.classes, classes) {
+    if old_data.adds_loose_accent(workshop.phonology.classes, classes) {
       fail calls.invalid("{accent_advice} List the whole sound, as in ã.")
     }
 
     for change in workshop.phonology.changes {
-      if mistake_caused(change, workshop.phonology.classes, classes) is some(mistake) {
+      if old_data.mistake_caused(change, workshop.phonology.classes, classes) is some(mistake) {
         fail calls.invalid("That would break “{change.name}”. {mistake.message}")
       }
     }
@@ -96,11 +96,13 @@ fn position_of(name: Str, changes: [SoundChange]) -> Int {
 }
 
 fn check_change(change: SoundChange, phonology: Phonology, replacing: SoundChange?) {
-  // A change that an earlier release took may have a mistake, and can still be renamed.
-  if replacing?.unnamed() != change.unnamed() and mistake_for(change, phonology) is some(mistake) {
-    fail calls.invalid(mistake.message, field: mistake.field)
+  found = if replacing is some(saved) {
+    old_data.mistake_in_edit(saved, change, phonology)
+  } else {
+    first_mistake(change, phonology)
   }
 
+  if found is some(mistake) { fail calls.invalid(mistake.message, field: mistake.field) }
   others = phonology.changes.filter(it => replacing?.name != it.name)
   if others.any(it => unicode.name_key(it.name) == unicode.name_key(change.name)) {
     fail calls.invalid("Another sound change has that name.", field: "name")

@@ -1,9 +1,9 @@
-import ../share/notation { mistake_in }
+import ../share/mistakes { notation_mistake }
 import ../share/orders { all_orders }
 import ./questions { survey }
 
 test "the sample's changes make sense" {
-  expect changes.all(change => mistake_in(change, usual_classes) is none)
+  expect changes.all(change => notation_mistake(change, usual_classes) is none)
 }
 
 test "whichever order the author has in mind, a few answers settle every word her way" {

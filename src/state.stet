@@ -4,7 +4,7 @@ import server/members
 import server/private_rows { Private }
 import server/saved_state
 import server/store
-import ../share/notation { stress_obstacle }
+import ../share/mistakes { stress_obstacle }
 import ../share/verdicts { say_the_same }
 import ../share/vocabulary { Meaning, Spelling }
 import ./roles { Role }

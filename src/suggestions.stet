@@ -2,9 +2,9 @@
 import calls
 import server/backend { Tx, User }
 import server/private_rows { Private }
-import ../share/apostrophes { Apostrophes }
-import ../share/letters { accent_advice, has_loose_accent }
-import ../share/vocabulary { Spelling, Word }
+import ../share/letters { accent_advice }
+import ../share/old_data
+import ../share/vocabulary { Word }
 import ./access
 import ./account
 import ./state { State, Suggestion }
@@ -26,16 +26,11 @@ pub data Listed {
   is_declined: Bool,
 }
 
-// An earlier release may have saved it with an apostrophe that its language doesn't keep apart.
-fn word_of(suggestion: Suggestion, apostrophes: Apostrophes) -> Spelling {
-  apostrophes.fold_letters(suggestion.spelling)
-}
-
 export query list(user: User, db: State, id: Text) -> List<Listed> {
   apostrophes = access.language(db, user, id).workshop.apostrophes()
   access.suggestions(db, user, id).reversed().map(found => Listed {
     id: found.id,
-    word: word_of(found.suggestion, apostrophes),
+    word: old_data.suggested_word(found.suggestion.spelling, apostrophes),
     meaning: found.suggestion.meaning,
     note: found.suggestion.note,
     suggested_by: account.name_of(db, found.suggester),
@@ -61,7 +56,8 @@ export mutation suggest(
     fail calls.invalid("*{typed.spelling} is already one of the words.", field: "word")
   }
 
-  if earlier.any(it => word_of(it.suggestion, apostrophes) == typed.spelling) {
+  suggested = earlier.map(it => old_data.suggested_word(it.suggestion.spelling, apostrophes))
+  if suggested.has(typed.spelling) {
     fail calls.invalid("*{typed.spelling} has already been suggested.", field: "word")
   }
 
@@ -79,12 +75,10 @@ export mutation suggest(
 export mutation adopt(user: User, edit db: State, id: Text, suggestion_id: Text) {
   found = access.suggestion(db, user, id, suggestion_id, :decide)
   access.edit_workshop(edit db, user, id, edited => {
-    (spelling, meaning) =
-      (word_of(found.suggestion, edited.apostrophes()), found.suggestion.meaning)
+    spelling = old_data.suggested_word(found.suggestion.spelling, edited.apostrophes())
     if edited.has_word(spelling) { return }
-
-    // An earlier release took such suggestions.
-    if has_loose_accent(spelling) { fail calls.invalid(accent_advice) }
+    if not old_data.may_become_word(spelling) { fail calls.invalid(accent_advice) }
+    meaning = found.suggestion.meaning
     edited.add_word(Word { spelling, meaning, suggested_by: found.suggester })
   })
 

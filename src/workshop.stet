@@ -1,10 +1,10 @@
 // One language's sound changes, words and answers, and each way that its author can change them.
 import calls
-import unicode
 import server/store
-import ../share/apostrophes { Apostrophes, has_letter_apostrophe }
+import ../share/apostrophes { Apostrophes }
+import ../share/old_data
 import ../share/orders { Grammar, Order, is_order }
-import ../share/phonology { ChangeField, Phonology, usual_classes }
+import ../share/phonology { Phonology, usual_classes }
 import ../share/sounds { shown_form }
 import ../share/verdicts {
   Answer, Verdict, adds_no_answer, after_edit, say_the_same, sets_aside_only_misfits,
@@ -34,15 +34,7 @@ pub fn Workshop.new(
 
 pub fn Workshop.grammar(self) -> Grammar { Grammar(@phonology) }
 
-// A name or a meaning has no sounds, so its apostrophes don't count.
-pub fn Workshop.apostrophes(self) -> Apostrophes {
-  has_one = @words.any(it => has_letter_apostrophe(it.spelling))
-    or @phonology.classes.any(it => has_letter_apostrophe(it.members))
-    or @phonology.changes.any(
-      change => ChangeField.all.any(it => has_letter_apostrophe(change.text_in(it)))
-    )
-  if has_one { :apart } else { :alike }
-}
+pub fn Workshop.apostrophes(self) -> Apostrophes { old_data.apostrophes_of(@phonology, @words) }
 
 // Whether this is an order of the sound changes that reproduces every accepted word exactly.
 pub spec fn Workshop.allows(self, order: Order) -> Bool { @grammar().explains(order, @answers) }
@@ -292,11 +284,10 @@ pub Workshop is store.Row {
 
   fn upgrade(take old: WorkshopV1) -> Workshop {
     WorkshopV1 { phonology, revision, words, answers } = take old
-    Workshop { phonology, revision, words, answers: answers.map(respelled) }
+    Workshop { phonology, revision, words, answers: answers.map(old_data.respelled) }
   }
 }
 
-// Its forms kept a loose accent apart from its letter, which `sounds.spell` no longer does.
 data WorkshopV1 {
   phonology: Phonology = Phonology { classes: usual_classes },
   revision: Int = 0,
@@ -305,11 +296,3 @@ data WorkshopV1 {
 }
 
 pub WorkshopV1 is store.Row
-
-fn respelled(answer: Answer) -> Answer {
-  match answer.verdict {
-    :accepted(form) => Answer { ..answer, verdict: :accepted(unicode.nfc(form)) }
-    :set_aside(form) => Answer { ..answer, verdict: :set_aside(unicode.nfc(form)) }
-    :irregular(_) => answer
-  }
-}

@@ -3,11 +3,10 @@
 import calls
 import editing { Draft }
 import icons { Icon }
-import ../../share/notation { stress_obstacle }
+import ../../share/mistakes { change_is_gone, stress_obstacle }
 import ../../share/phonology {
   ChangeField, Notation, Phonology, SoundChange, StressPattern, max_classes,
 }
-import ../../share/sounds { change_is_gone }
 import ../../share/typed_text { read_class }
 import ../../src/changes
 import ../../src/progress { Progress }

@@ -1,6 +1,7 @@
 // What a sound change would do, worked out in the page as the author types.
 import editing { Draft }
-import ../../share/notation { formula, in_words, listed, mistake_for }
+import ../../share/mistakes { first_mistake }
+import ../../share/notation { formula, in_words, listed }
 import ../../share/orders { Grammar }
 import ../../share/phonology {
   ChangeField, Changes, Notation, Phonology, SoundChange, max_notation_length,
@@ -55,7 +56,7 @@ view Outcome(language: Progress, change: SoundChange, replacing: Text?) {
 
   if change.shift is none and change.target.is_blank() and change.replacement.is_blank() {
     <p class="muted">"What the change does will show here as you type."</p>
-  } else if mistake_for(change, language.phonology) is some(mistake) {
+  } else if first_mistake(change, language.phonology) is some(mistake) {
     <p class="muted">{mistake.message}</p>
   } else {
     <p class="formula">{formula(change)}</p>
