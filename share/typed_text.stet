@@ -1,11 +1,20 @@
-// What's saved of the sounds that someone typed. There's one function for each kind of thing, and
+// What's saved of what someone typed. There's one function for each kind of thing, and
 // both the server and the page's previews call it.
+import calls
 import unicode
 import ./apostrophes { Apostrophes, fold_curly }
 import ./letters { accent_advice, has_loose_accent, stress_mark, without_unseen }
 import ./phonology { ChangeField, SoundChange, SoundClass }
 import ./sounds { shown_form }
-import ./vocabulary { Spelling }
+import ./vocabulary { Meaning, Spelling, Word }
+
+pub fn read_word(typed: Str, typed_meaning: Str, apostrophes: Apostrophes) -> Word {
+  spelling =
+    read_spelling(typed, apostrophes) else fail calls.invalid(spelling_advice(typed, apostrophes))
+  meaning = Meaning.of(Text(unicode.trim(typed_meaning)))
+    else fail calls.invalid("Keep the meaning to 60 characters.")
+  Word { spelling, meaning }
+}
 
 // An old word, which may have a linguist's asterisk.
 pub fn read_spelling(typed: Str, apostrophes: Apostrophes) -> Spelling? {

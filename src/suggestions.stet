@@ -4,16 +4,15 @@ import server/backend { Tx, User }
 import server/private_rows { Private }
 import ../share/letters { accent_advice }
 import ../share/old_data
-import ../share/vocabulary { Word }
+import ../share/typed_text { read_word }
+import ../share/vocabulary { Meaning, Word }
 import ./access
 import ./account
 import ./state { State, Suggestion }
-import ./words { read_word }
 import ./workshop
 
 const max_for_each_person = 10
 
-pub type Meaning = vocabulary.Meaning
 pub type Note = state.Note
 
 pub data Listed {

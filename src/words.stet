@@ -1,12 +1,11 @@
 // Adding old words to a language, and removing them.
 import calls { Edit, Seen }
-import unicode
 import server/backend { User }
 import ../share/apostrophes { Apostrophes }
-import ../share/typed_text { read_form, read_spelling, spelling_advice }
+import ../share/typed_text { read_word }
 import ../share/verdicts { Answer, Verdict }
-import ../share/vocabulary { Meaning, Word }
-import ../share/word_lines { cut_at_arrow }
+import ../share/vocabulary { Meaning }
+import ../share/word_lines { Line, read_line }
 import ./access
 import ./state { State }
 import ./workshop { Workshop, outdated_screen }
@@ -95,59 +94,6 @@ export mutation add_one(user: User, edit db: State, id: Text, word: Text, meanin
   access.edit_workshop(edit db, user, id, workshop => {
     workshop.add_word(read_word(word, meaning, workshop.apostrophes()))
   })
-}
-
-data Line { word: Word, form: Text? = none }
-
-// Reads "kita stone" or "kita = stone", or two cells that were pasted from a spreadsheet. In each,
-// the word may have an arrow and its modern form after it, as in "taki > tach reed".
-fn read_line(line: Str, apostrophes: Apostrophes) -> Line {
-  (first_cell, second_cell) = line.cut('\t')
-  if cut_at_arrow(line) is some((spelling, after_arrow)) {
-    return read_with_form(spelling, after_arrow, second_cell, apostrophes)
-  }
-
-  if second_cell is some(cell) {
-    return Line { word: read_word(first_cell, cell, apostrophes) }
-  }
-
-  (spelling, meaning) = cut_at_meaning(line)
-  Line { word: read_word(spelling, meaning, apostrophes) }
-}
-
-fn read_with_form(
-  spelling: Str,
-  after_arrow: Str,
-  second_cell: Str?,
-  apostrophes: Apostrophes,
-) -> Line {
-  if spelling.is_empty() { fail calls.invalid("Put the old word before the arrow.") }
-  if cut_at_arrow(after_arrow) is not none {
-    fail calls.invalid("Give only the old word and its modern form, with one arrow.")
-  }
-
-  (typed_form, meaning) = cut_at_meaning(after_arrow)
-  word = read_word(spelling, second_cell else meaning, apostrophes)
-  if second_cell is not none and typed_form != after_arrow {
-    fail calls.invalid("Put only the word, the arrow and the form before the tab.")
-  }
-
-  form = read_form(typed_form, apostrophes)
-    else fail calls.invalid("Put the modern form after the arrow.")
-  Line { word, form }
-}
-
-fn cut_at_meaning(text: Str) -> (Str, Str) {
-  (first, rest) = unicode.split_prefix_where(unicode.trim(text), it => it is not ' ' | '=')
-  (first, rest.trim().strip_prefix("=") else rest)
-}
-
-pub fn read_word(typed: Str, typed_meaning: Str, apostrophes: Apostrophes) -> Word {
-  spelling =
-    read_spelling(typed, apostrophes) else fail calls.invalid(spelling_advice(typed, apostrophes))
-  meaning = Meaning.of(Text(unicode.trim(typed_meaning)))
-    else fail calls.invalid("Keep the meaning to 60 characters.")
-  Word { spelling, meaning }
 }
 
 export mutation set_meaning(

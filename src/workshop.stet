@@ -2,6 +2,7 @@
 import calls
 import server/store
 import ../share/apostrophes { Apostrophes }
+import ../share/notation { listed }
 import ../share/old_data
 import ../share/orders { Grammar, Order, is_order }
 import ../share/phonology { Phonology, usual_classes }
@@ -152,19 +153,13 @@ pub fn Workshop.add_accepted(
   @check_room(word)
   left = grammar.giving(word.spelling, form, orders)
   if left.is_empty() {
-    forms = grammar.branches(word.spelling, orders).map(it => shown_form(it.form))
-    fail calls.invalid("*{word.spelling} can't have that form. It can only be {one_of(forms)}.")
+    forms = listed(grammar.branches(word.spelling, orders).map(it => shown_form(it.form)), "or")
+    fail calls.invalid("*{word.spelling} can't have that form. It can only be {forms}.")
   }
 
   @words.push(word)
   @answers.push(Answer { word: word.spelling, verdict: :accepted(form) })
   left
-}
-
-// Such as "tach, tag or tak".
-fn one_of(forms: [Text]) -> Text {
-  if forms.size < 2 { return forms.join("") }
-  "{forms[..forms.size - 1].join(", ")} or {forms[forms.size - 1]}"
 }
 
 pub fn Workshop.remove_word(edit self, word: Str) {

@@ -5,8 +5,9 @@ import ../../share/ideas
 import ../../share/orders { Grammar }
 import ../../share/sounds { shown_form }
 import ../../share/typed_text { read_spelling, spelling_advice }
+import ../../share/vocabulary { Meaning }
 import ../../src/progress { Progress }
-import ../../src/suggestions { Meaning, Note }
+import ../../src/suggestions { Note }
 import ../../src/words
 import ./layout { Field }
 import ./parts { count_orders }
