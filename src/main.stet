@@ -16,7 +16,7 @@ import server/saved_state
 import ./access
 import ./answers
 import ./people
-import ./privacy
+import ./privacy  // so that its claim is proved
 import ./routes
 import ./state { database }
 import ./words
@@ -36,8 +36,8 @@ claim never uses workshop.Workshop.choose except [answers.choose]
 claim never uses workshop.Workshop.declare_irregular except [answers.declare_irregular]
 claim never uses workshop.Workshop.add_accepted except [words.add_with_forms]
 
-// What a screen showed can only come from that screen, so no other call can pass them a revision
-// that it has looked up.
+// This bars the plain way to pass them a revision that was looked up, in place of the one that a
+// screen sent. It doesn't prove that no call does so, since `Seen.from_stand_in` makes a Seen too.
 claim never uses calls.Seen.of
 
 fn main() {

@@ -12,7 +12,8 @@ import ./questions { Division }
 import ./state { State }
 import ./workshop { Workshop }
 
-// `forms` and `worst_case` are only given for a word that has no answer yet.
+// `forms` and `worst_case` are only given for a word that's waiting for an answer, because it has
+// none or its answer was set aside.
 pub data Entry {
   key word: Text,
   meaning: Meaning,

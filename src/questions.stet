@@ -6,7 +6,7 @@ import ./workshop { Workshop }
 // How a word divides the remaining orders.
 pub data Division { word: Word, branches: List<Branch> }
 
-// `divisions` has each word that the author hasn't answered for, and `question` is the best.
+// `divisions` has each word that's waiting for an answer, and `question` is the best.
 pub data Survey { orders: List<Order>, divisions: List<Division>, question: Division? }
 
 // How many orders are left if the author picks the commonest form.

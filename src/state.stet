@@ -113,152 +113,192 @@ pub State is saved_state.Stored {
   keeps_jobs = true
   staff_role = Role.staff.rank()  // The lowest rank for an export that takes `Staff`.
 
-  // This runs after every change, whichever mutation, job or sign-up made it. If a rule is broken,
-  // nothing is saved. state.tests breaks each of them on purpose.
+  // The rules on how rows may change, whichever mutation, job or sign-up changes them.
   fn rules(before: State, after: State, edit tx: saved_state.Tx) {
     // A new table won't compile until it's listed here.
-    State { names, languages, collaborators, suggestions } = after
+    State { names: _, languages: _, collaborators: _, suggestions: _ } = after
 
-    only_own_name = names.all_changes(before.names, (member_id, _, _) => member_id == tx.user_id)
-    tx.guard_rule(
-      "only staff can set someone else's name",
-      only_own_name or tx.role >= Role.staff.rank(),
-    )
+    // These run after every change. If one of their rules is broken, nothing is saved.
+    check_names(before, after, edit tx)
+    check_languages(before, after, edit tx)
+    check_collaborators(before, after, edit tx)
+    check_suggestions(before, after, edit tx)
 
-    only_author = languages.all_old_rows(before.languages, row => row.owner == tx.user_id)
-      and languages.all_new_values(before.languages, row => row.owner, id => id == tx.user_id)
-    kept_only_author = tx.keeps_rule("only its author can change a language", only_author)
-    proved require kept_only_author
-
-    is_revised = languages.all_changes(before.languages, (_, old_row, new_row) => {
-      (some(was), some(now)) = (old_row, new_row) else return true
-      reader = private_rows.read_as(was.owner)
-      earlier = was.read(reader) else return false
-      later = now.read(reader) else return false
-      is_revision_right(earlier.workshop, later.workshop)
-    })
-
-    tx.guard_rule("an edit of the sound changes gets a new revision", is_revised)
-
-    // No call needs that guard, or the one in `invariants` that some order remains.
+    // The rest never runs, and is proved of every call. The `if` leaves out the changes with which
+    // state.tests breaks the rules on purpose. It would also leave out a call that used
+    // `tx.skip_proof`, which none does.
     if not tx.skips_proof {
+      // Each edit gets a new revision, so no call trips the guard for that in `check_languages`.
       proved require every id: Text {
         if before.saved_workshop(id) is some(earlier) and after.saved_workshop(id) is some(later) {
           is_revision_right(earlier, later)
         }
       }
 
+      // Some order remains, so no call trips the guard for that in `check_workshops`.
       proved require every id: Text {
         if before.has_order(id) { after.has_order(id) }
       }
 
+      // An edit loses nothing, and a rename alters no answer. These two have no guard.
       proved require every id: Text {
         if before.saved_workshop(id) is some(earlier) and after.saved_workshop(id) is some(later) {
           edit_loses_nothing(earlier, later) and renaming_keeps_answers(earlier, later)
         }
       }
     }
-
-    // One that slipped in would alter how the language reads all that's typed from then on.
-    stays_alike = languages.all_changes(before.languages, (_, old_row, new_row) => {
-      (some(was), some(now)) = (old_row, new_row) else return true
-      reader = private_rows.read_as(was.owner)
-      earlier = was.read(reader) else return false
-      later = now.read(reader) else return false
-      earlier.workshop.apostrophes() is :apart or later.workshop.apostrophes() is :alike
-    })
-
-    tx.guard_rule("a language that has no ʼ or ʻ never gets one", stays_alike)
-
-    by_consent = collaborators.all_changes(before.collaborators, (key, _, joined) => {
-      (language_id, person_id) = key
-      person_id == tx.user_id or (joined is none and before.author_of(language_id) == tx.user_id)
-    })
-
-    kept_consent = tx.keeps_rule(
-      "collaborators join by themselves, and only the author removes another",
-      by_consent,
-    )
-    proved require kept_consent
-
-    by_open_link = collaborators.all_changes(before.collaborators, (key, _, joined) => {
-      (some(_), some(stored)) = (joined, before.languages.get(key.0)) else return true
-      stored.read(private_rows.read_as(stored.owner))?.invitation_code is not none
-    })
-
-    kept_open_link = tx.keeps_rule("nobody joins a language whose link is off", by_open_link)
-    proved require kept_open_link
-
-    in_own_name =
-      suggestions.all_new_values(before.suggestions, row => row.owner, id => id == tx.user_id)
-    kept_own_name = tx.keeps_rule("nobody suggests a word in another's name", in_own_name)
-    proved require kept_own_name
-
-    is_as_made = suggestions.all_changes(before.suggestions, (_, old_row, new_row) => {
-      (some(was), some(now)) = (old_row, new_row) else return true
-      reader = private_rows.read_as(was.owner)
-      earlier = was.read(reader) else return false
-      later = now.read(reader) else return false
-      later == Suggestion { ..earlier, is_declined: later.is_declined }
-    })
-
-    kept_as_made = tx.keeps_rule("a suggestion keeps its maker and what they wrote", is_as_made)
-    proved require kept_as_made
-
-    by_maker_or_author = suggestions.all_changes(before.suggestions, (key, old_row, _) => {
-      before.author_of(key.0) == tx.user_id
-        or (before.collaborators.has((key.0, tx.user_id))
-          and (old_row is none or old_row?.owner == tx.user_id))
-    })
-
-    tx.guard_rule(
-      "a suggestion is changed only by the author, or the collaborator who made it",
-      by_maker_or_author,
-    )
   }
 
+  // What has to be true of every row. This runs after every change too, and on all the rows when a
+  // release starts on data that was saved without it.
   fn invariants(before: State, after: State, edit checks: saved_state.Checks) {
-    has_order = after.languages.all_changes(before.languages, (_, _, row) => {
-      stored = row else return true
-      language = stored.read(private_rows.read_as(stored.owner)) else return false
-      not language.workshop.remaining().is_empty()
-    })
-
-    checks.guard_rule("some order gives every accepted word", has_order)
-
-    suits_setting = after.languages.all_changes(before.languages, (_, _, row) => {
-      stored = row else return true
-      language = stored.read(private_rows.read_as(stored.owner)) else return false
-      stress_obstacle(language.workshop.phonology) is none
-    })
-
-    checks.guard_rule("the classes and changes go with the stress setting", suits_setting)
-
-    // An answer without a word of its own would rule out orders where nobody could see it.
-    is_consistent = after.languages.all_changes(before.languages, (_, _, row) => {
-      stored = row else return true
-      language = stored.read(private_rows.read_as(stored.owner)) else return false
-      Workshop { words, answers, .. } = language.workshop
-      spellings = Set.of(words.map(it => Text(it.spelling)))
-      spellings.size == words.size
-        and answers.all(it => spellings.has(it.word))
-        and Set.of(answers.map(it => it.word)).size == answers.size
-    })
-
-    checks.guard_rule("words differ, and each answer is the only one for a word", is_consistent)
-
-    State { languages, collaborators, suggestions, .. } = after
-    no_strays = languages.all_changes(before.languages, (id, _, row) => {
-      row is not none or collaborators.count_under(id) + suggestions.count_under(id) == 0
-    })
-      and collaborators.all_changes(
-        before.collaborators,
-        (key, _, row) => row is none or languages.has(key.0),
-      )
-      and suggestions.all_changes(
-        before.suggestions,
-        (key, _, row) => row is none or languages.has(key.0),
-      )
-    checks.guard_rule("each collaborator and suggestion belongs to a language", no_strays)
+    check_workshops(before, after, edit checks)
+    check_for_strays(before, after, edit checks)
   }
+}
+
+// ## How rows may change
+// A `guard_rule` is checked as it runs, and a `keeps_rule` is also proved by the line after it.
+// state.tests breaks each of them on purpose, and each of the invariants too.
+
+fn check_names(before: State, after: State, edit tx: saved_state.Tx) {
+  only_own_name = after.names.all_changes(before.names, (id, _, _) => id == tx.user_id)
+  tx.guard_rule(
+    "only staff can set someone else's name",
+    only_own_name or tx.role >= Role.staff.rank(),
+  )
+}
+
+fn check_languages(before: State, after: State, edit tx: saved_state.Tx) {
+  State { languages, .. } = after
+  only_author = languages.all_old_rows(before.languages, row => row.owner == tx.user_id)
+    and languages.all_new_values(before.languages, row => row.owner, id => id == tx.user_id)
+  kept_only_author = tx.keeps_rule("only its author can change a language", only_author)
+  proved require kept_only_author
+
+  is_revised = languages.all_changes(before.languages, (_, old_row, new_row) => {
+    edit_passes(old_row, new_row, (was, now) => is_revision_right(was.workshop, now.workshop))
+  })
+
+  tx.guard_rule("an edit of the sound changes gets a new revision", is_revised)
+
+  // One that slipped in would alter how the language reads all that's typed from then on.
+  stays_alike = languages.all_changes(before.languages, (_, old_row, new_row) => {
+    edit_passes(old_row, new_row, (was, now) => {
+      was.workshop.apostrophes() is :apart or now.workshop.apostrophes() is :alike
+    })
+  })
+
+  tx.guard_rule("a language that has no ʼ or ʻ never gets one", stays_alike)
+}
+
+fn check_collaborators(before: State, after: State, edit tx: saved_state.Tx) {
+  State { collaborators, .. } = after
+  by_consent = collaborators.all_changes(before.collaborators, (key, _, joined) => {
+    (language_id, person_id) = key
+    person_id == tx.user_id or (joined is none and before.author_of(language_id) == tx.user_id)
+  })
+
+  kept_consent = tx.keeps_rule(
+    "collaborators join by themselves, and only the author removes another",
+    by_consent,
+  )
+  proved require kept_consent
+
+  by_open_link = collaborators.all_changes(before.collaborators, (key, _, joined) => {
+    joined is none or row_passes(before.languages.get(key.0), it => it.invitation_code is not none)
+  })
+
+  kept_open_link = tx.keeps_rule("nobody joins a language whose link is off", by_open_link)
+  proved require kept_open_link
+}
+
+fn check_suggestions(before: State, after: State, edit tx: saved_state.Tx) {
+  State { suggestions, .. } = after
+  in_own_name =
+    suggestions.all_new_values(before.suggestions, row => row.owner, id => id == tx.user_id)
+  kept_own_name = tx.keeps_rule("nobody suggests a word in another's name", in_own_name)
+  proved require kept_own_name
+
+  is_as_made = suggestions.all_changes(before.suggestions, (_, old_row, new_row) => {
+    edit_passes(old_row, new_row, (was, now) => {
+      now == Suggestion { ..was, is_declined: now.is_declined }
+    })
+  })
+
+  kept_as_made = tx.keeps_rule("a suggestion keeps its maker and what they wrote", is_as_made)
+  proved require kept_as_made
+
+  by_maker_or_author = suggestions.all_changes(before.suggestions, (key, old_row, _) => {
+    before.author_of(key.0) == tx.user_id
+      or (before.collaborators.has((key.0, tx.user_id))
+        and (old_row is none or old_row?.owner == tx.user_id))
+  })
+
+  tx.guard_rule(
+    "a suggestion is changed only by the author, or the collaborator who made it",
+    by_maker_or_author,
+  )
+}
+
+// ## What's true of every row
+
+fn check_workshops(before: State, after: State, edit checks: saved_state.Checks) {
+  has_order = changed_workshops_pass(before, after, it => not it.remaining().is_empty())
+  checks.guard_rule("some order gives every accepted word", has_order)
+
+  suits_setting = changed_workshops_pass(before, after, it => stress_obstacle(it.phonology) is none)
+  checks.guard_rule("the classes and changes go with the stress setting", suits_setting)
+
+  // An answer without a word of its own would rule out orders where nobody could see it.
+  is_consistent = changed_workshops_pass(before, after, workshop => {
+    Workshop { words, answers, .. } = workshop
+    spellings = Set.of(words.map(it => Text(it.spelling)))
+    spellings.size == words.size
+      and answers.all(it => spellings.has(it.word))
+      and Set.of(answers.map(it => it.word)).size == answers.size
+  })
+
+  checks.guard_rule("words differ, and each answer is the only one for a word", is_consistent)
+}
+
+fn check_for_strays(before: State, after: State, edit checks: saved_state.Checks) {
+  State { languages, collaborators, suggestions, .. } = after
+  no_strays = languages.all_changes(before.languages, (id, _, row) => {
+    row is not none or collaborators.count_under(id) + suggestions.count_under(id) == 0
+  })
+    and collaborators.all_changes(
+      before.collaborators,
+      (key, _, row) => row is none or languages.has(key.0),
+    )
+    and suggestions.all_changes(
+      before.suggestions,
+      (key, _, row) => row is none or languages.has(key.0),
+    )
+  checks.guard_rule("each collaborator and suggestion belongs to a language", no_strays)
+}
+
+// ## Looking inside private rows
+// These would let their caller see anyone's row, so keep them private. main.stet only lets them be
+// reached from `rules` and `invariants`.
+
+// Whether what's in this row passes the test, if there's a row.
+fn row_passes<T>(row: Private<T>?, passes: fn(T) -> Bool) -> Bool {
+  stored = row else return true
+  stored.read(private_rows.read_as(stored.owner)) is some(inside) and passes(inside)
+}
+
+// Whether an edited row keeps its owner, and passes the test. One that's added or removed passes.
+fn edit_passes<T>(old_row: Private<T>?, new_row: Private<T>?, passes: fn(T, T) -> Bool) -> Bool {
+  (some(old_stored), some(new_stored)) = (old_row, new_row) else return true
+  reader = private_rows.read_as(old_stored.owner)
+  was = old_stored.read(reader) else return false
+  now = new_stored.read(reader) else return false
+  passes(was, now)
+}
+
+fn changed_workshops_pass(before: State, after: State, passes: fn(Workshop) -> Bool) -> Bool {
+  after.languages.all_changes(before.languages, (_, _, row) => {
+    row_passes(row, language => passes(language.workshop))
+  })
 }

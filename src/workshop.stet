@@ -207,11 +207,12 @@ pub fn Workshop.choose(edit self, seen_revision: Int, word: Str, form: Str) {
     @adds_only(Answer { word, verdict: :accepted(form) }, old self)
   }
 
-  // Her choice holds, and it never leaves her without an order.
+  // Her choice holds, and some order still fits. `has_order` says that as `State.rules` needs it.
   claim if succeeds {
     @has_order() and every order in @remaining() { @grammar().evolve(word, order) == form }
   }
 
+  // This says it of the list that she's then shown, so it doesn't rest on `has_order` being right.
   claim if @remaining() returns left { fails or not left.is_empty() }
 
   @check_open(seen_revision, word)
