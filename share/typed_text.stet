@@ -46,6 +46,7 @@ pub fn read_change(typed: SoundChange, apostrophes: Apostrophes) -> SoundChange 
   var change = copy typed
   for field in ChangeField.all {
     text = typed.text_in(field)
+    // allow(slow-guard): the field that it counts has at most 40 characters.
     change.text_in(field) = if typed.shift is none { apostrophes.fold_letters(text) } else { "" }
   }
 

@@ -113,29 +113,57 @@ pub State is saved_state.Stored {
   keeps_jobs = true
   staff_role = Role.staff.rank()  // The lowest rank for an export that takes `Staff`.
 
-  // The rules on how rows may change, whichever mutation, job or sign-up changes them.
+  // How rows may change, whichever mutation, job or sign-up changes them. Each `guard_rule` and
+  // `keeps_rule` runs after every change, and if it's broken, nothing is saved. A `keeps_rule` is
+  // also proved, by the line after it. state.tests breaks each of them on purpose.
   fn rules(before: State, after: State, edit tx: saved_state.Tx) {
     // A new table won't compile until it's listed here.
     State { names: _, languages: _, collaborators: _, suggestions: _ } = after
 
-    // These run after every change. If one of their rules is broken, nothing is saved.
-    check_names(before, after, edit tx)
-    check_languages(before, after, edit tx)
-    check_collaborators(before, after, edit tx)
-    check_suggestions(before, after, edit tx)
+    tx.guard_rule("only staff can set someone else's name", may_set_names(before, after, tx))
+
+    kept_only_author =
+      tx.keeps_rule("only its author can change a language", is_by_author(before, after, tx))
+    proved require kept_only_author
+
+    tx.guard_rule("an edit of the sound changes gets a new revision", is_revised(before, after))
+    tx.guard_rule("a language that has no ʼ or ʻ never gets one", stays_alike(before, after))
+
+    kept_consent = tx.keeps_rule(
+      "collaborators join by themselves, and only the author removes another",
+      is_by_consent(before, after, tx),
+    )
+    proved require kept_consent
+
+    kept_open_link =
+      tx.keeps_rule("nobody joins a language whose link is off", is_by_open_link(before, after))
+    proved require kept_open_link
+
+    kept_own_name =
+      tx.keeps_rule("nobody suggests a word in another's name", is_in_own_name(before, after, tx))
+    proved require kept_own_name
+
+    kept_as_made =
+      tx.keeps_rule("a suggestion keeps its maker and what they wrote", is_as_made(before, after))
+    proved require kept_as_made
+
+    tx.guard_rule(
+      "a suggestion is changed only by the author, or the collaborator who made it",
+      is_by_maker_or_author(before, after, tx),
+    )
 
     // The rest never runs, and is proved of every call. The `if` leaves out the changes with which
     // state.tests breaks the rules on purpose. It would also leave out a call that used
     // `tx.skip_proof`, which none does.
     if not tx.skips_proof {
-      // Each edit gets a new revision, so no call trips the guard for that in `check_languages`.
+      // Each edit gets a new revision, so no call trips that guard above.
       proved require every id: Text {
         if before.saved_workshop(id) is some(earlier) and after.saved_workshop(id) is some(later) {
           is_revision_right(earlier, later)
         }
       }
 
-      // Some order remains, so no call trips the guard for that in `check_workshops`.
+      // Some order remains, so no call trips that guard in `invariants`.
       proved require every id: Text {
         if before.has_order(id) { after.has_order(id) }
       }
@@ -149,122 +177,65 @@ pub State is saved_state.Stored {
     }
   }
 
-  // What has to be true of every row. This runs after every change too, and on all the rows when a
-  // release starts on data that was saved without it.
+  // What has to be true of every row. These run after every change too, and on all the rows when a
+  // release starts on data that may have been saved without them.
   fn invariants(before: State, after: State, edit checks: saved_state.Checks) {
-    check_workshops(before, after, edit checks)
-    check_for_strays(before, after, edit checks)
+    has_order = changed_workshops_pass(before, after, it => not it.remaining().is_empty())
+    checks.guard_rule("some order gives every accepted word", has_order)
+
+    suits_setting =
+      changed_workshops_pass(before, after, it => stress_obstacle(it.phonology) is none)
+    checks.guard_rule("the classes and changes go with the stress setting", suits_setting)
+
+    is_consistent = changed_workshops_pass(before, after, answers_match_words)
+    checks.guard_rule("words differ, and each answer is the only one for a word", is_consistent)
+
+    no_strays = leaves_no_strays(before, after)
+    checks.guard_rule("each collaborator and suggestion belongs to a language", no_strays)
   }
 }
 
-// ## How rows may change
-// A `guard_rule` is checked as it runs, and a `keeps_rule` is also proved by the line after it.
-// state.tests breaks each of them on purpose, and each of the invariants too.
+// ## Names
 
-fn check_names(before: State, after: State, edit tx: saved_state.Tx) {
-  only_own_name = after.names.all_changes(before.names, (id, _, _) => id == tx.user_id)
-  tx.guard_rule(
-    "only staff can set someone else's name",
-    only_own_name or tx.role >= Role.staff.rank(),
-  )
+fn may_set_names(before: State, after: State, tx: saved_state.Tx) -> Bool {
+  after.names.all_changes(before.names, (member_id, _, _) => member_id == tx.user_id)
+    or tx.role >= Role.staff.rank()
 }
 
-fn check_languages(before: State, after: State, edit tx: saved_state.Tx) {
-  State { languages, .. } = after
-  only_author = languages.all_old_rows(before.languages, row => row.owner == tx.user_id)
-    and languages.all_new_values(before.languages, row => row.owner, id => id == tx.user_id)
-  kept_only_author = tx.keeps_rule("only its author can change a language", only_author)
-  proved require kept_only_author
+// ## Languages
 
-  is_revised = languages.all_changes(before.languages, (_, old_row, new_row) => {
+fn is_by_author(before: State, after: State, tx: saved_state.Tx) -> Bool {
+  after.languages.all_old_rows(before.languages, row => row.owner == tx.user_id)
+    and after.languages.all_new_values(before.languages, row => row.owner, id => id == tx.user_id)
+}
+
+fn is_revised(before: State, after: State) -> Bool {
+  after.languages.all_changes(before.languages, (_, old_row, new_row) => {
     edit_passes(old_row, new_row, (was, now) => is_revision_right(was.workshop, now.workshop))
   })
+}
 
-  tx.guard_rule("an edit of the sound changes gets a new revision", is_revised)
-
-  // One that slipped in would alter how the language reads all that's typed from then on.
-  stays_alike = languages.all_changes(before.languages, (_, old_row, new_row) => {
+// A ʼ or ʻ that slipped in would alter how the language reads all that's typed from then on.
+fn stays_alike(before: State, after: State) -> Bool {
+  after.languages.all_changes(before.languages, (_, old_row, new_row) => {
     edit_passes(old_row, new_row, (was, now) => {
       was.workshop.apostrophes() is :apart or now.workshop.apostrophes() is :alike
     })
   })
-
-  tx.guard_rule("a language that has no ʼ or ʻ never gets one", stays_alike)
 }
 
-fn check_collaborators(before: State, after: State, edit tx: saved_state.Tx) {
-  State { collaborators, .. } = after
-  by_consent = collaborators.all_changes(before.collaborators, (key, _, joined) => {
-    (language_id, person_id) = key
-    person_id == tx.user_id or (joined is none and before.author_of(language_id) == tx.user_id)
-  })
-
-  kept_consent = tx.keeps_rule(
-    "collaborators join by themselves, and only the author removes another",
-    by_consent,
-  )
-  proved require kept_consent
-
-  by_open_link = collaborators.all_changes(before.collaborators, (key, _, joined) => {
-    joined is none or row_passes(before.languages.get(key.0), it => it.invitation_code is not none)
-  })
-
-  kept_open_link = tx.keeps_rule("nobody joins a language whose link is off", by_open_link)
-  proved require kept_open_link
+// An answer without a word of its own would rule out orders where nobody could see it.
+fn answers_match_words(workshop: Workshop) -> Bool {
+  Workshop { words, answers, .. } = workshop
+  spellings = Set.of(words.map(it => Text(it.spelling)))
+  spellings.size == words.size
+    and answers.all(it => spellings.has(it.word))
+    and Set.of(answers.map(it => it.word)).size == answers.size
 }
 
-fn check_suggestions(before: State, after: State, edit tx: saved_state.Tx) {
-  State { suggestions, .. } = after
-  in_own_name =
-    suggestions.all_new_values(before.suggestions, row => row.owner, id => id == tx.user_id)
-  kept_own_name = tx.keeps_rule("nobody suggests a word in another's name", in_own_name)
-  proved require kept_own_name
-
-  is_as_made = suggestions.all_changes(before.suggestions, (_, old_row, new_row) => {
-    edit_passes(old_row, new_row, (was, now) => {
-      now == Suggestion { ..was, is_declined: now.is_declined }
-    })
-  })
-
-  kept_as_made = tx.keeps_rule("a suggestion keeps its maker and what they wrote", is_as_made)
-  proved require kept_as_made
-
-  by_maker_or_author = suggestions.all_changes(before.suggestions, (key, old_row, _) => {
-    before.author_of(key.0) == tx.user_id
-      or (before.collaborators.has((key.0, tx.user_id))
-        and (old_row is none or old_row?.owner == tx.user_id))
-  })
-
-  tx.guard_rule(
-    "a suggestion is changed only by the author, or the collaborator who made it",
-    by_maker_or_author,
-  )
-}
-
-// ## What's true of every row
-
-fn check_workshops(before: State, after: State, edit checks: saved_state.Checks) {
-  has_order = changed_workshops_pass(before, after, it => not it.remaining().is_empty())
-  checks.guard_rule("some order gives every accepted word", has_order)
-
-  suits_setting = changed_workshops_pass(before, after, it => stress_obstacle(it.phonology) is none)
-  checks.guard_rule("the classes and changes go with the stress setting", suits_setting)
-
-  // An answer without a word of its own would rule out orders where nobody could see it.
-  is_consistent = changed_workshops_pass(before, after, workshop => {
-    Workshop { words, answers, .. } = workshop
-    spellings = Set.of(words.map(it => Text(it.spelling)))
-    spellings.size == words.size
-      and answers.all(it => spellings.has(it.word))
-      and Set.of(answers.map(it => it.word)).size == answers.size
-  })
-
-  checks.guard_rule("words differ, and each answer is the only one for a word", is_consistent)
-}
-
-fn check_for_strays(before: State, after: State, edit checks: saved_state.Checks) {
+fn leaves_no_strays(before: State, after: State) -> Bool {
   State { languages, collaborators, suggestions, .. } = after
-  no_strays = languages.all_changes(before.languages, (id, _, row) => {
+  languages.all_changes(before.languages, (id, _, row) => {
     row is not none or collaborators.count_under(id) + suggestions.count_under(id) == 0
   })
     and collaborators.all_changes(
@@ -275,7 +246,43 @@ fn check_for_strays(before: State, after: State, edit checks: saved_state.Checks
       before.suggestions,
       (key, _, row) => row is none or languages.has(key.0),
     )
-  checks.guard_rule("each collaborator and suggestion belongs to a language", no_strays)
+}
+
+// ## Collaborators
+
+fn is_by_consent(before: State, after: State, tx: saved_state.Tx) -> Bool {
+  after.collaborators.all_changes(before.collaborators, (key, _, joined) => {
+    (language_id, person_id) = key
+    person_id == tx.user_id or (joined is none and before.author_of(language_id) == tx.user_id)
+  })
+}
+
+fn is_by_open_link(before: State, after: State) -> Bool {
+  after.collaborators.all_changes(before.collaborators, (key, _, joined) => {
+    joined is none or row_passes(before.languages.get(key.0), it => it.invitation_code is not none)
+  })
+}
+
+// ## Suggestions
+
+fn is_in_own_name(before: State, after: State, tx: saved_state.Tx) -> Bool {
+  after.suggestions.all_new_values(before.suggestions, row => row.owner, id => id == tx.user_id)
+}
+
+fn is_as_made(before: State, after: State) -> Bool {
+  after.suggestions.all_changes(before.suggestions, (_, old_row, new_row) => {
+    edit_passes(old_row, new_row, (was, now) => {
+      now == Suggestion { ..was, is_declined: now.is_declined }
+    })
+  })
+}
+
+fn is_by_maker_or_author(before: State, after: State, tx: saved_state.Tx) -> Bool {
+  after.suggestions.all_changes(before.suggestions, (key, old_row, _) => {
+    before.author_of(key.0) == tx.user_id
+      or (before.collaborators.has((key.0, tx.user_id))
+        and (old_row is none or old_row?.owner == tx.user_id))
+  })
 }
 
 // ## Looking inside private rows
