@@ -1,5 +1,5 @@
-// What's saved of what someone typed. There's one function for each kind of thing, and
-// both the server and the page's previews call it.
+// What's saved of what someone typed. There's one function for each kind of thing, so that the
+// server and the page's previews read it alike.
 import calls
 import unicode
 import ./apostrophes { Apostrophes, fold_curly }
@@ -46,6 +46,7 @@ pub fn read_change(typed: SoundChange, apostrophes: Apostrophes) -> SoundChange 
   var change = copy typed
   for field in ChangeField.all {
     text = typed.text_in(field)
+
     // allow(slow-guard): the field that it counts has at most 40 characters.
     change.text_in(field) = if typed.shift is none { apostrophes.fold_letters(text) } else { "" }
   }

@@ -203,7 +203,7 @@ fn answers_after(step: Step, answers: [Answer], phonology: Phonology) -> List<An
   if is_open and not orders_giving(wanted, phonology).is_empty() { wanted } else { answers }
 }
 
-// As NOTES.md has it: the accepted answers from the oldest on, and then those that were set aside.
+// As README.md has it: the accepted answers from the oldest on, and then those that were set aside.
 fn answers_after_edit(answers: [Answer], phonology: Phonology) -> List<Answer> {
   var kept = List<Answer>(), verdicts = Map<Text, Verdict>()
   for answer in answers.sorted_by(it => it.verdict is :set_aside(_)) {
